@@ -1,0 +1,14 @@
+# Notes
+
+## Open questions
+- **Where does an uncaptured link go?** The spec only keeps images and style sheets off the live site. So an ordinary link still leads there, and is made absolute if it was relative. Anything that a browser loads by itself (scripts, frames, fonts, media) is treated as an image is.
+- **Are `http://` and `https://`, or `www.` and no `www.`, the same address?** They can serve different things, so here they aren't. The spelling that wasn't captured is listed as missing.
+- **Is the list of captures shared?** The spec has "a caller" send it, so it belongs to one connection, and no caller can redirect another's links.
+
+## Rules that must always hold
+1. Every byte outside a rewritten reference is unchanged.
+2. A link to a captured address goes to the capture nearest in time to its document, and a tie goes to the earlier one.
+3. A link keeps its fragment.
+4. An uncaptured image or style sheet never points to the live site.
+5. The list after a document has each uncaptured address that it refers to, once, and no other.
+6. The reply is the same however the caller cuts the document into chunks.
