@@ -1,0 +1,32 @@
+// The time at which something was captured, to the second.
+import time
+
+// Seconds since 1970, from the start of the year 0 to the end of 9999.
+pub type Timestamp = Int where -62_167_219_200 <= it <= 253_402_300_799
+
+// Reads an archive's 14 digits (20010203040506), a day (2001-02-03) or an RFC 3339 time.
+pub fn parse(text: [u8]) -> Timestamp? {
+  moment = parse_digits(text)
+    else time.Date.parse(text).map(day => day.start_of_day())
+    else time.parse(text)
+  Timestamp.of((try moment).seconds())
+}
+
+fn parse_digits(text: [u8]) -> Moment? {
+  if text.size != 14 { return none }
+  number = try text.parse_digits(10)
+  day = number / 1_000_000
+  clock = number % 1_000_000
+  date = try time.Date.of(day / 10_000, day / 100 % 100, day % 100)
+  date.at(try time.TimeOfDay.of(clock / 10_000, clock / 100 % 100, clock % 100))
+}
+
+// Returns the 14 digits by which an archive names a capture.
+pub fn digits(timestamp: Timestamp) -> Text {
+  moment = Moment.from_seconds(timestamp)
+  date = time.date(moment)
+  clock = time.time_of_day(moment)
+  day_digits = Int(date.year) * 10_000 + Int(date.month) * 100 + Int(date.day)
+  clock_digits = Int(clock.hour) * 10_000 + Int(clock.minute) * 100 + Int(clock.second)
+  (day_digits * 1_000_000 + clock_digits).zero_pad(14)
+}
