@@ -12,3 +12,7 @@
 4. An uncaptured image or style sheet never points to the live site.
 5. The list after a document has each uncaptured address that it refers to, once, and no other.
 6. The reply is the same however the caller cuts the document into chunks.
+
+## Other rules
+- Only http, https and ftp addresses are rewritten.
+- Addresses are compared, linked to and listed in one spelling: a lower-case scheme and host, no user, password, default port or dot segments, and uniform percent escapes (`%7e` is `~`, and `(` is `%28`). The case of a path and the order of a query matter.

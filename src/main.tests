@@ -23,6 +23,7 @@ test "captures get no reply, and a mistake closes the connection" with scenarios
     good = "capture 2001-01-01 http://a.org/\r\n"
     expect send("a", good + good) == ""
     expect_error(good + "capture 2001-02-30 http://a.org/\n", "error bad date in command 2\n")
+    expect_error("capture 2001-01-01 a.org/b\n", "error bad address in command 1\n")
     expect_error("capture 2001-01-01\n" + good, "error unknown command in command 1\n")
     expect_error("capture 2001-01-01 {"a".repeat(20_000)}\n", "error line too long\n")
   })

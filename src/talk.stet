@@ -3,10 +3,11 @@ import net
 import tasks
 import server/config
 import server/listener
+import ./address { Address }
 import ./catalog { Catalog }
 import ./timestamp { Timestamp }
 
-const max_line_size = 16 << 10
+const max_line_size = address.max_size + 100
 const max_list_size = 256 << 20  // the bytes of all of a connection's capture lines
 
 pub const options: listener.Options = listener.Options {
@@ -20,23 +21,24 @@ pub const options: listener.Options = listener.Options {
 table Mistake       | message: Str {
   unknown_command   | "unknown command"
   bad_date          | "bad date"
+  bad_address       | "bad address"
   too_many_captures | "too many captures"
 }
 
 // An address, and when it was captured.
-type Capture { address: Text, time: Timestamp }
+type Capture { address: Address, time: Timestamp }
 type Command = capture(Capture)
 
 fn parse_command(line: [u8]) -> Command {
   match line.words_n(3) {
-    ["capture", date, address] => :capture(parse_capture(date, address))
+    ["capture", date, written] => :capture(parse_capture(date, written))
     else => fail Mistake.unknown_command
   }
 }
 
-fn parse_capture(date: [u8], address: [u8]) -> Capture {
+fn parse_capture(date: [u8], written: [u8]) -> Capture {
   time = timestamp.parse(date) else fail Mistake.bad_date
-  Capture { address: address.utf8_lossy(), time }
+  Capture { address: address.parse(written) else fail Mistake.bad_address, time }
 }
 
 type Session { catalog: Catalog = Catalog.new(), list_size: Int = 0 }
@@ -49,7 +51,7 @@ fn Session.run_command(edit self, line: [u8]) {
         fail Mistake.too_many_captures
       }
 
-      @catalog.add(capture.address, capture.time)
+      @catalog.add(capture.address.text, capture.time)
     }
   }
 }

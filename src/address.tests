@@ -1,0 +1,80 @@
+fn resolved(written: [u8], base: Str = "http://a/b/c/d;p?q") -> Text {
+  match resolve(parse(base), written) {
+    :web(address) => address.text
+    :not_web => "not web"
+    :invalid => "invalid"
+  }
+}
+
+test "the examples of RFC 3986, section 5.4" {
+  (written, expected) = each(
+    ("g", "http://a/b/c/g"),
+    ("./g/.", "http://a/b/c/g/"),
+    ("/g", "http://a/g"),
+    ("//g", "http://g/"),
+    ("?y", "http://a/b/c/d;p?y"),
+    ("#s", "http://a/b/c/d;p?q"),
+    ("g;x?y#s", "http://a/b/c/g;x?y"),
+    ("..", "http://a/b/"),
+    ("../../../g", "http://a/g"),
+    ("..g", "http://a/b/c/..g"),
+    ("g?y/../x", "http://a/b/c/g?y/../x"),
+    ("http:g", "http://a/b/c/g"),
+    ("g:h", "not web"),
+  )
+  expect resolved(written) == expected
+}
+
+test "what a browser repairs is repaired" {
+  (written, expected) = each(
+    (" \n ht\ttp://x.org/a b ", "http://x.org/a%20b"),
+    (`..\img\a.gif`, "http://a/b/img/a.gif"),
+    (`/\x.org\a?b\c`, "http://x.org/a?b%5Cc"),
+    ("https:x.org", "https://x.org/"),
+    ("http:////x.org?a", "http://x.org/?a"),
+    ("/50%-off/%2%65", "http://a/50%25-off/%252e"),
+    ("/x/%2E%2e/y", "http://a/y"),
+    ("1a:b", "http://a/b/c/1a:b"),
+  )
+  expect resolved(written) == expected
+}
+
+test "spellings of one address are equal" {
+  expect resolved("HTTP://ann:p@ss@X.%4Frg.:080/%7eann/caf%c3%a9%28")
+    == "http://x.org/~ann/caf%C3%A9%28"
+  expect resolved("http://x.org:/~ann/café(") == "http://x.org/~ann/caf%C3%A9%28"
+  expect resolved("https://[::A]:443") == "https://[::a]/"
+}
+
+test "different addresses stay different" {
+  expect resolved("https://x.org:80/A%2Fb?c%26d&e") == "https://x.org:80/A%2Fb?c%26d&e"
+  expect resolved(['/', 0xE9]) == "http://a/%E9"
+}
+
+test "a bad host or port is invalid" {
+  written = each("http://", "//a b/", "//../x", "//x:65536/", "//x:y/", "//[x]/", "//a:1:2/")
+  expect resolved(written) == "invalid"
+}
+
+expect resolved("/" + "a".repeat(max_size - 9)).size == max_size
+expect resolved("/" + "a".repeat(max_size - 8)) == "invalid"
+expect parse("/relative") is none
+expect is_absolute("HTTP://x.org") and not is_absolute("//x.org") and not is_absolute("http:a")
+
+type Piece = usual(u8) | other(u8)
+
+const usual_pieces: [Str] = [
+  "http:", "ftp:", "//", "/", "\\", ".", "..", "%2e", "%", "?", "@", ":", "8", "x", "[::1]", " ",
+]
+
+test "an address reads back as itself, and is safe in quotes" (pieces: List<Piece>) {
+  written = pieces.flat_map(piece => match piece {
+    :usual(n) => copy usual_pieces[n % usual_pieces.size].bytes
+    :other(byte) => [byte]
+  })
+
+  if resolve(parse("http://a/b/c?q"), written) is :web(address) {
+    expect parse(address.text) == address
+    expect address.text.bytes.all(c => ' ' < c <= '~' and not "\"'()<>\\`#".has(c))
+  }
+}
