@@ -1,0 +1,55 @@
+import ./helpers { address_of, marked }
+
+fn found_in(css: [u8]) -> Text {
+  marked(css, references(css, address_of("http://s/d/main.css")))
+}
+
+test "references are found, without their padding and fragments" {
+  (css, expected) = each(
+    (`a{b:url(x.gif)}`, `a{b:url([http://s/d/x.gif])}`),
+    (`URL( "../x y" ),url( /y )`, `URL( "[http://s/x%20y]" ),url( [http://s/y] )`),
+    (`src:url('/f.eot?#iefix') format("eot")`, `src:url('[http://s/f.eot?]#iefix') format("eot")`),
+    (`@IMPORT/**/'/a' print;b{c:"/d"}`, `@IMPORT/**/'[http://s/a]' print;b{c:"/d"}`),
+    (`@import url("//t/a");`, `@import url("[http://t/a]");`),
+    (
+      `image-set("/a" type("b"), "/c" 2x) "d"`,
+      `image-set("[http://s/a]" type("b"), "[http://s/c]" 2x) "d"`,
+    ),
+    (`url(/my photo.gif)`, `url([http://s/my%20photo.gif])`),
+    (`url(http://)`, `url([invalid])`),
+  )
+  expect found_in(css) == expected
+}
+
+test "escapes hide nothing" {
+  (css, expected) = each(
+    (`\75 r\l(\2f/t/a\)\23 b)`, `\75 r\l([http://t/a%29]\23 b)`),
+    (`@\69mport "/\"\0\d800\é"`, `@\69mport "[http://s/%22%EF%BF%BD%EF%BF%BD%C3%A9]"`),
+    ("url('/a\\\r\nb')", "url('[http://s/ab]')"),
+    (`.a\"b{c:url(/x)}`, `.a\"b{c:url([http://s/x])}`),
+  )
+  expect found_in(css) == expected
+}
+
+test "a mistake doesn't hide what a browser would still load" {
+  (css, expected) = each(
+    (`url(/x`, `url([http://s/x]`),
+    (`url("/x\`, `url("[http://s/x]`),
+    ("a:'b\n;c:url(/x)", "a:'b\n;c:url([http://s/x])"),
+    (`url(a'b);url(/x)`, `url(a'b);url([http://s/x])`),
+    (`@namespace;a:url(/x)`, `@namespace;a:url([http://s/x])`),
+  )
+  expect found_in(css) == expected
+}
+
+test "what only looks like a reference isn't one" {
+  css = each(
+    `/* url(a) */ /*/ url(a)`,
+    `content:"url(a)"`,
+    `myurl(a) #url(a) url (a)`,
+    `url() url("") url(#shade) url(data:image/gif;base64,AA==)`,
+    `@namespace svg url(http://www.w3.org/2000/svg); @namespace url("http://x/");`,
+    `@charset "utf-8";`,
+  )
+  expect found_in(css) == css
+}

@@ -1,0 +1,22 @@
+import ./address { Address }
+import ./reference { Reference }
+
+pub fn address_of(text: Str) -> Address { address.parse(text) else panic("not an address") }
+
+// Returns `source` with each reference replaced by its address, in [] for an embed and in «» for a
+// link.
+pub fn marked(source: [u8], references: [Reference]) -> Text {
+  var text = "", at = 0
+  for each in references {
+    target = match each.target {
+      :absolute(found) | :relative(found) => found.text
+      :invalid => "invalid"
+    }
+
+    text += source[at..each.start].utf8_lossy()
+    text += if each.role is :link { "«{target}»" } else { "[{target}]" }
+    at = each.end
+  }
+
+  text + source[at..].utf8_lossy()
+}

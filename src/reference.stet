@@ -1,0 +1,51 @@
+// A place in a document that names something on the web.
+import ./address { Address }
+import ./decoded { Decoded }
+
+// A reader chooses to follow a `link`. A browser loads an `embed`, such as an image, by itself.
+pub type Role = link | embed
+
+pub type Target = absolute(Address) | relative(Address) | invalid
+
+// `start..end` is the address as it's written. It leaves out the fragment, which is how a
+// rewritten reference keeps it.
+pub data Reference { start: Size, end: Size, role: Role, target: Target }
+
+// Reads the reference in `value[start..end]`. Returns none if it isn't to the web, or is only to a
+// part of its own document.
+pub fn read_at(value: [u8], start: Size, end: Size, role: Role, base: Address) -> Reference? {
+  (from, to) = without_fragment(value[start..end])
+  if from == to { return none }
+
+  written = value[start + from..start + to]
+  target: Target = match address.resolve(base, value[start..end]) {
+    :web(found) => if address.is_absolute(written) { :absolute(found) } else { :relative(found) }
+    :invalid => :invalid
+    :not_web => return none
+  }
+
+  Reference { start: start + from, end: start + to, role, target }
+}
+
+// Returns the part of a reference that's replaced.
+fn without_fragment(written: [u8]) -> (Size, Size) {
+  claim result.0 <= result.1 <= written.size
+
+  // The fragment is all after it, and nothing but padding is left on either side.
+  claim every at in 0..result.1 { written[at] != '#' }
+  claim every at in 0..result.0 { address.padding.has(written[at]) }
+  claim written.get(result.1) == '#'
+    or every at in result.1..written.size { address.padding.has(written[at]) }
+
+  start = written.skip(0, address.padding)
+  if written.find('#') is some(hash) { return (start, hash) }
+
+  var end = written.size
+  while end > start and address.padding.has(written[end - 1]) { end -= 1 }
+  (start, end)
+}
+
+// Turns a reference that was found in `decoded` into one in the source of `decoded`.
+pub fn Reference.in_source_of(take self, decoded: Decoded) -> Reference {
+  Reference { ..self, start: decoded.source_offset(@start), end: decoded.source_offset(@end) }
+}
