@@ -1,4 +1,5 @@
 // These tests run the real main on a simulated network and clock.
+import tasks
 import server/scenarios { checkpoint, send_sigterm, write_bytes }
 
 fn with_server(scenario: fn()) {
@@ -26,6 +27,60 @@ test "captures get no reply, and a mistake closes the connection" with scenarios
     expect_error("capture 2001-01-01 a.org/b\n", "error bad address in command 1\n")
     expect_error("capture 2001-01-01\n" + good, "error unknown command in command 1\n")
     expect_error("capture 2001-01-01 {"a".repeat(20_000)}\n", "error line too long\n")
+  })
+}
+
+fn chunk(text: Str) -> Text { "data {text.size}\n{text}\n" }
+
+test "a style sheet flows back as it arrives, and then the missing addresses" with scenarios {
+  with_server(() => {
+    _ = send("a", "capture 2001-01-01 http://a.org/b.gif\nstyle 2002-02-02 http://a.org/s.css\n")
+    expect send("a", chunk("p:url(b.gif#c);q:url(lo"))
+      == chunk("p:url(/web/20010101000000/http://a.org/b.gif#c);q:")
+    expect send("a", chunk("") + chunk("st)") + "end\n")
+      == chunk("url(/web/20020202000000/http://a.org/lost)") + "missing http://a.org/lost\ndone\n"
+
+    // The next document has a list of its own, and sees the captures that came since.
+    _ = send("a", "capture 2003-01-01 http://a.org/lost\nstyle 2002-02-02 http://a.org/s.css\n")
+    expect send("a", chunk("url(lost)") + "end\n")
+      == chunk("url(/web/20030101000000/http://a.org/lost)") + "done\n"
+  })
+}
+
+test "a refused document is skipped, and the connection carries on" with scenarios {
+  with_server(() => {
+    start = "style 2002-02-02 http://a.org/\n"
+    expect send("a", start + chunk("a\0") + chunk("b\0") + "end\n" + start + "end\n")
+      == "refused UTF-16 isn't supported\ndone\n"
+  })
+}
+
+test "a chunk with a wrong size closes the connection" with scenarios {
+  with_server(() => {
+    bad = each("data -1\n", "data\n", "data 1\nab\n", "data 99999999999999999999\n", "style\n")
+    expect_error("style 2002-02-02 http://a.org/\n" + bad, "error bad chunk in command 1\n")
+  })
+}
+
+test "callers at the same time each get their own captures" with scenarios {
+  with_server(() => {
+    replies = simulate(only: [], () => tasks.map_index(3, i => {
+      _ = send("caller-{i}", "capture 200{i}-01-01 http://a.org/\n")
+      send("caller-{i}", "style 2001-01-01 http://a.org/\n" + chunk("url(/)") + "end\n")
+    }))
+
+    for i, reply in replies {
+      expect reply == chunk("url(/web/200{i}0101000000/http://a.org/)") + "done\n"
+    }
+  })
+}
+
+test "--archive says where links point" with scenarios {
+  settings = ["--listen", "127.0.0.1:8090", "--archive", "https://saved.example/"]
+  scenarios.run(main, settings: settings, () => {
+    expect send("a", "style 2001-01-01 http://a.org/\n" + chunk("url(/)") + "end\n")
+      == chunk("url(https://saved.example/20010101000000/http://a.org/)")
+        + "missing http://a.org/\ndone\n"
   })
 }
 

@@ -5,10 +5,16 @@ import server/config
 import server/listener
 import ./address { Address }
 import ./catalog { Catalog }
+import ./linker { Archive, Linker }
+import ./rewriter { Refusal, Rewriter }
 import ./timestamp { Timestamp }
 
 const max_line_size = address.max_size + 100
 const max_list_size = 256 << 20  // the bytes of all of a connection's capture lines
+const max_piece_size = 64 << 10  // how much of a chunk is rewritten at a time
+
+// A caller may send this much before it reads any reply, and neither side will be stuck.
+const max_read_ahead = 64 << 20
 
 pub const options: listener.Options = listener.Options {
   shutdown_timeout: 10s,
@@ -22,16 +28,18 @@ table Mistake       | message: Str {
   unknown_command   | "unknown command"
   bad_date          | "bad date"
   bad_address       | "bad address"
+  bad_chunk         | "bad chunk"
   too_many_captures | "too many captures"
 }
 
 // An address, and when it was captured.
 type Capture { address: Address, time: Timestamp }
-type Command = capture(Capture)
+type Command = capture(Capture) | style(Capture)
 
 fn parse_command(line: [u8]) -> Command {
   match line.words_n(3) {
     ["capture", date, written] => :capture(parse_capture(date, written))
+    ["style", date, written] => :style(parse_capture(date, written))
     else => fail Mistake.unknown_command
   }
 }
@@ -41,9 +49,21 @@ fn parse_capture(date: [u8], written: [u8]) -> Capture {
   Capture { address: address.parse(written) else fail Mistake.bad_address, time }
 }
 
-type Session { catalog: Catalog = Catalog.new(), list_size: Int = 0 }
+type Session { archive: Archive, catalog: Catalog = Catalog.new(), list_size: Int = 0 }
 
-fn Session.run_command(edit self, line: [u8]) {
+pub fn handle_connection(edit connection: listener.Connection, archive: Archive) {
+  var session = Session { archive }, command_number = 0
+  loop {
+    connection.mark_idle()  // A shutdown doesn't wait for a connection that is between commands.
+    line = connection.read_line(max_line_size)
+    command_number += 1
+    session.run_command(edit connection, line) catch Mistake(mistake) {
+      return connection.send("error {mistake.message} in command {command_number}\n")
+    }
+  }
+}
+
+fn Session.run_command(edit self, edit connection: listener.Connection, line: [u8]) {
   match parse_command(line) {
     :capture(capture) => {
       @list_size += line.size
@@ -53,19 +73,64 @@ fn Session.run_command(edit self, line: [u8]) {
 
       @catalog.add(capture.address.text, capture.time)
     }
+    :style(capture) => @rewrite_document(edit connection, capture)
   }
 }
 
-pub fn handle_connection(edit connection: listener.Connection) {
-  var session = Session {}, command_number = 0
-  loop {
-    connection.mark_idle()  // A shutdown doesn't wait for a connection that is between commands.
-    line = connection.read_line(max_line_size)
-    command_number += 1
-    session.run_command(line) catch Mistake(mistake) {
-      return connection.send("error {mistake.message} in command {command_number}\n")
+fn Session.rewrite_document(edit self, edit connection: listener.Connection, capture: Capture) {
+  var rewriter = Rewriter(capture.address, Linker(@archive, capture.time)), body = Body {}
+  {
+    while body.next(edit connection) is some(piece) {
+      send_chunk(edit connection, rewriter.feed(edit @catalog, piece))
+    }
+
+    send_chunk(edit connection, rewriter.finish(edit @catalog))
+  } catch Refusal(refusal) {
+    // One bad document shouldn't cost the caller its list of captures.
+    while body.next(edit connection) is not none {}
+    return reply(edit connection, "refused {refusal.message}\n")
+  }
+
+  var ending = ""
+  for missing in rewriter.linker.missing { ending += "missing {missing}\n" }
+  reply(edit connection, ending + "done\n")
+}
+
+// A document as it arrives: chunks of `data SIZE`, the bytes and a line break, and then `end`.
+type Body { left_in_chunk: Int? = none, has_ended: Bool = false }
+
+// Returns the next piece of the document, or none at its end.
+fn Body.next(edit self, edit connection: listener.Connection) -> List<u8>? {
+  while not @has_ended {
+    match @left_in_chunk {
+      none => match connection.read_line(max_line_size).words_n(2) {
+        ["data", size] => @left_in_chunk = size.parse_digits(10) else fail Mistake.bad_chunk
+        ["end"] => @has_ended = true
+        else => fail Mistake.bad_chunk
+      }
+      some(0) => {
+        if not connection.read_line(max_line_size).is_empty() { fail Mistake.bad_chunk }
+        @left_in_chunk = none
+      }
+      some(left) => {
+        piece = connection.read_some(min(left, max_piece_size))
+        @left_in_chunk = left - piece.size
+        return piece
+      }
     }
   }
+
+  none
+}
+
+fn send_chunk(edit connection: listener.Connection, bytes: [u8]) {
+  if not bytes.is_empty() {
+    reply(edit connection, concat(["data {bytes.size}\n", bytes, "\n"]))
+  }
+}
+
+fn reply(edit connection: listener.Connection, bytes: [u8]) {
+  connection.send_while_reading(bytes, max_read_ahead)
 }
 
 // The listener calls this whenever a connection ends, unless handle_connection returned normally.

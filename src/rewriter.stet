@@ -1,0 +1,77 @@
+// Rewrites one document as it arrives. It only holds back a token that isn't finished yet.
+import ./address { Address }
+import ./catalog { Catalog }
+import ./css
+import ./linker { Linker }
+import ./reference { Reference }
+import ./splice { Edit }
+
+// Why a document can't be rewritten. To pass it on as it is would leave its images live.
+pub table Refusal  | message: Str {
+  utf_16           | "UTF-16 isn't supported"
+  token_too_large  | "a token is too large"
+  too_many_missing | "too many missing addresses"
+}
+
+pub data Limits { token_size: Size = 32 << 20, missing_count: Size = 1_000_000 }
+
+pub type Rewriter {
+  pub readonly linker: Linker,
+  address: Address,
+  limits: Limits,
+  scanner: css.Scanner = css.Scanner.new(),
+  held: List<u8> = [],        // the input that hasn't been passed on
+  unfinished_size: Size = 0,  // how much of that the last scan left
+  has_begun: Bool = false,
+}
+
+pub fn Rewriter.new(
+  take address: Address,
+  take linker: Linker,
+  limits: Limits = Limits {},
+) -> Rewriter {
+  Rewriter { linker, address, limits }
+}
+
+// Takes the next bytes of the document, and returns the next bytes of its rewritten form.
+pub fn Rewriter.feed(edit self, edit catalog: Catalog, bytes: [u8]) -> List<u8> fails Refusal {
+  @held.extend(bytes)
+  if @is_worth_scanning() { @pass_on(edit catalog, false) } else { [] }
+}
+
+// Returns the rest of the rewritten document.
+pub fn Rewriter.finish(edit self, edit catalog: Catalog) -> List<u8> fails Refusal {
+  @pass_on(edit catalog, true)
+}
+
+// A long token is only scanned again once it has doubled, or small chunks would take quadratic
+// time.
+fn Rewriter.is_worth_scanning(self) -> Bool {
+  if not @has_begun and @held.size < 2 { return false }  // It takes two bytes to spot UTF-16.
+  @held.size > @limits.token_size or @unfinished_size <= 256 or @held.size >= 2 * @unfinished_size
+}
+
+fn Rewriter.pass_on(edit self, edit catalog: Catalog, is_last: Bool) -> List<u8> fails Refusal {
+  if not @has_begun and is_utf_16(@held) { fail Refusal.utf_16 }
+  @has_begun = true
+
+  var references = List<Reference>()
+  settled = @scanner.scan(@held, is_last, @address, edit references)
+  var edits = List<Edit>()
+  for each in references {
+    text = @linker.destination(edit catalog, each.role, each.target) else continue
+    edits.push(Edit { start: each.start, end: each.end, text: text.into_bytes() })
+  }
+
+  output = splice.apply(@held[..settled], edits)
+  @held.remove_range(0, settled)
+  @unfinished_size = @held.size
+  if @held.size > @limits.token_size { fail Refusal.token_too_large }
+  if @linker.missing.size > @limits.missing_count { fail Refusal.too_many_missing }
+  output
+}
+
+// Looks for a byte order mark, or for a first character that's ASCII in two bytes.
+fn is_utf_16(document: [u8]) -> Bool {
+  document is [0xFF, 0xFE, ..] | [0xFE, 0xFF, ..] | [0, 1..=0x7F, ..] | [1..=0x7F, 0, ..]
+}
