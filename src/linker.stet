@@ -34,12 +34,15 @@ pub fn Linker.destination(edit self, edit catalog: Catalog, role: Role, target: 
     }
   }
 
-  // What a browser loads by itself always comes from the archive, whatever was captured.
-  claim if role is :embed { result is some(text) and text.starts_with(@archive) }
+  // What a browser loads by itself always comes from the archive, whatever was captured. The base
+  // has to be there too, or a path such as /web/ would be one on the live site.
+  claim if role is not :link { result is some(text) and text.starts_with(@archive) }
 
-  // An address is listed as missing just when it has no capture, and stays listed.
+  // An address is listed as missing just when it has no capture, and stays listed. A base isn't
+  // listed, since nothing is fetched from it.
   claim every text: Text {
-    @missing.has(text) == ((old @missing).has(text) or is_uncaptured(catalog, target, text))
+    @missing.has(text)
+      == ((old @missing).has(text) or (role is not :base and is_uncaptured(catalog, target, text)))
   }
 
   claim every text: Text, time: Timestamp {
@@ -50,10 +53,10 @@ pub fn Linker.destination(edit self, edit catalog: Catalog, role: Role, target: 
     else return if role is :link { none } else { @archive + "invalid" }
   if catalog.nearest(found.text, @time) is some(time) { return @archived(time, found) }
 
-  @missing.add(found.text)
+  if role is not :base { @missing.add(found.text) }
   match role {
     // This is where the archive will have it, once somebody saves it.
-    :embed => @archived(@time, found)
+    :embed | :base => @archived(@time, found)
     // A relative link would otherwise be resolved against the archive.
     :link => if target is :relative(_) { found.text } else { none }
   }

@@ -13,6 +13,8 @@ test "where each kind of reference goes" {
   ) == "/web/19700101000000/http://s/saved"
   expect linker.destination(edit catalog, :embed, :invalid) == "/web/invalid"
   expect linker.destination(edit catalog, :link, :invalid) is none
+  expect linker.destination(edit catalog, :base, :absolute(lost))
+    == "/web/19700101000100/http://s/lost"
   expect linker.missing.is_empty()
 
   expect linker.destination(edit catalog, :embed, :absolute(lost))

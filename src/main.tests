@@ -47,6 +47,21 @@ test "a style sheet flows back as it arrives, and then the missing addresses" wi
   })
 }
 
+test "a page links to the nearest captures, and a tie goes to the earlier one" with scenarios {
+  with_server(() => {
+    for day in ["05", "01", "03"] { _ = send("a", "capture 2001-01-{day} http://a.org/b\n") }
+    (date, nearest) = each(
+      ("1990-01-01", "01"),
+      ("2001-01-02", "01"),
+      ("20010102000001", "03"),
+      ("2001-01-04T00:00:00Z", "03"),
+      ("9999-12-31", "05"),
+    )
+    expect send("a", "page {date} http://a.org/x/\n" + chunk("<a href=../b#c>") + "end\n")
+      == chunk("<a href=/web/200101{nearest}000000/http://a.org/b#c>") + "done\n"
+  })
+}
+
 test "a refused document is skipped, and the connection carries on" with scenarios {
   with_server(() => {
     start = "style 2002-02-02 http://a.org/\n"

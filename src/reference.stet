@@ -2,14 +2,16 @@
 import ./address { Address }
 import ./decoded { Decoded }
 
-// A reader chooses to follow a `link`. A browser loads an `embed`, such as an image, by itself.
-pub type Role = link | embed
+// A reader chooses to follow a `link`. A browser loads an `embed`, such as an image, by itself. A
+// `base` is what the other references in a page are resolved against.
+pub type Role = link | embed | base
 
 pub type Target = absolute(Address) | relative(Address) | invalid
 
 // `start..end` is the address as it's written. It leaves out the fragment, which is how a
-// rewritten reference keeps it.
-pub data Reference { start: Size, end: Size, role: Role, target: Target }
+// rewritten reference keeps it. `html_depth` is how many times a browser decodes the character
+// references there.
+pub data Reference { start: Size, end: Size, role: Role, target: Target, html_depth: Size = 0 }
 
 // Reads the reference in `value[start..end]`. Returns none if it isn't to the web, or is only to a
 // part of its own document.
@@ -20,6 +22,8 @@ pub fn read_at(value: [u8], start: Size, end: Size, role: Role, base: Address) -
   written = value[start + from..start + to]
   target: Target = match address.resolve(base, value[start..end]) {
     :web(found) => if address.is_absolute(written) { :absolute(found) } else { :relative(found) }
+    // Old pages often have a base on their author's disk, which would break links to the archive.
+    :invalid | :not_web if role is :base => :relative(base)
     :invalid => :invalid
     :not_web => return none
   }
@@ -48,4 +52,18 @@ fn without_fragment(written: [u8]) -> (Size, Size) {
 // Turns a reference that was found in `decoded` into one in the source of `decoded`.
 pub fn Reference.in_source_of(take self, decoded: Decoded) -> Reference {
   Reference { ..self, start: decoded.source_offset(@start), end: decoded.source_offset(@end) }
+}
+
+// The same, where what was decoded was HTML's character references.
+pub fn Reference.in_html_source_of(take self, decoded: Decoded) -> Reference {
+  Reference { ..self, html_depth: @html_depth + 1 }.in_source_of(decoded)
+}
+
+pub fn Reference.moved_by(take self, offset: Size) -> Reference {
+  Reference { ..self, start: @start + offset, end: @end + offset }
+}
+
+// Returns `destination` as it has to be written in this reference's place.
+pub fn Reference.escape(self, destination: Str) -> List<u8> {
+  destination.bytes.replace("&", "&" + "amp;".repeat(@html_depth))
 }

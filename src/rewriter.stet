@@ -3,6 +3,7 @@ import ./address { Address }
 import ./catalog { Catalog }
 import ./css
 import ./linker { Linker }
+import ./page
 import ./reference { Reference }
 import ./splice { Edit }
 
@@ -15,22 +16,32 @@ pub table Refusal  | message: Str {
 
 pub data Limits { token_size: Size = 32 << 20, missing_count: Size = 1_000_000 }
 
+pub type Kind = page | style
+
+type Scanner = page(page.Scanner) | style(css.Scanner)
+
 pub type Rewriter {
   pub readonly linker: Linker,
   address: Address,
   limits: Limits,
-  scanner: css.Scanner = css.Scanner.new(),
+  scanner: Scanner,
   held: List<u8> = [],        // the input that hasn't been passed on
   unfinished_size: Size = 0,  // how much of that the last scan left
   has_begun: Bool = false,
 }
 
 pub fn Rewriter.new(
+  kind: Kind,
   take address: Address,
   take linker: Linker,
   limits: Limits = Limits {},
 ) -> Rewriter {
-  Rewriter { linker, address, limits }
+  scanner: Scanner = match kind {
+    :page => :page(page.Scanner(address))
+    :style => :style(css.Scanner())
+  }
+
+  Rewriter { linker, address, limits, scanner }
 }
 
 // Takes the next bytes of the document, and returns the next bytes of its rewritten form.
@@ -56,11 +67,15 @@ fn Rewriter.pass_on(edit self, edit catalog: Catalog, is_last: Bool) -> List<u8>
   @has_begun = true
 
   var references = List<Reference>()
-  settled = @scanner.scan(@held, is_last, @address, edit references)
+  settled = match edit @scanner {
+    :page(scanner) => scanner.scan(@held, is_last, edit references)
+    :style(scanner) => scanner.scan(@held, is_last, @address, edit references)
+  }
+
   var edits = List<Edit>()
   for each in references {
     text = @linker.destination(edit catalog, each.role, each.target) else continue
-    edits.push(Edit { start: each.start, end: each.end, text: text.into_bytes() })
+    edits.push(Edit { start: each.start, end: each.end, text: each.escape(text) })
   }
 
   output = splice.apply(@held[..settled], edits)

@@ -1,12 +1,18 @@
+import html
 import ./helpers { address_of }
 
 data Outcome { document: List<u8>, missing: List<Text> }
 
 // Rewrites a document of 1970-01-01 00:01:00, for which only http://s/saved has been captured.
-fn rewrite(input: [u8], chunk_size: Int = 1 << 20, limits: Limits = Limits {}) -> Outcome {
+fn rewrite(
+  kind: Kind,
+  input: [u8],
+  chunk_size: Int = 1 << 20,
+  limits: Limits = Limits {},
+) -> Outcome {
   var catalog = Catalog.new(), document = List<u8>()
   catalog.add("http://s/saved", 1)
-  var rewriter = Rewriter(address_of("http://s/here"), Linker("/w/", 60), limits)
+  var rewriter = Rewriter(kind, address_of("http://s/here"), Linker("/w/", 60), limits)
   for chunk in input.chunks(chunk_size) { document.append(rewriter.feed(edit catalog, chunk)) }
   document.append(rewriter.finish(edit catalog))
   Outcome { document, missing: rewriter.linker.missing.keys() }
@@ -15,7 +21,7 @@ fn rewrite(input: [u8], chunk_size: Int = 1 << 20, limits: Limits = Limits {}) -
 const sheet = `@import "saved#a"; /* url(x) */ b { c: image-set("lost" 1x, url( 'l\6f st' )) }`
 
 test "a style sheet is rewritten, whatever the size of its chunks" {
-  outcome = rewrite(sheet, each(1..=sheet.size))
+  outcome = rewrite(:style, sheet, each(1..=sheet.size))
   lost = "/w/19700101000100/http://s/lost"
   expect outcome.document.utf8_lossy()
     == `@import "/w/19700101000001/http://s/saved#a"; /* url(x) */ b { c: image-set("`
@@ -26,25 +32,38 @@ test "a style sheet is rewritten, whatever the size of its chunks" {
   expect outcome.missing == ["http://s/lost"]
 }
 
+const sample_page = `<!DOCTYPE html><base href=/><style>@import 'saved'</style><!-- <img src=x> -->`
+  + `<a href='saved#a&amp;b'><a href="?a&b"><a href="HTTP://t"><img src="HTTP://t/a&amp;b"> <`
+
+test "a page is rewritten, whatever the size of its chunks" {
+  outcome = rewrite(:page, sample_page, each(1..=sample_page.size))
+  expect outcome.document.utf8_lossy()
+    == `<!DOCTYPE html><base href=/w/19700101000100/http://s/>`
+      + `<style>@import '/w/19700101000001/http://s/saved'</style><!-- <img src=x> -->`
+      + `<a href='/w/19700101000001/http://s/saved#a&amp;b'><a href="http://s/?a&amp;b">`
+      + `<a href="HTTP://t"><img src="/w/19700101000100/http://t/a&amp;b"> <`
+  expect outcome.missing == ["http://s/?a&b", "http://t/", "http://t/a&b"]
+}
+
 test "bytes that aren't UTF-8 pass through" {
   around: List<u8> = ['/', '*', 0xE9, 0, 0xFF, '*', '/', '\r']
-  expect rewrite(concat([around, "url(saved)", around])).document
+  expect rewrite(:style, concat([around, "url(saved)", around])).document
     == concat([around, "url(/w/19700101000001/http://s/saved)", around])
 }
 
 test "UTF-16 is refused" {
   document: [u8] =
     each([0xFF, 0xFE, 'a', 0], [0xFE, 0xFF, 0, 'a'], ['a', 0, 'b', 0], [0, 'a', 0, 'b'])
-  expect rewrite(document, each(1, 4)) fails Refusal.utf_16
+  expect rewrite(each(Kind.all), document, each(1, 4)) fails Refusal.utf_16
 }
 
 test "the limits are on one token and on distinct addresses" {
   limits = Limits { token_size: 1000, missing_count: 2 }
   size = each(1, 7, 500)
-  expect rewrite("/*{"a".repeat(996)}*/".repeat(3), size, limits).document.size == 3000
-  expect rewrite("/*{"a".repeat(999)}", size, limits) fails Refusal.token_too_large
-  expect rewrite("url(a) url(b) url(a)", size, limits).missing.size == 2
-  expect rewrite("url(a) url(b) url(c)", size, limits) fails Refusal.too_many_missing
+  expect rewrite(:style, "/*{"a".repeat(996)}*/".repeat(3), size, limits).document.size == 3000
+  expect rewrite(:style, "/*{"a".repeat(999)}", size, limits) fails Refusal.token_too_large
+  expect rewrite(:style, "url(a) url(b) url(a)", size, limits).missing.size == 2
+  expect rewrite(:style, "url(a) url(b) url(c)", size, limits) fails Refusal.too_many_missing
 }
 
 const css_pieces: [Str] = [
@@ -58,5 +77,73 @@ fn soup(pieces: [Str], choices: [u8]) -> List<u8> {
 
 test "chunks make no difference to any style sheet" (choices: List<u8>) {
   document = soup(css_pieces, choices)
-  expect rewrite(document, each(1, 3)) == rewrite(document)
+  expect rewrite(:style, document, each(1, 3)) == rewrite(:style, document)
+}
+
+const page_pieces: [Str] = [
+  "<img src=http://live/a>",
+  "<img src=",
+  "<a href=",
+  "<link rel=stylesheet href=",
+  "<base href=",
+  "<p style=",
+  "url(",
+  "saved",
+  "//live/",
+  "#",
+  "&amp;",
+  "&#35;",
+  "\"",
+  "'",
+  " ",
+  ">",
+  ">",
+  "<",
+  "/",
+  "<!--",
+  "-->",
+  "<script>",
+  "</script>",
+  "<style>",
+  "</style",
+  "<title>",
+  "</title>",
+]
+
+test "chunks make no difference to any page" (choices: List<u8>) {
+  document = soup(page_pieces, choices)
+  expect rewrite(:page, document, each(1, 3)) == rewrite(:page, document)
+}
+
+// The library's tokenizer stands in for a browser here.
+test "a page keeps its tags, text and fragments, and loads nothing live" (choices: List<u8>) {
+  document = soup(page_pieces, choices)
+  before = html.tokens(document.utf8_lossy())
+  after = html.tokens(rewrite(:page, document).document.utf8_lossy())
+  expect after.size == before.size
+  for at, token in before {
+    match (token, after[at]) {
+      (:start(old_tag), :start(tag)) => expect_same_but_archived(old_tag, tag)
+      (:text(old_text), :text(text)) => expect text == old_text or old_text.contains("url(")
+      else => expect after[at] == token
+    }
+  }
+}
+
+fn expect_same_but_archived(old_tag: html.Tag, tag: html.Tag) {
+  expect tag.name == old_tag.name and tag.attributes.size == old_tag.attributes.size
+  for at, (old_name, old_value) in old_tag.attributes {
+    (name, value) = tag.attributes[at]
+    expect name == old_name
+    if name == "style" { continue }
+
+    expect value.cut('#').1 == old_value.cut('#').1
+    if name != "href" and name != "src" { expect value == old_value }
+
+    is_loaded = name == "src"
+      or (name == "href"
+        and (tag.name == "base" or tag.get("rel") == "stylesheet" and tag.name == "link"))
+    address = value.cut('#').0.trim()
+    if is_loaded { expect address.is_empty() or address.starts_with("/w/") }
+  }
 }

@@ -6,7 +6,7 @@ import server/listener
 import ./address { Address }
 import ./catalog { Catalog }
 import ./linker { Archive, Linker }
-import ./rewriter { Refusal, Rewriter }
+import ./rewriter { Kind, Refusal, Rewriter }
 import ./timestamp { Timestamp }
 
 const max_line_size = address.max_size + 100
@@ -34,12 +34,13 @@ table Mistake       | message: Str {
 
 // An address, and when it was captured.
 type Capture { address: Address, time: Timestamp }
-type Command = capture(Capture) | style(Capture)
+type Command = capture(Capture) | rewrite(Kind, Capture)
 
 fn parse_command(line: [u8]) -> Command {
   match line.words_n(3) {
     ["capture", date, written] => :capture(parse_capture(date, written))
-    ["style", date, written] => :style(parse_capture(date, written))
+    ["page", date, written] => :rewrite(:page, parse_capture(date, written))
+    ["style", date, written] => :rewrite(:style, parse_capture(date, written))
     else => fail Mistake.unknown_command
   }
 }
@@ -73,12 +74,17 @@ fn Session.run_command(edit self, edit connection: listener.Connection, line: [u
 
       @catalog.add(capture.address.text, capture.time)
     }
-    :style(capture) => @rewrite_document(edit connection, capture)
+    :rewrite(kind, capture) => @rewrite_document(edit connection, kind, capture)
   }
 }
 
-fn Session.rewrite_document(edit self, edit connection: listener.Connection, capture: Capture) {
-  var rewriter = Rewriter(capture.address, Linker(@archive, capture.time)), body = Body {}
+fn Session.rewrite_document(
+  edit self,
+  edit connection: listener.Connection,
+  kind: Kind,
+  capture: Capture,
+) {
+  var rewriter = Rewriter(kind, capture.address, Linker(@archive, capture.time)), body = Body {}
   {
     while body.next(edit connection) is some(piece) {
       send_chunk(edit connection, rewriter.feed(edit @catalog, piece))

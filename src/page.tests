@@ -1,0 +1,65 @@
+import ./helpers { address_of, marked }
+
+fn found_in(source: [u8]) -> Text {
+  var scanner = Scanner(address_of("http://s/d/")), found = List<Reference>()
+  expect scanner.scan(source, true, edit found) == source.size
+  marked(source, found)
+}
+
+test "links and embeds are found, however they're quoted" {
+  (source, expected) = each(
+    (`<A HREF = ' a#b '>a</A>`, `<A HREF = ' «http://s/d/a»#b '>a</A>`),
+    (`<img/src=/a alt=">"longdesc=/b>`, `<img/src=[http://s/a] alt=">"longdesc=«http://s/b»>`),
+    (
+      `<td background="/a"><form action=/b>`,
+      `<td background="[http://s/a]"><form action=«http://s/b»>`,
+    ),
+    (`<object data=/a><img data-src=/b>`, `<object data=[http://s/a]><img data-src=[http://s/b]>`),
+    (
+      `<script src=/a></script><frame src=/b>`,
+      `<script src=[http://s/a]></script><frame src=[http://s/b]>`,
+    ),
+    (`1 < 2 </><noscript><img src=/a>`, `1 < 2 </><noscript><img src=[http://s/a]>`),
+    (
+      `<!--><img src=/a><!-- --!><img src=/b>`,
+      `<!--><img src=[http://s/a]><!-- --!><img src=[http://s/b]>`,
+    ),
+  )
+  expect found_in(source) == expected
+}
+
+test "a link element is an embed unless it only leads to another page" {
+  expect found_in(`<link href=/a rel=Canonical>`) == `<link href=«http://s/a» rel=Canonical>`
+  rel = each("stylesheet", "alternate STYLESHEET", "&#115;tylesheet", "shortcut icon", "new")
+  expect found_in("<link href=/a rel='{rel}'>") == "<link href=[http://s/a] rel='{rel}'>"
+}
+
+test "character references are decoded, and those outside the address are kept" {
+  (source, expected) = each(
+    (`<a href="/?a&amp;b&#38;c&copy=d">`, `<a href="«http://s/?a&b&c&copy=d»">`),
+    (`<a href="&#104;ttp://t/&eacute;&num;&eacute;">`, `<a href="«http://t/%C3%A9»&num;&eacute;">`),
+    (`<p style="a:url(&quot;/\62&quot;)">`, `<p style="a:url(&quot;[http://s/b]&quot;)">`),
+    (`<style>a{b:url(/&amp;)}</style>`, `<style>a{b:url([http://s/&amp;])}</style>`),
+  )
+  expect found_in(source) == expected
+}
+
+test "the first base element changes what relative references mean" {
+  expect found_in(`<base target=x><base href=//t/u/><base href=/v/><a href=a>`)
+    == `<base target=x><base href=[http://t/u/]><base href=[http://t/v/]><a href=«http://t/u/a»>`
+  expect found_in("<base href={each("file:///C:/site/", "http://")}><a href=a>")
+    == `<base href=[http://s/d/]><a href=«http://s/d/a»>`
+}
+
+test "what only looks like a reference isn't one" {
+  source = each(
+    `src="a" url(a) <p title="<img src=a>" href=a data=a></a href=a>`,
+    `<!-- <img src=a> --><?php <img src=a> ?>`,
+    `<script>"<img src=a>"<!--<script></script><img src=a></script>`,
+    `<TITLE><img src=a></title><textarea></textareas><img src=a>`,
+    `<plaintext></plaintext><img src=a>`,
+    `<a href><a href=""><a href=#top><a href=mailto:a@b><a href="javascript:go('a')">`,
+    `<img src="" src=a><img src=a`,
+  )
+  expect found_in(source) == source
+}
