@@ -1,7 +1,7 @@
 # Notes
 
 ## Open questions
-- **Where does an uncaptured link go?** The spec only keeps images and style sheets off the live site. So an ordinary link still leads there, and is made absolute if it was relative. Anything that a browser loads by itself (scripts, frames, fonts, media) is treated as an image is.
+- **Where does an uncaptured link go?** The spec only keeps images and style sheets off the live site. So an ordinary link still leads there, and is made absolute if it was relative. Anything that a browser loads by itself (scripts, frames, fonts, media, a refresh) is treated as an image is.
 - **Are `http://` and `https://`, or `www.` and no `www.`, the same address?** They can serve different things, so here they aren't. The spelling that wasn't captured is listed as missing.
 - **Is the list of captures shared?** The spec has "a caller" send it, so it belongs to one connection, and no caller can redirect another's links.
 

@@ -3,10 +3,11 @@ import ./address { Address }
 import ./css
 import ./reference { Reference, Role }
 
-// `element` is the element's name in lower case, and `rel` is its attribute of that name, or "".
-pub data Owner { element: Text, rel: Text }
+// An element's name, and the attributes that change what its others mean. Each is in lower case,
+// and is "" if it's absent.
+pub data Owner { element: Text, rel: Text, http_equiv: Text, name: Text }
 
-pub type Syntax = single(Role) | style
+pub type Syntax = single(Role) | style | srcset | refresh
 
 // Returns none for an attribute that holds no reference.
 pub fn syntax_of(owner: Owner, attribute: Str) -> Syntax? {
@@ -17,9 +18,13 @@ pub fn syntax_of(owner: Owner, attribute: Str) -> Syntax? {
     ("form", "action") | ("button" | "input", "formaction") => :single(:link)
     ("blockquote" | "q" | "ins" | "del", "cite") | (_, "longdesc") => :single(:link)
     (_, "src" | "background" | "poster" | "lowsrc" | "dynsrc") => :single(:embed)
-    ("object", "data") => :single(:embed)
-    // Scripts that load pictures lazily copy this to `src`.
+    ("object", "data") | ("applet", "codebase") => :single(:embed)
+    ("param", "value") if owner.name is "movie" | "src" | "url" | "filename" => :single(:embed)
+    ("img" | "source", "srcset") | ("link", "imagesrcset") => :srcset
+    ("meta", "content") if owner.http_equiv == "refresh" => :refresh
+    // Scripts that load pictures lazily copy these to `src` and `srcset`.
     ("img" | "source" | "iframe", "data-src") => :single(:embed)
+    ("img" | "source", "data-srcset") => :srcset
     (_, "style") => :style
     else => none
   }
@@ -32,17 +37,71 @@ const relations_to_follow: [Str] = [
 ]
 
 fn role_of_link_element(rel: Str) -> Role {
-  if rel.lower_ascii().words().all(word => relations_to_follow.has(word)) { :link } else { :embed }
+  if rel.words().all(word => relations_to_follow.has(word)) { :link } else { :embed }
 }
 
 // Returns the references in an attribute's decoded value.
 pub fn references(value: [u8], syntax: Syntax, base: Address) -> List<Reference> {
-  match syntax {
-    :single(role) => if reference.read_at(value, 0, value.size, role, base) is some(found) {
-      [found]
-    } else {
-      []
+  (spans, role): (List<(Size, Size)>, Role) = match syntax {
+    :style => return css.references(value, base)
+    :single(its_role) => ([(0, value.size)], its_role)
+    :srcset => (srcset_addresses(value), :embed)
+    // The reader doesn't choose to follow a refresh, so it mustn't lead out of the archive.
+    :refresh => ([refresh_address(value) else return []], :embed)
+  }
+
+  spans.filter_map(((start, end)) => reference.read_at(value, start, end, role, base))
+}
+
+const spaces = ascii_set(" \t\n\r\u{c}")
+const separators = ascii_set(" \t\n\r\u{c},")
+
+// Finds the addresses in a value such as "a.png 1x, b.png 2x". An address may contain commas.
+fn srcset_addresses(value: [u8]) -> List<(Size, Size)> {
+  var spans = List<(Size, Size)>(), at = value.skip(0, separators)
+  while at < value.size {
+    word = value[at..].cut_in(spaces).0
+    spans.push((at, at + word.trim_end_chars(",").size))
+    at += word.size
+    if not word.ends_with(",") { at = descriptors_end(value, at) }
+    at = value.skip(at, separators)
+  }
+
+  spans
+}
+
+fn descriptors_end(value: [u8], start: Size) -> Size {
+  var is_in_parentheses = false
+  for at in start..value.size {
+    match value[at] {
+      ',' if not is_in_parentheses => return at
+      '(' => is_in_parentheses = true
+      ')' => is_in_parentheses = false
+      else => {}
     }
-    :style => css.references(value, base)
+  }
+
+  value.size
+}
+
+// Finds the address in a value such as "5; URL='next.html'".
+fn refresh_address(value: [u8]) -> (Size, Size)? {
+  delay_start = value.skip(0, spaces)
+  delay_end = value.skip(delay_start, ascii_set("0123456789."))
+  if delay_end == delay_start { return none }
+
+  var at = value.skip(delay_end, spaces)
+  if value.get(at) is some(';' | ',') { at = value.skip(at + 1, spaces) }
+  if at == delay_end { return none }
+
+  if value[at..].starts_with_no_case_ascii("url") {
+    equals = value.skip(at + 3, spaces)
+    if value.get(equals) == '=' { at = value.skip(equals + 1, spaces) }
+  }
+
+  if value.get(at) is some(quote) and quote is '"' | '\'' {
+    (at + 1, at + 1 + value[at + 1..].find_or_end(quote))
+  } else {
+    (at, value.size)
   }
 }

@@ -97,7 +97,13 @@ fn Scanner.scan_attributes(
   spans: [scan.Attribute],
   edit found: List<Reference>,
 ) {
-  owner = Owner { element, rel: value_named(source, spans, "rel") }
+  owner = Owner {
+    element,
+    rel: keyword_in(source, spans, "rel"),
+    http_equiv: keyword_in(source, spans, "http-equiv"),
+    name: keyword_in(source, spans, "name"),
+  }
+
   for span in spans {
     syntax = attributes.syntax_of(owner, name_of(source, span)) else continue
     value = unescape(source, span.value_start, span.value_end)
@@ -117,12 +123,12 @@ fn name_of(source: [u8], span: scan.Attribute) -> Text {
   lower_name(source[span.name_start..span.name_end])
 }
 
-// Returns "" if the tag has no such attribute.
-fn value_named(source: [u8], spans: [scan.Attribute], name: Str) -> Text {
+// Returns an attribute's value in lower case, or "" if the tag doesn't have it.
+fn keyword_in(source: [u8], spans: [scan.Attribute], name: Str) -> Text {
   span = spans.first_where(
     each => source[each.name_start..each.name_end].equals_no_case_ascii(name)
   ) else return ""
-  unescape(source, span.value_start, span.value_end).bytes.utf8_lossy()
+  lower_name(unescape(source, span.value_start, span.value_end).bytes.trim())
 }
 
 // Decodes character references, such as &amp;.

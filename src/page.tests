@@ -44,6 +44,35 @@ test "character references are decoded, and those outside the address are kept" 
   expect found_in(source) == expected
 }
 
+test "every candidate in a srcset is found" {
+  (value, expected) = each(
+    (`/a 1x,/b#c 2x`, `[http://s/a] 1x,[http://s/b]#c 2x`),
+    (` ,/a,b,, /c`, ` ,[http://s/a,b],, [http://s/c]`),
+    (
+      `data:image/gif;base64,AA 1w, /a (b, c), /d`,
+      `data:image/gif;base64,AA 1w, [http://s/a] (b, c), [http://s/d]`,
+    ),
+  )
+  expect found_in("<img srcset='{value}'>") == "<img srcset='{expected}'>"
+}
+
+test "a refresh is found in each of its forms" {
+  (value, expected) = each(
+    (`0;URL=/a#b`, `0;URL=[http://s/a]#b`),
+    (` 1.5 , url = '/a' b`, ` 1.5 , url = '[http://s/a]' b`),
+    (`0 urls`, `0 [http://s/d/urls]`),
+    (`30`, `30`),
+    (`30;`, `30;`),
+    (`5s`, `5s`),
+    (`url=/a`, `url=/a`),
+  )
+  expect found_in("<meta content=\"{value}\" http-equiv=Refresh>")
+    == "<meta content=\"{expected}\" http-equiv=Refresh>"
+}
+
+expect found_in(`<param name=Movie value=/a><param name=quality value=high><meta content="0;a">`)
+  == `<param name=Movie value=[http://s/a]><param name=quality value=high><meta content="0;a">`
+
 test "the first base element changes what relative references mean" {
   expect found_in(`<base target=x><base href=//t/u/><base href=/v/><a href=a>`)
     == `<base target=x><base href=[http://t/u/]><base href=[http://t/v/]><a href=«http://t/u/a»>`
