@@ -4,15 +4,17 @@ import ./css
 import ./reference { Reference, Role }
 
 // An element's name, and the attributes that change what its others mean. Each is in lower case,
-// and is "" if it's absent.
-pub data Owner { element: Text, rel: Text, http_equiv: Text, name: Text }
+// and is "" if it's absent. A foreign element is one of SVG or MathML.
+pub data Owner { element: Text, rel: Text, http_equiv: Text, name: Text, is_foreign: Bool }
 
 pub type Syntax = single(Role) | style | srcset | refresh
 
 // Returns none for an attribute that holds no reference.
 pub fn syntax_of(owner: Owner, attribute: Str) -> Syntax? {
   match (owner.element[..], attribute) {
-    ("a" | "area", "href") => :single(:link)
+    ("a" | "area", "href") | ("a", "xlink:href") => :single(:link)
+    (_, "href" | "xlink:href") if owner.is_foreign => :single(:embed)
+    (_, name) if owner.is_foreign and svg_properties.has(name) => :style
     ("link", "href") => :single(role_of_link_element(owner.rel))
     ("base", "href") => :single(:base)
     ("form", "action") | ("button" | "input", "formaction") => :single(:link)
@@ -29,6 +31,12 @@ pub fn syntax_of(owner: Owner, attribute: Str) -> Syntax? {
     else => none
   }
 }
+
+// The CSS properties that can hold a url(), and that SVG also has as attributes.
+const svg_properties: [Str] = [
+  "fill", "stroke", "filter", "mask", "clip-path", "cursor", "marker-start", "marker-mid",
+  "marker-end",
+]
 
 // The relations that a browser never fetches. One that isn't known here might be fetched.
 const relations_to_follow: [Str] = [

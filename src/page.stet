@@ -6,6 +6,7 @@ import ./address { Address }
 import ./attributes { Owner }
 import ./css
 import ./decoded { Decoded, Escape }
+import ./foreign { Nesting }
 import ./reference { Reference }
 
 // What has to be remembered from one piece of a page to the next.
@@ -13,11 +14,15 @@ pub type Scanner {
   base: Address,
   has_base_element: Bool = false,
   raw_element: Text? = none,  // the element whose contents come next, if those aren't markup
+  nesting: Nesting = Nesting.new(),
+  is_in_svg_style: Bool = false,  // Its contents are markup, and the text among them is CSS.
 }
 
 const raw_elements: [Str] = [
   "script", "style", "title", "textarea", "xmp", "iframe", "noembed", "noframes", "plaintext",
 ]
+
+const cdata_start = "<![CDATA["
 
 pub fn Scanner.new(take address: Address) -> Scanner { Scanner { base: address } }
 
@@ -47,20 +52,31 @@ fn Scanner.scan_markup(
   is_last: Bool,
   edit found: List<Reference>,
 ) -> Size? {
-  if source[at] != '<' { return at + source[at..].find_or_end('<') }
-  if source.size - at < 3 { return none }
+  if source[at] == '<' and source.size - at < 3 and not is_last { return none }
+  if @nesting.allows_cdata() and source[at..].starts_with(cdata_start) {
+    return @scan_cdata(source, at, is_last, edit found)
+  }
 
   var spans = List<scan.Attribute>()
   match scan.markup_at(source, at) {
-    :text => at + 1
+    :text if @is_in_svg_style => @scan_svg_style(source, at, is_last, edit found)
+    :text => at + 1 + source[at + 1..].find_or_end('<')
     :empty_end_tag => at + 3
     :comment => if_finished(scan.comment(source, at).end, source, is_last)
-    :end_tag => scan.tag(source, at + 2, edit spans)?.end
+    :end_tag => {
+      tag = try scan.tag(source, at + 2, edit spans)
+      @nesting.close(lower_name(source[at + 2..tag.name_end]))
+      @is_in_svg_style = false
+      tag.end
+    }
     :start_tag => {
       tag = try scan.tag(source, at + 1, edit spans)
       name = lower_name(source[at + 1..tag.name_end])
-      @scan_attributes(source, name, spans, edit found)
-      if raw_elements.has(name) { @raw_element = name }
+      is_foreign =
+        @nesting.open(name, tag.is_self_closing, () => spans.map(span => name_of(source, span)))
+      @scan_attributes(source, name, is_foreign, spans, edit found)
+      @is_in_svg_style = is_foreign and name == "style" and not tag.is_self_closing
+      if not is_foreign and raw_elements.has(name) { @raw_element = name }
       tag.end
     }
   }
@@ -77,12 +93,40 @@ fn Scanner.scan_raw_text(
   if name == "plaintext" { return source.size }  // It has no end tag.
 
   end = try if_finished(scan.raw_text_end(source, at, name), source, is_last)
-  if name == "style" {
-    for each in take css.references(source[at..end], @base) { found.push(each.moved_by(at)) }
-  }
-
+  if name == "style" { @scan_css(source, at, end, edit found) }
   @raw_element = none
   end
+}
+
+fn Scanner.scan_cdata(
+  self,
+  source: [u8],
+  at: Size,
+  is_last: Bool,
+  edit found: List<Reference>,
+) -> Size? {
+  start = at + cdata_start.size
+  (text, rest) = source[start..].cut_bytes("]]>")
+  if rest is none and not is_last { return none }
+  if @is_in_svg_style { @scan_css(source, start, start + text.size, edit found) }
+  source.size - (rest?.size else 0)
+}
+
+fn Scanner.scan_svg_style(
+  self,
+  source: [u8],
+  at: Size,
+  is_last: Bool,
+  edit found: List<Reference>,
+) -> Size? {
+  end = try if_finished(scan.text_end(source, at), source, is_last)
+  text = unescape(source, at, end)
+  for each in take css.references(text.bytes, @base) { found.push(each.in_html_source_of(text)) }
+  end
+}
+
+fn Scanner.scan_css(self, source: [u8], start: Size, end: Size, edit found: List<Reference>) {
+  for each in take css.references(source[start..end], @base) { found.push(each.moved_by(start)) }
 }
 
 // A token that reaches the end of what has arrived may go on.
@@ -94,11 +138,13 @@ fn Scanner.scan_attributes(
   edit self,
   source: [u8],
   element: Str,
+  is_foreign: Bool,
   spans: [scan.Attribute],
   edit found: List<Reference>,
 ) {
   owner = Owner {
     element,
+    is_foreign,
     rel: keyword_in(source, spans, "rel"),
     http_equiv: keyword_in(source, spans, "http-equiv"),
     name: keyword_in(source, spans, "name"),

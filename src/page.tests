@@ -73,6 +73,47 @@ test "a refresh is found in each of its forms" {
 expect found_in(`<param name=Movie value=/a><param name=quality value=high><meta content="0;a">`)
   == `<param name=Movie value=[http://s/a]><param name=quality value=high><meta content="0;a">`
 
+test "SVG has references of its own, and no raw text" {
+  (source, expected) = each(
+    (
+      `<svg><a xlink:href=/a><use href=/b#c fill=url(/d)>`,
+      `<svg><a xlink:href=«http://s/a»><use href=[http://s/b]#c fill=url([http://s/d])>`,
+    ),
+    (`<svg><script/><title/><image href=/a>`, `<svg><script/><title/><image href=[http://s/a]>`),
+    (
+      `<svg><style>url(&quot;/a&quot;)<![CDATA[>url(/b)]]></style>url(/c)`,
+      `<svg><style>url(&quot;[http://s/a]&quot;)<![CDATA[>url([http://s/b])]]></style>url(/c)`,
+    ),
+    (`<svg><style><img src=/a>url(/b)`, `<svg><style><img src=[http://s/a]>url(/b)`),
+    (`<![CDATA[><img src=/a>]]>`, `<![CDATA[><img src=[http://s/a]>]]>`),
+  )
+  expect found_in(source) == expected
+}
+
+test "CDATA is text in an SVG title, but not in the HTML there" {
+  cdata = `<![CDATA[><img src=/a>]]>`
+  expect found_in("<svg><title><b></b>{cdata}") == "<svg><title><b></b>{cdata}"
+  expect found_in("<svg><title><b>{cdata}") == `<svg><title><b><![CDATA[><img src=[http://s/a]>]]>`
+
+  // The last title is HTML's, so it holds the rest as text.
+  source = `<svg><title><a><![CDATA[><title>]]><img src=/a>`
+  expect found_in(source) == source
+}
+
+test "HTML's rules apply again after SVG, and in its foreignObject" {
+  before = each(
+    `<svg/>`,
+    `<svg><svg></svg></svg>`,
+    `<math><p>`,
+    `<svg></p>`,
+    `<svg><font size=1>`,
+    `<svg><foreignObject>`,
+    `<svg><title><title></title>`,
+  )
+  source = before + `<use href=a><script/><img src=a></script>`
+  expect found_in(source) == source
+}
+
 test "the first base element changes what relative references mean" {
   expect found_in(`<base target=x><base href=//t/u/><base href=/v/><a href=a>`)
     == `<base target=x><base href=[http://t/u/]><base href=[http://t/v/]><a href=«http://t/u/a»>`

@@ -108,6 +108,10 @@ const page_pieces: [Str] = [
   "</style",
   "<title>",
   "</title>",
+  "<svg>",
+  "</svg>",
+  "<![CDATA[",
+  "]]>",
 ]
 
 test "chunks make no difference to any page" (choices: List<u8>) {
@@ -118,8 +122,10 @@ test "chunks make no difference to any page" (choices: List<u8>) {
 // The library's tokenizer stands in for a browser here.
 test "a page keeps its tags, text and fragments, and loads nothing live" (choices: List<u8>) {
   document = soup(page_pieces, choices)
-  before = html.tokens(document.utf8_lossy())
-  after = html.tokens(rewrite(:page, document).document.utf8_lossy())
+  if has_cdata_after_svg_title(document) { return }
+
+  before = tokens_of(document)
+  after = tokens_of(rewrite(:page, document).document)
   expect after.size == before.size
   for at, token in before {
     match (token, after[at]) {
@@ -128,6 +134,27 @@ test "a page keeps its tags, text and fragments, and loads nothing live" (choice
       else => expect after[at] == token
     }
   }
+}
+
+// The library may split a run of text anywhere, so this joins it again.
+fn tokens_of(document: [u8]) -> List<html.Token> {
+  var tokens = List<html.Token>()
+  for token in html.tokens(document.utf8_lossy()) {
+    if token is :text(more) and tokens.last() is some(:text(text)) {
+      tokens[tokens.size - 1] = :text(text + more)
+    } else {
+      tokens.push(token)
+    }
+  }
+
+  tokens
+}
+
+// The library doesn't track the HTML elements in an SVG title, so unlike the standard it reads
+// CDATA inside those. page.tests has these cases.
+fn has_cdata_after_svg_title(document: [u8]) -> Bool {
+  after_title = document.cut_bytes("<svg>").1?.cut_bytes("<title>").1 else return false
+  after_title.contains("<![CDATA[")
 }
 
 fn expect_same_but_archived(old_tag: html.Tag, tag: html.Tag) {
