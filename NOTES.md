@@ -22,3 +22,4 @@
 - A `<link>` counts as something that's loaded, unless its `rel` only names another page, as `canonical` and `next` do.
 - A `<base>` is always pointed into the archive, and isn't listed as missing. It only applies to the references after it, and one that isn't a web address is replaced by the page's own.
 - An `integrity` attribute is left alone like any other byte, so a browser rejects a rewritten style sheet that has one.
+- A page or style sheet inside a `data:` URL is rewritten too, against the outer document's address. If it changes, the whole URL is written again in base64.

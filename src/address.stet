@@ -60,7 +60,7 @@ pub fn resolve(base: read Address?, written: [u8]) -> Resolution {
 }
 
 // Drops the fragment, and the white space that a browser ignores.
-fn clean(written: [u8]) -> List<u8> {
+pub fn clean(written: [u8]) -> List<u8> {
   trimmed = written.trim_chars(padding)
   trimmed[..trimmed.find_or_end('#')].filter(c => not line_breaks_and_tab.has(c))
 }

@@ -1,13 +1,14 @@
 // Which of HTML's attributes hold references, and how each is written.
 import ./address { Address }
 import ./css
+import ./page
 import ./reference { Reference, Role }
 
 // An element's name, and the attributes that change what its others mean. Each is in lower case,
 // and is "" if it's absent. A foreign element is one of SVG or MathML.
 pub data Owner { element: Text, rel: Text, http_equiv: Text, name: Text, is_foreign: Bool }
 
-pub type Syntax = single(Role) | style | srcset | refresh
+pub type Syntax = single(Role) | style | srcset | refresh | page
 
 // Returns none for an attribute that holds no reference.
 pub fn syntax_of(owner: Owner, attribute: Str) -> Syntax? {
@@ -27,6 +28,7 @@ pub fn syntax_of(owner: Owner, attribute: Str) -> Syntax? {
     // Scripts that load pictures lazily copy these to `src` and `srcset`.
     ("img" | "source" | "iframe", "data-src") => :single(:embed)
     ("img" | "source", "data-srcset") => :srcset
+    ("iframe", "srcdoc") => :page
     (_, "style") => :style
     else => none
   }
@@ -48,10 +50,12 @@ fn role_of_link_element(rel: Str) -> Role {
   if rel.words().all(word => relations_to_follow.has(word)) { :link } else { :embed }
 }
 
-// Returns the references in an attribute's decoded value.
-pub fn references(value: [u8], syntax: Syntax, base: Address) -> List<Reference> {
+// Returns the references in an attribute's decoded value. `depth` counts the pages around the
+// one that has the attribute.
+pub fn references(value: [u8], syntax: Syntax, base: Address, depth: Size) -> List<Reference> {
   (spans, role): (List<(Size, Size)>, Role) = match syntax {
     :style => return css.references(value, base)
+    :page => return page.references(value, base, depth + 1)
     :single(its_role) => ([(0, value.size)], its_role)
     :srcset => (srcset_addresses(value), :embed)
     // The reader doesn't choose to follow a refresh, so it mustn't lead out of the archive.

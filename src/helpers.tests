@@ -8,9 +8,10 @@ pub fn address_of(text: Str) -> Address { address.parse(text) else panic("not an
 pub fn marked(source: [u8], references: [Reference]) -> Text {
   var text = "", at = 0
   for each in references {
-    target = match each.target {
-      :absolute(found) | :relative(found) => found.text
-      :invalid => "invalid"
+    target = match each.subject {
+      :place(:absolute(found) | :relative(found)) => found.text
+      :place(:invalid) => "invalid"
+      :document(inner) => inner.kind.name
     }
 
     text += source[at..each.start].utf8_lossy()

@@ -6,12 +6,14 @@ import ./address { Address }
 import ./attributes { Owner }
 import ./css
 import ./decoded { Decoded, Escape }
+import ./document { Refusal }
 import ./foreign { Nesting }
 import ./reference { Reference }
 
 // What has to be remembered from one piece of a page to the next.
 pub type Scanner {
   base: Address,
+  depth: Size = 0,  // how many pages this one is written inside
   has_base_element: Bool = false,
   raw_element: Text? = none,  // the element whose contents come next, if those aren't markup
   nesting: Nesting = Nesting.new(),
@@ -25,6 +27,14 @@ const raw_elements: [Str] = [
 const cdata_start = "<![CDATA["
 
 pub fn Scanner.new(take address: Address) -> Scanner { Scanner { base: address } }
+
+// Returns the references in a whole page.
+pub fn references(source: [u8], base: Address, depth: Size = 0) -> List<Reference> {
+  if depth > document.max_nesting { fail Refusal.nested_too_deeply }
+  var scanner = Scanner { base, depth }, found = List<Reference>()
+  _ = scanner.scan(source, true, edit found)
+  found
+}
 
 // Adds the references in `source` to `found`, and returns how many bytes it has finished with.
 // Unless `is_last`, the last token may be unfinished, so the next call has to begin with it.
@@ -153,13 +163,15 @@ fn Scanner.scan_attributes(
   for span in spans {
     syntax = attributes.syntax_of(owner, name_of(source, span)) else continue
     value = unescape(source, span.value_start, span.value_end)
-    references = attributes.references(value.bytes, syntax, @base)
+    in_value = attributes.references(value.bytes, syntax, @base, @depth)
     if syntax is :single(:base) and not @has_base_element {
       @has_base_element = true
-      if references.first()?.target is some(:absolute(base) | :relative(base)) { @base = base }
+      if in_value.first()?.subject is some(:place(:absolute(base) | :relative(base))) {
+        @base = base
+      }
     }
 
-    for each in take references { found.push(each.in_html_source_of(value)) }
+    for each in take in_value { found.push(each.in_html_source_of(value)) }
   }
 }
 

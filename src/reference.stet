@@ -1,5 +1,6 @@
 // A place in a document that names something on the web.
 import ./address { Address }
+import ./data_url { DataUrl }
 import ./decoded { Decoded }
 
 // A reader chooses to follow a `link`. A browser loads an `embed`, such as an image, by itself. A
@@ -8,27 +9,32 @@ pub type Role = link | embed | base
 
 pub type Target = absolute(Address) | relative(Address) | invalid
 
+// What a reference holds: the address of something, or a whole document.
+pub type Subject = place(Target) | document(DataUrl)
+
 // `start..end` is the address as it's written. It leaves out the fragment, which is how a
 // rewritten reference keeps it. `html_depth` is how many times a browser decodes the character
 // references there.
-pub data Reference { start: Size, end: Size, role: Role, target: Target, html_depth: Size = 0 }
+pub data Reference { start: Size, end: Size, role: Role, subject: Subject, html_depth: Size = 0 }
 
-// Reads the reference in `value[start..end]`. Returns none if it isn't to the web, or is only to a
-// part of its own document.
+// Reads the reference in `value[start..end]`. Returns none if it can't lead to the web, or is only
+// to a part of its own document.
 pub fn read_at(value: [u8], start: Size, end: Size, role: Role, base: Address) -> Reference? {
   (from, to) = without_fragment(value[start..end])
   if from == to { return none }
 
   written = value[start + from..start + to]
-  target: Target = match address.resolve(base, value[start..end]) {
-    :web(found) => if address.is_absolute(written) { :absolute(found) } else { :relative(found) }
+  subject: Subject = match address.resolve(base, value[start..end]) {
+    :web(found) =>
+      :place(if address.is_absolute(written) { :absolute(found) } else { :relative(found) })
     // Old pages often have a base on their author's disk, which would break links to the archive.
-    :invalid | :not_web if role is :base => :relative(base)
-    :invalid => :invalid
+    :invalid | :not_web if role is :base => :place(:relative(base))
+    :invalid => :place(:invalid)
+    :not_web if role is :embed => :document(try data_url.parse(written))
     :not_web => return none
   }
 
-  Reference { start: start + from, end: start + to, role, target }
+  Reference { start: start + from, end: start + to, role, subject }
 }
 
 // Returns the part of a reference that's replaced.

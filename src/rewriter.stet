@@ -2,21 +2,14 @@
 import ./address { Address }
 import ./catalog { Catalog }
 import ./css
+import ./data_url { DataUrl }
+import ./document { Kind, Refusal }
 import ./linker { Linker }
 import ./page
 import ./reference { Reference }
 import ./splice { Edit }
 
-// Why a document can't be rewritten. To pass it on as it is would leave its images live.
-pub table Refusal  | message: Str {
-  utf_16           | "UTF-16 isn't supported"
-  token_too_large  | "a token is too large"
-  too_many_missing | "too many missing addresses"
-}
-
 pub data Limits { token_size: Size = 32 << 20, missing_count: Size = 1_000_000 }
-
-pub type Kind = page | style
 
 type Scanner = page(page.Scanner) | style(css.Scanner)
 
@@ -72,12 +65,7 @@ fn Rewriter.pass_on(edit self, edit catalog: Catalog, is_last: Bool) -> List<u8>
     :style(scanner) => scanner.scan(@held, is_last, @address, edit references)
   }
 
-  var edits = List<Edit>()
-  for each in references {
-    text = @linker.destination(edit catalog, each.role, each.target) else continue
-    edits.push(Edit { start: each.start, end: each.end, text: each.escape(text) })
-  }
-
+  edits = @edits_for(edit catalog, references, 0)
   output = splice.apply(@held[..settled], edits)
   @held.remove_range(0, settled)
   @unfinished_size = @held.size
@@ -86,7 +74,48 @@ fn Rewriter.pass_on(edit self, edit catalog: Catalog, is_last: Bool) -> List<u8>
   output
 }
 
+// `depth` counts the data: URLs that the references are inside.
+fn Rewriter.edits_for(
+  edit self,
+  edit catalog: Catalog,
+  references: [Reference],
+  depth: Size,
+) -> List<Edit> {
+  var edits = List<Edit>()
+  for each in references {
+    replacement = match each.subject {
+      :place(target) => @linker.destination(edit catalog, each.role, target)
+      :document(inner) => @rewrite_data_url(edit catalog, inner, depth + 1)
+    }
+
+    if replacement is some(text) {
+      edits.push(Edit { start: each.start, end: each.end, text: each.escape(text) })
+    }
+  }
+
+  edits
+}
+
+// Returns none if nothing in it changes.
+fn Rewriter.rewrite_data_url(
+  edit self,
+  edit catalog: Catalog,
+  inner: DataUrl,
+  depth: Size,
+) -> Text? {
+  if depth > document.max_nesting { fail Refusal.nested_too_deeply }
+  if is_utf_16(inner.body) { fail Refusal.utf_16 }
+
+  references = match inner.kind {
+    :page => page.references(inner.body, @address)
+    :style => css.references(inner.body, @address)
+  }
+
+  edits = @edits_for(edit catalog, references, depth)
+  if edits.is_empty() { none } else { inner.with_body(splice.apply(inner.body, edits)) }
+}
+
 // Looks for a byte order mark, or for a first character that's ASCII in two bytes.
-fn is_utf_16(document: [u8]) -> Bool {
-  document is [0xFF, 0xFE, ..] | [0xFE, 0xFF, ..] | [0, 1..=0x7F, ..] | [1..=0x7F, 0, ..]
+fn is_utf_16(start: [u8]) -> Bool {
+  start is [0xFF, 0xFE, ..] | [0xFE, 0xFF, ..] | [0, 1..=0x7F, ..] | [1..=0x7F, 0, ..]
 }

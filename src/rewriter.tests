@@ -1,3 +1,4 @@
+import codec
 import html
 import ./helpers { address_of }
 
@@ -43,6 +44,48 @@ test "a page is rewritten, whatever the size of its chunks" {
       + `<a href='/w/19700101000001/http://s/saved#a&amp;b'><a href="http://s/?a&amp;b">`
       + `<a href="HTTP://t"><img src="/w/19700101000100/http://t/a&amp;b"> <`
   expect outcome.missing == ["http://s/?a&b", "http://t/", "http://t/a&b"]
+}
+
+fn rewritten_page(source: Str) -> Text { rewrite(:page, source).document.utf8_lossy() }
+
+test "a page in srcdoc is rewritten in place, and has a base of its own" {
+  expect rewritten_page(
+    `<iframe srcdoc="<base href=/a/>&lt;img src=b&amp;amp;c>"></iframe><a href=d>`
+  )
+    == `<iframe srcdoc="<base href=/w/19700101000100/http://s/a/>`
+      + `&lt;img src=/w/19700101000100/http://s/a/b&amp;amp;c>"></iframe><a href=http://s/d>`
+}
+
+test "a style sheet or a page in a data: URL is rewritten" {
+  encoded = each(",url(http://s/s%61ved)", "; BASE64 ,{codec.base64("url(http://s/saved)")}")
+  expected = codec.base64("url(/w/19700101000001/http://s/saved)")
+  expect rewritten_page("<link rel=stylesheet href='Data:text/css; charset=utf-8{encoded}#a'>")
+    == "<link rel=stylesheet href='data:text/css;charset=utf-8;base64,{expected}#a'>"
+  expect rewrite(:page, `<embed src="data:text/html,<img src=//t>">`).missing == ["http://t/"]
+}
+
+test "a data: URL that loads nothing is left alone" {
+  source = each(
+    `<img src="data:image/svg+xml,<svg xmlns='http://www.w3.org/2000/svg' fill='url(%23a)'/>">`,
+    `<img src="data:text/plain,url(a)"><img src="data:text/css;base64,!"><img src=data:text/css>`,
+  )
+  expect rewritten_page(source) == source
+}
+
+test "documents may be nested eight deep" {
+  is_srcdoc = each(true, false)
+  var source = "<img src=a>"
+  for depth in 1..=9 {
+    source = if is_srcdoc {
+      "<iframe srcdoc='{source.replace("&", "&amp;").replace("'", "&#39;")}'>"
+    } else {
+      "<iframe src=data:text/html;base64,{codec.base64(source)}>"
+    }
+
+    if depth <= 8 { expect rewrite(:page, source).missing == ["http://s/a"] }
+  }
+
+  expect rewrite(:page, source) fails Refusal.nested_too_deeply
 }
 
 test "bytes that aren't UTF-8 pass through" {

@@ -5,8 +5,9 @@ import server/config
 import server/listener
 import ./address { Address }
 import ./catalog { Catalog }
+import ./document { Kind, Refusal }
 import ./linker { Archive, Linker }
-import ./rewriter { Kind, Refusal, Rewriter }
+import ./rewriter { Rewriter }
 import ./timestamp { Timestamp }
 
 const max_line_size = address.max_size + 100

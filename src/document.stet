@@ -1,0 +1,14 @@
+// The kinds of document, and why one may be refused.
+
+pub type Kind = page | style
+
+// To pass such a document on as it is would leave its images live.
+pub table Refusal   | message: Str {
+  utf_16            | "UTF-16 isn't supported"
+  token_too_large   | "a token is too large"
+  too_many_missing  | "too many missing addresses"
+  nested_too_deeply | "documents are nested too deeply"
+}
+
+// How many times a document may be written inside another, in `srcdoc` or in a data: URL.
+pub const max_nesting = 8
