@@ -15,7 +15,7 @@
 
 ## Other rules
 - Only http, https and ftp addresses are rewritten.
-- Addresses are compared, linked to and listed in one spelling: a lower-case scheme and host, no user, password, default port or dot segments, and uniform percent escapes (`%7e` is `~`, and `(` is `%28`). The case of a path and the order of a query matter.
+- Addresses are compared, linked to and listed in one spelling: a lower-case scheme and host (in Punycode if it needs it), no user, password, default port or dot segments, and uniform percent escapes (`%7e` is `~`, and `(` is `%28`). The case of a path and the order of a query matter.
 - An uncaptured image points into the archive at its document's own date, so it works once somebody saves it. One whose address is malformed or over 16 KiB points to `invalid` in the archive, and such a link is left alone. Neither is listed as missing.
 - A document may be in any encoding that extends ASCII, and is never decoded. So other bytes in an address are percent-encoded as they stand, and match a capture that was listed with those bytes.
 - A page is read as HTML, with scripting off. Comments (conditional ones too), scripts, `<noframes>` and a repeated attribute are left alone.

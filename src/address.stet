@@ -1,6 +1,8 @@
 // Addresses on the web. They're read as leniently as a browser reads them, and each has one
 // spelling, so two that name the same thing are equal.
+import unicode
 import url
+import ./punycode
 
 pub const max_size = 16 << 10
 
@@ -119,8 +121,19 @@ fn normal_host(written: [u8]) -> Text? {
   }
 
   decoded = written.percent_decode_lenient().lower_ascii()
-  name = (try decoded.utf8()).trim_suffix(".")
-  if name.split('.').all(label => is_label(label)) { name } else { none }
+  name = try decoded.utf8()
+  folded = if name.is_ascii() {
+    name
+  } else {
+    unicode.lower_simple(unicode.nfkc(name)).replace("。", ".")
+  }
+
+  var labels = List<Text>()
+  for label in folded.trim_suffix(".").split('.') {
+    labels.push(try punycode.label_to_ascii(label))
+  }
+
+  if labels.all(label => is_label(label)) { labels.join(".") } else { none }
 }
 
 fn is_label(label: Str) -> Bool {

@@ -43,6 +43,8 @@ test "spellings of one address are equal" {
   expect resolved("HTTP://ann:p@ss@X.%4Frg.:080/%7eann/caf%c3%a9%28")
     == "http://x.org/~ann/caf%C3%A9%28"
   expect resolved("http://x.org:/~ann/café(") == "http://x.org/~ann/caf%C3%A9%28"
+  expect resolved(each("//MÜNCHEN.de", "//mu%CC%88nchen。de", "//xn--mnchen-3ya.de"))
+    == "http://xn--mnchen-3ya.de/"
   expect resolved("https://[::A]:443") == "https://[::a]/"
 }
 
