@@ -80,6 +80,7 @@ fn leading_slashes(reference: [u8]) -> Int { reference.skip(0, slashes) }
 
 // Resolves a reference that has no scheme.
 fn Address.join(self, reference: [u8]) -> Address? {
+  if reference.size > max_size { return none }
   if reference.is_empty() { return self }
   if leading_slashes(reference) >= 2 { return from_host_on(@scheme, reference) }
 
@@ -97,6 +98,9 @@ fn Address.join(self, reference: [u8]) -> Address? {
 
 // Reads what follows a scheme's colon.
 fn from_host_on(scheme: Scheme, written: [u8]) -> Address? {
+  // Normalizing a host can make it many times longer, so the size is checked first too.
+  if written.size > max_size { return none }
+
   rest = written.trim_start_chars(slashes)
   authority_end = rest.find_in_or_end(ascii_set("/\\?"))
   authority = rest[..authority_end]

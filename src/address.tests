@@ -60,6 +60,7 @@ test "a bad host or port is invalid" {
 
 expect resolved("/" + "a".repeat(max_size - 9)).size == max_size
 expect resolved("/" + "a".repeat(max_size - 8)) == "invalid"
+expect resolved(each("/", "https://x/") + "../".repeat(max_size)) == "invalid"
 expect parse("/relative") is none
 expect is_absolute("HTTP://x.org") and not is_absolute("//x.org") and not is_absolute("http:a")
 

@@ -21,6 +21,7 @@ pub type Linker {
   pub readonly archive: Archive,
   pub readonly time: Timestamp,             // when the document was captured
   pub readonly missing: Set<Text> = Set(),  // in the order that they were first seen
+  pub readonly missing_size: Size = 0,      // the bytes of those addresses
 }
 
 pub fn Linker.new(archive: Archive, time: Timestamp) -> Linker { Linker { archive, time } }
@@ -53,7 +54,7 @@ pub fn Linker.destination(edit self, edit catalog: Catalog, role: Role, target: 
     else return if role is :link { none } else { @archive + "invalid" }
   if catalog.nearest(found.text, @time) is some(time) { return @archived(time, found) }
 
-  if role is not :base { @missing.add(found.text) }
+  if role is not :base and @missing.add(found.text) { @missing_size += found.text.size }
   match role {
     // This is where the archive will have it, once somebody saves it.
     :embed | :base => @archived(@time, found)

@@ -9,7 +9,7 @@ import ./page
 import ./reference { Reference }
 import ./splice { Edit }
 
-pub data Limits { token_size: Size = 32 << 20, missing_count: Size = 1_000_000 }
+pub data Limits { token_size: Size = 32 << 20, missing_size: Size = 64 << 20 }
 
 type Scanner = page(page.Scanner) | style(css.Scanner)
 
@@ -70,7 +70,7 @@ fn Rewriter.pass_on(edit self, edit catalog: Catalog, is_last: Bool) -> List<u8>
   @held.remove_range(0, settled)
   @unfinished_size = @held.size
   if @held.size > @limits.token_size { fail Refusal.token_too_large }
-  if @linker.missing.size > @limits.missing_count { fail Refusal.too_many_missing }
+  if @linker.missing_size > @limits.missing_size { fail Refusal.too_many_missing }
   output
 }
 

@@ -101,7 +101,7 @@ test "UTF-16 is refused" {
 }
 
 test "the limits are on one token and on distinct addresses" {
-  limits = Limits { token_size: 1000, missing_count: 2 }
+  limits = Limits { token_size: 1000, missing_size: 2 * "http://s/a".size }
   size = each(1, 7, 500)
   expect rewrite(:style, "/*{"a".repeat(996)}*/".repeat(3), size, limits).document.size == 3000
   expect rewrite(:style, "/*{"a".repeat(999)}", size, limits) fails Refusal.token_too_large
