@@ -1,4 +1,5 @@
 // A place in a document that names something on the web.
+import tasks
 import ./address { Address }
 import ./data_url { DataUrl }
 import ./decoded { Decoded }
@@ -20,6 +21,8 @@ pub data Reference { start: Size, end: Size, role: Role, subject: Subject, html_
 // Reads the reference in `value[start..end]`. Returns none if it can't lead to the web, or is only
 // to a part of its own document.
 pub fn read_at(value: [u8], start: Size, end: Size, role: Role, base: Address) -> Reference? {
+  _ = tasks.yield_now()  // One token can hold millions, and other callers share this core.
+
   (from, to) = without_fragment(value[start..end])
   if from == to { return none }
 

@@ -1,4 +1,5 @@
 // Rewrites one document as it arrives. It only holds back a token that isn't finished yet.
+import tasks
 import ./address { Address }
 import ./catalog { Catalog }
 import ./css
@@ -83,6 +84,7 @@ fn Rewriter.edits_for(
 ) -> List<Edit> {
   var edits = List<Edit>()
   for each in references {
+    _ = tasks.yield_now()  // so that other callers aren't held up
     replacement = match each.subject {
       :place(target) => @linker.destination(edit catalog, each.role, target)
       :document(inner) => @rewrite_data_url(edit catalog, inner, depth + 1)
