@@ -1,7 +1,85 @@
-// Runs the built server on real sockets. Its path is in PROGRAM, and a free port is in PORT.
+// Runs the built server on real sockets, with large inputs and many callers. Its path is in
+// PROGRAM, and a free port is in PORT.
 import exec
 import net
 import settings
+import tasks
+
+data Reply { document: List<u8> = [], missing_count: Int = 0, last_line: Text = "" }
+
+// Sends all of `commands` and one page before it reads anything, as a simple caller would.
+fn ask(port: net.Port, commands: Str, source: Str) -> Reply {
+  client = net.connect("127.0.0.1", port)
+  client.add(commands.bytes)
+  client.add("page 2001-01-01 http://s/\ndata {source.size}\n{source}\nend\ngoodbye\n".bytes)
+
+  // The unknown command at the end makes the server close the connection.
+  var received = List<u8>()
+  while client.next() is some(bytes) { received.extend(bytes) }
+  parse_reply(received)
+}
+
+fn parse_reply(received: [u8]) -> Reply {
+  var reply = Reply {}, at = 0
+  loop {
+    line = received[at..].cut('\n').0
+    at += line.size + 1
+    if line.strip_prefix("data ")?.to_int() is some(size) {
+      reply.document.extend(received[at..at + size])
+      at += size + 1
+    } else if line.starts_with("missing ") {
+      reply.missing_count += 1
+    } else {
+      return Reply { ..reply, last_line: line.utf8_lossy() }
+    }
+  }
+}
+
+fn expect_done(reply: Reply, document: Str, missing_count: Int) {
+  if reply.last_line != "done" { panic("the document wasn't finished") }
+  if reply.document != document.bytes { panic("the document is wrong") }
+  if reply.missing_count != missing_count { panic("the missing list is wrong") }
+}
+
+fn many_captures_and_a_large_page(port: net.Port) {
+  var captures = "", source = "", expected = ""
+  for n in 0..1_000_000 {
+    source += "<p>Words <img src={n}#a>"
+    if n % 2 == 0 {
+      captures += "capture 1999-01-01 http://s/{n}\ncapture 2002-01-01 http://s/{n}\n"
+    }
+
+    year = if n % 2 == 0 { 2002 } else { 2001 }
+    expected += "<p>Words <img src=/web/{year}0101000000/http://s/{n}#a>"
+  }
+
+  expect_done(ask(port, captures, source), expected, 500_000)
+}
+
+fn one_address_newest_first(port: net.Port) {
+  var captures = ""
+  for year in reverse 2002..10_000 {
+    for day in reverse 101..129 { captures += "capture {year}0{day}000000 http://s/\n" }
+  }
+
+  expect_done(ask(port, captures, "<a href=/>"), "<a href=/web/20020101000000/http://s/>", 0)
+}
+
+fn the_largest_token(port: net.Port) {
+  start = "<img src='data:image/png;base64,"
+  largest = start + "A".repeat((32 << 20) - start.size - 2) + "'>"
+  expect_done(ask(port, "", largest), largest, 0)
+
+  too_large = ask(port, "", start + "A".repeat(33 << 20) + "'>")
+  if too_large.last_line != "refused a token is too large" { panic("it wasn't refused") }
+}
+
+fn many_callers(port: net.Port) {
+  _ = tasks.map_index(100, i => {
+    reply = ask(port, "capture {1900 + i}-01-01 http://s/\n", "<a href=/>".repeat(1000))
+    expect_done(reply, "<a href=/web/{1900 + i}0101000000/http://s/>".repeat(1000), 0)
+  })
+}
 
 fn main() {
   program = Env.get("PROGRAM") else panic("PROGRAM isn't set")
@@ -11,10 +89,10 @@ fn main() {
     else panic("the server didn't start")
   if Exec.stream(server, :output)?.next() is none { panic("the server didn't start") }
 
-  client = net.connect("127.0.0.1", port)
-  client.add("capture 2001-01-01 http://a.org/\nhello\n".bytes)
-  reply = (client.next() else []).utf8_lossy()
-  if reply != "error unknown command in command 2\n" { panic("wrong reply") }
+  many_captures_and_a_large_page(port)
+  one_address_newest_first(port)
+  the_largest_token(port)
+  many_callers(port)
 
   if exec.stop(server, :term, 20s) is not :exited(0) { panic("the server didn't stop cleanly") }
 }
