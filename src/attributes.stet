@@ -23,7 +23,7 @@ pub fn syntax_of(owner: Owner, attribute: Str) -> Syntax? {
     (_, "src" | "background" | "poster" | "lowsrc" | "dynsrc") => :single(:embed)
     ("object", "data") | ("applet", "codebase") => :single(:embed)
     ("param", "value") if owner.name is "movie" | "src" | "url" | "filename" => :single(:embed)
-    ("img" | "source", "srcset") | ("link", "imagesrcset") => :srcset
+    ("img" | "image" | "source", "srcset") | ("link", "imagesrcset") => :srcset
     ("meta", "content") if owner.http_equiv == "refresh" => :refresh
     // Scripts that load pictures lazily copy these to `src` and `srcset`.
     ("img" | "source" | "iframe", "data-src") => :single(:embed)
@@ -55,6 +55,7 @@ fn role_of_link_element(rel: Str) -> Role {
 pub fn references(value: [u8], syntax: Syntax, base: Address, depth: Size) -> List<Reference> {
   (spans, role): (List<(Size, Size)>, Role) = match syntax {
     :style => return css.references(value, base)
+    // allow(may-not-terminate): page.references refuses a depth over document.max_nesting.
     :page => return page.references(value, base, depth + 1)
     :single(its_role) => ([(0, value.size)], its_role)
     :srcset => (srcset_addresses(value), :embed)

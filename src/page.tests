@@ -53,7 +53,8 @@ test "every candidate in a srcset is found" {
       `data:image/gif;base64,AA 1w, [http://s/a] (b, c), [http://s/d]`,
     ),
   )
-  expect found_in("<img srcset='{value}'>") == "<img srcset='{expected}'>"
+  element = each("img", "image", "source")  // A browser reads <image> as <img>.
+  expect found_in("<{element} srcset='{value}'>") == "<{element} srcset='{expected}'>"
 }
 
 test "a refresh is found in each of its forms" {

@@ -87,6 +87,7 @@ fn Rewriter.edits_for(
     _ = tasks.yield_now()  // so that other callers aren't held up
     replacement = match each.subject {
       :place(target) => @linker.destination(edit catalog, each.role, target)
+      // allow(may-not-terminate): rewrite_data_url refuses a depth over document.max_nesting.
       :document(inner) => @rewrite_data_url(edit catalog, inner, depth + 1)
     }
 
