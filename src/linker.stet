@@ -46,6 +46,8 @@ pub fn Linker.destination(edit self, edit catalog: Catalog, role: Role, target: 
       == ((old @missing).has(text) or (role is not :base and is_uncaptured(catalog, target, text)))
   }
 
+  // The next reference is judged by the same captures, date and archive.
+  claim @time == old @time and @archive == old @archive
   claim every text: Text, time: Timestamp {
     catalog.has(text, time) == (old catalog).has(text, time)
   }
