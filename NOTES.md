@@ -4,6 +4,7 @@
 - **Where does an uncaptured link go?** The spec only keeps images and style sheets off the live site. So an ordinary link still leads there, and is made absolute if it was relative. Anything that a browser loads by itself (scripts, frames, fonts, media, a refresh) is treated as an image is.
 - **Are `http://` and `https://`, or `www.` and no `www.`, the same address?** They can serve different things, so here they aren't. The spelling that wasn't captured is listed as missing.
 - **Is the list of captures shared?** The spec has "a caller" send it, so it belongs to one connection, and no caller can redirect another's links.
+- **Should a caller be able to name a document's encoding?** Today a byte below 128 is always read as ASCII, which is right for UTF-8, Latin-1 and EUC. Shift JIS, Big5, GBK and ISO-2022 also use such bytes inside characters, so one at the end of a CSS string, for example, can hide the references after it. Convert those to UTF-8 first.
 
 ## Rules that must always hold
 1. Every byte outside a rewritten reference is unchanged.
@@ -17,7 +18,7 @@
 - Only http, https and ftp addresses are rewritten.
 - Addresses are compared, linked to and listed in one spelling: a lower-case scheme and host (in Punycode if it needs it), no user, password, default port or dot segments, and uniform percent escapes (`%7e` is `~`, and `(` is `%28`). The case of a path and the order of a query matter.
 - An uncaptured image points into the archive at its document's own date, so it works once somebody saves it. One whose address is malformed or over 16 KiB points to `invalid` in the archive, and such a link is left alone. Neither is listed as missing.
-- A document may be in any encoding that extends ASCII, and is never decoded. So other bytes in an address are percent-encoded as they stand, and match a capture that was listed with those bytes.
+- A document is never decoded. Bytes outside ASCII in an address are percent-encoded as they stand, and match a capture that was listed with those bytes.
 - A page is read as HTML, with scripting off. Comments (conditional ones too), scripts, `<noframes>` and a repeated attribute are left alone.
 - A `<link>` counts as something that's loaded, unless its `rel` only names another page, as `canonical` and `next` do.
 - A `<base>` is always pointed into the archive, and isn't listed as missing. It only applies to the references after it, and one that isn't a web address is replaced by the page's own.
