@@ -41,12 +41,23 @@ pub fn Rewriter.new(
 // Takes the next bytes of the document, and returns the next bytes of its rewritten form.
 pub fn Rewriter.feed(edit self, edit catalog: Catalog, bytes: [u8]) -> List<u8> fails Refusal {
   @held.extend(bytes)
-  if @is_worth_scanning() { @pass_on(edit catalog, false) } else { [] }
+
+  // A scan never sees more than one byte past the limit. Otherwise a token that's too large would
+  // get through whenever a chunk happened to hold its end.
+  var output = List<u8>()
+  while @is_worth_scanning() {
+    size = min(@held.size, @limits.token_size + 1)
+    sees_everything = size == @held.size
+    output.append(@pass_on(edit catalog, size, false))
+    if sees_everything { break }
+  }
+
+  output
 }
 
 // Returns the rest of the rewritten document.
 pub fn Rewriter.finish(edit self, edit catalog: Catalog) -> List<u8> fails Refusal {
-  @pass_on(edit catalog, true)
+  @pass_on(edit catalog, @held.size, true)
 }
 
 // A long token is only scanned again once it has doubled, or small chunks would take quadratic
@@ -56,21 +67,23 @@ fn Rewriter.is_worth_scanning(self) -> Bool {
   @held.size > @limits.token_size or @unfinished_size <= 256 or @held.size >= 2 * @unfinished_size
 }
 
-fn Rewriter.pass_on(edit self, edit catalog: Catalog, is_last: Bool) -> List<u8> fails Refusal {
+// Scans the first `size` bytes that are held, and returns the tokens that end there, rewritten.
+fn Rewriter.pass_on(edit self, edit catalog: Catalog, size: Size, is_last: Bool) -> List<u8>
+    fails Refusal {
   if not @has_begun and is_utf_16(@held) { fail Refusal.utf_16 }
   @has_begun = true
 
   var references = List<Reference>()
   settled = match edit @scanner {
-    :page(scanner) => scanner.scan(@held, is_last, edit references)
-    :style(scanner) => scanner.scan(@held, is_last, @address, edit references)
+    :page(scanner) => scanner.scan(@held[..size], is_last, edit references)
+    :style(scanner) => scanner.scan(@held[..size], is_last, @address, edit references)
   }
 
   edits = @edits_for(edit catalog, references, 0)
   output = splice.apply(@held[..settled], edits)
   @held.remove_range(0, settled)
-  @unfinished_size = @held.size
-  if @held.size > @limits.token_size { fail Refusal.token_too_large }
+  @unfinished_size = size - settled
+  if @unfinished_size > @limits.token_size { fail Refusal.token_too_large }
   if @linker.missing_size > @limits.missing_size { fail Refusal.too_many_missing }
   output
 }

@@ -109,6 +109,16 @@ test "the limits are on one token and on distinct addresses" {
   expect rewrite(:style, "url(a) url(b) url(c)", size, limits) fails Refusal.too_many_missing
 }
 
+test "a token that's just over the limit is refused, wherever its chunks end" {
+  (kind, source): (Kind, Text) = each(
+    (:style, "/*{"a".repeat(30)}*/ b"),
+    (:page, "<p title={"a".repeat(30)}>b"),
+    (:page, "<script>{"a".repeat(30)}</script>"),
+  )
+  limits = Limits { token_size: 20 }
+  expect rewrite(kind, source, each(1..=source.size), limits) fails Refusal.token_too_large
+}
+
 const css_pieces: [Str] = [
   "url(", "url(", ")", "(", "\"", "'", "/*", "*/", "/", "\\", "\\75 ", "rl(", "@import",
   "@namespace", "image-set(", "saved", "lost", "#", " ", "\r", "\n", ";", "http://live/",
@@ -160,6 +170,24 @@ const page_pieces: [Str] = [
 test "chunks make no difference to any page" (choices: List<u8>) {
   document = soup(page_pieces, choices)
   expect rewrite(:page, document, each(1, 3)) == rewrite(:page, document)
+}
+
+type Reply = rewritten(Outcome) | refused(Refusal)
+
+fn reply_to(kind: Kind, input: [u8], chunk_size: Int, limits: Limits) -> Reply {
+  :rewritten(rewrite(kind, input, chunk_size, limits) catch refusal { return :refused(refusal) })
+}
+
+type SmallLimit = Int where 1 <= it <= 60
+
+test "chunks make no difference to what's refused" (
+  kind: Kind,
+  choices: List<u8>,
+  size: SmallLimit,
+) {
+  document = soup(if kind is :page { page_pieces } else { css_pieces }, choices)
+  limits = Limits { token_size: size }
+  expect reply_to(kind, document, each(1, 7), limits) == reply_to(kind, document, 1 << 20, limits)
 }
 
 // The library's tokenizer stands in for a browser here.
