@@ -74,9 +74,10 @@ fn Rewriter.pass_on(edit self, edit catalog: Catalog, size: Size, is_last: Bool)
   @has_begun = true
 
   var references = List<Reference>()
-  settled = match edit @scanner {
-    :page(scanner) => scanner.scan(@held[..size], is_last, edit references)
-    :style(scanner) => scanner.scan(@held[..size], is_last, @address, edit references)
+  settled = @scanner.scan(@held[..size], is_last, @address, edit references) catch refusal {
+    // Smaller chunks would have reached a fault in the earlier references first.
+    _ = @edits_for(edit catalog, references, 0)
+    fail refusal
   }
 
   edits = @edits_for(edit catalog, references, 0)
@@ -84,8 +85,21 @@ fn Rewriter.pass_on(edit self, edit catalog: Catalog, size: Size, is_last: Bool)
   @held.remove_range(0, settled)
   @unfinished_size = size - settled
   if @unfinished_size > @limits.token_size { fail Refusal.token_too_large }
-  if @linker.missing_size > @limits.missing_size { fail Refusal.too_many_missing }
   output
+}
+
+// Adds the references in `source` to `found`, and returns how many bytes it has finished with.
+fn Scanner.scan(
+  edit self,
+  source: [u8],
+  is_last: Bool,
+  address: Address,
+  edit found: List<Reference>,
+) -> Size {
+  match edit self {
+    :page(scanner) => scanner.scan(source, is_last, edit found)
+    :style(scanner) => scanner.scan(source, is_last, address, edit found)
+  }
 }
 
 // `depth` counts the data: URLs that the references are inside.
@@ -104,6 +118,7 @@ fn Rewriter.edits_for(
       :document(inner) => @rewrite_data_url(edit catalog, inner, depth + 1)
     }
 
+    if @linker.missing_size > @limits.missing_size { fail Refusal.too_many_missing }
     if replacement is some(text) {
       edits.push(Edit { start: each.start, end: each.end, text: each.escape(text) })
     }

@@ -72,12 +72,16 @@ test "a data: URL that loads nothing is left alone" {
   expect rewritten_page(source) == source
 }
 
+fn in_srcdoc(source: Str) -> Text {
+  "<iframe srcdoc='{source.replace("&", "&amp;").replace("'", "&#39;")}'></iframe>"
+}
+
 test "documents may be nested eight deep" {
   is_srcdoc = each(true, false)
   var source = "<img src=a>"
   for depth in 1..=9 {
     source = if is_srcdoc {
-      "<iframe srcdoc='{source.replace("&", "&amp;").replace("'", "&#39;")}'>"
+      in_srcdoc(source)
     } else {
       "<iframe src=data:text/html;base64,{codec.base64(source)}>"
     }
@@ -117,6 +121,21 @@ test "a token that's just over the limit is refused, wherever its chunks end" {
   )
   limits = Limits { token_size: 20 }
   expect rewrite(kind, source, each(1..=source.size), limits) fails Refusal.token_too_large
+}
+
+test "a document with two faults is refused for the first, whatever the size of its chunks" {
+  var too_deep = ""
+  for _ in 0..9 { too_deep = in_srcdoc(too_deep) }
+  faults: [(Text, Refusal)] = [
+    ("<img src=a>", :too_many_missing),
+    ("<embed src=data:text/html,a%00>", :utf_16),
+    (too_deep, :nested_too_deeply),
+    ("<!--{"a".repeat(1000)}-->", :token_too_large),
+  ]
+  (first, refusal) = faults[each(0..faults.size)]
+  source = first + faults[each(0..faults.size)].0
+  limits = Limits { token_size: 1000, missing_size: 0 }
+  expect reply_to(:page, source, each(1, 100, source.size), limits) == :refused(refusal)
 }
 
 const css_pieces: [Str] = [
