@@ -7,9 +7,10 @@ import ./document { Kind }
 pub data DataUrl { kind: Kind, media_type: List<u8>, body: List<u8> }
 
 table kind_of(media_type: Str) -> Kind? {
-  "text/css" => :style
+  "text/css"                      => :style
   "text/html" or "application/xhtml+xml" or "image/svg+xml" => :page
-  else       => none
+  "text/xml" or "application/xml" => :page  // A browser shows the SVG or XHTML in these too.
+  else                            => none
 }
 
 // Returns none for anything else, such as a data: URL that holds a photo.

@@ -64,6 +64,13 @@ test "a style sheet or a page in a data: URL is rewritten" {
   expect rewrite(:page, `<embed src="data:text/html,<img src=//t>">`).missing == ["http://t/"]
 }
 
+test "SVG in a data: URL is rewritten under each type that a browser shows it for" {
+  media_type = each("image/svg+xml", "application/xhtml+xml", "text/xml", "application/xml")
+  source = "<iframe src='data:{media_type},<svg><image href=\"http://live/\"/></svg>'>"
+  expected = codec.base64(`<svg><image href="/w/19700101000100/http://live/"/></svg>`)
+  expect rewritten_page(source) == "<iframe src='data:{media_type};base64,{expected}'>"
+}
+
 test "a data: URL that loads nothing is left alone" {
   source = each(
     `<img src="data:image/svg+xml,<svg xmlns='http://www.w3.org/2000/svg' fill='url(%23a)'/>">`,
