@@ -1,0 +1,216 @@
+// Generates documents along with the exact bytes that they should be rewritten to. It knows where
+// each reference is because it put it there, so it shares no code with the rewriter.
+import codec
+import random { Rng }
+import ./catalog { Catalog }
+import ./document { Kind }
+import ./helpers { address_of }
+import ./linker { Linker }
+import ./rewriter { Rewriter }
+
+// A run of bytes, what it's replaced with if it's rewritten, and the uncaptured addresses in it.
+data Part { written: List<u8>, replacement: List<u8>? = none, missing: List<Text> = [] }
+
+fn kept(bytes: [u8]) -> List<Part> { [Part { written: copy bytes }] }
+
+fn source_of(parts: [Part]) -> List<u8> { parts.flat_map(part => copy part.written) }
+
+fn expected_of(parts: [Part]) -> List<u8> {
+  parts.flat_map(part => copy (part.replacement else part.written))
+}
+
+fn missing_of(parts: [Part]) -> List<Text> {
+  Set.of(parts.flat_map(part => copy part.missing)).keys()
+}
+
+fn one_of(edit rng: Rng, choices: [Str]) -> Text { choices[rng.below(choices.size)] }
+
+fn in_any_case(edit rng: Rng, name: Str) -> List<u8> {
+  name.bytes.map(c => if rng.below(4) == 0 { c.upper_ascii() } else { c })
+}
+
+// What relative references are resolved against, and how many documents may still be nested.
+data Place { host: Text = "s", folder: Text = "d", nesting_left: Int = 2 }
+
+// Each file's name as it's written and as it's spelled in a link, and the capture that a document
+// of 00:01:00 should link to.
+const files: [(Str, Str, Str?)] = [
+  ("tied", "tied", "19700101000050"),
+  ("l%61ter?a&b", "later?a&b", "19700101000105"),
+  ("lost", "lost", none),
+  ("a,b(é)", "a,b%28%C3%A9%29", none),
+  ("x?y&amp;z", "x?y&amp;z", none),
+]
+
+fn captures() -> Catalog {
+  var catalog = Catalog.new()
+  for folder in ["http://s/d/", "http://t/u/"] {
+    for time in [70, 10, 50] { catalog.add(folder + "tied", time) }
+    for time in [54, 900, 65] { catalog.add(folder + "later?a&b", time) }
+  }
+
+  catalog
+}
+
+fn expect_rewritten(kind: Kind, parts: [Part], chunk_size: Int) {
+  var catalog = captures(), output = List<u8>()
+  var rewriter = Rewriter(kind, address_of("http://s/d/here"), Linker("/w/", 60))
+  for chunk in source_of(parts).chunks(chunk_size) {
+    output.append(rewriter.feed(edit catalog, chunk))
+  }
+
+  output.append(rewriter.finish(edit catalog))
+  expect output == expected_of(parts)
+  expect rewriter.linker.missing.keys() == missing_of(parts)
+}
+
+// An address and its fragment, with no escapes and no white space.
+fn any_reference(edit rng: Rng, place: Place, is_loaded: Bool) -> List<Part> {
+  address = match rng.below(10) {
+    0 => kept(one_of(edit rng, ["#top", "mailto:a@b", "data:image/gif;base64,AA=="]))
+    1 if is_loaded => [Part { written: copy "http://".bytes, replacement: copy "/w/invalid".bytes }]
+    1 => kept("http://")
+    2 if is_loaded and place.nesting_left > 0 => [data_url(edit rng, place.nesting_left - 1)]
+    else => [web_address(edit rng, place, is_loaded)]
+  }
+
+  address + kept(one_of(edit rng, ["", "", "#", "#a", "#a#b", "#/c?d&e", "#é(%7e)"]))
+}
+
+fn web_address(edit rng: Rng, place: Place, is_loaded: Bool) -> Part {
+  Place { host, folder, .. } = place
+  (name, spelled, capture) = files[rng.below(files.size)]
+  start = one_of(edit rng, [
+    "",
+    "./",
+    "../{folder}/",
+    "/{folder}/",
+    "//{host}/{folder}/",
+    "HTTP://{host}:80/{folder}/",
+  ])
+  written = concat([start, name])
+  address = "http://{host}/{folder}/{spelled}"
+  if capture is some(time) {
+    return Part { written, replacement: concat(["/w/{time}/{address}"]) }
+  }
+
+  replacement: List<u8>? = if is_loaded {
+    concat(["/w/19700101000100/{address}"])
+  } else if start.starts_with("HTTP:") {
+    none
+  } else {
+    concat([address])
+  }
+
+  Part { written, replacement, missing: [address] }
+}
+
+fn data_url(edit rng: Rng, nesting_left: Int) -> Part {
+  (media_type, parts) = ("text/css", any_style_sheet(edit rng, Place { nesting_left }))
+  source = source_of(parts)
+  body = if rng.below(2) == 0 {
+    ";base64,{codec.base64(source)}"
+  } else {
+    ",{source.percent_encode()}"
+  }
+
+  rewritten = concat(["data:{media_type};base64,{codec.base64(expected_of(parts))}"])
+  Part {
+    written: concat(["data:{media_type}{body}"]),
+    replacement: if parts.any(part => part.replacement is not none) { rewritten } else { none },
+    missing: missing_of(parts),
+  }
+}
+
+// Escapes every byte that's in `required`, and some of the others.
+fn escaped(
+  edit rng: Rng,
+  bytes: [u8],
+  required: Str,
+  escape: fn(edit Rng, u8) -> Text,
+) -> List<u8> {
+  var written = List<u8>()
+  for c in bytes {
+    if required.bytes.has(c) or (' ' <= c <= '~' and rng.below(8) == 0) {
+      written.extend(escape(edit rng, c))
+    } else {
+      written.push(c)
+    }
+  }
+
+  written
+}
+
+fn in_css(edit rng: Rng, bytes: [u8]) -> List<u8> {
+  escaped(edit rng, bytes, `"'()\`, (edit chooser, c) => {
+    if c.to_digit(16) is none and chooser.below(2) == 0 { return "\\{Char(c)}" }
+    "\\{Int(c).hex(2 + chooser.below(5))}{one_of(edit chooser, [" ", "\t", "\r\n"])}"
+  })
+}
+
+fn css_name(edit rng: Rng, name: Str) -> List<u8> { in_css(edit rng, in_any_case(edit rng, name)) }
+
+fn css_address(edit rng: Rng, place: Place, quote: Str) -> List<Part> {
+  var parts = kept(quote + one_of(edit rng, ["", "", " ", "\t"]))
+  for part in any_reference(edit rng, place, true) {
+    parts.push(Part { ..part, written: in_css(edit rng, part.written) })
+  }
+
+  parts + kept(one_of(edit rng, ["", "", " "]) + quote)
+}
+
+fn css_string(edit rng: Rng, place: Place) -> List<Part> {
+  css_address(edit rng, place, one_of(edit rng, ["\"", "'"]))
+}
+
+fn css_url(edit rng: Rng, place: Place) -> List<Part> {
+  kept(concat([css_name(edit rng, "url"), one_of(edit rng, ["(", "(", "( ", "(\r\n"])]))
+    + css_address(edit rng, place, one_of(edit rng, ["", "\"", "'"]))
+    + kept(one_of(edit rng, [")", ")", "\n)"]))
+}
+
+const css_without_references: [Str] = [
+  " ",
+  "\r\n",
+  "\u{c}",
+  `A{Color:RED}`,
+  "/* url(a) ' */",
+  `content:"url(a) /* \" ";`,
+  "b:myurl(a);",
+  "c:'it\\\n';",
+  "d:\"cut off\n;",
+  `.e\"f{}`,
+  `g:url(a'b);`,
+  "@namespace h url(http://live/);",
+  `i:format("j");`,
+  "<!-- -->",
+  `@media (k:1){}`,
+]
+
+fn any_style_sheet(edit rng: Rng, place: Place) -> List<Part> {
+  var parts = List<Part>()
+  for _ in 0..rng.below(7) {
+    parts += match rng.below(8) {
+      0 => kept(concat(["@", css_name(edit rng, "import"), one_of(edit rng, ["", " ", "/**/"])]))
+        + css_string(edit rng, place)
+        + kept(" print;")
+      1 => kept("@import ") + css_url(edit rng, place) + kept(";")
+      2 => kept(concat(["a:", css_name(edit rng, "image-set"), "("]))
+        + css_string(edit rng, place)
+        + kept(` type("image/png") 1x,`)
+        + css_url(edit rng, place)
+        + kept(" 2x);")
+      3 | 4 => kept("b\{c:") + css_url(edit rng, place) + kept("}")
+      5 => kept(['/', '*', 0xE9, 0, 0xFF, '*', '/'])
+      else => kept(one_of(edit rng, css_without_references))
+    }
+  }
+
+  parts
+}
+
+test "a generated style sheet is rewritten to exactly the bytes expected" (seed: u64) {
+  var rng = random.new(seed)
+  parts = any_style_sheet(edit rng, Place {})
+  expect_rewritten(:style, parts, each(1, 13, 1 << 20))
+}
