@@ -106,7 +106,16 @@ fn web_address(edit rng: Rng, place: Place, is_loaded: Bool) -> Part {
 }
 
 fn data_url(edit rng: Rng, nesting_left: Int) -> Part {
-  (media_type, parts) = ("text/css", any_style_sheet(edit rng, Place { nesting_left }))
+  // Its references are resolved against the outermost document, whatever base the page has.
+  place = Place { nesting_left }
+  (media_type, document) = if rng.below(2) == 0 {
+    ("text/css", any_style_sheet(edit rng, place))
+  } else {
+    ("text/html", any_page(edit rng, place))
+  }
+
+  // With no body the URL would end in a comma, which a srcset reads as a separator.
+  parts = document + kept("\n")
   source = source_of(parts)
   body = if rng.below(2) == 0 {
     ";base64,{codec.base64(source)}"
@@ -213,4 +222,153 @@ test "a generated style sheet is rewritten to exactly the bytes expected" (seed:
   var rng = random.new(seed)
   parts = any_style_sheet(edit rng, Place {})
   expect_rewritten(:style, parts, each(1, 13, 1 << 20))
+}
+
+// Writes parts where character references are decoded. A replacement needs only its `&` escaped.
+fn in_html(edit rng: Rng, parts: [Part], required: Str) -> List<Part> {
+  parts.map(part => Part {
+    written: escaped(edit rng, part.written, "&" + required, (edit chooser, c) => {
+      match (chooser.below(3), c) {
+        (0, '&') => "&amp;"
+        (0, '"') => "&quot;"
+        (0, '#') => "&num;"
+        (0, '/') => "&sol;"
+        (1, _) => "&#x{Int(c).hex(2)};"
+        else => "&#{Int(c)};"
+      }
+    }),
+    replacement: part.replacement.map(bytes => bytes.replace("&", "&amp;")),
+    missing: part.missing,
+  })
+}
+
+fn attribute(edit rng: Rng, name: Str, value: [Part]) -> List<Part> {
+  quote = one_of(edit rng, if source_of(value).is_empty() { ["\""] } else { ["\"", "'", ""] })
+  start = concat([
+    one_of(edit rng, [" ", " ", "\r\n\t"]),
+    in_any_case(edit rng, name),
+    one_of(edit rng, ["=", "=", " = "]),
+    quote,
+  ])
+  required = if quote.is_empty() { " \t\r\n\u{c}>\"'" } else { quote }
+  kept(start) + in_html(edit rng, value, required) + kept(quote)
+}
+
+// `other` is an attribute that holds no reference, and may come first or last.
+fn tag(edit rng: Rng, element: Str, other: Str, name: Str, value: [Part]) -> List<Part> {
+  (first, last) = if rng.below(2) == 0 { (other, "") } else { ("", other) }
+  kept(concat(["<", in_any_case(edit rng, element), first]))
+    + attribute(edit rng, name, value)
+    + kept(last + one_of(edit rng, [">", " >", " />"]))
+}
+
+// Each is an element, its other attributes, the one with the reference, and whether it's loaded.
+const single_references: [(Str, Str, Str, Bool)] = [
+  ("a", " title='<img src=a>'", "href", false),
+  ("area", "", "href", false),
+  ("form", " METHOD=get", "action", false),
+  ("button", "", "formaction", false),
+  ("blockquote", "", "cite", false),
+  ("img", "", "longdesc", false),
+  ("link", " rel=canonical", "href", false),
+  ("link", " rel='Alternate StyleSheet'", "href", true),
+  ("link", " rel=icon", "href", true),
+  ("img", " alt=\"a > b\"", "src", true),
+  ("img", "", "lowsrc", true),
+  ("img", "", "data-src", true),
+  ("input", " type=image", "src", true),
+  ("body", "", "background", true),
+  ("video", " controls ", "poster", true),
+  ("frame", "", "src", true),
+  ("object", "", "data", true),
+  ("param", " name=movie", "value", true),
+]
+
+fn srcset(edit rng: Rng, place: Place) -> List<Part> {
+  var parts = kept(one_of(edit rng, ["", " ", ","]))
+  for _ in 0..=rng.below(3) {
+    parts += any_reference(edit rng, place, true)
+    parts += kept(one_of(edit rng, [", ", " 2x,", "\n100w ,\n", " (a, b),"]))
+  }
+
+  parts + any_reference(edit rng, place, true)
+}
+
+fn refresh(edit rng: Rng, place: Place) -> List<Part> {
+  quote = one_of(edit rng, ["", "'", "\""])
+  kept(one_of(edit rng, ["0;url=", "5, URL = ", " 1.5 ", "0;"]) + quote)
+    + any_reference(edit rng, place, true)
+    + kept(quote)
+}
+
+fn in_svg(edit rng: Rng, place: Place) -> List<Part> {
+  name = one_of(edit rng, ["href", "xlink:href"])
+  parts = match rng.below(5) {
+    0 => tag(edit rng, "a", "", name, any_reference(edit rng, place, false))
+    1 => tag(edit rng, "image", "", name, any_reference(edit rng, place, true))
+    2 => tag(edit rng, "path", " d=M0", "fill", css_url(edit rng, place))
+    3 => kept("<style><![CDATA[") + any_style_sheet(edit rng, place) + kept("]]></style>")
+    else =>
+      kept("<style>") + in_html(edit rng, any_style_sheet(edit rng, place), "<") + kept("</style>")
+  }
+
+  kept("<svg>") + parts + kept("</svg>")
+}
+
+const html_without_references: [Str] = [
+  "\r\n",
+  "<!DOCTYPE html>",
+  "1 < 2 &amp; url(a) src=b",
+  "<!-- <img src=a> -->",
+  "</P >",
+  "<Script>'<img src=a>'</SCRIPT>",
+  "<textarea><a href=a></textarea>",
+  "<p  HREF = a data='b'>",
+  "<meta name=refresh content='0;url=a'>",
+  "<noscript>",
+]
+
+fn any_markup(edit rng: Rng, place: Place) -> List<Part> {
+  match rng.below(12) {
+    0..=2 => {
+      (element, other, name, is_loaded) = single_references[rng.below(single_references.size)]
+      value = kept(one_of(edit rng, ["", "", " ", "\n"]))
+        + any_reference(edit rng, place, is_loaded)
+        + kept(one_of(edit rng, ["", "", " "]))
+      tag(edit rng, element, other, name, value)
+    }
+    3 => tag(edit rng, one_of(edit rng, ["img", "source"]), "", "srcset", srcset(edit rng, place))
+    4 => tag(edit rng, "link", " rel=preload", "imagesrcset", srcset(edit rng, place))
+    5 => tag(edit rng, "meta", " http-equiv=Refresh", "content", refresh(edit rng, place))
+    6 => tag(edit rng, "p", "", "style", any_style_sheet(edit rng, place))
+    7 => kept("<STYLE media=all>") + any_style_sheet(edit rng, place) + kept("</style >")
+    8 => in_svg(edit rng, place)
+    9 if place.nesting_left > 0 => {
+      inner = any_page(edit rng, Place { ..place, nesting_left: place.nesting_left - 1 })
+      tag(edit rng, "iframe", "", "srcdoc", inner) + kept("<img src=a></iframe>")
+    }
+    else => kept(one_of(edit rng, html_without_references))
+  }
+}
+
+fn any_page(edit rng: Rng, outer: Place) -> List<Part> {
+  var parts = List<Part>(), place = copy outer
+  if rng.below(3) == 0 {
+    base = Part {
+      written: concat(["//t/u/"]),
+      replacement: concat(["/w/19700101000100/http://t/u/"]),
+    }
+
+    parts = tag(edit rng, "base", "", "href", [base])
+    place = Place { ..outer, host: "t", folder: "u" }
+  }
+
+  for _ in 0..rng.below(6) { parts += any_markup(edit rng, place) }
+  parts
+}
+
+test "a generated page is rewritten to exactly the bytes expected" (seed: u64) {
+  var rng = random.new(seed)
+  parts = any_page(edit rng, Place {})
+  expect_rewritten(:page, parts, each(1, 13, 1 << 20))
 }
