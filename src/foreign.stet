@@ -7,6 +7,9 @@ pub type Nesting { switches: List<Switch> = [] }
 
 type Switch { element: Text, holds_html: Bool, open_html_elements: List<Text> = [] }
 
+// So that a page that's nested deeply isn't searched in full at each end tag.
+const max_closed_at_once = 64
+
 pub fn Nesting.new() -> Nesting { Nesting {} }
 
 fn Nesting.is_foreign(self) -> Bool { @switches.last()?.holds_html == false }
@@ -51,10 +54,11 @@ pub fn Nesting.close(edit self, element: Str) {
     return
   }
 
-  // Only the last two can be closed, so a page that's nested deeply isn't searched at each tag.
-  recent = @switches.last_items(2)
-  if recent.find_last_where(each => each.element == element) is some(at) {
-    @switches.truncate(@switches.size - recent.size + at)
+  for at in reverse max(@switches.size - max_closed_at_once, 0)..@switches.size {
+    if @switches[at].element == element { return @switches.truncate(at) }
+
+    // An end tag in SVG that's inside HTML doesn't reach the SVG around that HTML.
+    if at < @switches.size - 1 and not @switches[at].open_html_elements.is_empty() { return }
   }
 }
 

@@ -110,9 +110,18 @@ test "HTML's rules apply again after SVG, and in its foreignObject" {
     `<svg><font size=1>`,
     `<svg><foreignObject>`,
     `<svg><title><title></title>`,
+    `<svg><math><math></svg>`,
   )
   source = before + `<use href=a><script/><img src=a></script>`
   expect found_in(source) == source
+}
+
+test "an end tag closes all the SVG inside its element, but none outside an HTML element" {
+  closed = `<svg><svg><title><svg><svg></title><img></svg><title><img src=/a>`
+  expect found_in(closed) == closed
+
+  open = `<svg><desc><b><math><math></svg>`
+  expect found_in(open + "<use href=/a>") == open + "<use href=[http://s/a]>"
 }
 
 test "the first base element changes what relative references mean" {
