@@ -1,6 +1,7 @@
 import codec
 import html
 import ./helpers { address_of }
+import ./plain_css
 
 data Outcome { document: List<u8>, missing: List<Text> }
 
@@ -146,8 +147,34 @@ test "a document with two faults is refused for the first, whatever the size of 
 }
 
 const css_pieces: [Str] = [
-  "url(", "url(", ")", "(", "\"", "'", "/*", "*/", "/", "\\", "\\75 ", "rl(", "@import",
-  "@namespace", "image-set(", "saved", "lost", "#", " ", "\r", "\n", ";", "http://live/",
+  "url(",
+  "url(",
+  ")",
+  "(",
+  "\"",
+  "'",
+  "/*",
+  "*/",
+  "/",
+  "\\",
+  "\\75 ",
+  "rl(",
+  "@import",
+  "@namespace",
+  "image-set(",
+  "saved",
+  "lost",
+  "#",
+  " ",
+  "\r",
+  "\n",
+  ";",
+  "http://live/",
+  "\\23 ",
+  "URL(",
+  "url(//live/a#b)",
+  "'//live/c'",
+  "\{",
 ]
 
 fn soup(pieces: [Str], choices: [u8]) -> List<u8> {
@@ -159,6 +186,16 @@ test "chunks make no difference to any style sheet" (choices: List<u8>) {
   expect rewrite(:style, document, each(1, 3)) == rewrite(:style, document)
 }
 
+test "a style sheet keeps its other bytes and fragments, and loads nothing live" (
+  choices: List<u8>,
+) {
+  document = soup(css_pieces, choices)
+  outcome = rewrite(:style, document)
+  addresses = plain_css.expect_only_archived(document.utf8_lossy(), outcome.document.utf8_lossy())
+  uncaptured = addresses.filter_map(address => copy try address.strip_prefix("/w/19700101000100/"))
+  expect outcome.missing == Set.of(uncaptured).keys()
+}
+
 const page_pieces: [Str] = [
   "<img src=http://live/a>",
   "<img src=",
@@ -167,6 +204,8 @@ const page_pieces: [Str] = [
   "<base href=",
   "<p style=",
   "url(",
+  "url(//live/b#c)",
+  ")",
   "saved",
   "//live/",
   "#",
@@ -224,13 +263,27 @@ test "a page keeps its tags, text and fragments, and loads nothing live" (choice
   before = tokens_of(document)
   after = tokens_of(rewrite(:page, document).document)
   expect after.size == before.size
+  var is_in_style = false
   for at, token in before {
     match (token, after[at]) {
       (:start(old_tag), :start(tag)) => expect_same_but_archived(old_tag, tag)
-      (:text(old_text), :text(text)) => expect text == old_text or old_text.contains("url(")
+      (:text(old_text), :text(text)) if is_in_style => if may_split_svg_style(document) {
+        expect text == old_text or old_text.contains("url(")
+      } else {
+        _ = plain_css.expect_only_archived(old_text, text)
+      }
       else => expect after[at] == token
     }
+
+    if token is :start(_) | :end(_) { is_in_style = token is :start(tag) and tag.name == "style" }
   }
+}
+
+// The rewriter reads each run of text in an SVG style element by itself, where a browser joins
+// them. NOTES.md lists that as an open question.
+fn may_split_svg_style(document: [u8]) -> Bool {
+  style = document.cut_bytes("<svg>").1?.cut_bytes("<style>").1 else return false
+  style.contains("<![CDATA[") or style.contains("</>")
 }
 
 // The library may split a run of text anywhere, so this joins it again.
@@ -259,7 +312,10 @@ fn expect_same_but_archived(old_tag: html.Tag, tag: html.Tag) {
   for at, (old_name, old_value) in old_tag.attributes {
     (name, value) = tag.attributes[at]
     expect name == old_name
-    if name == "style" { continue }
+    if name == "style" {
+      _ = plain_css.expect_only_archived(old_value, value)
+      continue
+    }
 
     expect value.cut('#').1 == old_value.cut('#').1
     if name != "href" and name != "src" { expect value == old_value }
