@@ -112,6 +112,8 @@ test "UTF-16 is refused" {
   expect rewrite(each(Kind.all), document, each(1, 4)) fails Refusal.utf_16
 }
 
+expect rewrite(:style, "@import 'data:text/css,a%00'") fails Refusal.utf_16
+
 test "the limits are on one token and on distinct addresses" {
   limits = Limits { token_size: 1000, missing_size: 2 * "http://s/a".size }
   size = each(1, 7, 500)

@@ -70,8 +70,41 @@ fn the_largest_token(port: net.Port) {
   largest = start + "A".repeat((32 << 20) - start.size - 2) + "'>"
   expect_done(ask(port, "", largest), largest, 0)
 
-  too_large = ask(port, "", start + "A".repeat(33 << 20) + "'>")
-  if too_large.last_line != "refused a token is too large" { panic("it wasn't refused") }
+  for size in [32 << 20, 33 << 20] {
+    too_large = ask(port, "", start + "A".repeat(size) + "'>")
+    if too_large.last_line != "refused a token is too large" { panic("it wasn't refused") }
+  }
+}
+
+fn the_longest_list_of_captures(port: net.Port) {
+  // Each line is 16 KiB without its line break, so these come to exactly 256 MiB.
+  start = "capture 1999-01-01 http://s/#"
+  longest = (start + "a".repeat((16 << 10) - start.size) + "\n").repeat(16 << 10)
+  expected = "<a href=/web/19990101000000/http://s/>"
+  expect_done(ask(port, longest, "<a href=/>"), expected, 0)
+
+  one_byte_more = ask(port, longest[..longest.size - 1] + "a\n", "<a href=/>")
+  if one_byte_more.last_line != "error too many captures in command 16384" {
+    panic("the last capture wasn't refused")
+  }
+
+  if not one_byte_more.document.is_empty() { panic("a page was rewritten with part of the list") }
+
+  // The limit is each connection's own.
+  expect_done(ask(port, "{start}\n", "<a href=/>"), expected, 0)
+}
+
+fn the_longest_missing_list(port: net.Port) {
+  // Each address is 16 KiB, so these come to exactly 64 MiB.
+  var source = ""
+  for n in 0..4096 {
+    source += "<a href=http://s/{n.zero_pad((16 << 10) - "http://s/".size)}>"
+  }
+
+  expect_done(ask(port, "", source), source, 4096)
+
+  one_more = ask(port, "", source + "<a href=/>")
+  if one_more.last_line != "refused too many missing addresses" { panic("it wasn't refused") }
 }
 
 fn many_callers(port: net.Port) {
@@ -92,6 +125,8 @@ fn main() {
   many_captures_and_a_large_page(port)
   one_address_newest_first(port)
   the_largest_token(port)
+  the_longest_list_of_captures(port)
+  the_longest_missing_list(port)
   many_callers(port)
 
   if exec.stop(server, :term, 20s) is not :exited(0) { panic("the server didn't stop cleanly") }
