@@ -19,6 +19,14 @@ pub spec fn Catalog.has(self, address: Str, time: Timestamp) -> Bool {
   @timelines.get(address) is some(timeline) and timeline.times.has(time)
 }
 
+pub spec fn Catalog.is_captured(self, address: Str) -> Bool {
+  any time: Timestamp { @has(address, time) }
+}
+
+pub spec fn Catalog.has_same_captures(self, other: Catalog) -> Bool {
+  every address: Text, time: Timestamp { @has(address, time) == other.has(address, time) }
+}
+
 pub fn Catalog.add(edit self, address: Str, time: Timestamp) {
   // This capture is added, and no other is added or lost.
   claim every other: Text, at: Timestamp {
@@ -50,7 +58,7 @@ pub fn Catalog.nearest(edit self, address: Str, wanted: Timestamp) -> Timestamp?
     every time: Timestamp { not @has(address, time) }
   }
 
-  claim every other: Text, at: Timestamp { @has(other, at) == (old self).has(other, at) }
+  claim @has_same_captures(old self)
 
   edit timeline = @timelines.get(address) else return none
   timeline.sort()

@@ -23,15 +23,61 @@ pub type Linker {
   pub readonly missing: Set<Text> = Set(),  // in the order that they were first seen
   pub readonly missing_size: Size = 0,      // the bytes of those addresses
 }
+  claim @missing_size == @missing.keys().sum(text => text.size)
 
 pub fn Linker.new(archive: Archive, time: Timestamp) -> Linker { Linker { archive, time } }
 
+// All that decides where a document's references go.
+pub spec data Terms { catalog: Catalog, archive: Archive, time: Timestamp }
+
+pub spec fn Linker.terms(self, catalog: Catalog) -> Terms {
+  Terms { catalog, archive: @archive, time: @time }
+}
+
+// Whether `link` is the archive, the 14 digits of `time`, a slash and `address`.
+pub spec fn is_link_to(link: [u8], archive: [u8], time: Int, address: [u8]) -> Bool {
+  slash = archive.size + 14
+  slash <= link.size
+    and link[..archive.size] == archive
+    and timestamp.are_digits_of(link[archive.size..slash], time)
+    and link[slash..] == "/" + address
+}
+
+// Whether a reference should be changed to `destination`, or left alone if that's none.
+pub spec fn is_destination(destination: Text?, role: Role, target: Target, terms: Terms) -> Bool {
+  (:absolute(found) | :relative(found)) = target else {
+    if role is :link { return destination is none }
+    return destination is some(link) and link == terms.archive + "invalid"
+  }
+
+  if terms.catalog.is_captured(found.text) {
+    destination is some(link) and any time: Timestamp {
+      terms.catalog.is_nearest(found.text, time, terms.time)
+        and is_link_to(link, terms.archive, time, found.text)
+    }
+  } else if role is not :link {
+    destination is some(link) and is_link_to(link, terms.archive, terms.time, found.text)
+  } else if target is :relative(_) {
+    destination == found.text
+  } else {
+    destination is none
+  }
+}
+
 // Returns what a reference should be changed to, or none if it should be left alone.
 pub fn Linker.destination(edit self, edit catalog: Catalog, role: Role, target: Target) -> Text? {
-  // A captured address goes to its nearest capture.
+  claim is_destination(result, role, target, old @terms(catalog))
+
+  // A captured address never goes to a capture that doesn't exist, or past a nearer one.
   claim if target is :absolute(found) | :relative(found) {
-    every time: Timestamp {
-      if catalog.is_nearest(found.text, time, @time) { result == @archived(time, found) }
+    every other: Timestamp {
+      if catalog.has(found.text, other) {
+        result is some(link) and any time: Timestamp {
+          is_link_to(link, @archive, time, found.text)
+            and catalog.has(found.text, time)
+            and (time - @time).abs() <= (other - @time).abs()
+        }
+      }
     }
   }
 
@@ -42,15 +88,12 @@ pub fn Linker.destination(edit self, edit catalog: Catalog, role: Role, target: 
   // An address is listed as missing just when it has no capture, and stays listed. A base isn't
   // listed, since nothing is fetched from it.
   claim every text: Text {
-    @missing.has(text)
-      == ((old @missing).has(text) or (role is not :base and is_uncaptured(catalog, target, text)))
+    @missing.has(text) == ((old @missing).has(text) or is_missing(text, role, target, old catalog))
   }
 
   // The next reference is judged by the same captures, date and archive.
   claim @time == old @time and @archive == old @archive
-  claim every text: Text, time: Timestamp {
-    catalog.has(text, time) == (old catalog).has(text, time)
-  }
+  claim catalog.has_same_captures(old catalog)
 
   (:absolute(found) | :relative(found)) = target
     else return if role is :link { none } else { @archive + "invalid" }
@@ -65,12 +108,16 @@ pub fn Linker.destination(edit self, edit catalog: Catalog, role: Role, target: 
   }
 }
 
-spec fn is_uncaptured(catalog: Catalog, target: Target, text: Str) -> Bool {
-  target is :absolute(found) | :relative(found)
+// Whether a reference is a reason to list `text` as missing.
+pub spec fn is_missing(text: Str, role: Role, target: Target, catalog: Catalog) -> Bool {
+  role is not :base
+    and target is :absolute(found) | :relative(found)
     and found.text == text
-    and every time: Timestamp { not catalog.has(text, time) }
+    and not catalog.is_captured(text)
 }
 
 fn Linker.archived(self, time: Timestamp, address: Address) -> Text {
+  claim is_link_to(result, @archive, time, address.text)
+
   @archive + timestamp.digits(time) + "/" + address.text
 }

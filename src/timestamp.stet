@@ -6,6 +6,10 @@ pub type Timestamp = Int where -62_167_219_200 <= it <= 253_402_300_799
 
 // Reads an archive's 14 digits (20010203040506), a day (2001-02-03) or an RFC 3339 time.
 pub fn parse(text: [u8]) -> Timestamp? {
+  claim every timestamp: Timestamp {
+    if are_digits_of(text, timestamp) { result == timestamp }
+  }
+
   moment = parse_digits(text)
     else time.Date.parse(text).map(day => day.start_of_day())
     else time.parse(text)
@@ -21,12 +25,42 @@ fn parse_digits(text: [u8]) -> Moment? {
   date.at(try time.TimeOfDay.of(clock / 10_000, clock / 100 % 100, clock % 100))
 }
 
+// Whether `text` is YYYYMMDDhhmmss for `timestamp`, in UTC.
+pub spec fn are_digits_of(text: [u8], timestamp: Int) -> Bool {
+  number = text.parse_digits(10) else return false
+  year = number / 10_000_000_000
+  date = time.Date.of(year, number / 100_000_000 % 100, number / 1_000_000 % 100) else return false
+  (hour, minute, second) = (number / 10_000 % 100, number / 100 % 100, number % 100)
+  text.size == 14
+    and hour < 24
+    and minute < 60
+    and second < 60
+    and timestamp == time.epoch_day(date) * 86_400 + hour * 3600 + minute * 60 + second
+}
+
 // Returns the 14 digits by which an archive names a capture.
 pub fn digits(timestamp: Timestamp) -> Text {
+  claim are_digits_of(result, timestamp)
+
   moment = Moment.from_seconds(timestamp)
   date = time.date(moment)
   clock = time.time_of_day(moment)
   day_digits = Int(date.year) * 10_000 + Int(date.month) * 100 + Int(date.day)
   clock_digits = Int(clock.hour) * 10_000 + Int(clock.minute) * 100 + Int(clock.second)
-  (day_digits * 1_000_000 + clock_digits).zero_pad(14)
+  number = day_digits * 1_000_000 + clock_digits
+  proof number_reads_back(number, 14)
+  prove decimal(number).size <= 14
+  prove number / 10_000_000_000 == date.year
+  prove number / 100_000_000 % 100 == date.month
+  prove number / 1_000_000 % 100 == date.day
+  prove number / 10_000 % 100 == clock.hour
+  prove number / 100 % 100 == clock.minute
+  prove number % 100 == clock.second
+  prove time.epoch_ms(moment) == timestamp * 1000
+  prove timestamp
+    == time.epoch_day(date) * 86_400
+      + Int(clock.hour) * 3600
+      + Int(clock.minute) * 60
+      + clock.second
+  number.zero_pad(14)
 }
