@@ -30,6 +30,10 @@ pub fn Linker.new(archive: Archive, time: Timestamp) -> Linker { Linker { archiv
 // All that decides where a document's references go.
 pub spec data Terms { catalog: Catalog, archive: Archive, time: Timestamp }
 
+pub spec fn Terms.is_same_as(self, other: Terms) -> Bool {
+  @catalog.has_same_captures(other.catalog) and @archive == other.archive and @time == other.time
+}
+
 pub spec fn Linker.terms(self, catalog: Catalog) -> Terms {
   Terms { catalog, archive: @archive, time: @time }
 }
@@ -61,6 +65,14 @@ pub spec fn is_destination(destination: Text?, role: Role, target: Target, terms
     destination == found.text
   } else {
     destination is none
+  }
+}
+
+// Looking a capture up sorts the catalog, which changes no destination.
+pub proof fn same_terms_agree(a: Terms, b: Terms) {
+  require a.is_same_as(b)
+  claim every destination: Text?, role: Role, target: Target {
+    is_destination(destination, role, target, a) == is_destination(destination, role, target, b)
   }
 }
 

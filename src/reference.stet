@@ -72,7 +72,14 @@ pub fn Reference.moved_by(take self, offset: Size) -> Reference {
   Reference { ..self, start: @start + offset, end: @end + offset }
 }
 
+// `destination`, with each `&` escaped once for each time that a browser will decode it.
+pub spec fn Reference.escaped(self, destination: [u8]) -> [u8] {
+  destination.replace("&", "&" + "amp;".repeat(@html_depth))
+}
+
 // Returns `destination` as it has to be written in this reference's place.
 pub fn Reference.escape(self, destination: Str) -> List<u8> {
+  claim result == @escaped(destination)
+
   destination.bytes.replace("&", "&" + "amp;".repeat(@html_depth))
 }

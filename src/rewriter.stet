@@ -7,6 +7,7 @@ import ./data_url { DataUrl }
 import ./document { Kind, Refusal }
 import ./linker { Linker }
 import ./page
+import ./piece
 import ./reference { Reference }
 import ./splice { Edit }
 
@@ -109,9 +110,24 @@ fn Rewriter.edits_for(
   references: [Reference],
   depth: Size,
 ) -> List<Edit> {
+  spec terms = old @linker.terms(catalog)
+  claim if succeeds { piece.are_edits_for(result, references, terms) }
+  claim if succeeds {
+    piece.is_listed(@linker.missing, old @linker.missing, references, terms)
+  }
+
+  claim @linker.terms(catalog).is_same_as(terms)
+  claim identical(self, Rewriter { ..old self, linker: @linker })
+
   var edits = List<Edit>()
-  for each in references {
+  for at, each in references {
+    invariant piece.are_edits_for(edits, references[..at], terms)
+    invariant piece.is_listed(@linker.missing, old @linker.missing, references[..at], terms)
+    invariant @linker.terms(catalog).is_same_as(terms)
+    invariant identical(self, Rewriter { ..old self, linker: @linker })
+
     _ = tasks.yield_now()  // so that other callers aren't held up
+    proof linker.same_terms_agree(@linker.terms(catalog), terms)
     replacement = match each.subject {
       :place(target) => @linker.destination(edit catalog, each.role, target)
       // allow(may-not-terminate): rewrite_data_url refuses a depth over document.max_nesting.
@@ -120,8 +136,16 @@ fn Rewriter.edits_for(
 
     if @linker.missing_size > @limits.missing_size { fail Refusal.too_many_missing }
     if replacement is some(text) {
-      edits.push(Edit { start: each.start, end: each.end, text: each.escape(text) })
+      change = Edit { start: each.start, end: each.end, text: each.escape(text) }
+      prove piece.is_edit_for(change, each, terms)
+      proof piece.one_more_reference(edits, references[..at], change, each, terms)
+      edits.push(change)
+    } else {
+      prove piece.may_be_left_alone(each, terms)
+      proof piece.one_more_reference(edits, references[..at], none, each, terms)
     }
+
+    prove references[..at + 1] == references[..at] + [each]
   }
 
   edits
@@ -134,6 +158,19 @@ fn Rewriter.rewrite_data_url(
   inner: DataUrl,
   depth: Size,
 ) -> Text? {
+  spec terms = old @linker.terms(catalog)
+
+  // The missing list only grows, and only by addresses that have no capture.
+  claim if succeeds {
+    every text: Text {
+      @linker.missing.has(text) == (old @linker).missing.has(text)
+        or (@linker.missing.has(text) and not terms.catalog.is_captured(text))
+    }
+  }
+
+  claim @linker.terms(catalog).is_same_as(terms)
+  claim identical(self, Rewriter { ..old self, linker: @linker })
+
   if depth > document.max_nesting { fail Refusal.nested_too_deeply }
   if is_utf_16(inner.body) { fail Refusal.utf_16 }
 

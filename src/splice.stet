@@ -4,13 +4,13 @@
 pub data Edit { start: Size, end: Size, text: List<u8> }
 
 // Whether the edits are in order, don't overlap, and fit in `size` bytes.
-spec fn are_in_order(edits: [Edit], size: Int) -> Bool {
+pub spec fn are_in_order(edits: [Edit], size: Int) -> Bool {
   (every change in edits { change.start <= change.end <= size })
     and every i in 1..edits.size { edits[i - 1].end <= edits[i].start }
 }
 
 // What `source` is after the edits, where each keeps what's before it and what's after it.
-spec fn spliced(source: [u8], edits: [Edit]) -> [u8] {
+pub spec fn spliced(source: [u8], edits: [Edit]) -> [u8] {
   last = edits.last() else return source
   if not (last.start <= last.end <= source.size) { return source }
   spliced(source[..last.start], edits[..edits.size - 1]) + last.text + source[last.end..]

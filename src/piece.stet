@@ -1,0 +1,77 @@
+// The terms of the rewriter's claims. A document is passed on in pieces, and this says what each
+// should become. None of it runs.
+import ./linker { Terms }
+import ./reference { Reference }
+import ./splice { Edit }
+
+// Whether each reference is given its destination, and nothing else is edited.
+pub spec fn are_edits_for(edits: [Edit], references: [Reference], terms: Terms) -> Bool {
+  (every each in references {
+    may_be_left_alone(each, terms) or any change in edits { is_edit_for(change, each, terms) }
+  })
+    and every change in edits {
+      any each in references { is_edit_for(change, each, terms) }
+    }
+}
+
+// This and the next say nothing of what's written in place of a data: URL.
+pub spec fn may_be_left_alone(each: Reference, terms: Terms) -> Bool {
+  opaque
+  if each.subject is :place(target) { linker.is_destination(none, each.role, target, terms) }
+}
+
+pub spec fn is_edit_for(change: Edit, each: Reference, terms: Terms) -> Bool {
+  opaque
+  change.start == each.start
+    and change.end == each.end
+    and if each.subject is :place(target) {
+      any destination: Text {
+        linker.is_destination(destination, each.role, target, terms)
+          and change.text == each.escaped(destination)
+      }
+    }
+}
+
+// Whether the missing list has grown from `before` to `now` by just what `references` lack.
+pub spec fn is_listed(
+  now: Set<Text>,
+  before: Set<Text>,
+  references: [Reference],
+  terms: Terms,
+) -> Bool {
+  every address: Text {
+    (if before.has(address) or must_list(address, references, terms) { now.has(address) })
+      and if now.has(address) { before.has(address) or may_list(address, references, terms) }
+  }
+}
+
+// Whether one of `references` is to `address`, which has no capture.
+spec fn must_list(address: Str, references: [Reference], terms: Terms) -> Bool {
+  any each in references {
+    each.subject is :place(target) and linker.is_missing(address, each.role, target, terms.catalog)
+  }
+}
+
+// The same, or else it has no capture and could have been named inside a data: URL.
+spec fn may_list(address: Str, references: [Reference], terms: Terms) -> Bool {
+  must_list(address, references, terms)
+    or (not terms.catalog.is_captured(address)
+      and any each in references { each.subject is :document(_) })
+}
+
+pub proof fn one_more_reference(
+  edits: [Edit],
+  references: [Reference],
+  change: Edit?,
+  each: Reference,
+  terms: Terms,
+) {
+  require are_edits_for(edits, references, terms)
+  claim if change is none and may_be_left_alone(each, terms) {
+    are_edits_for(edits, references + [each], terms)
+  }
+
+  claim if change is some(made) and is_edit_for(made, each, terms) {
+    are_edits_for(edits + [made], references + [each], terms)
+  }
+}
