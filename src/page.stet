@@ -39,6 +39,8 @@ pub fn references(source: [u8], base: Address, depth: Size = 0) -> List<Referenc
 // Adds the references in `source` to `found`, and returns how many bytes it has finished with.
 // Unless `is_last`, the last token may be unfinished, so the next call has to begin with it.
 pub fn Scanner.scan(edit self, source: [u8], is_last: Bool, edit found: List<Reference>) -> Size {
+  claim if succeeds and is_last { result >= source.size }
+
   var at = 0
   while at < source.size {
     end = if @raw_element is not none {

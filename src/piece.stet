@@ -4,6 +4,21 @@ import ./linker { Terms }
 import ./reference { Reference }
 import ./splice { Edit }
 
+// Some bytes of a document, the references that were found in them, and the edits that were made.
+pub spec data Piece { source: List<u8>, references: List<Reference>, edits: List<Edit> }
+
+pub spec fn Piece.output(self) -> [u8] { splice.spliced(@source, @edits) }
+
+pub spec fn Piece.is_right(self, terms: Terms) -> Bool {
+  splice.are_in_order(@edits, @source.size) and are_edits_for(@edits, @references, terms)
+}
+
+// Whether each piece is right, and `missing` lists what they lack.
+pub spec fn are_right(pieces: [Piece], missing: Set<Text>, terms: Terms) -> Bool {
+  (every each in pieces { each.is_right(terms) })
+    and is_listed(missing, Set(), pieces.flat_map(each => each.references), terms)
+}
+
 // Whether each reference is given its destination, and nothing else is edited.
 pub spec fn are_edits_for(edits: [Edit], references: [Reference], terms: Terms) -> Bool {
   (every each in references {
@@ -73,5 +88,31 @@ pub proof fn one_more_reference(
 
   claim if change is some(made) and is_edit_for(made, each, terms) {
     are_edits_for(edits + [made], references + [each], terms)
+  }
+}
+
+pub proof fn one_more_piece(
+  pieces: [Piece],
+  before: Set<Text>,
+  next: Piece,
+  now: Set<Text>,
+  terms: Terms,
+) {
+  require are_right(pieces, before, terms), next.is_right(terms)
+  require is_listed(now, before, next.references, terms)
+  claim are_right(pieces + [next], now, terms)
+
+  prove (pieces + [next]).flat_map(each => each.references)
+    == pieces.flat_map(each => each.references) + next.references
+}
+
+pub proof fn same_terms_agree(pieces: [Piece], missing: Set<Text>, a: Terms, b: Terms) {
+  require a.is_same_as(b), are_right(pieces, missing, a)
+  claim are_right(pieces, missing, b)
+
+  linker.same_terms_agree(a, b)
+  prove every each: Reference { may_be_left_alone(each, a) == may_be_left_alone(each, b) }
+  prove every change: Edit, each: Reference {
+    is_edit_for(change, each, a) == is_edit_for(change, each, b)
   }
 }

@@ -5,9 +5,9 @@ import ./catalog { Catalog }
 import ./css
 import ./data_url { DataUrl }
 import ./document { Kind, Refusal }
-import ./linker { Linker }
+import ./linker { Linker, Terms }
 import ./page
-import ./piece
+import ./piece { Piece }
 import ./reference { Reference }
 import ./splice { Edit }
 
@@ -23,7 +23,29 @@ pub type Rewriter {
   held: List<u8> = [],        // the input that hasn't been passed on
   unfinished_size: Size = 0,  // how much of that the last scan left
   has_begun: Bool = false,
+  pieces: ProofOnly<List<Piece>> = proof_only([]),  // all that has been passed on
 }
+
+// All the bytes that it has been given, and all that it has returned.
+pub spec fn Rewriter.input(self) -> [u8] { @pieces.flat_map(each => each.source) + @held }
+pub spec fn Rewriter.output(self) -> [u8] { @pieces.flat_map(each => each.output()) }
+
+// Whether each reference so far has gone to its destination, nothing else has changed, and the
+// missing list is right.
+pub spec fn Rewriter.is_right(self, terms: Terms) -> Bool {
+  piece.are_right(@pieces, @linker.missing, terms)
+}
+
+// Whether a call that began with `before` and `catalog` has kept the document right.
+pub spec fn Rewriter.follows(self, before: Rewriter, catalog: Catalog) -> Bool {
+  every terms: Terms {
+    if before.is_right(terms) and before.linker.terms(catalog).is_same_as(terms) {
+      @is_right(terms)
+    }
+  }
+}
+
+pub spec fn Rewriter.has_passed_everything_on(self) -> Bool { @held.is_empty() }
 
 pub fn Rewriter.new(
   kind: Kind,
@@ -31,6 +53,12 @@ pub fn Rewriter.new(
   take linker: Linker,
   limits: Limits = Limits {},
 ) -> Rewriter {
+  claim result.input().is_empty() and result.output().is_empty()
+  claim identical(result.linker, old linker)
+  claim if (old linker).missing.is_empty() {
+    every terms: Terms { result.is_right(terms) }
+  }
+
   scanner: Scanner = match kind {
     :page => :page(page.Scanner(address))
     :style => :style(css.Scanner())
@@ -41,12 +69,25 @@ pub fn Rewriter.new(
 
 // Takes the next bytes of the document, and returns the next bytes of its rewritten form.
 pub fn Rewriter.feed(edit self, edit catalog: Catalog, bytes: [u8]) -> List<u8> fails Refusal {
+  claim if succeeds {
+    @input() == old @input() + bytes and @output() == old @output() + result
+  }
+
+  claim if succeeds { @follows(old self, old catalog) }
+  claim if succeeds {
+    @linker.terms(catalog).is_same_as(old @linker.terms(catalog))
+  }
+
   @held.extend(bytes)
 
   // A scan never sees more than one byte past the limit. Otherwise a token that's too large would
   // get through whenever a chunk happened to hold its end.
   var output = List<u8>()
   while @is_worth_scanning() {
+    invariant @input() == old @input() + bytes and @output() == old @output() + output
+    invariant @follows(old self, old catalog)
+    invariant @linker.terms(catalog).is_same_as(old @linker.terms(catalog))
+
     size = min(@held.size, @limits.token_size + 1)
     sees_everything = size == @held.size
     output.append(@pass_on(edit catalog, size, false))
@@ -58,6 +99,17 @@ pub fn Rewriter.feed(edit self, edit catalog: Catalog, bytes: [u8]) -> List<u8> 
 
 // Returns the rest of the rewritten document.
 pub fn Rewriter.finish(edit self, edit catalog: Catalog) -> List<u8> fails Refusal {
+  claim if succeeds {
+    @input() == old @input() and @output() == old @output() + result
+  }
+
+  claim if succeeds { @follows(old self, old catalog) }
+  claim if succeeds {
+    @linker.terms(catalog).is_same_as(old @linker.terms(catalog))
+  }
+
+  claim if succeeds { @has_passed_everything_on() }
+
   @pass_on(edit catalog, @held.size, true)
 }
 
@@ -71,36 +123,70 @@ fn Rewriter.is_worth_scanning(self) -> Bool {
 // Scans the first `size` bytes that are held, and returns the tokens that end there, rewritten.
 fn Rewriter.pass_on(edit self, edit catalog: Catalog, size: Size, is_last: Bool) -> List<u8>
     fails Refusal {
+  claim if succeeds {
+    @input() == old @input() and @output() == old @output() + result
+  }
+
+  claim if succeeds { @follows(old self, old catalog) }
+  claim if succeeds {
+    @linker.terms(catalog).is_same_as(old @linker.terms(catalog))
+  }
+
+  claim if succeeds and is_last and size == old @held.size { @held.is_empty() }
+
+  // The piece has all the references that the scanner found.
+  claim if succeeds {
+    @pieces.last() is some(added)
+      and @pieces == old @pieces + [added]
+      and last Scanner.scan returned scanned
+      and added.references == scanned.references
+  }
+
   if not @has_begun and is_utf_16(@held) { fail Refusal.utf_16 }
   @has_begun = true
 
-  var references = List<Reference>()
-  settled = @scanner.scan(@held[..size], is_last, @address, edit references) catch refusal {
-    // Smaller chunks would have reached a fault in the earlier references first.
-    _ = @edits_for(edit catalog, references, 0)
-    fail refusal
+  spec terms = @linker.terms(catalog)
+  Scanned { settled, references, refusal } = @scanner.scan(@held[..size], is_last, @address)
+  edits = @edits_for(edit catalog, references, 0)
+
+  // This comes second, since smaller chunks would reach a fault in the earlier references first.
+  if refusal is some(reason) { fail reason }
+
+  output = splice.apply(@held[..settled], edits)
+  spec next = Piece { source: @held[..settled], references, edits }
+  prove every other: Terms {
+    if (old self).is_right(other) and terms.is_same_as(other) {
+      piece.are_right(@pieces + [next], @linker.missing, other)
+    }
+  } by {
+    piece.same_terms_agree(@pieces, old @linker.missing, other, terms)
+    piece.one_more_piece(@pieces, old @linker.missing, next, @linker.missing, terms)
+    piece.same_terms_agree(@pieces + [next], @linker.missing, terms, other)
   }
 
-  edits = @edits_for(edit catalog, references, 0)
-  output = splice.apply(@held[..settled], edits)
+  @pieces = proof_only(@pieces + [next])
   @held.remove_range(0, settled)
   @unfinished_size = size - settled
   if @unfinished_size > @limits.token_size { fail Refusal.token_too_large }
   output
 }
 
-// Adds the references in `source` to `found`, and returns how many bytes it has finished with.
-fn Scanner.scan(
-  edit self,
-  source: [u8],
-  is_last: Bool,
-  address: Address,
-  edit found: List<Reference>,
-) -> Size {
-  match edit self {
-    :page(scanner) => scanner.scan(source, is_last, edit found)
-    :style(scanner) => scanner.scan(source, is_last, address, edit found)
+// How many bytes a scan has finished with, and the references in them. If it came to a reason to
+// refuse the document, these are the references before that.
+type Scanned { settled: Size, references: List<Reference>, refusal: Refusal? = none }
+
+fn Scanner.scan(edit self, source: [u8], is_last: Bool, address: Address) -> Scanned {
+  claim if is_last and result.refusal is none { result.settled >= source.size }
+
+  var references = List<Reference>()
+  settled = match edit self {
+    :page(scanner) => scanner.scan(source, is_last, edit references) catch refusal {
+      return Scanned { settled: 0, references, refusal }
+    }
+    :style(scanner) => scanner.scan(source, is_last, address, edit references)
   }
+
+  Scanned { settled, references }
 }
 
 // `depth` counts the data: URLs that the references are inside.

@@ -6,7 +6,7 @@ import server/listener
 import ./address { Address }
 import ./catalog { Catalog }
 import ./document { Kind, Refusal }
-import ./linker { Archive, Linker }
+import ./linker { Archive, Linker, Terms }
 import ./rewriter { Rewriter }
 import ./timestamp { Timestamp }
 
@@ -85,9 +85,12 @@ fn Session.rewrite_document(
   kind: Kind,
   capture: Capture,
 ) {
+  spec terms = Terms { catalog: @catalog, archive: @archive, time: capture.time }
   var rewriter = Rewriter(kind, capture.address, Linker(@archive, capture.time)), body = Body {}
   {
     while body.next(edit connection) is some(piece) {
+      invariant rewriter.is_right(terms) and rewriter.linker.terms(@catalog).is_same_as(terms)
+
       send_chunk(edit connection, rewriter.feed(edit @catalog, piece))
     }
 
@@ -98,9 +101,16 @@ fn Session.rewrite_document(
     return reply(edit connection, "refused {refusal.message}\n")
   }
 
+  reply(edit connection, ending_of(rewriter, proof_only(terms)))
+}
+
+// Returns the lines that tell a caller that its document is whole.
+fn ending_of(rewriter: Rewriter, terms: ProofOnly<Terms>) -> Text {
+  proved require rewriter.is_right(terms) and rewriter.has_passed_everything_on()
+
   var ending = ""
   for missing in rewriter.linker.missing { ending += "missing {missing}\n" }
-  reply(edit connection, ending + "done\n")
+  ending + "done\n"
 }
 
 // A document as it arrives: chunks of `data SIZE`, the bytes and a line break, and then `end`.
