@@ -60,7 +60,8 @@ fn without_fragment(written: [u8]) -> (Size, Size) {
 
 // Turns a reference that was found in `decoded` into one in the source of `decoded`.
 pub fn Reference.in_source_of(take self, decoded: Decoded) -> Reference {
-  Reference { ..self, start: decoded.source_offset(@start), end: decoded.source_offset(@end) }
+  (start, end) = decoded.source_range(@start, @end)
+  Reference { ..self, start, end }
 }
 
 // The same, where what was decoded was HTML's character references.

@@ -57,6 +57,12 @@ test "a page in srcdoc is rewritten in place, and has a base of its own" {
       + `&lt;img src=/w/19700101000100/http://s/a/b&amp;amp;c>"></iframe><a href=http://s/d>`
 }
 
+test "an escape that's partly outside a reference is kept whole" {
+  // This one stands for the attribute's = and then a combining mark, which begins its value.
+  expect rewritten_page(`<iframe srcdoc="<img src&bne;a>">`)
+    == `<iframe srcdoc="<img src&bne;/w/19700101000100/http://s/%E2%83%A5a>">`
+}
+
 test "a style sheet or a page in a data: URL is rewritten" {
   encoded = each(",url(http://s/s%61ved)", "; BASE64 ,{codec.base64("url(http://s/saved)")}")
   expected = codec.base64("url(/w/19700101000001/http://s/saved)")
