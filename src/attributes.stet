@@ -53,6 +53,8 @@ fn role_of_link_element(rel: Str) -> Role {
 // Returns the references in an attribute's decoded value. `depth` counts the pages around the
 // one that has the attribute.
 pub fn references(value: [u8], syntax: Syntax, base: Address, depth: Size) -> List<Reference> {
+  claim if succeeds { reference.end_at_fragments(result, value) }
+
   (spans, role): (List<(Size, Size)>, Role) = match syntax {
     :style => return css.references(value, base)
     // allow(may-not-terminate): page.references refuses a depth over document.max_nesting.

@@ -35,6 +35,8 @@ pub fn Scanner.new() -> Scanner { Scanner {} }
 
 // Returns the references in a whole style sheet or `style` attribute.
 pub fn references(css: [u8], base: Address) -> List<Reference> {
+  claim reference.end_at_fragments(result, css)
+
   var scanner = Scanner {}, found = List<Reference>()
   _ = scanner.scan(css, true, base, edit found)
   found
@@ -49,6 +51,8 @@ pub fn Scanner.scan(
   base: Address,
   edit found: List<Reference>,
 ) -> Size {
+  claim if reference.end_at_fragments(old found, css) { reference.end_at_fragments(found, css) }
+
   var at = 0
   while at < css.size {
     token = token_at(css, at)

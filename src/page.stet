@@ -30,6 +30,8 @@ pub fn Scanner.new(take address: Address) -> Scanner { Scanner { base: address }
 
 // Returns the references in a whole page.
 pub fn references(source: [u8], base: Address, depth: Size = 0) -> List<Reference> {
+  claim if succeeds { reference.end_at_fragments(result, source) }
+
   if depth > document.max_nesting { fail Refusal.nested_too_deeply }
   var scanner = Scanner { base, depth }, found = List<Reference>()
   _ = scanner.scan(source, true, edit found)
@@ -39,6 +41,10 @@ pub fn references(source: [u8], base: Address, depth: Size = 0) -> List<Referenc
 // Adds the references in `source` to `found`, and returns how many bytes it has finished with.
 // Unless `is_last`, the last token may be unfinished, so the next call has to begin with it.
 pub fn Scanner.scan(edit self, source: [u8], is_last: Bool, edit found: List<Reference>) -> Size {
+  claim if succeeds and reference.end_at_fragments(old found, source) {
+    reference.end_at_fragments(found, source)
+  }
+
   claim if succeeds and is_last { result >= source.size }
 
   var at = 0
@@ -64,6 +70,10 @@ fn Scanner.scan_markup(
   is_last: Bool,
   edit found: List<Reference>,
 ) -> Size? {
+  claim if succeeds and reference.end_at_fragments(old found, source) {
+    reference.end_at_fragments(found, source)
+  }
+
   if source[at] == '<' and source.size - at < 3 and not is_last { return none }
   if @nesting.allows_cdata() and source[at..].starts_with(cdata_start) {
     return @scan_cdata(source, at, is_last, edit found)
@@ -154,6 +164,10 @@ fn Scanner.scan_attributes(
   spans: [scan.Attribute],
   edit found: List<Reference>,
 ) {
+  claim if succeeds and reference.end_at_fragments(old found, source) {
+    reference.end_at_fragments(found, source)
+  }
+
   owner = Owner {
     element,
     is_foreign,

@@ -16,11 +16,35 @@ pub type Subject = place(Target) | document(DataUrl)
 // `start..end` is the address as it's written. It leaves out the fragment, which is how a
 // rewritten reference keeps it. `html_depth` is how many times a browser decodes the character
 // references there.
-pub data Reference { start: Size, end: Size, role: Role, subject: Subject, html_depth: Size = 0 }
+pub data Reference {
+  start: Size,
+  end: Size,
+  role: Role,
+  subject: Subject,
+  html_depth: Size = 0,
+  has_fragment: ProofOnly<Bool>,
+}
+
+// Whether each reference that has a fragment ends at its `#` in `source`, or at an escape.
+pub spec fn end_at_fragments(references: [Reference], source: [u8]) -> Bool {
+  every each in references { each.ends_at_fragment(source) }
+}
+
+pub spec fn Reference.ends_at_fragment(self, source: [u8]) -> Bool {
+  if @has_fragment { source.get(@end) is some('#' | '&' | '\\') }
+}
 
 // Reads the reference in `value[start..end]`. Returns none if it can't lead to the web, or is only
 // to a part of its own document.
 pub fn read_at(value: [u8], start: Size, end: Size, role: Role, base: Address) -> Reference? {
+  // It ends at the first `#`, if there is one.
+  claim if result is some(found) {
+    start <= found.start < found.end <= end
+      and (every at in start..found.end { value[at] != '#' })
+      and found.has_fragment == value[start..end].has('#')
+      and if found.has_fragment { value.get(found.end) == '#' }
+  }
+
   _ = tasks.yield_now()  // One token can hold millions, and other callers share this core.
 
   (from, to) = without_fragment(value[start..end])
@@ -37,7 +61,8 @@ pub fn read_at(value: [u8], start: Size, end: Size, role: Role, base: Address) -
     :not_web => return none
   }
 
-  Reference { start: start + from, end: start + to, role, subject }
+  has_fragment: ProofOnly<Bool> = proof_only(value[start..end].has('#'))
+  Reference { start: start + from, end: start + to, role, subject, has_fragment }
 }
 
 // Returns the part of a reference that's replaced.
@@ -60,6 +85,12 @@ fn without_fragment(written: [u8]) -> (Size, Size) {
 
 // Turns a reference that was found in `decoded` into one in the source of `decoded`.
 pub fn Reference.in_source_of(take self, decoded: Decoded) -> Reference {
+  // What follows the reference, such as its fragment, is all written after the part that's
+  // replaced.
+  claim every at in (old self).end..decoded.bytes.size { result.end <= decoded.origins[at] }
+  claim if (old self).end < decoded.bytes.size { result.end == decoded.origins[(old self).end] }
+  claim result.has_fragment == (old self).has_fragment
+
   (start, end) = decoded.source_range(@start, @end)
   Reference { ..self, start, end }
 }

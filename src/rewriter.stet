@@ -142,6 +142,11 @@ fn Rewriter.pass_on(edit self, edit catalog: Catalog, size: Size, is_last: Bool)
       and added.references == scanned.references
   }
 
+  // Their fragments are left where they were in the document's own bytes.
+  claim if succeeds and @pieces.last() is some(added) {
+    reference.end_at_fragments(added.references, old @held)
+  }
+
   if not @has_begun and is_utf_16(@held) { fail Refusal.utf_16 }
   @has_begun = true
 
@@ -176,6 +181,7 @@ fn Rewriter.pass_on(edit self, edit catalog: Catalog, size: Size, is_last: Bool)
 type Scanned { settled: Size, references: List<Reference>, refusal: Refusal? = none }
 
 fn Scanner.scan(edit self, source: [u8], is_last: Bool, address: Address) -> Scanned {
+  claim if result.refusal is none { reference.end_at_fragments(result.references, source) }
   claim if is_last and result.refusal is none { result.settled >= source.size }
 
   var references = List<Reference>()
