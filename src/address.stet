@@ -9,6 +9,16 @@ pub const max_size = 16 << 10
 // An absolute address with no user and no fragment. Quotes, parentheses, angle brackets and spaces
 // are percent-encoded, so in HTML or CSS only its `&` can need an escape.
 pub type Address { pub readonly text: Text, scheme: Scheme, path_start: Size }
+  claim is_inert(@text)
+
+// Whether `text` can't end the attribute, string or url() that it's put in, or begin a fragment.
+pub spec fn is_inert(text: [u8]) -> Bool {
+  every c in text { is_inert_byte(c) }
+}
+
+spec fn is_inert_byte(c: u8) -> Bool {
+  ' ' < c <= '~' and c is not '"' | '\'' | '`' | '(' | ')' | '<' | '>' | '\\' | '#'
+}
 
 table Scheme | default_port: Int {
   http       | 80
@@ -118,6 +128,8 @@ fn from_host_on(scheme: Scheme, written: [u8]) -> Address? {
 }
 
 fn normal_host(written: [u8]) -> Text? {
+  claim if result is some(host) { is_inert(host) }
+
   if written.strip_prefix("[")?.strip_suffix("]") is some(inside) {
     number = inside.lower_ascii()
     if not number.has(':') or not number.all(c => ipv6_bytes.has(c)) { return none }
@@ -145,15 +157,23 @@ fn is_label(label: Str) -> Bool {
 }
 
 fn normal_port(scheme: Scheme, digits: [u8]) -> Text? {
+  claim if result is some(port) { is_inert(port) }
+
   if digits.is_empty() { return "" }
   port = try digits.parse_digits_max(10, 65_535)
   if port == scheme.default_port { "" } else { ":{port}" }
 }
 
 fn assemble(scheme: Scheme, origin: Str, path_and_query: [u8]) -> Address {
+  proved require is_inert(origin)
+
   (written_path, query) = path_and_query.cut('?')
   path = normal_escapes(written_path.replace("\\", "/"))
-  var text = origin + if path.is_empty() { "/" } else { url.remove_dot_segments(path) }
+
+  // normal_escapes has already turned each %2e into a dot.
+  proof dots_leave_it_inert(path, "")
+  var text = origin
+    + if path.is_empty() { "/" } else { url.remove_dot_segments(path, escaped_dots: false) }
   if query is some(written) { text += "?{normal_escapes(written)}" }
   Address { text, scheme, path_start: origin.size }
 }
@@ -161,6 +181,8 @@ fn assemble(scheme: Scheme, origin: Str, path_and_query: [u8]) -> Address {
 // A delimiter means something else when it's escaped, so it's kept as it was written. Every other
 // byte is escaped unless it's unreserved.
 fn normal_escapes(written: [u8]) -> Text {
+  claim is_inert(result)
+
   var text = "", at = 0
   while at < written.size {
     escaped = if written[at] == '%' {
@@ -180,4 +202,9 @@ fn normal_escapes(written: [u8]) -> Text {
   }
 
   text
+}
+
+proof fn dots_leave_it_inert(input: [u8], output: [u8]) {
+  require is_inert(input), is_inert(output)
+  claim is_inert(url.remove_dot_segments_spec(input, output))
 }

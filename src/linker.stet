@@ -97,6 +97,9 @@ pub fn Linker.destination(edit self, edit catalog: Catalog, role: Role, target: 
   // has to be there too, or a path such as /web/ would be one on the live site.
   claim if role is not :link { result is some(text) and text.starts_with(@archive) }
 
+  // A destination can't swallow the fragment after it, or break out of the markup around it.
+  claim if result is some(text) { address.is_inert(text) }
+
   // An address is listed as missing just when it has no capture, and stays listed. A base isn't
   // listed, since nothing is fetched from it.
   claim every text: Text {

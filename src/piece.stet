@@ -74,6 +74,21 @@ spec fn may_list(address: Str, references: [Reference], terms: Terms) -> Bool {
       and any each in references { each.subject is :document(_) })
 }
 
+// In a piece that's right, whatever a browser would load is replaced by text in the archive.
+pub proof fn nothing_found_stays_live(piece: Piece, terms: Terms, each: Reference) {
+  require piece.is_right(terms), piece.references.has(each)
+  require each.role is not :link, each.subject is :place(_)
+  claim any change in piece.edits {
+    change.start == each.start and change.end == each.end and change.text.starts_with(terms.archive)
+  }
+
+  prove not may_be_left_alone(each, terms)
+  prove not terms.archive.has('&')
+  prove every text: Text {
+    if text.starts_with(terms.archive) { each.escaped(text).starts_with(terms.archive) }
+  }
+}
+
 pub proof fn one_more_reference(
   edits: [Edit],
   references: [Reference],
