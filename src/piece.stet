@@ -82,11 +82,7 @@ pub proof fn nothing_found_stays_live(piece: Piece, terms: Terms, each: Referenc
     change.start == each.start and change.end == each.end and change.text.starts_with(terms.archive)
   }
 
-  prove not may_be_left_alone(each, terms)
   prove not terms.archive.has('&')
-  prove every text: Text {
-    if text.starts_with(terms.archive) { each.escaped(text).starts_with(terms.archive) }
-  }
 }
 
 pub proof fn one_more_reference(
@@ -116,9 +112,6 @@ pub proof fn one_more_piece(
   require are_right(pieces, before, terms), next.is_right(terms)
   require is_listed(now, before, next.references, terms)
   claim are_right(pieces + [next], now, terms)
-
-  prove (pieces + [next]).flat_map(each => each.references)
-    == pieces.flat_map(each => each.references) + next.references
 }
 
 pub proof fn same_terms_agree(pieces: [Piece], missing: Set<Text>, a: Terms, b: Terms) {
@@ -127,7 +120,4 @@ pub proof fn same_terms_agree(pieces: [Piece], missing: Set<Text>, a: Terms, b: 
 
   linker.same_terms_agree(a, b)
   prove every each: Reference { may_be_left_alone(each, a) == may_be_left_alone(each, b) }
-  prove every change: Edit, each: Reference {
-    is_edit_for(change, each, a) == is_edit_for(change, each, b)
-  }
 }

@@ -36,7 +36,7 @@ pub spec fn Rewriter.is_right(self, terms: Terms) -> Bool {
   piece.are_right(@pieces, @linker.missing, terms)
 }
 
-// Whether a call that began with `before` and `catalog` has kept the document right.
+// Whether it's still right after a call, if it was right `before` by the captures in `catalog`.
 pub spec fn Rewriter.follows(self, before: Rewriter, catalog: Catalog) -> Bool {
   every terms: Terms {
     if before.is_right(terms) and before.linker.terms(catalog).is_same_as(terms) {
@@ -84,6 +84,7 @@ pub fn Rewriter.feed(edit self, edit catalog: Catalog, bytes: [u8]) -> List<u8> 
   // get through whenever a chunk happened to hold its end.
   var output = List<u8>()
   while @is_worth_scanning() {
+    // However many scans it takes, each byte is either held or passed on.
     invariant @input() == old @input() + bytes and @output() == old @output() + output
     invariant @follows(old self, old catalog)
     invariant @linker.terms(catalog).is_same_as(old @linker.terms(catalog))
@@ -159,6 +160,8 @@ fn Rewriter.pass_on(edit self, edit catalog: Catalog, size: Size, is_last: Bool)
 
   output = splice.apply(@held[..settled], edits)
   spec next = Piece { source: @held[..settled], references, edits }
+
+  // The edits were made by this call's catalog, which may be sorted differently from another's.
   prove every other: Terms {
     if (old self).is_right(other) and terms.is_same_as(other) {
       piece.are_right(@pieces + [next], @linker.missing, other)

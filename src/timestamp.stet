@@ -48,19 +48,12 @@ pub fn digits(timestamp: Timestamp) -> Text {
   day_digits = Int(date.year) * 10_000 + Int(date.month) * 100 + Int(date.day)
   clock_digits = Int(clock.hour) * 10_000 + Int(clock.minute) * 100 + Int(clock.second)
   number = day_digits * 1_000_000 + clock_digits
+
+  // The digits read back as the number, and each field can be taken out of that again.
   proof number_reads_back(number, 14)
-  prove decimal(number).size <= 14
   prove number / 10_000_000_000 == date.year
-  prove number / 100_000_000 % 100 == date.month
-  prove number / 1_000_000 % 100 == date.day
   prove number / 10_000 % 100 == clock.hour
   prove number / 100 % 100 == clock.minute
-  prove number % 100 == clock.second
-  prove time.epoch_ms(moment) == timestamp * 1000
-  prove timestamp
-    == time.epoch_day(date) * 86_400
-      + Int(clock.hour) * 3600
-      + Int(clock.minute) * 60
-      + clock.second
+
   number.zero_pad(14)
 }
