@@ -53,3 +53,8 @@ test "what only looks like a reference isn't one" {
   )
   expect found_in(css) == css
 }
+
+test "a string is a reference in each function that takes an address" {
+  name = each("url", "src", "image", "image-set", "-webkit-image-set")
+  expect found_in("a:{name}('/b')") == "a:{name}('[http://s/b]')"
+}

@@ -143,3 +143,76 @@ test "what only looks like a reference isn't one" {
   )
   expect found_in(source) == source
 }
+
+test "each attribute that a browser loads from is an embed" {
+  start = each(
+    "<embed src=",
+    "<iframe src=",
+    "<table background=",
+    "<video poster=",
+    "<img lowsrc=",
+    "<img dynsrc=",
+    "<applet codebase=",
+    "<param name=src value=",
+    "<param name=url value=",
+    "<param name=filename value=",
+    "<source data-src=",
+    "<iframe data-src=",
+    "<img data-srcset=",
+    "<source data-srcset=",
+  )
+  expect found_in("{start}/a>") == "{start}[http://s/a]>"
+}
+
+test "each SVG property that can hold a url() is read as CSS" {
+  name = each(
+    "fill",
+    "stroke",
+    "filter",
+    "mask",
+    "clip-path",
+    "cursor",
+    "marker-start",
+    "marker-mid",
+    "marker-end",
+  )
+  expect found_in("<svg><g {name}=url(/a)>") == "<svg><g {name}=url([http://s/a])>"
+}
+
+test "each relation that a browser fetches is an embed, beside any other" {
+  rel = each(
+    "stylesheet",
+    "icon",
+    "apple-touch-icon",
+    "mask-icon",
+    "manifest",
+    "preload",
+    "modulepreload",
+    "prefetch",
+    "prerender",
+    "preconnect",
+    "dns-prefetch",
+  )
+  start = "<link rel='{each("", "next ")}{rel}' href="
+  expect found_in("{start}/a>") == "{start}[http://s/a]>"
+}
+
+test "each attribute that a reader may follow is a link" {
+  start = each(
+    "<area href=",
+    "<button formaction=",
+    "<input formaction=",
+    "<blockquote cite=",
+    "<q cite=",
+    "<ins cite=",
+    "<del cite=",
+    "<frame longdesc=",
+  )
+  expect found_in("{start}/a>") == "{start}«http://s/a»>"
+}
+
+test "each element that holds raw text hides markup until its end tag" {
+  name = each("script", "style", "title", "textarea", "xmp", "iframe", "noembed", "noframes")
+  element = "<{name}><img src=/a></{name}>"
+  expect found_in("{element}<img src=/b>") == "{element}<img src=[http://s/b]>"
+}
