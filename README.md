@@ -63,13 +63,24 @@ A document may be any size, but start reading before you're 64 MiB ahead. These 
 
 ## What's proved, and what's tested
 
+The proofs begin with the references that a scanner has found and resolved, and end with the bytes that the rewriter returns. They're about documents that aren't refused, and calls that don't panic.
+
 Proved:
-- The capture that's chosen for an address is the nearest in time of those that were added, and a tie goes to the earlier one. A reference to that address is given that capture.
-- A reference that was found to be an image, a style sheet or a base is always given a destination in the archive, captured or not.
-- An address that a reference resolved to is listed as missing just when it has no capture. A base is never listed.
-- Applying the replacements to a piece of a document keeps every byte outside them, in order. That they don't overlap is checked on every call.
-- The part of a decoded reference that's chosen for replacement ends before its fragment.
+- **Other bytes.** However a document is cut into chunks, the rewriter returns every byte outside the references once, in order and unchanged. The server doesn't say `done` while the rewriter still holds any.
+- **The nearest capture.** Each reference to a captured address is replaced by the archive, the 14 digits of the capture nearest in time, a slash and that address. A tie goes to the earlier capture.
+- **Nothing live.** Each reference that was found to be an image, a style sheet or a base is replaced by text that begins with the archive, captured or not.
+- **Fragments.** The part of a reference that's replaced stops at its first `#`. In the document's own bytes, it stops where that `#` is written, or where the escape that stands for it begins. That's proved for each layer of escapes, and the scanners are proved to end such a reference at a `#`, `&` or `\`. That they undo the right layers, and find no second reference inside a fragment, is only tested.
+- **New links.** No new link has a `#`, a quote, a space, a backslash, a parenthesis or an angle bracket, so none can take in its fragment or end the markup around it.
+- **The missing list.** It has each uncaptured address that was found, other than a base, and no captured one. If a document has no page or style sheet in a `data:` URL, it has nothing else.
 
-Only tested: finding the references and telling images from links, mapping them back through escapes, resolving addresses, reading dates, writing out the new link, `data:` URLs, joining the pieces of a stream, and the protocol. Generated pages are compared with a second HTML tokenizer, and must come out the same in chunks of any size.
+A `data:` URL is the exception to the second and third: what's written in its place is only tested, and so is the listing of what's inside it.
 
-It isn't a sanitizer. Scripts are left alone, so they can still reach the live site, and so could markup that was written to get past it.
+Checked on every call: that the replacements are in order and don't overlap. If they weren't, the connection would end without `done`.
+
+Only tested:
+- **Finding the references,** telling images from links, and what each escape means. Generated pages and style sheets must come out as exactly the bytes and the missing list that were built along with them, with `srcset`, `srcdoc`, refreshes, SVG and `data:` URLs nested in each other. Malformed ones are compared with a second HTML tokenizer and a second CSS reader. Nothing has been checked in a browser.
+- **That chunks make no difference** to which references are found, or to whether and why a document is refused.
+- **Resolving addresses,** and reading any date that isn't 14 digits.
+- **The protocol,** which carries the captures and the bytes between the socket and the rewriter. A script takes the built server to its limits on captures, tokens and missing addresses. The limits on silence and memory are the listener's, and aren't tested here.
+
+It isn't a sanitizer. Scripts are left alone, so they can still reach the live site, and so could markup that was written to get past it. NOTES.md has the cases that are known.
