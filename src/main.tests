@@ -109,3 +109,14 @@ test "a shutdown doesn't wait for an idle caller" with scenarios {
     expect elapsed_ms < 1000
   })
 }
+
+test "a fraction of a second decides which capture is nearer" with scenarios {
+  with_server(() => {
+    for second in [0, 2] {
+      _ = send("a", "capture 2001-01-01T00:00:0{second}Z http://a.org/\n")
+    }
+
+    expect send("a", "page 2001-01-01T00:00:01.9Z http://a.org/\n" + chunk("<a href=/>") + "end\n")
+      == chunk("<a href=/web/20010101000002/http://a.org/>") + "done\n"
+  })
+}
