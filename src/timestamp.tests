@@ -1,3 +1,5 @@
+import ./catalog { Catalog }
+
 expect parse("19700101000100") == 60
 expect parse("2001-02-03") == parse("20010203000000")
 expect parse("2001-02-03T05:05:06.9+01:00") == parse("20010203040506")
@@ -10,4 +12,20 @@ test "a date that doesn't exist is refused" {
 
 test "the digits of a timestamp read back as that timestamp" (timestamp: Timestamp) {
   expect parse(digits(timestamp)) == timestamp
+}
+
+type Micros = Int where -3_000_000 <= it <= 3_000_000
+
+fn written(micros: Micros) -> Timestamp {
+  parse("{Moment.epoch() + 1us * micros}") else panic("not a time")
+}
+
+test "the capture that's chosen is the nearest by the times as they were written" (
+  captures: List<Micros>,
+  wanted: Micros,
+) {
+  var catalog = Catalog.new()
+  for capture in captures { catalog.add("a", written(capture)) }
+  nearest = captures.min_by(capture => ((capture - wanted).abs(), capture))
+  expect catalog.nearest("a", written(wanted)) == nearest.map(capture => written(capture))
 }
