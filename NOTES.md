@@ -17,6 +17,7 @@
 6. The reply is the same however the caller cuts the document into chunks.
 
 ## Other rules
+- Times are compared to the microsecond, and a link names the second that its capture is in.
 - Only http, https and ftp addresses are rewritten.
 - Addresses are compared, linked to and listed in one spelling: a lower-case scheme and host (in Punycode if it needs it), no user, password, default port or dot segments, and uniform percent escapes (`%7e` is `~`, and `(` is `%28`). The case of a path and the order of a query matter.
 - An uncaptured image points into the archive at its document's own date, so it works once somebody saves it. One whose address is malformed or over 16 KiB points to `invalid` in the archive, and such a link is left alone. Neither is listed as missing.

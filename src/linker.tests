@@ -1,9 +1,10 @@
 import ./helpers { address_of }
+import ./timestamp { one_second }
 
 test "where each kind of reference goes" {
   saved = address_of("http://s/saved")
   lost = address_of("http://s/lost")
-  var catalog = Catalog.new(), linker = Linker("/web/", 60)
+  var catalog = Catalog.new(), linker = Linker("/web/", 60 * one_second)
   catalog.add(saved.text, 0)
 
   expect linker.destination(

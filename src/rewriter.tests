@@ -2,6 +2,7 @@ import codec
 import html
 import ./helpers { address_of }
 import ./plain_css
+import ./timestamp { one_second }
 
 data Outcome { document: List<u8>, missing: List<Text> }
 
@@ -13,8 +14,8 @@ fn rewrite(
   limits: Limits = Limits {},
 ) -> Outcome {
   var catalog = Catalog.new(), document = List<u8>()
-  catalog.add("http://s/saved", 1)
-  var rewriter = Rewriter(kind, address_of("http://s/here"), Linker("/w/", 60), limits)
+  catalog.add("http://s/saved", one_second)
+  var rewriter = Rewriter(kind, address_of("http://s/here"), Linker("/w/", 60 * one_second), limits)
   for chunk in input.chunks(chunk_size) { document.append(rewriter.feed(edit catalog, chunk)) }
   document.append(rewriter.finish(edit catalog))
   Outcome { document, missing: rewriter.linker.missing.keys() }

@@ -7,6 +7,7 @@ import ./document { Kind }
 import ./helpers { address_of }
 import ./linker { Linker }
 import ./rewriter { Rewriter }
+import ./timestamp { one_second }
 
 // A run of bytes, what it's replaced with if it's rewritten, and the uncaptured addresses in it.
 data Part { written: List<u8>, replacement: List<u8>? = none, missing: List<Text> = [] }
@@ -45,8 +46,8 @@ const files: [(Str, Str, Str?)] = [
 fn captures() -> Catalog {
   var catalog = Catalog.new()
   for folder in ["http://s/d/", "http://t/u/"] {
-    for time in [70, 10, 50] { catalog.add(folder + "tied", time) }
-    for time in [54, 900, 65] { catalog.add(folder + "later?a&b", time) }
+    for time in [70, 10, 50] { catalog.add(folder + "tied", time * one_second) }
+    for time in [54, 900, 65] { catalog.add(folder + "later?a&b", time * one_second) }
   }
 
   catalog
@@ -54,7 +55,7 @@ fn captures() -> Catalog {
 
 fn expect_rewritten(kind: Kind, parts: [Part], chunk_size: Int) {
   var catalog = captures(), output = List<u8>()
-  var rewriter = Rewriter(kind, address_of("http://s/d/here"), Linker("/w/", 60))
+  var rewriter = Rewriter(kind, address_of("http://s/d/here"), Linker("/w/", 60 * one_second))
   for chunk in source_of(parts).chunks(chunk_size) {
     output.append(rewriter.feed(edit catalog, chunk))
   }

@@ -1,19 +1,21 @@
-// The time at which something was captured, to the second.
+// The time at which something was captured.
 import time
 
-// Seconds since 1970, from the start of the year 0 to the end of 9999.
-pub type Timestamp = Int where -62_167_219_200 <= it <= 253_402_300_799
+// Microseconds since 1970, from the start of the year 0 to the end of 9999.
+pub type Timestamp = Int where -62_167_219_200 * one_second <= it < 253_402_300_800 * one_second
+
+pub const one_second = 1_000_000
 
 // Reads an archive's 14 digits (20010203040506), a day (2001-02-03) or an RFC 3339 time.
 pub fn parse(text: [u8]) -> Timestamp? {
   claim every timestamp: Timestamp {
-    if are_digits_of(text, timestamp) { result == timestamp }
+    if are_digits_of(text, timestamp) and timestamp % one_second == 0 { result == timestamp }
   }
 
   moment = parse_digits(text)
     else time.Date.parse(text).map(day => day.start_of_day())
     else time.parse(text)
-  Timestamp.of((try moment).seconds())
+  Timestamp.of((try moment).micros())
 }
 
 fn parse_digits(text: [u8]) -> Moment? {
@@ -25,7 +27,7 @@ fn parse_digits(text: [u8]) -> Moment? {
   date.at(try time.TimeOfDay.of(clock / 10_000, clock / 100 % 100, clock % 100))
 }
 
-// Whether `text` is YYYYMMDDhhmmss for `timestamp`, in UTC.
+// Whether `text` is YYYYMMDDhhmmss for the second that `timestamp` is in, in UTC.
 pub spec fn are_digits_of(text: [u8], timestamp: Int) -> Bool {
   number = text.parse_digits(10) else return false
   year = number / 10_000_000_000
@@ -35,14 +37,15 @@ pub spec fn are_digits_of(text: [u8], timestamp: Int) -> Bool {
     and hour < 24
     and minute < 60
     and second < 60
-    and timestamp == time.epoch_day(date) * 86_400 + hour * 3600 + minute * 60 + second
+    and timestamp.floor_div(one_second)
+      == time.epoch_day(date) * 86_400 + hour * 3600 + minute * 60 + second
 }
 
 // Returns the 14 digits by which an archive names a capture.
 pub fn digits(timestamp: Timestamp) -> Text {
   claim are_digits_of(result, timestamp)
 
-  moment = Moment.from_seconds(timestamp)
+  moment = Moment.from_seconds(timestamp.floor_div(one_second))
   date = time.date(moment)
   clock = time.time_of_day(moment)
   day_digits = Int(date.year) * 10_000 + Int(date.month) * 100 + Int(date.day)
