@@ -81,3 +81,7 @@ test "an address reads back as itself, and is safe in quotes" (pieces: List<Piec
     expect address.text.bytes.all(c => ' ' < c <= '~' and not "\"'()<>\\`#".has(c))
   }
 }
+
+test "an invisible character in a host is ignored" {
+  expect resolved("//example.org\u{200b}/") == "http://example.org/"
+}
