@@ -85,3 +85,32 @@ test "an address reads back as itself, and is safe in quotes" (pieces: List<Piec
 test "an invisible character in a host is ignored" {
   expect resolved("//example.org\u{200b}/") == "http://example.org/"
 }
+
+// One of each kind of mapping in UTS 46, which browsers follow. The last four are its deviations.
+const host_letters: [(Str, Str)] = [
+  ("A", "a"),
+  ("Ü", "ü"),
+  ("Ａ", "a"),
+  ("ﬁ", "fi"),
+  ("㎒", "mhz"),
+  ("Σ", "σ"),
+  ("ϲ", "σ"),
+  ("ẞ", "ß"),
+  ("İ", "i\u{307}"),
+  ("ᾳ", "αι"),
+  ("ꭰ", "Ꭰ"),
+  ("\u{ad}", ""),
+  ("\u{fe0f}", ""),
+  ("U\u{200b}\u{308}", "ü"),
+  ("ß", "ß"),
+  ("ς", "ς"),
+  ("क्\u{200c}", "क्\u{200c}"),
+  ("क्\u{200d}", "क्\u{200d}"),
+]
+
+test "a host is the one that a browser would look up" {
+  (first, second) =
+    (host_letters[each(0..host_letters.size)], host_letters[each(0..host_letters.size)])
+  expected = punycode.label_to_ascii("a{first.1}{second.1}") else panic("it's short")
+  expect resolved("//a{first.0}{second.0}") == "http://{expected}/"
+}
