@@ -141,7 +141,7 @@ fn normal_host(written: [u8]) -> Text? {
   folded = if name.is_ascii() {
     name
   } else {
-    unicode.lower_simple(unicode.nfkc(name)).replace("。", ".")
+    unicode.nfc(name.char_list().map(char => in_host(char)).join(""))
   }
 
   var labels = List<Text>()
@@ -150,6 +150,16 @@ fn normal_host(written: [u8]) -> Text? {
   }
 
   if labels.all(label => is_label(label)) { labels.join(".") } else { none }
+}
+
+// What a character stands for in a host, by UTS 46.
+fn in_host(char: Char) -> Text {
+  match char {
+    'ß' | 'ς' | '\u{200c}' | '\u{200d}' => "{char}"
+    'ẞ' => "ß"
+    _ if unicode.is_default_ignorable(char) => ""
+    else => unicode.fold_full(unicode.nfkc("{char}")).replace("。", ".")
+  }
 }
 
 fn is_label(label: Str) -> Bool {
