@@ -216,3 +216,8 @@ test "each element that holds raw text hides markup until its end tag" {
   element = "<{name}><img src=/a></{name}>"
   expect found_in("{element}<img src=/b>") == "{element}<img src=[http://s/b]>"
 }
+
+test "a custom element's background color is left alone" {
+  source = `<lottie-player background="transparent">`
+  expect found_in(source) == source
+}
