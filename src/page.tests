@@ -221,3 +221,24 @@ test "a custom element's background color is left alone" {
   source = `<lottie-player background="transparent">`
   expect found_in(source) == source
 }
+
+// Attributes that are addresses on these elements, and can mean anything on another.
+const homes_of_attributes: [(Str, Str)] = [
+  ("background", "body table colgroup col thead tbody tfoot tr td th layer ilayer"),
+  ("href", "a area link base"),
+  ("action", "form"),
+  ("formaction", "button input"),
+  ("cite", "blockquote q ins del"),
+  ("data", "object"),
+  ("codebase", "applet"),
+  ("srcset", "img image source"),
+]
+
+test "an attribute is only a reference on the elements where it's an address" {
+  (name, homes) = homes_of_attributes[each(0..homes_of_attributes.size)]
+  elements = homes_of_attributes.map(pair => pair.1).join(" ") + " div font my-player"
+  for element in elements.words() {
+    source = "<{element} {name}=/a>"
+    expect (found_in(source) != source) == homes.words().has(element)
+  }
+}
