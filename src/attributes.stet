@@ -20,7 +20,8 @@ pub fn syntax_of(owner: Owner, attribute: Str) -> Syntax? {
     ("base", "href") => :single(:base)
     ("form", "action") | ("button" | "input", "formaction") => :single(:link)
     ("blockquote" | "q" | "ins" | "del", "cite") | (_, "longdesc") => :single(:link)
-    (_, "src" | "background" | "poster" | "lowsrc" | "dynsrc") => :single(:embed)
+    (_, "src" | "poster" | "lowsrc" | "dynsrc") => :single(:embed)
+    (element, "background") if elements_with_backgrounds.has(element) => :single(:embed)
     ("object", "data") | ("applet", "codebase") => :single(:embed)
     ("param", "value") if owner.name is "movie" | "src" | "url" | "filename" => :single(:embed)
     ("img" | "image" | "source", "srcset") | ("link", "imagesrcset") => :srcset
@@ -33,6 +34,11 @@ pub fn syntax_of(owner: Owner, attribute: Str) -> Syntax? {
     else => none
   }
 }
+
+const elements_with_backgrounds: [Str] = [
+  "body", "table", "colgroup", "col", "thead", "tbody", "tfoot", "tr", "td", "th", "layer",
+  "ilayer",
+]
 
 // The CSS properties that can hold a url(), and that SVG also has as attributes.
 const svg_properties: [Str] = [
