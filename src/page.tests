@@ -242,3 +242,8 @@ test "an attribute is only a reference on the elements where it's an address" {
     expect (found_in(source) != source) == homes.words().has(element)
   }
 }
+
+test "an image that an SVG animation puts in is found" {
+  start = `<svg><image><set attributeName=href to=`
+  expect found_in("{start}//live/a />") == "{start}[http://live/a] />"
+}
