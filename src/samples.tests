@@ -302,13 +302,35 @@ fn refresh(edit rng: Rng, place: Place) -> List<Part> {
     + kept(quote)
 }
 
+// Animates the attribute `name`, which takes either an address or CSS.
+fn animation(edit rng: Rng, place: Place, name: Str) -> List<Part> {
+  holder = one_of(edit rng, ["from", "to", "values"])
+  var value = List<Part>()
+  for step in 0..if holder == "values" { 1 + rng.below(3) } else { 1 } {
+    next = if name == "fill" {
+      css_url(edit rng, place)
+    } else {
+      any_reference(edit rng, place, true)
+    }
+
+    if holder == "values" and source_of(next).has(';') { continue }  // A list can't hold one.
+    if step > 0 { value += kept(one_of(edit rng, [";", " ;\n"])) }
+    value += next
+  }
+
+  element = one_of(edit rng, ["set", "animate"])
+  tag(edit rng, element, " attributeName={name}", holder, value)
+    + kept("<animate attributeName=x from=1 to=2 values=1;2 />")
+}
+
 fn in_svg(edit rng: Rng, place: Place) -> List<Part> {
   name = one_of(edit rng, ["href", "xlink:href"])
-  parts = match rng.below(5) {
+  parts = match rng.below(6) {
     0 => tag(edit rng, "a", "", name, any_reference(edit rng, place, false))
     1 => tag(edit rng, "image", "", name, any_reference(edit rng, place, true))
     2 => tag(edit rng, "path", " d=M0", "fill", css_url(edit rng, place))
     3 => kept("<style><![CDATA[") + any_style_sheet(edit rng, place) + kept("]]></style>")
+    4 => animation(edit rng, place, one_of(edit rng, [name, "fill"]))
     else =>
       kept("<style>") + in_html(edit rng, any_style_sheet(edit rng, place), "<") + kept("</style>")
   }
