@@ -24,6 +24,7 @@
 - A document is never decoded. Bytes outside ASCII in an address are percent-encoded as they stand, and match a capture that was listed with those bytes.
 - A page is read as HTML, with scripting off. Comments (conditional ones too), scripts, `<noframes>` and a repeated attribute are left alone.
 - A `<link>` counts as something that's loaded, unless its `rel` only names another page, as `canonical` and `next` do.
+- An address that an SVG animation gives to an `href` counts as an image. In a `values` list, a new link that has a `;` is read by a browser as two.
 - A `<base>` is always pointed into the archive, and isn't listed as missing. It only applies to the references after it, and one that isn't a web address is replaced by the page's own.
 - An `integrity` attribute is left alone like any other byte, so a browser rejects a rewritten style sheet that has one.
 - A page, an XML document or a style sheet inside a `data:` URL is rewritten too, against the outer document's address. If it changes, the whole URL is written again in base64.

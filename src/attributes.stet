@@ -6,9 +6,16 @@ import ./reference { Reference, Role }
 
 // An element's name, and the attributes that change what its others mean. Each is in lower case,
 // and is "" if it's absent. A foreign element is one of SVG or MathML.
-pub data Owner { element: Text, rel: Text, http_equiv: Text, name: Text, is_foreign: Bool }
+pub data Owner {
+  element: Text,
+  rel: Text,
+  http_equiv: Text,
+  name: Text,
+  attribute_name: Text,
+  is_foreign: Bool,
+}
 
-pub type Syntax = single(Role) | style | srcset | refresh | page
+pub type Syntax = single(Role) | style | srcset | values | refresh | page
 
 // Returns none for an attribute that holds no reference.
 pub fn syntax_of(owner: Owner, attribute: Str) -> Syntax? {
@@ -16,6 +23,10 @@ pub fn syntax_of(owner: Owner, attribute: Str) -> Syntax? {
     ("a" | "area", "href") | ("a", "xlink:href") => :single(:link)
     (_, "href" | "xlink:href") if owner.is_foreign => :single(:embed)
     (_, name) if owner.is_foreign and svg_properties.has(name) => :style
+    ("set" | "animate", "from" | "to" | "values") => match owner.attribute_name[..] {
+      "href" | "xlink:href" => if attribute == "values" { :values } else { :single(:embed) }
+      name => if svg_properties.has(name) { :style } else { none }
+    }
     ("link", "href") => :single(role_of_link_element(owner.rel))
     ("base", "href") => :single(:base)
     ("form", "action") | ("button" | "input", "formaction") => :single(:link)
@@ -67,6 +78,7 @@ pub fn references(value: [u8], syntax: Syntax, base: Address, depth: Size) -> Li
     :page => return page.references(value, base, depth + 1)
     :single(its_role) => ([(0, value.size)], its_role)
     :srcset => (srcset_addresses(value), :embed)
+    :values => (animation_values(value), :embed)
     // The reader doesn't choose to follow a refresh, so it mustn't lead out of the archive.
     :refresh => ([refresh_address(value) else return []], :embed)
   }
@@ -103,6 +115,17 @@ fn descriptors_end(value: [u8], start: Size) -> Size {
   }
 
   value.size
+}
+
+// Finds the addresses in a value such as "a.png; b.png".
+fn animation_values(value: [u8]) -> List<(Size, Size)> {
+  var spans = List<(Size, Size)>(), at = 0
+  for item in value.split(';') {
+    spans.push((at, at + item.size))
+    at += item.size + 1
+  }
+
+  spans
 }
 
 // Finds the address in a value such as "5; URL='next.html'".

@@ -174,6 +174,7 @@ fn Scanner.scan_attributes(
     rel: keyword_in(source, spans, "rel"),
     http_equiv: keyword_in(source, spans, "http-equiv"),
     name: keyword_in(source, spans, "name"),
+    attribute_name: keyword_in(source, spans, "attributename"),
   }
 
   for span in spans {
