@@ -247,3 +247,8 @@ test "an image that an SVG animation puts in is found" {
   start = `<svg><image><set attributeName=href to=`
   expect found_in("{start}//live/a />") == "{start}[http://live/a] />"
 }
+
+test "an iframe that isn't closed in a noscript doesn't hide the rest of the page" {
+  expect found_in(`<noscript><iframe src="/a"/></noscript><img src=//live/>`)
+    == `<noscript><iframe src="[http://s/a]"/></noscript><img src=[http://live/]>`
+}
