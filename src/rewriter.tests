@@ -246,6 +246,16 @@ test "chunks make no difference to any page" (choices: List<u8>) {
   expect rewrite(:page, document, each(1, 3)) == rewrite(:page, document)
 }
 
+test "nothing in a noscript changes how the page after it is rewritten" (
+  inside: List<u8>,
+  outside: List<u8>,
+) {
+  rest = concat(["</noscript>", soup(page_pieces, outside)])
+  outcome =
+    rewrite(:page, concat(["<noscript>", soup(page_pieces, inside), rest]), each(1, 1 << 20))
+  expect outcome.document.ends_with(rewrite(:page, rest).document)
+}
+
 type Reply = rewritten(Outcome) | refused(Refusal)
 
 fn reply_to(kind: Kind, input: [u8], chunk_size: Int, limits: Limits) -> Reply {
