@@ -22,7 +22,7 @@
 - Addresses are compared, linked to and listed in one spelling: a lower-case scheme and host (in Punycode if it needs it), no user, password, default port or dot segments, and uniform percent escapes (`%7e` is `~`, and `(` is `%28`). The case of a path and the order of a query matter.
 - An uncaptured image points into the archive at its document's own date, so it works once somebody saves it. One whose address is malformed or over 16 KiB points to `invalid` in the archive, and such a link is left alone. Neither is listed as missing.
 - A document is never decoded. Bytes outside ASCII in an address are percent-encoded as they stand, and match a capture that was listed with those bytes.
-- A page is read as HTML, with scripting off. Comments (conditional ones too), scripts, `<noframes>` and a repeated attribute are left alone.
+- A page is read as HTML. What's in a `<noscript>` is rewritten, but ends at its end tag and has no effect on the rest, as when scripts are on. Comments (conditional ones too), scripts, `<noframes>` and a repeated attribute are left alone.
 - A `<link>` counts as something that's loaded, unless its `rel` only names another page, as `canonical` and `next` do.
 - An address that an SVG animation gives to an `href` counts as an image. In a `values` list, a new link that has a `;` is read by a browser as two.
 - A `<base>` is always pointed into the archive, and isn't listed as missing. It only applies to the references after it, and one that isn't a web address is replaced by the page's own.

@@ -1,5 +1,5 @@
-// Finds the references in HTML. It reads tags as a browser with scripting turned off does, so it
-// sees into <noscript>, and not into comments or scripts.
+// Finds the references in HTML. It reads tags as a browser does, so it doesn't see into comments
+// or scripts. It does see into <noscript>, for the readers who have turned scripts off.
 import html
 import html/scan
 import ./address { Address }
@@ -15,6 +15,7 @@ pub type Scanner {
   base: Address,
   depth: Size = 0,  // how many pages this one is written inside
   has_base_element: Bool = false,
+  is_in_noscript: Bool = false,
   raw_element: Text? = none,  // the element whose contents come next, if those aren't markup
   nesting: Nesting = Nesting.new(),
   is_in_svg_style: Bool = false,  // Its contents are markup, and the text among them is CSS.
@@ -99,6 +100,7 @@ fn Scanner.scan_markup(
       @scan_attributes(source, name, is_foreign, spans, edit found)
       @is_in_svg_style = is_foreign and name == "style" and not tag.is_self_closing
       if not is_foreign and raw_elements.has(name) { @raw_element = name }
+      if not is_foreign and name == "noscript" and not @is_in_noscript { @raw_element = name }
       tag.end
     }
   }
@@ -116,8 +118,28 @@ fn Scanner.scan_raw_text(
 
   end = try if_finished(scan.raw_text_end(source, at, name), source, is_last)
   if name == "style" { @scan_css(source, at, end, edit found) }
+
+  // allow(may-not-terminate): a noscript inside another isn't raw text.
+  if name == "noscript" { @scan_noscript(source, at, end, edit found) }
   @raw_element = none
   end
+}
+
+// A browser that runs scripts skips these contents, so nothing in them may affect what follows.
+fn Scanner.scan_noscript(self, source: [u8], start: Size, end: Size, edit found: List<Reference>) {
+  var inner = Scanner {
+    base: @base,
+    depth: @depth,
+    has_base_element: @has_base_element,
+    is_in_noscript: true,
+  }
+
+  // With scripts off, the end tag finishes a tag that lacks its `>`.
+  var inside = List<Reference>()
+  _ = inner.scan(source[start..end] + "</noscript>", true, edit inside)
+  for each in take inside {
+    if start + each.end <= end { found.push(each.moved_by(start)) }
+  }
 }
 
 fn Scanner.scan_cdata(

@@ -252,3 +252,11 @@ test "an iframe that isn't closed in a noscript doesn't hide the rest of the pag
   expect found_in(`<noscript><iframe src="/a"/></noscript><img src=//live/>`)
     == `<noscript><iframe src="[http://s/a]"/></noscript><img src=[http://live/]>`
 }
+
+test "a noscript's contents are read as a browser without scripts reads them" {
+  expect found_in(`<base href=//t/><noscript><noscript><img src="a"</NOSCRIPT >`)
+    == `<base href=[http://t/]><noscript><noscript><img src="[http://t/a]"</NOSCRIPT >`
+
+  many = "<noscript>".repeat(100_000)
+  expect found_in(many + "<img src=/a>") == many + "<img src=[http://s/a]>"
+}
