@@ -260,3 +260,8 @@ test "a noscript's contents are read as a browser without scripts reads them" {
   many = "<noscript>".repeat(100_000)
   expect found_in(many + "<img src=/a>") == many + "<img src=[http://s/a]>"
 }
+
+test "a script after SVG that an outer end tag closed is still a script" {
+  start = `<div><svg></div><script>"<img src=a><!--"</script>`
+  expect found_in(start + "<img src=//live/>") == start + "<img src=[http://live/]>"
+}
