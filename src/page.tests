@@ -265,3 +265,61 @@ test "a script after SVG that an outer end tag closed is still a script" {
   start = `<div><svg></div><script>"<img src=a><!--"</script>`
   expect found_in(start + "<img src=//live/>") == start + "<img src=[http://live/]>"
 }
+
+// A self-closed script hides what follows it in HTML, and nothing in SVG or MathML.
+fn is_html_after(start: Str) -> Bool { found_in(start + "<script/><g src=/a>").ends_with("/a>") }
+
+test "an outer end tag ends SVG or MathML just when it closes an element" {
+  (before, end_tag, closes) = each(
+    ("<div>", "div", true),
+    ("<my-icon><i>", "my-icon", true),
+    ("<ul><li>a<li>", "ul", true),
+    ("<a><div>", "a", true),
+    ("<b><div></b>", "div", true),
+    ("<h1>", "h2", true),
+    ("<table><tr><td><object>", "tr", true),
+    ("<template><table><td>", "template", true),
+    ("", "div", false),
+    ("<div></div>", "div", false),
+    ("<img>", "img", false),
+    ("<body>", "body", false),
+    ("<form>", "form", false),
+    ("<span><div>", "span", false),
+    ("<div><table><td>", "div", false),
+    ("<div><svg><desc>", "div", false),
+  )
+  earlier = each("", "<p>".repeat(2000))
+  foreign = each("<svg>", "<math>") + each("", "<g/>", "<g><g>")
+  expect is_html_after("{earlier}{before}{foreign}</{end_tag}>") == closes
+}
+
+test "an element holds HTML just when it does in its own language" {
+  root = each("svg", "math")
+  (element, language) = each(
+    ("foreignObject", "svg"),
+    ("desc", "svg"),
+    ("title", "svg"),
+    ("mi", "math"),
+    ("mo", "math"),
+    ("mn", "math"),
+    ("ms", "math"),
+    ("mtext", "math"),
+    ("annotation-xml encoding=Text/HTML", "math"),
+    ("annotation-xml encoding=application/xhtml+xml", "math"),
+    ("annotation-xml", "neither"),
+    ("mi><mglyph", "neither"),
+    ("svg><desc", "svg"),
+    ("annotation-xml><svg><desc", root),
+  )
+  expect is_html_after("<{root}><{element}>") == (root == language)
+}
+
+test "SVG stays open until its end tag, however deep it was" {
+  inside = each(
+    "<g>".repeat(2000),
+    "<g>".repeat(2000) + "</g>".repeat(2000),
+    "<foreignObject><p>a<div>b</div></foreignObject>",
+  )
+  expect not is_html_after("<svg>{inside}")
+  expect is_html_after("<svg>{inside}</svg>")
+}
