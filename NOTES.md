@@ -5,7 +5,7 @@
 - **Are `http://` and `https://`, or `www.` and no `www.`, the same address?** They can serve different things, so here they aren't. The spelling that wasn't captured is listed as missing.
 - **Is the list of captures shared?** The spec has "a caller" send it, so it belongs to one connection, and no caller can redirect another's links.
 - **Should a caller be able to name a document's encoding?** Today a byte below 128 is always read as ASCII, which is right for UTF-8, Latin-1 and EUC. Shift JIS, Big5, GBK and ISO-2022 also use such bytes inside characters, so one at the end of a CSS string, for example, can hide the references after it. Convert those to UTF-8 first.
-- **Should odd SVG be followed as exactly as a browser does?** That takes the page's whole tree, which isn't kept. Two cases can leave an image live today. One is CSS in an SVG `<style>` that's cut up by a comment, a CDATA marker or a child element, since each run of text is read by itself. The other is an `<svg>` that's only closed by an outer element's end tag, as in `<div><svg></div>`, since what follows is read as SVG until a tag such as `<p>` or `<div>`.
+- **Should odd SVG be followed as exactly as a browser does?** That takes the page's whole tree, which isn't kept. An image can stay live in CSS in an SVG `<style>` that's cut up by a comment, a CDATA marker or a child element, since each run of text is read by itself.
 - **May the byte before a reference be changed, to finish a character reference?** Rule 1 says no. So in `style="a:url(&quot/b&quot)"`, where `&quot` has no semicolon, an archive that begins with `https` runs into it and the link is broken, though not live. The default `/web/` doesn't.
 
 ## Rules that must always hold

@@ -1,67 +1,162 @@
 // Follows where a page is SVG or MathML, which are called foreign content. There, <style> and
-// <script> hold markup, and a CDATA section is text.
+// <script> hold markup, and a CDATA section is text. An HTML end tag can end it, so HTML's open
+// elements are followed too, but not those that a browser opens or closes without a tag.
 import html
 
-// The open elements that switch between HTML and foreign content.
-pub type Nesting { switches: List<Switch> = [] }
+// The open elements, outermost first.
+pub type Nesting { elements: List<Element> = [] }
 
-type Switch { element: Text, holds_html: Bool, open_html_elements: List<Text> = [] }
+// A switch is an element at which a page goes into foreign content, or back to HTML.
+type Element { name: Text, language: Language, rank: Rank, holds_html: Bool, is_switch: Bool }
 
-// So that a page that's nested deeply isn't searched in full at each end tag.
-const max_closed_at_once = 64
+type Language = html | svg | math
+
+// What the HTML standard calls an element, which decides the end tags that can close it.
+type Rank = ordinary | formatting | special | scope
+
+// Old pages leave any number of paragraphs open, so past this many the oldest are forgotten.
+const max_open = 256
 
 pub fn Nesting.new() -> Nesting { Nesting {} }
 
-fn Nesting.is_foreign(self) -> Bool { @switches.last()?.holds_html == false }
-
 // A CDATA section is text wherever the innermost element is foreign, even one that holds HTML.
-pub fn Nesting.allows_cdata(self) -> Bool { @switches.last()?.open_html_elements.size == 0 }
+pub fn Nesting.allows_cdata(self) -> Bool { @elements.last()?.language is some(:svg | :math) }
 
-// Takes a start tag, and returns whether its element is foreign.
+// Takes a start tag, and returns whether its element is foreign. `attributes` returns their names
+// and values, in lower case.
 pub fn Nesting.open(
   edit self,
-  element: Str,
+  name: Str,
   is_self_closing: Bool,
-  attribute_names: fn() -> List<Text>,
+  attributes: fn() -> List<(Text, Text)>,
 ) -> Bool {
-  if @is_foreign() {
-    tag = html.Tag { name: element, attributes: attribute_names().map(name => (name, "")) }
-    if html.is_breakout_tag(tag) { @return_to_html() }
+  if @is_foreign() and html.is_breakout_tag(html.Tag { name, attributes: attributes() }) {
+    @return_to_html()
   }
 
-  is_root = element is "svg" | "math"
-  if not is_root and not @is_foreign() {
-    if not html.is_void(element) and edit @switches.last() is some(last) {
-      last.open_html_elements.push(element)
+  language = @language_of(name)
+  if language is :html {
+    // The end tags of these four leave what's inside them open.
+    if not html.is_void(name) and name is not "html" | "head" | "body" | "form" {
+      @push(Element { name, language, rank: rank_of(name), holds_html: true, is_switch: false })
     }
 
     return false
   }
 
-  if not is_self_closing and (is_root or html.is_integration_tag(element)) {
-    @switches.push(Switch { element, holds_html: not is_root })
+  if is_self_closing { return true }
+  (rank, holds_html): (Rank, Bool) = match (language, name) {
+    (:svg, "foreignobject" | "desc" | "title") => (:scope, true)
+    (:math, "mi" | "mo" | "mn" | "ms" | "mtext") => (:scope, true)
+    (:math, "annotation-xml") =>
+      (:scope, attributes().any(each => is_html_encoding(each.0, each.1)))
+    else => (:ordinary, false)
   }
+
+  @push(Element {
+    name,
+    language,
+    rank,
+    holds_html,
+    is_switch: holds_html or name == language.name,
+  })
 
   true
 }
 
 // Takes an end tag.
-pub fn Nesting.close(edit self, element: Str) {
-  if element is "p" | "br" { @return_to_html() }
+pub fn Nesting.close(edit self, name: Str) {
+  if name is "p" | "br" { @return_to_html() }
 
-  if edit @switches.last() is some(last) and last.open_html_elements.last() == element {
-    _ = last.open_html_elements.pop()
-    return
+  for at in reverse 0..@elements.size {
+    if @elements[at].language is :html { break }
+    if @elements[at].name == name { return @elements.truncate(at) }
   }
 
-  for at in reverse max(@switches.size - max_closed_at_once, 0)..@switches.size {
-    if @switches[at].element == element { return @switches.truncate(at) }
+  @close_by_html_rules(name)
+}
 
-    // An end tag in SVG that's inside HTML doesn't reach the SVG around that HTML.
-    if at < @switches.size - 1 and not @switches[at].open_html_elements.is_empty() { return }
+fn Nesting.close_by_html_rules(edit self, name: Str) {
+  rank = rank_of(name)
+  at = @elements.find_last_where(each => each.is_closed_by(name) or each.stops(name, rank))
+    else return
+  if not @elements[at].is_closed_by(name) { return }
+
+  // In <b><div></b>, the div stays open.
+  if rank is :formatting
+      and @elements[at..].find_last_where(each => each.rank is :special) is some(block) {
+    @elements.truncate(at + block + 1)
+    _ = @elements.remove(at)
+  } else {
+    @elements.truncate(at)
   }
 }
 
+fn Element.is_closed_by(self, end_tag: Str) -> Bool {
+  @name == end_tag or (is_heading(end_tag) and is_heading(@name))
+}
+
+// Whether an end tag is ignored if this element is open inside the one that it names.
+fn Element.stops(self, end_tag: Str, its_rank: Rank) -> Bool {
+  match @rank {
+    :ordinary | :formatting => false
+    // It may be a paragraph that a browser has closed, which mustn't hide the SVG after it.
+    :special => its_rank is :ordinary and not html.is_integration_tag(end_tag)
+    :scope => match end_tag {
+      "template" => false
+      "table" | "caption" | "thead" | "tbody" | "tfoot" | "tr" | "td" | "th" =>
+        @name is "table" | "template"
+      else => true
+    }
+  }
+}
+
+fn Nesting.is_foreign(self) -> Bool { @elements.last()?.holds_html == false }
+
 fn Nesting.return_to_html(edit self) {
-  while @is_foreign() { _ = @switches.pop() }
+  while @is_foreign() { _ = @elements.pop() }
+}
+
+// The language of an element that begins here.
+fn Nesting.language_of(self, name: Str) -> Language {
+  if @elements.last() is some(parent) {
+    inherits = match (parent.language, parent.name[..], name) {
+      (:math, "annotation-xml", "svg") => false
+      (:math, _, "mglyph" | "malignmark") if parent.name != "annotation-xml" => true
+      else => not parent.holds_html
+    }
+
+    if inherits { return parent.language }
+  }
+
+  Language.from_name(name) else :html
+}
+
+fn Nesting.push(edit self, take element: Element) {
+  if @elements.size == max_open {
+    _ = @elements.remove(@elements.find_where(each => not each.is_switch) else 0)
+  }
+
+  @elements.push(element)
+}
+
+fn is_html_encoding(attribute: Str, value: Str) -> Bool {
+  attribute == "encoding" and value is "text/html" | "application/xhtml+xml"
+}
+
+fn is_heading(name: Str) -> Bool { name.bytes is ['h', '1'..='6'] }
+
+// This leaves out the elements that never hold another.
+fn rank_of(name: Str) -> Rank {
+  match name {
+    "a" | "b" | "big" | "code" | "em" | "font" | "i" | "nobr" | "s" | "small" => :formatting
+    "strike" | "strong" | "tt" | "u" => :formatting
+    "applet" | "caption" | "marquee" | "object" | "table" | "td" | "template" | "th" => :scope
+    "address" | "article" | "aside" | "blockquote" | "button" | "center" | "dd" => :special
+    "details" | "dialog" | "dir" | "div" | "dl" | "dt" | "fieldset" | "figcaption" => :special
+    "figure" | "footer" | "header" | "hgroup" | "li" | "listing" | "main" | "menu" => :special
+    "nav" | "ol" | "p" | "pre" | "search" | "section" | "select" | "summary" => :special
+    "tbody" | "tfoot" | "thead" | "tr" | "ul" => :special
+    else => if is_heading(name) { :special } else { :ordinary }
+  }
 }

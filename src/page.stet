@@ -1,6 +1,7 @@
 // Finds the references in HTML. It reads tags as a browser does, so it doesn't see into comments
 // or scripts. It does see into <noscript>, for the readers who have turned scripts off.
 import html
+import tasks
 import html/scan
 import ./address { Address }
 import ./attributes { Owner }
@@ -88,6 +89,7 @@ fn Scanner.scan_markup(
     :comment => if_finished(scan.comment(source, at).end, source, is_last)
     :end_tag => {
       tag = try scan.tag(source, at + 2, edit spans)
+      _ = tasks.yield_now()  // A srcdoc can hold millions, and each may search the open elements.
       @nesting.close(lower_name(source[at + 2..tag.name_end]))
       @is_in_svg_style = false
       tag.end
@@ -95,8 +97,11 @@ fn Scanner.scan_markup(
     :start_tag => {
       tag = try scan.tag(source, at + 1, edit spans)
       name = lower_name(source[at + 1..tag.name_end])
-      is_foreign =
-        @nesting.open(name, tag.is_self_closing, () => spans.map(span => name_of(source, span)))
+      is_foreign = @nesting.open(
+        name,
+        tag.is_self_closing,
+        () => spans.map(span => (name_of(source, span), keyword_of(source, span))),
+      )
       @scan_attributes(source, name, is_foreign, spans, edit found)
       @is_in_svg_style = is_foreign and name == "style" and not tag.is_self_closing
       if not is_foreign and raw_elements.has(name) { @raw_element = name }
@@ -225,6 +230,10 @@ fn keyword_in(source: [u8], spans: [scan.Attribute], name: Str) -> Text {
   span = spans.first_where(
     each => source[each.name_start..each.name_end].equals_no_case_ascii(name)
   ) else return ""
+  keyword_of(source, span)
+}
+
+fn keyword_of(source: [u8], span: scan.Attribute) -> Text {
   lower_name(unescape(source, span.value_start, span.value_end).bytes.trim())
 }
 
