@@ -323,3 +323,8 @@ test "SVG stays open until its end tag, however deep it was" {
   expect not is_html_after("<svg>{inside}")
   expect is_html_after("<svg>{inside}</svg>")
 }
+
+test "a base in a template isn't the page's" {
+  expect found_in(`<template><base href=//t/></template><a href=a>`)
+    == `<template><base href=[http://t/]></template><a href=«http://s/d/a»>`
+}
