@@ -328,3 +328,19 @@ test "a base in a template isn't the page's" {
   expect found_in(`<template><base href=//t/></template><a href=a>`)
     == `<template><base href=[http://t/]></template><a href=«http://s/d/a»>`
 }
+
+test "the base is the first one that's an HTML element of the page itself" {
+  (start, end, counts) = each(
+    ("<head>", "</head>", true),
+    ("<template></template><div>", "</div>", true),
+    ("<svg><template><desc>", "</svg>", true),
+    ("<svg>", "</svg>", false),
+    ("<noscript>", "</noscript>", false),
+    ("<iframe srcdoc='", "'></iframe>", false),
+    ("<template><template></template>", "</template>", false),
+    ("<template><table><td>", "</template>", false),
+  )
+  paragraphs = if start == "<svg>" { "" } else { each("", "<p>".repeat(2000)) }
+  expect found_in("{start}{paragraphs}<base href=//first/>{end}<base href=//second/><a href=a>")
+    .ends_with("«http://{if counts { "first" } else { "second" }}/a»>")
+}
