@@ -6,7 +6,7 @@ import html
 // The open elements, outermost first.
 pub type Nesting { elements: List<Element> = [] }
 
-// A switch is an element at which a page goes into foreign content, or back to HTML.
+// A switch is an element at which a page goes into a template or foreign content, or back to HTML.
 type Element { name: Text, language: Language, rank: Rank, holds_html: Bool, is_switch: Bool }
 
 type Language = html | svg | math
@@ -21,6 +21,10 @@ pub fn Nesting.new() -> Nesting { Nesting {} }
 
 // A CDATA section is text wherever the innermost element is foreign, even one that holds HTML.
 pub fn Nesting.allows_cdata(self) -> Bool { @elements.last()?.language is some(:svg | :math) }
+
+pub fn Nesting.is_in_template(self) -> Bool {
+  @elements.any(each => each.language is :html and each.name == "template")
+}
 
 // Takes a start tag, and returns whether its element is foreign. `attributes` returns their names
 // and values, in lower case.
@@ -38,7 +42,8 @@ pub fn Nesting.open(
   if language is :html {
     // The end tags of these four leave what's inside them open.
     if not html.is_void(name) and name is not "html" | "head" | "body" | "form" {
-      @push(Element { name, language, rank: rank_of(name), holds_html: true, is_switch: false })
+      is_switch = name == "template"
+      @push(Element { name, language, rank: rank_of(name), holds_html: true, is_switch })
     }
 
     return false

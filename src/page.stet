@@ -208,7 +208,7 @@ fn Scanner.scan_attributes(
     syntax = attributes.syntax_of(owner, name_of(source, span)) else continue
     value = unescape(source, span.value_start, span.value_end)
     in_value = attributes.references(value.bytes, syntax, @base, @depth)
-    if syntax is :single(:base) and not @has_base_element {
+    if syntax is :single(:base) and not @has_base_element and not @nesting.is_in_template() {
       @has_base_element = true
       if in_value.first()?.subject is some(:place(:absolute(base) | :relative(base))) {
         @base = base
