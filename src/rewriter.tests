@@ -64,6 +64,16 @@ test "an escape that's partly outside a reference is kept whole" {
     == `<iframe srcdoc="<img src&bne;/w/19700101000100/http://s/%E2%83%A5a>">`
 }
 
+test "a new link doesn't run into the escape before it" {
+  expect rewritten_page(`<iframe srcdoc="<a href=&quot/b&quot>">`)
+    == `<iframe srcdoc="<a href=&quot;http://s/b&quot>">`
+}
+
+test "a new data: URL doesn't run into a CSS escape before it" {
+  expect rewrite(:style, `@import "\20\64 ata:text/css,url(saved)"`).document.utf8_lossy()
+    == "@import \"data:text/css;base64,{codec.base64("url(/w/19700101000001/http://s/saved)")}\""
+}
+
 test "a style sheet or a page in a data: URL is rewritten" {
   encoded = each(",url(http://s/s%61ved)", "; BASE64 ,{codec.base64("url(http://s/saved)")}")
   expected = codec.base64("url(/w/19700101000001/http://s/saved)")
