@@ -1,5 +1,6 @@
 import codec
 import html
+import random { Rng }
 import ./helpers { address_of }
 import ./plain_css
 import ./timestamp { one_second }
@@ -99,6 +100,34 @@ test "a data: URL that loads nothing is left alone" {
 
 fn in_srcdoc(source: Str) -> Text {
   "<iframe srcdoc='{source.replace("&", "&amp;").replace("'", "&#39;")}'></iframe>"
+}
+
+// Escapes the quotes and some other bytes, mostly without a semicolon.
+fn loosely_escaped(edit rng: Rng, source: Str) -> Text {
+  source.bytes
+    .map(c => match rng.below(4) {
+      0 => "&#{Int(c)};"
+      _ if c.is_letter() or c.is_digit() => "{Char(c)}"
+      1 if c is '"' | ' ' => "&#x{Int(c).hex(2)}"
+      else => "&#{Int(c)}"
+    })
+    .join("")
+}
+
+test "a rewritten srcdoc decodes to its page, rewritten" (seed: u64) {
+  var rng = random.new(seed)
+  var inner: Text = each(
+    `<a href="/b">`,
+    `<a href=" ftp:b">`,
+    `<p style='a:url("/b")'>`,
+    `<embed src="data:text/css,url(a)">`,
+  )
+  for _ in 0..2 {
+    value = loosely_escaped(edit rng, inner)
+    inner = "<iframe srcdoc='{value}'>"
+    expect html.unescape_attribute(rewritten_page(inner))
+      == "<iframe srcdoc='{rewritten_page(html.unescape_attribute(value))}'>"
+  }
 }
 
 test "documents may be nested eight deep" {
