@@ -6,7 +6,6 @@
 - **Is the list of captures shared?** The spec has "a caller" send it, so it belongs to one connection, and no caller can redirect another's links.
 - **Should a caller be able to name a document's encoding?** Today a byte below 128 is always read as ASCII, which is right for UTF-8, Latin-1 and EUC. Shift JIS, Big5, GBK and ISO-2022 also use such bytes inside characters, so one at the end of a CSS string, for example, can hide the references after it. Convert those to UTF-8 first.
 - **Should odd SVG be followed as exactly as a browser does?** That takes the page's whole tree, which isn't kept. An image can stay live in CSS in an SVG `<style>` that's cut up by a comment, a CDATA marker or a child element, since each run of text is read by itself.
-- **May the byte before a reference be changed, to finish a character reference?** Rule 1 says no. So in `style="a:url(&quot/b&quot)"`, where `&quot` has no semicolon, an archive that begins with `https` runs into it and the link is broken, though not live. The default `/web/` doesn't.
 
 ## Rules that must always hold
 1. Every byte outside a rewritten reference is unchanged.
@@ -25,6 +24,7 @@
 - A page is read as HTML. What's in a `<noscript>` is rewritten, but ends at its end tag and has no effect on the rest, as when scripts are on. Comments (conditional ones too), scripts, `<noframes>` and a repeated attribute are left alone.
 - A `<link>` counts as something that's loaded, unless its `rel` only names another page, as `canonical` and `next` do.
 - An address that an SVG animation gives to an `href` counts as an image. In a `values` list, a new link that has a `;` is read by a browser as two.
+- A new link that could run into the escape before it, as `http:` would after `&quot` with no semicolon, begins with the semicolon that ends that escape.
 - A `<base>` is always pointed into the archive, and isn't listed as missing. It only applies to the references after it, and one that isn't a web address is replaced by the page's own.
 - An `integrity` attribute is left alone like any other byte, so a browser rejects a rewritten style sheet that has one.
 - A page, an XML document or a style sheet inside a `data:` URL is rewritten too, against the outer document's address. If it changes, the whole URL is written again in base64.

@@ -67,7 +67,7 @@ The proofs begin with the references that a scanner has found and resolved, and 
 
 Proved:
 - **Other bytes.** However a document is cut into chunks, the rewriter returns every byte outside the references once, in order and unchanged. The server doesn't say `done` while the rewriter still holds any.
-- **The nearest capture.** Each reference to a captured address is replaced by the archive, the 14 digits of the capture nearest in time, a slash and that address, with any `&` escaped in HTML. A tie goes to the earlier capture.
+- **The nearest capture.** Each reference to a captured address is replaced by the archive, the 14 digits of the capture nearest in time, a slash and that address, with any `&` escaped in HTML. Here and below, a semicolon may come first to finish an escape such as `&quot`, and spotting those is only tested. A tie goes to the earlier capture.
 - **Nothing live.** Each reference that was found to be an image, a style sheet or a base is replaced by text that begins with the archive, captured or not.
 - **Fragments.** The part of a reference that's replaced stops at its first `#`. In the document's own bytes, it stops where that `#` is written, or where the escape that stands for it begins. That's proved for each layer of escapes, and the scanners are proved to end such a reference at a `#`, `&` or `\`. That they undo the right layers, and find no second reference inside a fragment, is only tested.
 - **New links.** No new link has a `#`, a quote, a space, a backslash, a parenthesis or an angle bracket, so none can take in its fragment or end the markup around it.

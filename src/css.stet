@@ -61,7 +61,14 @@ pub fn Scanner.scan(
     if @address_in(token.kind) is some((start, end)) {
       value = unescape(css, start, end)
       if reference.read_at(value.bytes, 0, value.bytes.size, :embed, base) is some(each) {
-        found.push(each.in_source_of(value))
+        var written = each.in_source_of(value)
+
+        // Padding such as \20 would take in the d of a new data: URL, so it's replaced too.
+        if written.subject is :document(_) and css[written.start - 1].to_digit(16) is not none {
+          written.start = start
+        }
+
+        found.push(written)
       }
     }
 

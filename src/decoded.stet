@@ -117,5 +117,8 @@ pub fn Decoded.source_range(self, start: Size, end: Size) -> (Size, Size) {
   (source_start, last.source_at + min(end - last.at, last.size))
 }
 
+// Whether the byte at `at` comes just after an escape.
+pub fn Decoded.follows_escape(self, at: Size) -> Bool { at > 0 and @runs[@run_at(at)].at == at }
+
 // Returns the index of the run that has the byte at `at`, or whose escape does.
 fn Decoded.run_at(self, at: Size) -> Size { @runs.partition_point(run => run.at <= at) - 1 }

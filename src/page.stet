@@ -170,7 +170,10 @@ fn Scanner.scan_svg_style(
 ) -> Size? {
   end = try if_finished(scan.text_end(source, at), source, is_last)
   text = unescape(source, at, end)
-  for each in take css.references(text.bytes, @base) { found.push(each.in_html_source_of(text)) }
+  for each in take css.references(text.bytes, @base) {
+    found.push(each.in_html_source_of(text, source))
+  }
+
   end
 }
 
@@ -215,7 +218,7 @@ fn Scanner.scan_attributes(
       }
     }
 
-    for each in take in_value { found.push(each.in_html_source_of(value)) }
+    for each in take in_value { found.push(each.in_html_source_of(value, source)) }
   }
 }
 

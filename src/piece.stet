@@ -74,12 +74,17 @@ spec fn may_list(address: Str, references: [Reference], terms: Terms) -> Bool {
       and any each in references { each.subject is :document(_) })
 }
 
-// In a piece that's right, whatever a browser would load is replaced by text in the archive.
+// In a piece that's right, whatever a browser would load is replaced by text in the archive. Only
+// the semicolons that finish the escapes before it can come first.
 pub proof fn nothing_found_stays_live(piece: Piece, terms: Terms, each: Reference) {
   require piece.is_right(terms), piece.references.has(each)
   require each.role is not :link, each.subject is :place(_)
+
+  spec semicolons = ";".repeat(if terms.archive.starts_with("/") { 0 } else { each.open_escapes })
   claim any change in piece.edits {
-    change.start == each.start and change.end == each.end and change.text.starts_with(terms.archive)
+    change.start == each.start
+      and change.end == each.end
+      and change.text.starts_with(semicolons + terms.archive)
   }
 
   prove not terms.archive.has('&')

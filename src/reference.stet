@@ -15,13 +15,15 @@ pub type Subject = place(Target) | document(DataUrl)
 
 // `start..end` is the address as it's written. It leaves out the fragment, which is how a
 // rewritten reference keeps it. `html_depth` is how many times a browser decodes the character
-// references there.
+// references there, and `open_escapes` is how many of those times one that has no semicolon comes
+// just before it.
 pub data Reference {
   start: Size,
   end: Size,
   role: Role,
   subject: Subject,
   html_depth: Size = 0,
+  open_escapes: Size = 0,
   has_fragment: ProofOnly<Bool>,
 }
 
@@ -95,23 +97,29 @@ pub fn Reference.in_source_of(take self, decoded: Decoded) -> Reference {
   Reference { ..self, start, end }
 }
 
-// The same, where what was decoded was HTML's character references.
-pub fn Reference.in_html_source_of(take self, decoded: Decoded) -> Reference {
-  Reference { ..self, html_depth: @html_depth + 1 }.in_source_of(decoded)
+// The same, where what was decoded was the character references in `source`.
+pub fn Reference.in_html_source_of(take self, decoded: Decoded, source: [u8]) -> Reference {
+  follows_escape = decoded.follows_escape(@start)
+  var outer = Reference { ..self, html_depth: @html_depth + 1 }.in_source_of(decoded)
+  if follows_escape and source[outer.start - 1] != ';' { outer.open_escapes += 1 }
+  outer
 }
 
 pub fn Reference.moved_by(take self, offset: Size) -> Reference {
   Reference { ..self, start: @start + offset, end: @end + offset }
 }
 
-// `destination`, with each `&` escaped once for each time that a browser will decode it.
+// `destination`, with each `&` escaped once for each time that a browser will decode it. Unless it
+// begins with a slash it could run into an open escape, so a semicolon ends each of those.
 pub spec fn Reference.escaped(self, destination: [u8]) -> [u8] {
-  destination.replace("&", "&" + "amp;".repeat(@html_depth))
+  ";".repeat(if destination.starts_with("/") { 0 } else { @open_escapes }).bytes
+    + destination.replace("&", "&" + "amp;".repeat(@html_depth))
 }
 
 // Returns `destination` as it has to be written in this reference's place.
 pub fn Reference.escape(self, destination: Str) -> List<u8> {
   claim result == @escaped(destination)
 
-  destination.bytes.replace("&", "&" + "amp;".repeat(@html_depth))
+  semicolons = ";".repeat(if destination.starts_with("/") { 0 } else { @open_escapes })
+  concat([semicolons, destination.bytes.replace("&", "&" + "amp;".repeat(@html_depth))])
 }
