@@ -344,3 +344,8 @@ test "the base is the first one that's an HTML element of the page itself" {
   expect found_in("{start}{paragraphs}<base href=//first/>{end}<base href=//second/><a href=a>")
     .ends_with("«http://{if counts { "first" } else { "second" }}/a»>")
 }
+
+test "an SVG style's character references are decoded as text's are" {
+  expect found_in(`<svg><style>@import &quothttp://live/&quot;`)
+    == `<svg><style>@import &quot[http://live/]&quot;`
+}
