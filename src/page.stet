@@ -169,7 +169,7 @@ fn Scanner.scan_svg_style(
   edit found: List<Reference>,
 ) -> Size? {
   end = try if_finished(scan.text_end(source, at), source, is_last)
-  text = unescape(source, at, end)
+  text = unescape(source, at, end, in_attribute: false)
   for each in take css.references(text.bytes, @base) {
     found.push(each.in_html_source_of(text, source))
   }
@@ -241,9 +241,9 @@ fn keyword_of(source: [u8], span: scan.Attribute) -> Text {
 }
 
 // Decodes character references, such as &amp;.
-fn unescape(source: [u8], start: Size, end: Size) -> Decoded {
+fn unescape(source: [u8], start: Size, end: Size, in_attribute: Bool = true) -> Decoded {
   decoded.decode(source, start, end, '&', (value, at) => {
-    (text, size) = try html.parse_reference(value[at + 1..], in_attribute: true)
+    (text, size) = try html.parse_reference(value[at + 1..], in_attribute)
     Escape { text, end: at + 1 + size }
   })
 }
