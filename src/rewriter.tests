@@ -146,6 +146,16 @@ test "documents may be nested eight deep" {
   expect rewrite(:page, source) fails Refusal.nested_too_deeply
 }
 
+test "an SVG style goes on after a child element" {
+  expect rewritten_page(`<svg><style><g/>a{b:url(//live/)}</style>`)
+    == `<svg><style><g/>a{b:url(/w/19700101000100/http://live/)}</style>`
+}
+
+test "an SVG style whose reference is cut in two isn't passed on" {
+  source = `<svg><style>a{b:url(http://li<![CDATA[ve/)}]]></style>`
+  expect reply_to(:page, source, each(1, 100), Limits {}) is :refused(_)
+}
+
 test "bytes that aren't UTF-8 pass through" {
   around: List<u8> = ['/', '*', 0xE9, 0, 0xFF, '*', '/', '\r']
   expect rewrite(:style, concat([around, "url(saved)", around])).document
