@@ -254,6 +254,47 @@ test "a style sheet keeps its other bytes and fragments, and loads nothing live"
   expect outcome.missing == Set.of(uncaptured).keys()
 }
 
+// The markup that may come before and after a run of text in an SVG style.
+const cuts: [(Str, Str)] = [
+  ("<![CDATA[", "]]>"),
+  ("<!--url(a)-->", "</>"),
+  ("<g>url(b)</g>", "</x>"),
+]
+
+fn cut_off(text: [u8], choice: u8) -> List<u8> {
+  (before, after) = cuts[choice % cuts.size]
+  concat([before, text, after])
+}
+
+fn joined(page: [u8]) -> List<u8> {
+  var css = copy page["<svg><style>".size..]
+  for (before, after) in cuts { css = css.replace(before, "").replace(after, "") }
+  css
+}
+
+test "an SVG style that's cut up is rewritten as its joined text is, or refused" (
+  runs: List<(u8, u8, u8)>,
+) {
+  var css = List<u8>(), source = copy "<svg><style>".bytes
+  for (cut, first, second) in runs.first_items(each(2, 3, 10)) {
+    text = soup(css_pieces, [first, second])
+    css.extend(text)
+    source.extend(cut_off(text, cut))
+  }
+
+  expected = rewrite(:style, css)
+  if reply_to(:page, source, each(1, 1 << 20), Limits {}) is :rewritten(outcome) {
+    expect joined(outcome.document) == expected.document
+    expect outcome.missing == expected.missing
+  }
+}
+
+test "an SVG style that's only cut between its rules isn't refused" (choices: List<u8>) {
+  source = concat(["<svg><style>", choices.flat_map(cut => cut_off(sheet, cut))])
+  expect joined(rewrite(:page, source).document)
+    == rewrite(:style, sheet.repeat(choices.size)).document
+}
+
 const page_pieces: [Str] = [
   "<img src=http://live/a>",
   "<img src=",
