@@ -5,7 +5,7 @@
 - **Are `http://` and `https://`, or `www.` and no `www.`, the same address?** They can serve different things, so here they aren't. The spelling that wasn't captured is listed as missing.
 - **Is the list of captures shared?** The spec has "a caller" send it, so it belongs to one connection, and no caller can redirect another's links.
 - **Should a caller be able to name a document's encoding?** Today a byte below 128 is always read as ASCII, which is right for UTF-8, Latin-1 and EUC. Shift JIS, Big5, GBK and ISO-2022 also use such bytes inside characters, so one at the end of a CSS string, for example, can hide the references after it. Convert those to UTF-8 first.
-- **Should odd SVG be followed as exactly as a browser does?** That takes the page's whole tree, which isn't kept. An image can stay live in CSS in an SVG `<style>` that's cut up by a comment, a CDATA marker or a child element, since each run of text is read by itself.
+- **May a page be refused for an SVG `<style>` that markup cuts up?** It is when a comment, a CDATA marker or a child element changes which references the CSS seems to have, as in `@import <![CDATA["a.css"]]>`. Rewriting every such page would mean moving that markup, against rule 1. The usual `/* <![CDATA[ */` is fine.
 
 ## Rules that must always hold
 1. Every byte outside a rewritten reference is unchanged.

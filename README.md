@@ -45,7 +45,7 @@ Lines end in LF or CR LF. A `DATE` is `20010203040506` or `2001-02-03` in UTC, o
 A document is any number of chunks, and then the line `end`. A chunk is the line `data SIZE`, that many bytes, and a line break. The rewritten document comes back in such chunks while you're still sending, and then one of these follows:
 
 - A line `missing ADDRESS` for each uncaptured address, in the order first seen, and then `done`.
-- `refused REASON`, for a document that's in UTF-16 or over a limit. Throw its chunks away. The connection carries on.
+- `refused REASON`, for a document that's in UTF-16, is over a limit, or has an SVG `<style>` whose references are cut up by markup. Throw its chunks away. The connection carries on.
 
 Any other mistake gets `error REASON`, and closes the connection. So a document is only whole once you've read `done`.
 

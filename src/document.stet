@@ -8,6 +8,7 @@ pub table Refusal   | message: Str {
   token_too_large   | "a token is too large"
   too_many_missing  | "too many missing addresses"
   nested_too_deeply | "documents are nested too deeply"
+  split_style       | "markup cuts up an SVG style"
 }
 
 // How many times a document may be written inside another, in `srcdoc` or in a data: URL.

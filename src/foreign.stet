@@ -4,10 +4,17 @@
 import html
 
 // The open elements, outermost first.
-pub type Nesting { elements: List<Element> = [] }
+pub type Nesting { elements: List<Element> = [], start_tag_count: Int = 0 }
 
 // A switch is an element at which a page goes into a template or foreign content, or back to HTML.
-type Element { name: Text, language: Language, rank: Rank, holds_html: Bool, is_switch: Bool }
+type Element {
+  number: Int,
+  name: Text,
+  language: Language,
+  rank: Rank,
+  holds_html: Bool,
+  is_switch: Bool,
+}
 
 type Language = html | svg | math
 
@@ -26,6 +33,12 @@ pub fn Nesting.is_in_template(self) -> Bool {
   @elements.any(each => each.language is :html and each.name == "template")
 }
 
+// If the innermost element is an SVG <style>, returns which of the page's start tags began it.
+pub fn Nesting.svg_style(self) -> Int? {
+  last = try @elements.last()
+  if last.language is :svg and last.name == "style" { last.number } else { none }
+}
+
 // Takes a start tag, and returns whether its element is foreign. `attributes` returns their names
 // and values, in lower case.
 pub fn Nesting.open(
@@ -38,12 +51,13 @@ pub fn Nesting.open(
     @return_to_html()
   }
 
-  language = @language_of(name)
+  @start_tag_count += 1
+  (number, language) = (@start_tag_count, @language_of(name))
   if language is :html {
     // The end tags of these four leave what's inside them open.
     if not html.is_void(name) and name is not "html" | "head" | "body" | "form" {
       is_switch = name == "template"
-      @push(Element { name, language, rank: rank_of(name), holds_html: true, is_switch })
+      @push(Element { number, name, language, rank: rank_of(name), holds_html: true, is_switch })
     }
 
     return false
@@ -59,6 +73,7 @@ pub fn Nesting.open(
   }
 
   @push(Element {
+    number,
     name,
     language,
     rank,

@@ -10,6 +10,7 @@ import ./decoded { Decoded, Escape }
 import ./document { Refusal }
 import ./foreign { Nesting }
 import ./reference { Reference }
+import ./svg_style { SvgStyle }
 
 // What has to be remembered from one piece of a page to the next.
 pub type Scanner {
@@ -19,7 +20,7 @@ pub type Scanner {
   is_in_noscript: Bool = false,
   raw_element: Text? = none,  // the element whose contents come next, if those aren't markup
   nesting: Nesting = Nesting.new(),
-  is_in_svg_style: Bool = false,  // Its contents are markup, and the text among them is CSS.
+  svg_style: SvgStyle = SvgStyle.new(),
 }
 
 const raw_elements: [Str] = [
@@ -57,11 +58,12 @@ pub fn Scanner.scan(edit self, source: [u8], is_last: Bool, edit found: List<Ref
       @scan_markup(source, at, is_last, edit found)
     }
 
-    // A browser drops a tag that the page ends in the middle of.
-    at = end else return if is_last { source.size } else { at }
+    at = end else break
   }
 
-  at
+  if not is_last { return at }
+  @svg_style.finish(@base)
+  source.size  // A browser drops a tag that the page ends in the middle of.
 }
 
 // This and the next few return where the token at `at` ends, or none if it's unfinished.
@@ -83,7 +85,8 @@ fn Scanner.scan_markup(
 
   var spans = List<scan.Attribute>()
   match scan.markup_at(source, at) {
-    :text if @is_in_svg_style => @scan_svg_style(source, at, is_last, edit found)
+    :text if @nesting.svg_style() is some(number) =>
+      @scan_svg_style(number, source, at, is_last, edit found)
     :text => at + 1 + source[at + 1..].find_or_end('<')
     :empty_end_tag => at + 3
     :comment => if_finished(scan.comment(source, at).end, source, is_last)
@@ -91,7 +94,6 @@ fn Scanner.scan_markup(
       tag = try scan.tag(source, at + 2, edit spans)
       _ = tasks.yield_now()  // A srcdoc can hold millions, and each may search the open elements.
       @nesting.close(lower_name(source[at + 2..tag.name_end]))
-      @is_in_svg_style = false
       tag.end
     }
     :start_tag => {
@@ -103,7 +105,6 @@ fn Scanner.scan_markup(
         () => spans.map(span => (name_of(source, span), keyword_of(source, span))),
       )
       @scan_attributes(source, name, is_foreign, spans, edit found)
-      @is_in_svg_style = is_foreign and name == "style" and not tag.is_self_closing
       if not is_foreign and raw_elements.has(name) { @raw_element = name }
       if not is_foreign and name == "noscript" and not @is_in_noscript { @raw_element = name }
       tag.end
@@ -148,7 +149,7 @@ fn Scanner.scan_noscript(self, source: [u8], start: Size, end: Size, edit found:
 }
 
 fn Scanner.scan_cdata(
-  self,
+  edit self,
   source: [u8],
   at: Size,
   is_last: Bool,
@@ -157,12 +158,16 @@ fn Scanner.scan_cdata(
   start = at + cdata_start.size
   (text, rest) = source[start..].cut_bytes("]]>")
   if rest is none and not is_last { return none }
-  if @is_in_svg_style { @scan_css(source, start, start + text.size, edit found) }
+  if @nesting.svg_style() is some(number) {
+    for each in take @svg_style.read_run(number, text, @base) { found.push(each.moved_by(start)) }
+  }
+
   source.size - (rest?.size else 0)
 }
 
 fn Scanner.scan_svg_style(
-  self,
+  edit self,
+  number: Int,
   source: [u8],
   at: Size,
   is_last: Bool,
@@ -170,7 +175,7 @@ fn Scanner.scan_svg_style(
 ) -> Size? {
   end = try if_finished(scan.text_end(source, at), source, is_last)
   text = unescape(source, at, end, in_attribute: false)
-  for each in take css.references(text.bytes, @base) {
+  for each in take @svg_style.read_run(number, text.bytes, @base) {
     found.push(each.in_html_source_of(text, source))
   }
 

@@ -153,7 +153,16 @@ test "an SVG style goes on after a child element" {
 
 test "an SVG style whose reference is cut in two isn't passed on" {
   source = `<svg><style>a{b:url(http://li<![CDATA[ve/)}]]></style>`
-  expect reply_to(:page, source, each(1, 100), Limits {}) is :refused(_)
+  expect rewrite(
+    :page,
+    source + each("", "<style>a", "<a b"),
+    each(1, 100),
+  ) fails Refusal.split_style
+}
+
+test "an SVG style may hide its CDATA markers in CSS comments" {
+  expect rewrite(:page, `<svg><style>/* <![CDATA[ */ a{b:url(c)} /*]]>*/</style>`).missing
+    == ["http://s/c"]
 }
 
 test "bytes that aren't UTF-8 pass through" {
@@ -333,17 +342,22 @@ const page_pieces: [Str] = [
 
 test "chunks make no difference to any page" (choices: List<u8>) {
   document = soup(page_pieces, choices)
-  expect rewrite(:page, document, each(1, 3)) == rewrite(:page, document)
+  expect reply_to(:page, document, each(1, 3), Limits {})
+    == reply_to(:page, document, 1 << 20, Limits {})
 }
 
 test "nothing in a noscript changes how the page after it is rewritten" (
   inside: List<u8>,
   outside: List<u8>,
 ) {
-  rest = concat(["</noscript>", soup(page_pieces, outside)])
-  outcome =
-    rewrite(:page, concat(["<noscript>", soup(page_pieces, inside), rest]), each(1, 1 << 20))
-  expect outcome.document.ends_with(rewrite(:page, rest).document)
+  (contents, rest) =
+    (soup(page_pieces, inside), concat(["</noscript>", soup(page_pieces, outside)]))
+  start = concat(["<noscript>", contents])
+
+  // Each part has to be one that isn't refused by itself.
+  _ = rewrite(:page, start + "</noscript>") catch :split_style { return }
+  alone = rewrite(:page, rest) catch :split_style { return }
+  expect rewrite(:page, start + rest, each(1, 1 << 20)).document.ends_with(alone.document)
 }
 
 type Reply = rewritten(Outcome) | refused(Refusal)
@@ -366,33 +380,54 @@ test "chunks make no difference to what's refused" (
 
 // The library's tokenizer stands in for a browser here.
 test "a page keeps its tags, text and fragments, and loads nothing live" (choices: List<u8>) {
-  document = soup(page_pieces, choices)
+  document = concat([each("", "<svg><style>"), soup(page_pieces, choices)])
   if has_cdata_after_svg_title(document) { return }
 
-  before = tokens_of(document)
-  after = tokens_of(rewrite(:page, document).document)
+  outcome = rewrite(:page, document) catch :split_style {
+    expect document.cut_bytes("<svg>").1?.cut_bytes("<style>").1?.has('<') == true
+    return
+  }
+
+  (before, after) = (tokens_of(document), tokens_of(outcome.document))
   expect after.size == before.size
-  var is_in_style = false
+
+  // The text of each style element, before and after, by the position of its start tag.
+  var sheets = Map<Int, (Text, Text)>(), open = List<(Int, html.Tag)>()
   for at, token in before {
     match (token, after[at]) {
       (:start(old_tag), :start(tag)) => expect_same_but_archived(old_tag, tag)
-      (:text(old_text), :text(text)) if is_in_style => if may_split_svg_style(document) {
-        expect text == old_text or old_text.contains("url(")
-      } else {
-        _ = plain_css.expect_only_archived(old_text, text)
+      (:text(old_text), :text(text))
+          if open.last() is some((start, tag)) and tag.name == "style" => {
+        edit texts = sheets.get_or_insert(start, ("", ""))
+        texts.0 += old_text
+        texts.1 += text
       }
       else => expect after[at] == token
     }
 
-    if token is :start(_) | :end(_) { is_in_style = token is :start(tag) and tag.name == "style" }
+    follow(edit open, at, token)
   }
+
+  for _, (old_text, text) in sheets { _ = plain_css.expect_only_archived(old_text, text) }
 }
 
-// The rewriter reads each run of text in an SVG style element by itself, where a browser joins
-// them. NOTES.md lists that as an open question.
-fn may_split_svg_style(document: [u8]) -> Bool {
-  style = document.cut_bytes("<svg>").1?.cut_bytes("<style>").1 else return false
-  style.contains("<![CDATA[") or style.contains("</>")
+// Keeps the list of open elements, for the few that `page_pieces` can make.
+fn follow(edit open: List<(Int, html.Tag)>, at: Int, token: html.Token) {
+  if token is :start(tag) {
+    while not tag.foreign
+        and open.last() is some((_, last))
+        and last.foreign
+        and last.name != "title" {
+      _ = open.pop()
+    }
+
+    is_empty = if tag.foreign { tag.is_self_closing } else { html.is_void(tag.name) }
+    if not is_empty { open.push((at, tag)) }
+  }
+
+  if token is :end(name) and open.find_last_where(each => each.1.name == name) is some(closed) {
+    open.truncate(closed)
+  }
 }
 
 // The library may split a run of text anywhere, so this joins it again.
