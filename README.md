@@ -70,7 +70,7 @@ Proved:
 - **The nearest capture.** Each reference to a captured address is replaced by the archive, the 14 digits of the capture nearest in time, a slash and that address, with any `&` escaped in HTML. Here and below, a semicolon may come first to finish an escape such as `&quot`, and spotting those is only tested. A tie goes to the earlier capture.
 - **Nothing live.** Each reference that was found to be an image, a style sheet or a base is replaced by text that begins with the archive, captured or not.
 - **Fragments.** The part of a reference that's replaced stops at its first `#`. In the document's own bytes, it stops where that `#` is written, or where the escape that stands for it begins. That's proved for each layer of escapes, and the scanners are proved to end such a reference at a `#`, `&` or `\`. That they undo the right layers, and find no second reference inside a fragment, is only tested.
-- **New links.** No new link has a `#`, a quote, a space, a backslash, a parenthesis or an angle bracket, so none can take in its fragment or end the markup around it.
+- **New links.** No new link has a `#`, a quote, a space, a backslash, a parenthesis or an angle bracket, so none can take in its fragment or end the attribute, string or `url()` around it. It may have a comma or a semicolon, so that says nothing about lists such as `srcset`.
 - **The missing list.** It has each uncaptured address that was found, other than a base, and no captured one. If a document has no page or style sheet in a `data:` URL, it has nothing else.
 
 A `data:` URL that holds a page or a style sheet counts as one reference here. What's written in its place is only tested, and so is the listing of what's inside it.
@@ -78,9 +78,9 @@ A `data:` URL that holds a page or a style sheet counts as one reference here. W
 Checked on every call: that the replacements are in order and don't overlap. If they weren't, the connection would end without `done`.
 
 Only tested:
-- **Finding the references,** telling images from links, and what each escape means. Generated pages and style sheets must come out as exactly the bytes and the missing list that were built along with them, with `srcset`, `srcdoc`, refreshes, SVG and `data:` URLs nested in each other. Malformed ones are compared with a second HTML tokenizer and a second CSS reader. Nothing has been checked in a browser.
+- **Finding the references,** telling images from links, where SVG and `<noscript>` end, and what each escape means. Generated pages and style sheets must come out as exactly the bytes and the missing list that were built along with them, with `srcset`, `srcdoc`, refreshes, SVG and `data:` URLs nested in each other. Malformed ones are compared with a second HTML tokenizer and a second CSS reader. Nothing has been checked in a browser.
 - **That chunks make no difference** to which references are found, or to whether and why a document is refused.
-- **Resolving addresses,** and reading any date that isn't 14 digits.
+- **Resolving addresses,** and reading any date that isn't 14 digits, such as one with a fraction of a second.
 - **The protocol,** which carries the captures and the bytes between the socket and the rewriter. A script takes the built server to its limits on captures, tokens and missing addresses. The limits on silence and memory are the listener's, and aren't tested here.
 
 It isn't a sanitizer. Scripts are left alone, so they can still reach the live site, and so could markup that was written to get past it. NOTES.md has the cases that are known.
