@@ -1,20 +1,8 @@
 # Notes
 
 ## Open questions
-- **Where does an uncaptured link go?** The spec only keeps images and style sheets off the live site. So an ordinary link still leads there, and is made absolute if it was relative. Anything that a browser loads by itself (scripts, frames, fonts, media, a refresh) is treated as an image is.
-- **Are `http://` and `https://`, or `www.` and no `www.`, the same address?** They can serve different things, so here they aren't. The spelling that wasn't captured is listed as missing.
-- **Is the list of captures shared?** The spec has "a caller" send it, so it belongs to one connection, and no caller can redirect another's links.
 - **Should a caller be able to name a document's encoding?** Today a byte below 128 is always read as ASCII, which is right for UTF-8, Latin-1 and EUC. Shift JIS, Big5, GBK and ISO-2022 also use such bytes inside characters, so one at the end of a CSS string, for example, can hide the references after it and leave them live. Convert those to UTF-8 first.
-- **May a page be refused for an SVG `<style>` that markup cuts up?** It is when a comment, a CDATA marker or a child element changes which references the CSS seems to have, as in `@import <![CDATA["a.css"]]>`. Rewriting every such page would mean moving that markup, against rule 1. The usual `/* <![CDATA[ */` is fine.
-- **Should a `<base>` apply to the links before it?** In a browser it does, but here they've already been sent, resolved against the page's own address. The alternative is to hold each page back until its base or its end.
-- **May an `integrity` attribute be removed?** Rule 1 says no, so a browser rejects a rewritten style sheet that has one.
-- **Should images that today's browsers don't load be rewritten?** These stay live and aren't listed: `og:image`, Internet Explorer's conditional comments and `AlphaImageLoader`, `<noframes>`, an object's `codebase` and an applet's `archive`. Rewriting them would change bytes that a browser takes for comments or plain text.
-- **Must pages that are written to get past the rewriter be caught?** That takes a browser's whole parser, its cascade and an XML parser. These can leave an image or a style sheet live:
-  - A string that reaches `image-set()` through `var()`.
-  - XML's own syntax, such as `<?xml-stylesheet?>` or `<title/>`, since XHTML and SVG files are read as HTML, in `data:` URLs too.
-  - A `data:` URL whose type isn't that of CSS, HTML, XHTML, SVG or plain XML.
-  - Tags that a browser ignores or implies, such as a `<script>` in a `<frameset>`, or SVG that's only closed by `</tbody>` with no `<tbody>`. Only 256 open elements are remembered.
-  - With scripts off, an address or an attribute that runs past `</noscript>`.
+- **Should images that today's browsers don't load be rewritten?** These stay live and aren't listed: `og:image`, Internet Explorer's conditional comments and `<noframes>`.
 - **Should one token's references have a limit of their own?** They're all held at once, so a `srcset` of ten million, or of 100,000 under a 16 KiB address, reaches the limit on memory. That connection is reset and loses its captures, and others carry on. A limit would refuse just the document.
 
 ## Rules that must always hold
@@ -27,7 +15,10 @@
 
 ## Other rules
 - Times are compared to the microsecond, and a link names the second that its capture is in.
+- Captures belong to one connection, so no caller can redirect another's links.
 - Only http, https and ftp addresses are rewritten.
+- An uncaptured ordinary link leads to the live site, and is made absolute if it was relative. Anything that a browser loads by itself (scripts, frames, fonts, media, a refresh) is treated as an image is.
+- `http://` and `https://`, `www.` and no `www.`, and other spellings of an IP address, such as `0x7f.1` or `[0::1]`, are different addresses. The spelling that wasn't captured is listed as missing.
 - Addresses are compared, linked to and listed in one spelling: a lower-case scheme and host (in Punycode if it needs it), no user, password, default port or dot segments, and uniform percent escapes (`%7e` is `~`, and `(` is `%28`). The case of a path and the order of a query matter.
 - An uncaptured image points into the archive at its document's own date, so it works once somebody saves it. One whose address is malformed or over 16 KiB points to `invalid` in the archive, and such a link is left alone. Neither is listed as missing.
 - A document is never decoded. Bytes outside ASCII in an address are percent-encoded as they stand, and match a capture that was listed with those bytes.
@@ -35,8 +26,17 @@
 - A `<link>` counts as something that's loaded, unless its `rel` only names another page, as `canonical` and `next` do.
 - An address that an SVG animation gives to an `href` counts as an image. In a `values` list, a new link that has a `;` is read by a browser as two.
 - A new link that could run into the escape before it, as `http:` would after `&quot` with no semicolon, begins with the semicolon that ends that escape.
-- A `<base>` is always pointed into the archive, and isn't listed as missing. One in a `<template>` has no effect, and one that isn't a web address is replaced by the page's own.
+- A `<base>` applies only to what follows it. It's always pointed into the archive, and isn't listed as missing. One in a `<template>` has no effect, and one that isn't a web address is replaced by the page's own.
 - `src` and `poster` are addresses on any element, and `background` only on a body, a layer or the parts of a table.
 - A page, an XML document or a style sheet inside a `data:` URL is rewritten too, against the outer document's address. If it changes, the whole URL is written again in base64.
+- A page is refused for an SVG `<style>` when a comment, a CDATA marker or a child element changes which references the CSS seems to have, as in `@import <![CDATA["a.css"]]>`. The usual `/* <![CDATA[ */` is fine.
+- An `integrity` attribute stays, even on a style sheet whose bytes will change.
 - A document with several faults is refused for the first one that's reached. A cut-up SVG `<style>` is reached at the next one, or at the page's end.
 - The limit on a token counts the bytes that it takes to see where the token ends, such as a script's `</script>`.
+- These are known limits, and can leave an image or a style sheet live:
+  - Internet Explorer's `AlphaImageLoader`, an object's `codebase` and an applet's `archive`.
+  - A string that reaches `image-set()` through `var()`.
+  - XML's own syntax, such as `<?xml-stylesheet?>` or `<title/>`, since XHTML and SVG files are read as HTML, in `data:` URLs too.
+  - A `data:` URL whose type isn't that of CSS, HTML, XHTML, SVG or plain XML.
+  - Tags that a browser ignores or implies, such as a `<script>` in a `<frameset>`, or SVG that's only closed by `</tbody>` with no `<tbody>`. Only 256 open elements are remembered.
+  - With scripts off, an address or an attribute that runs past `</noscript>`.

@@ -32,6 +32,8 @@ The reply is:
 
 The image wasn't captured, so it points to where the archive will have it. The last link wasn't either, so it still leads to the live site. [NOTES.md](NOTES.md) has the finer rules.
 
+An `integrity` attribute is left as it is, so a browser rejects a style sheet that has one once rewriting has changed that sheet's bytes.
+
 ## The protocol
 
 Lines end in LF or CR LF. A `DATE` is `20010203040506` or `2001-02-03` in UTC, or an RFC 3339 time.
