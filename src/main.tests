@@ -120,3 +120,53 @@ test "a fraction of a second decides which capture is nearer" with scenarios {
       == chunk("<a href=/web/20010101000002/http://a.org/>") + "done\n"
   })
 }
+
+// Sends a document of 2001-01-01. Returns its rewritten bytes and the lines after them, or just the
+// line that refuses it.
+fn reply_to(source: [u8], chunk_size: Int, command: Str, address: Str) -> List<u8> {
+  var request = concat(["{command} 2001-01-01 {address}\n"]), document = List<u8>()
+  for part in source.chunks(chunk_size) { request += concat(["data {part.size}\n", part, "\n"]) }
+
+  received = write_bytes("a", request + "end\n", 1s).bytes()
+  var rest = received[..]
+  while rest.cut('\n') is (line, some(after))
+      and line.strip_prefix("data ")?.to_int() is some(size) {
+    document.extend(after[..size])
+    rest = after[size + 1..]
+  }
+
+  if rest.starts_with("refused ") { copy rest } else { concat([document, "\n", rest]) }
+}
+
+const here = "http://a.org/d/p.html"
+
+fn expect_reply(source: [u8], expected: [u8], command: Str = "page") {
+  for size in [1, 1 << 20] { expect reply_to(source, size, command, here) == expected }
+}
+
+// Runs `cases` on a connection that has one capture, and expects it to have that afterward.
+fn with_a_capture(cases: fn()) {
+  with_server(() => {
+    expect send("a", "capture 2000-01-01 http://a.org/ie.css\n") == ""
+    cases()
+    expect_reply(
+      `<link rel=stylesheet href=/ie.css>`,
+      "<link rel=stylesheet href=/web/20000101000000/http://a.org/ie.css>\ndone\n",
+    )
+  })
+}
+
+test "what a browser without frames shows is rewritten, with no effect on the rest" with scenarios {
+  with_a_capture(
+    () => expect_reply(
+      `<noframes><base href="http://b.org/"><a href=m.html><img src=x.gif></noframes>`
+        + `<iframe src=f.html><script></iframe><img src=y.gif>`,
+      `<noframes><base href="/web/20010101000000/http://b.org/"><a href=http://b.org/m.html>`
+        + `<img src=/web/20010101000000/http://b.org/x.gif></noframes>`
+        + `<iframe src=/web/20010101000000/http://a.org/d/f.html><script></iframe>`
+        + "<img src=/web/20010101000000/http://a.org/d/y.gif>\n"
+        + "missing http://b.org/m.html\nmissing http://b.org/x.gif\n"
+        + "missing http://a.org/d/f.html\nmissing http://a.org/d/y.gif\ndone\n",
+    )
+  )
+}
