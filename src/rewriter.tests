@@ -346,16 +346,42 @@ test "chunks make no difference to any page" (choices: List<u8>) {
     == reply_to(:page, document, 1 << 20, Limits {})
 }
 
-test "nothing in a noscript changes how the page after it is rewritten" (
+// What comes before and after the markup that only some browsers read.
+const fallbacks: [(Str, Str)] = [
+  ("<noscript>", "</noscript>"),
+  ("<noframes>", "</noframes>"),
+  ("<noembed>", "</noembed>"),
+  ("<iframe>", "</iframe>"),
+]
+
+test "each kind of fallback is rewritten as a noscript is" (choices: List<u8>) {
+  (start, end) = fallbacks[each(1..fallbacks.size)]
+  contents = soup(page_pieces, choices)
+  reply = reply_to(:page, concat([start, contents, end]), each(1, 1 << 20), Limits {})
+  match reply_to(:page, concat(["<noscript>", contents, "</noscript>"]), 1 << 20, Limits {}) {
+    :rewritten(Outcome { document, missing }) => {
+      inside = document["<noscript>".size..document.size - "</noscript>".size]
+      expect reply == :rewritten(Outcome { document: concat([start, inside, end]), missing })
+    }
+    :refused(refusal) => expect reply == :refused(refusal)
+  }
+}
+
+test "fallbacks may be inside one another, to any depth" (choices: List<u8>) {
+  starts = choices.map(choice => fallbacks[choice % fallbacks.size].0).join("").repeat(each(1, 100))
+  expect rewrite(:page, starts + "<img src=a>").missing == ["http://s/a"]
+}
+
+test "nothing in a fallback changes how the page after it is rewritten" (
   inside: List<u8>,
   outside: List<u8>,
 ) {
-  (contents, rest) =
-    (soup(page_pieces, inside), concat(["</noscript>", soup(page_pieces, outside)]))
-  start = concat(["<noscript>", contents])
+  (opening, end) = fallbacks[each(0..fallbacks.size)]
+  (contents, rest) = (soup(page_pieces, inside), concat([end, soup(page_pieces, outside)]))
+  start = concat([opening, contents])
 
   // Each part has to be one that isn't refused by itself.
-  _ = rewrite(:page, start + "</noscript>") catch :split_style { return }
+  _ = rewrite(:page, start + end) catch :split_style { return }
   alone = rewrite(:page, rest) catch :split_style { return }
   expect rewrite(:page, start + rest, each(1, 1 << 20)).document.ends_with(alone.document)
 }

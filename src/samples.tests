@@ -351,8 +351,19 @@ const html_without_references: [Str] = [
   "<noscript>",
 ]
 
+// Markup for the browsers that lack some feature, and then `end`, which it mustn't hold itself.
+fn fallback(edit rng: Rng, place: Place, end: Str) -> List<Part> {
+  var parts = List<Part>()
+  for _ in 0..rng.below(3) {
+    next = any_markup(edit rng, place)
+    if not source_of(next).lower_ascii().contains(end) { parts += next }
+  }
+
+  parts + kept(one_of(edit rng, ["", "", "<script>", "<svg>", "<!--", "<a b='"]) + end)
+}
+
 fn any_markup(edit rng: Rng, place: Place) -> List<Part> {
-  match rng.below(12) {
+  match rng.below(14) {
     0..=2 => {
       (element, other, name, is_loaded) = single_references[rng.below(single_references.size)]
       value = kept(one_of(edit rng, ["", "", " ", "\n"]))
@@ -368,7 +379,11 @@ fn any_markup(edit rng: Rng, place: Place) -> List<Part> {
     8 => in_svg(edit rng, place)
     9 if place.nesting_left > 0 => {
       inner = any_page(edit rng, Place { ..place, nesting_left: place.nesting_left - 1 })
-      tag(edit rng, "iframe", "", "srcdoc", inner) + kept("<img src=a></iframe>")
+      tag(edit rng, "iframe", "", "srcdoc", inner) + fallback(edit rng, place, "</iframe>")
+    }
+    10 | 11 => {
+      name = one_of(edit rng, ["noframes", "noembed", "iframe"])
+      kept(concat(["<", in_any_case(edit rng, name), ">"])) + fallback(edit rng, place, "</{name}>")
     }
     else => kept(one_of(edit rng, html_without_references))
   }
