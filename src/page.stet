@@ -1,5 +1,5 @@
 // Finds the references in HTML. It reads tags as a browser does, so it doesn't see into comments
-// or scripts. It does see into <noscript>, for the readers who have turned scripts off.
+// or scripts. It does see into fallbacks, such as <noscript>, which only some browsers read.
 import html
 import tasks
 import html/scan
@@ -17,15 +17,14 @@ pub type Scanner {
   base: Address,
   depth: Size = 0,  // how many pages this one is written inside
   has_base_element: Bool = false,
-  is_in_noscript: Bool = false,
-  raw_element: Text? = none,  // the element whose contents come next, if those aren't markup
+  fallbacks: List<Text> = [],  // the names of those that it's inside
+  raw_element: Text? = none,   // the element whose contents come next, if those aren't markup
   nesting: Nesting = Nesting.new(),
   svg_style: SvgStyle = SvgStyle.new(),
 }
 
-const raw_elements: [Str] = [
-  "script", "style", "title", "textarea", "xmp", "iframe", "noembed", "noframes", "plaintext",
-]
+const raw_elements: [Str] = ["script", "style", "title", "textarea", "xmp", "plaintext"]
+const fallback_elements: [Str] = ["noscript", "noframes", "noembed", "iframe"]
 
 const cdata_start = "<![CDATA["
 
@@ -105,11 +104,15 @@ fn Scanner.scan_markup(
         () => spans.map(span => (name_of(source, span), keyword_of(source, span))),
       )
       @scan_attributes(source, name, is_foreign, spans, edit found)
-      if not is_foreign and raw_elements.has(name) { @raw_element = name }
-      if not is_foreign and name == "noscript" and not @is_in_noscript { @raw_element = name }
+      if not is_foreign and @holds_raw_text(name) { @raw_element = name }
       tag.end
     }
   }
+}
+
+// A fallback inside one of its own kind ends where that one does, so it's read as part of it.
+fn Scanner.holds_raw_text(self, element: Str) -> Bool {
+  raw_elements.has(element) or (fallback_elements.has(element) and not @fallbacks.has(element))
 }
 
 fn Scanner.scan_raw_text(
@@ -125,24 +128,38 @@ fn Scanner.scan_raw_text(
   end = try if_finished(scan.raw_text_end(source, at, name), source, is_last)
   if name == "style" { @scan_css(source, at, end, edit found) }
 
-  // allow(may-not-terminate): a noscript inside another isn't raw text.
-  if name == "noscript" { @scan_noscript(source, at, end, edit found) }
+  // allow(may-not-terminate): each kind of fallback is only entered once.
+  if fallback_elements.has(name) { @scan_fallback(name, source, at, end, edit found) }
   @raw_element = none
   end
 }
 
-// A browser that runs scripts skips these contents, so nothing in them may affect what follows.
-fn Scanner.scan_noscript(self, source: [u8], start: Size, end: Size, edit found: List<Reference>) {
+// Most browsers skip these contents, so nothing in them may affect what follows.
+fn Scanner.scan_fallback(
+  self,
+  name: Str,
+  source: [u8],
+  start: Size,
+  end: Size,
+  edit found: List<Reference>,
+) {
   var inner = Scanner {
     base: @base,
     depth: @depth,
     has_base_element: @has_base_element,
-    is_in_noscript: true,
+    fallbacks: @fallbacks + [name],
   }
 
-  // With scripts off, the end tag finishes a tag that lacks its `>`.
+  // For a browser that reads them, the end tag finishes a tag that lacks its `>`. That may not
+  // have arrived, unless this is inside another fallback, whose bytes needn't be copied again.
   var inside = List<Reference>()
-  _ = inner.scan(source[start..end] + "</noscript>", true, edit inside)
+  _ = if @fallbacks.is_empty() {
+    inner.scan(concat([source[start..end], "</{name}>"]), true, edit inside)
+  } else {
+    size = end - start + source[end..].find_or_end('>') + 1
+    inner.scan(source[start..].first_items(size), true, edit inside)
+  }
+
   for each in take inside {
     if start + each.end <= end { found.push(each.moved_by(start)) }
   }

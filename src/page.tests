@@ -212,7 +212,7 @@ test "each attribute that a reader may follow is a link" {
 }
 
 test "each element that holds raw text hides markup until its end tag" {
-  name = each("script", "style", "title", "textarea", "xmp", "iframe", "noembed", "noframes")
+  name = each("script", "style", "title", "textarea", "xmp")
   element = "<{name}><img src=/a></{name}>"
   expect found_in("{element}<img src=/b>") == "{element}<img src=[http://s/b]>"
 }
@@ -348,4 +348,22 @@ test "the base is the first one that's an HTML element of the page itself" {
 test "an SVG style's character references are decoded as text's are" {
   expect found_in(`<svg><style>@import &quothttp://live/&quot;`)
     == `<svg><style>@import &quot[http://live/]&quot;`
+}
+
+test "a fallback inside another ends at the first end tag of either" {
+  (source, expected) = each(
+    (
+      `<noframes><iframe><script></iframe ><img src=/a></noframes>`,
+      `<noframes><iframe><script></iframe ><img src=[http://s/a]></noframes>`,
+    ),
+    (
+      `<noembed><noscript><img src="/a"</noscript><iframe><img src="/b"</noembed>`,
+      `<noembed><noscript><img src="[http://s/a]"</noscript><iframe><img src="[http://s/b]"</noembed>`,
+    ),
+    (
+      `<iframe><noembed><iframe><xmp></iframe><img src=/a>`,
+      `<iframe><noembed><iframe><xmp></iframe><img src=[http://s/a]>`,
+    ),
+  )
+  expect found_in(source) == expected
 }
