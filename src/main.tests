@@ -170,3 +170,26 @@ test "what a browser without frames shows is rewritten, with no effect on the re
     )
   )
 }
+
+test "a conditional comment is rewritten, and other comments aren't" with scenarios {
+  with_a_capture(
+    () => expect_reply(
+      `<!--[if lt IE 7]><link rel=stylesheet href="http://a.org/ie.css#x"><img src=ie.gif>`
+        + `<![endif]--><!-- <img src=no.gif> -->`,
+      `<!--[if lt IE 7]><link rel=stylesheet href="/web/20000101000000/http://a.org/ie.css#x">`
+        + `<img src=/web/20010101000000/http://a.org/d/ie.gif><![endif]--><!-- <img src=no.gif> -->`
+        + "\nmissing http://a.org/d/ie.gif\ndone\n",
+    )
+  )
+}
+
+test "a link that would end a comment is refused" with scenarios {
+  with_a_capture(() => {
+    expect_reply(`<!--[if IE]><a href=x%2D%2D><![endif]-->`, "refused a link would end a comment\n")
+    expect_reply(
+      `<!--[if IE]><a href="x%2D%2D"><![endif]-->`,
+      `<!--[if IE]><a href="http://a.org/d/x--"><![endif]-->`
+        + "\nmissing http://a.org/d/x--\ndone\n",
+    )
+  })
+}
