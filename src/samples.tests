@@ -363,7 +363,7 @@ fn fallback(edit rng: Rng, place: Place, end: Str) -> List<Part> {
 }
 
 fn any_markup(edit rng: Rng, place: Place) -> List<Part> {
-  match rng.below(14) {
+  match rng.below(15) {
     0..=2 => {
       (element, other, name, is_loaded) = single_references[rng.below(single_references.size)]
       value = kept(one_of(edit rng, ["", "", " ", "\n"]))
@@ -385,6 +385,7 @@ fn any_markup(edit rng: Rng, place: Place) -> List<Part> {
       name = one_of(edit rng, ["noframes", "noembed", "iframe"])
       kept(concat(["<", in_any_case(edit rng, name), ">"])) + fallback(edit rng, place, "</{name}>")
     }
+    12 => kept("<!--[if lt IE 7]>") + fallback(edit rng, place, "-->")
     else => kept(one_of(edit rng, html_without_references))
   }
 }
