@@ -2,11 +2,11 @@
 
 ## Open questions
 - **Should a caller be able to name a document's encoding?** Today a byte below 128 is always read as ASCII, which is right for UTF-8, Latin-1 and EUC. Shift JIS, Big5, GBK and ISO-2022 also use such bytes inside characters, so one at the end of a CSS string, for example, can hide the references after it and leave them live. Convert those to UTF-8 first.
-- **Should images that today's browsers don't load be rewritten?** These stay live and aren't listed: `og:image` and Internet Explorer's conditional comments.
+- **Should images that today's browsers don't load be rewritten?** An `og:image` stays live and isn't listed.
 - **Should one token's references have a limit of their own?** They're all held at once, so a `srcset` of ten million, or of 100,000 under a 16 KiB address, reaches the limit on memory. That connection is reset and loses its captures, and others carry on. A limit would refuse just the document.
 
 ## Rules that must always hold
-1. Every byte outside a rewritten reference is unchanged.
+1. Every byte outside a rewritten reference is unchanged, and no new link changes where a comment or an element ends.
 2. A link to a captured address goes to the capture nearest in time to its document, and a tie goes to the earlier one.
 3. A link keeps its fragment.
 4. An uncaptured image or style sheet never points to the live site.
@@ -22,7 +22,8 @@
 - Addresses are compared, linked to and listed in one spelling: a lower-case scheme and host (in Punycode if it needs it), no user, password, default port or dot segments, and uniform percent escapes (`%7e` is `~`, and `(` is `%28`). The case of a path and the order of a query matter.
 - An uncaptured image points into the archive at its document's own date, so it works once somebody saves it. One whose address is malformed or over 16 KiB points to `invalid` in the archive, and such a link is left alone. Neither is listed as missing.
 - A document is never decoded. Bytes outside ASCII in an address are percent-encoded as they stand, and match a capture that was listed with those bytes.
-- A page is read as HTML. What's in a `<noscript>`, `<noframes>`, `<noembed>` or `<iframe>` is rewritten and listed, but ends at its end tag and has no effect on the rest, as in a browser that skips it. Comments, scripts and a repeated attribute are left alone.
+- A page is read as HTML. What's in a `<noscript>`, `<noframes>`, `<noembed>`, `<iframe>` or a comment that begins `<!--[if` (in lower case) is rewritten and listed, but ends where it does in a browser that skips it, and has no effect on the rest. Other comments, scripts and a repeated attribute are left alone.
+- A page is refused if a new link would end a conditional comment early, as one that ends in `--` or `--!` does just before a `>`.
 - A `<link>` counts as something that's loaded, unless its `rel` only names another page, as `canonical` and `next` do.
 - An address that an SVG animation gives to an `href` counts as an image. In a `values` list, a new link that has a `;` is read by a browser as two.
 - A new link that could run into the escape before it, as `http:` would after `&quot` with no semicolon, begins with the semicolon that ends that escape.

@@ -9,6 +9,7 @@ pub table Refusal   | message: Str {
   too_many_missing  | "too many missing addresses"
   nested_too_deeply | "documents are nested too deeply"
   split_style       | "markup cuts up an SVG style"
+  ends_comment      | "a link would end a comment"
 }
 
 // How many times a document may be written inside another, in `srcdoc` or in a data: URL.

@@ -1,5 +1,6 @@
 // Finds the references in HTML. It reads tags as a browser does, so it doesn't see into comments
-// or scripts. It does see into fallbacks, such as <noscript>, which only some browsers read.
+// or scripts. It does see into fallbacks, which only some browsers read, such as <noscript> and
+// Internet Explorer's conditional comments.
 import html
 import tasks
 import html/scan
@@ -17,8 +18,8 @@ pub type Scanner {
   base: Address,
   depth: Size = 0,  // how many pages this one is written inside
   has_base_element: Bool = false,
-  fallbacks: List<Text> = [],  // the names of those that it's inside
-  raw_element: Text? = none,   // the element whose contents come next, if those aren't markup
+  fallback_ends: List<Text> = [],  // what ends each fallback that it's inside
+  raw_element: Text? = none,       // the element whose contents come next, if those aren't markup
   nesting: Nesting = Nesting.new(),
   svg_style: SvgStyle = SvgStyle.new(),
 }
@@ -27,6 +28,7 @@ const raw_elements: [Str] = ["script", "style", "title", "textarea", "xmp", "pla
 const fallback_elements: [Str] = ["noscript", "noframes", "noembed", "iframe"]
 
 const cdata_start = "<![CDATA["
+const comment_end = "-->"
 
 pub fn Scanner.new(take address: Address) -> Scanner { Scanner { base: address } }
 
@@ -88,7 +90,7 @@ fn Scanner.scan_markup(
       @scan_svg_style(number, source, at, is_last, edit found)
     :text => at + 1 + source[at + 1..].find_or_end('<')
     :empty_end_tag => at + 3
-    :comment => if_finished(scan.comment(source, at).end, source, is_last)
+    :comment => @scan_comment(source, at, is_last, edit found)
     :end_tag => {
       tag = try scan.tag(source, at + 2, edit spans)
       _ = tasks.yield_now()  // A srcdoc can hold millions, and each may search the open elements.
@@ -112,7 +114,29 @@ fn Scanner.scan_markup(
 
 // A fallback inside one of its own kind ends where that one does, so it's read as part of it.
 fn Scanner.holds_raw_text(self, element: Str) -> Bool {
-  raw_elements.has(element) or (fallback_elements.has(element) and not @fallbacks.has(element))
+  raw_elements.has(element)
+    or (fallback_elements.has(element) and not @fallback_ends.has("</{element}>"))
+}
+
+fn Scanner.scan_comment(
+  self,
+  source: [u8],
+  at: Size,
+  is_last: Bool,
+  edit found: List<Reference>,
+) -> Size? {
+  is_conditional = source[at..].starts_with("<!--[if")
+  if is_conditional and @fallback_ends.has(comment_end) { return at + "<!--".size }
+
+  comment = scan.comment(source, at)
+  end = try if_finished(comment.end, source, is_last)
+
+  // allow(may-not-terminate): each kind of fallback is only entered once.
+  if is_conditional {
+    @scan_fallback(source, comment.text_start, comment.text_end, comment_end, edit found)
+  }
+
+  end
 }
 
 fn Scanner.scan_raw_text(
@@ -129,7 +153,7 @@ fn Scanner.scan_raw_text(
   if name == "style" { @scan_css(source, at, end, edit found) }
 
   // allow(may-not-terminate): each kind of fallback is only entered once.
-  if fallback_elements.has(name) { @scan_fallback(name, source, at, end, edit found) }
+  if fallback_elements.has(name) { @scan_fallback(source, at, end, "</{name}>", edit found) }
   @raw_element = none
   end
 }
@@ -137,31 +161,34 @@ fn Scanner.scan_raw_text(
 // Most browsers skip these contents, so nothing in them may affect what follows.
 fn Scanner.scan_fallback(
   self,
-  name: Str,
   source: [u8],
   start: Size,
   end: Size,
+  ending: Str,
   edit found: List<Reference>,
 ) {
   var inner = Scanner {
     base: @base,
     depth: @depth,
     has_base_element: @has_base_element,
-    fallbacks: @fallbacks + [name],
+    fallback_ends: @fallback_ends + [ending],
   }
 
-  // For a browser that reads them, the end tag finishes a tag that lacks its `>`. That may not
+  // For a browser that reads them, the ending finishes a tag that lacks its `>`. That may not
   // have arrived, unless this is inside another fallback, whose bytes needn't be copied again.
   var inside = List<Reference>()
-  _ = if @fallbacks.is_empty() {
-    inner.scan(concat([source[start..end], "</{name}>"]), true, edit inside)
+  _ = if @fallback_ends.is_empty() {
+    inner.scan(concat([source[start..end], ending]), true, edit inside)
   } else {
     size = end - start + source[end..].find_or_end('>') + 1
     inner.scan(source[start..].first_items(size), true, edit inside)
   }
 
   for each in take inside {
-    if start + each.end <= end { found.push(each.moved_by(start)) }
+    if start + each.end > end { continue }
+    var outer = each.moved_by(start)
+    if ending == comment_end and source.get(outer.end) == '>' { outer.may_end_comment = true }
+    found.push(outer)
   }
 }
 

@@ -135,6 +135,7 @@ test "what only looks like a reference isn't one" {
   source = each(
     `src="a" url(a) <p title="<img src=a>" href=a data=a></a href=a>`,
     `<!-- <img src=a> --><?php <img src=a> ?>`,
+    `<!-- [if IE]><img src=a>--><!--[IF IE]><img src=a>--><!--[if IE]><!-- <img src=a> -->`,
     `<script>"<img src=a>"<!--<script></script><img src=a></script>`,
     `<TITLE><img src=a></title><textarea></textareas><img src=a>`,
     `<plaintext></plaintext><img src=a>`,
@@ -366,4 +367,16 @@ test "a fallback inside another ends at the first end tag of either" {
     ),
   )
   expect found_in(source) == expected
+}
+
+test "a conditional comment ends where any comment does" {
+  (start, end) = each(
+    ("<!--[if IE]>", "--!>"),
+    ("<!--[if IE]><!--[if IE 6]>", "-->"),
+    ("<!--[if !IE]><!-->", "<!--<![endif]-->"),
+    ("<noscript><!--[if IE]>", "</noscript>"),
+    ("<!--[if IE]><noscript>", "<xmp>-->"),
+  )
+  expect found_in("{start}<img src=/a>{end}<img src=/b>")
+    == "{start}<img src=[http://s/a]>{end}<img src=[http://s/b]>"
 }

@@ -24,6 +24,7 @@ pub data Reference {
   subject: Subject,
   html_depth: Size = 0,
   open_escapes: Size = 0,
+  may_end_comment: Bool = false,  // It's in a comment, and a `>` comes next.
   has_fragment: ProofOnly<Bool>,
 }
 
@@ -107,6 +108,12 @@ pub fn Reference.in_html_source_of(take self, decoded: Decoded, source: [u8]) ->
 
 pub fn Reference.moved_by(take self, offset: Size) -> Reference {
   Reference { ..self, start: @start + offset, end: @end + offset }
+}
+
+// Whether `destination` would make `-->` or `--!>` here. It has no `>` of its own, and no
+// reference stops just before a `-` or a `!`.
+pub fn Reference.would_end_comment(self, destination: Str) -> Bool {
+  @may_end_comment and (destination.ends_with("--") or destination.ends_with("--!"))
 }
 
 // `destination`, with each `&` escaped once for each time that a browser will decode it. Unless it

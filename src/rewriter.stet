@@ -231,6 +231,7 @@ fn Rewriter.edits_for(
 
     if @linker.missing_size > @limits.missing_size { fail Refusal.too_many_missing }
     if replacement is some(text) {
+      if each.would_end_comment(text) { fail Refusal.ends_comment }
       change = Edit { start: each.start, end: each.end, text: each.escape(text) }
       prove piece.is_edit_for(change, each, terms)
       proof piece.one_more_reference(edits, references[..at], change, each, terms)
