@@ -193,3 +193,16 @@ test "a link that would end a comment is refused" with scenarios {
     )
   })
 }
+
+test "an xml-stylesheet and an og:image are rewritten" with scenarios {
+  with_a_capture(
+    () => expect_reply(
+      `<?xml-stylesheet type="text/css" href="../ie.css"?><meta content="/t.png" property="OG:image">`
+        + `<meta property="og:image:width" content="600">`,
+      `<?xml-stylesheet type="text/css" href="/web/20000101000000/http://a.org/ie.css"?>`
+        + `<meta content="/web/20010101000000/http://a.org/t.png" property="OG:image">`
+        + `<meta property="og:image:width" content="600">`
+        + "\nmissing http://a.org/t.png\ndone\n",
+    )
+  )
+}
