@@ -380,3 +380,38 @@ test "a conditional comment ends where any comment does" {
   expect found_in("{start}<img src=/a>{end}<img src=/b>")
     == "{start}<img src=[http://s/a]>{end}<img src=[http://s/b]>"
 }
+
+test "a meta's content is an image just when its property or name says so" {
+  (key, is_image) = each(
+    ("og:image", true),
+    ("OG:IMAGE:URL", true),
+    ("og:image:secure_url", true),
+    ("Twitter&colon;Image", true),
+    ("og:image:width", false),
+    ("twitter:image:alt", false),
+    ("og:url", false),
+  )
+  other = each("", " name=a property=a", " http-equiv=refresh")
+  start = "<meta {each("property", "name")}={key}{other} content="
+  expect found_in("{start}/a>") == if is_image { "{start}[http://s/a]>" } else { "{start}/a>" }
+  expect found_in("<p property={key} content=/a>") == "<p property={key} content=/a>"
+}
+
+expect found_in(`<meta name=og:image http-equiv=refresh content=0;/a>`)
+  == `<meta name=og:image http-equiv=refresh content=0;[http://s/a]>`
+
+test "only the quoted href of an xml-stylesheet is a reference" {
+  source = each(
+    `<?xml-stylesheet href=a?>`,
+    `<?xml-stylesheet href?><?xml-stylesheet?><?xml-stylesheet `,
+    `<?xml-stylesheet href="#a" href="b"?>`,
+    `<?xml-stylesheet href="a?>"`,
+    `<?xml-stylesheets href="a"?><?xml href="a"?>`,
+    `<!-- <?xml-stylesheet href="a"?> -->`,
+  )
+  expect found_in(source) == source
+}
+
+// HTML ends it at the first `>`.
+expect found_in(`<?xml-stylesheet href="/a" title="><img src=/b>"?>`)
+  == `<?xml-stylesheet href="[http://s/a]" title="><img src=[http://s/b]>"?>`

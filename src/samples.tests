@@ -283,6 +283,8 @@ const single_references: [(Str, Str, Str, Bool)] = [
   ("frame", "", "src", true),
   ("object", "", "data", true),
   ("param", " name=movie", "value", true),
+  ("meta", " property=OG:Image", "content", true),
+  ("meta", " name='twitter:image'", "content", true),
 ]
 
 fn srcset(edit rng: Rng, place: Place) -> List<Part> {
@@ -300,6 +302,14 @@ fn refresh(edit rng: Rng, place: Place) -> List<Part> {
   kept(one_of(edit rng, ["0;url=", "5, URL = ", " 1.5 ", "0;"]) + quote)
     + any_reference(edit rng, place, true)
     + kept(quote)
+}
+
+fn xml_stylesheet(edit rng: Rng, place: Place) -> List<Part> {
+  quote = one_of(edit rng, ["\"", "'"])
+  others = ["", " type='text/css'", ` title="href='a'"`, "\r\nxhref = 'a'"]
+  kept("<?xml-stylesheet{one_of(edit rng, others)} href{one_of(edit rng, ["=", " = "])}{quote}")
+    + in_html(edit rng, any_reference(edit rng, place, true), quote)
+    + kept(quote + one_of(edit rng, others) + one_of(edit rng, ["?>", " ?>"]))
 }
 
 // Animates the attribute `name`, which takes either an address or CSS.
@@ -363,7 +373,7 @@ fn fallback(edit rng: Rng, place: Place, end: Str) -> List<Part> {
 }
 
 fn any_markup(edit rng: Rng, place: Place) -> List<Part> {
-  match rng.below(15) {
+  match rng.below(16) {
     0..=2 => {
       (element, other, name, is_loaded) = single_references[rng.below(single_references.size)]
       value = kept(one_of(edit rng, ["", "", " ", "\n"]))
@@ -386,6 +396,7 @@ fn any_markup(edit rng: Rng, place: Place) -> List<Part> {
       kept(concat(["<", in_any_case(edit rng, name), ">"])) + fallback(edit rng, place, "</{name}>")
     }
     12 => kept("<!--[if lt IE 7]>") + fallback(edit rng, place, "-->")
+    13 => xml_stylesheet(edit rng, place)
     else => kept(one_of(edit rng, html_without_references))
   }
 }
