@@ -2,7 +2,6 @@
 
 ## Open questions
 - **Should a caller be able to name a document's encoding?** Today a byte below 128 is always read as ASCII, which is right for UTF-8, Latin-1 and EUC. Shift JIS, Big5, GBK and ISO-2022 also use such bytes inside characters, so one at the end of a CSS string, for example, can hide the references after it and leave them live. Convert those to UTF-8 first.
-- **Should images that today's browsers don't load be rewritten?** An `og:image` stays live and isn't listed.
 - **Should one token's references have a limit of their own?** They're all held at once, so a `srcset` of ten million, or of 100,000 under a 16 KiB address, reaches the limit on memory. That connection is reset and loses its captures, and others carry on. A limit would refuse just the document.
 
 ## Rules that must always hold
@@ -25,6 +24,8 @@
 - A page is read as HTML. What's in a `<noscript>`, `<noframes>`, `<noembed>`, `<iframe>` or a comment that begins `<!--[if` (in lower case) is rewritten and listed, but ends where it does in a browser that skips it, and has no effect on the rest. Other comments, scripts and a repeated attribute are left alone.
 - A page is refused if a new link would end a conditional comment early, as one that ends in `--` or `--!` does just before a `>`.
 - A `<link>` counts as something that's loaded, unless its `rel` only names another page, as `canonical` and `next` do.
+- The quoted `href` of `<?xml-stylesheet ...?>`, both in lower case, is a style sheet.
+- The `content` of a `<meta>` whose `property` or `name` is `og:image`, `og:image:url`, `og:image:secure_url` or `twitter:image`, in any case, is an image. If that `<meta>` is also a refresh with an address, it's read as the refresh.
 - An address that an SVG animation gives to an `href` counts as an image. In a `values` list, a new link that has a `;` is read by a browser as two.
 - A new link that could run into the escape before it, as `http:` would after `&quot` with no semicolon, begins with the semicolon that ends that escape.
 - A `<base>` applies only to what follows it. It's always pointed into the archive, and isn't listed as missing. One in a `<template>` has no effect, and one that isn't a web address is replaced by the page's own.
@@ -37,7 +38,7 @@
 - These are known limits, and can leave an image or a style sheet live:
   - Internet Explorer's `AlphaImageLoader`, an object's `codebase` and an applet's `archive`.
   - A string that reaches `image-set()` through `var()`.
-  - XML's own syntax, such as `<?xml-stylesheet?>` or `<title/>`, since XHTML and SVG files are read as HTML, in `data:` URLs too.
+  - XML's own syntax, such as `<title/>` or an `<?xml-stylesheet?>` with a `>` before the end of its `href`, since XHTML and SVG files are read as HTML, in `data:` URLs too.
   - A `data:` URL whose type isn't that of CSS, HTML, XHTML, SVG or plain XML.
   - Tags that a browser ignores or implies, such as a `<script>` in a `<frameset>`, or SVG that's only closed by `</tbody>` with no `<tbody>`. Only 256 open elements are remembered.
   - An address or an attribute that runs past the end of a `<noscript>` or the like, for a browser that reads what's in it.

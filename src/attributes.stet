@@ -11,11 +11,12 @@ pub data Owner {
   rel: Text,
   http_equiv: Text,
   name: Text,
+  property: Text,
   attribute_name: Text,
   is_foreign: Bool,
 }
 
-pub type Syntax = single(Role) | style | srcset | values | refresh | page
+pub type Syntax = single(Role) | style | srcset | values | refresh | refresh_or_image | page
 
 // Returns none for an attribute that holds no reference.
 pub fn syntax_of(owner: Owner, attribute: Str) -> Syntax? {
@@ -36,6 +37,13 @@ pub fn syntax_of(owner: Owner, attribute: Str) -> Syntax? {
     ("object", "data") | ("applet", "codebase") => :single(:embed)
     ("param", "value") if owner.name is "movie" | "src" | "url" | "filename" => :single(:embed)
     ("img" | "image" | "source", "srcset") | ("link", "imagesrcset") => :srcset
+    ("meta", "content")
+      if preview_images.has(owner.property) or preview_images.has(owner.name) => if owner.http_equiv
+          == "refresh" {
+            :refresh_or_image
+          } else {
+            :single(:embed)
+          }
     ("meta", "content") if owner.http_equiv == "refresh" => :refresh
     // Scripts that load pictures lazily copy these to `src` and `srcset`.
     ("img" | "source" | "iframe", "data-src") => :single(:embed)
@@ -50,6 +58,9 @@ const elements_with_backgrounds: [Str] = [
   "body", "table", "colgroup", "col", "thead", "tbody", "tfoot", "tr", "td", "th", "layer",
   "ilayer",
 ]
+
+// What a <meta> calls the picture that's shown with a link to its page.
+const preview_images: [Str] = ["og:image", "og:image:url", "og:image:secure_url", "twitter:image"]
 
 // The CSS properties that can hold a url(), and that SVG also has as attributes.
 const svg_properties: [Str] = [
@@ -81,12 +92,13 @@ pub fn references(value: [u8], syntax: Syntax, base: Address, depth: Size) -> Li
     :values => (animation_values(value), :embed)
     // The reader doesn't choose to follow a refresh, so it mustn't lead out of the archive.
     :refresh => ([refresh_address(value) else return []], :embed)
+    :refresh_or_image => ([refresh_address(value) else (0, value.size)], :embed)
   }
 
   spans.filter_map(((start, end)) => reference.read_at(value, start, end, role, base))
 }
 
-const spaces = ascii_set(" \t\n\r\u{c}")
+pub const spaces = ascii_set(" \t\n\r\u{c}")
 const separators = ascii_set(" \t\n\r\u{c},")
 
 // Finds the addresses in a value such as "a.png 1x, b.png 2x". An address may contain commas.

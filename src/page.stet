@@ -134,9 +134,33 @@ fn Scanner.scan_comment(
   // allow(may-not-terminate): each kind of fallback is only entered once.
   if is_conditional {
     @scan_fallback(source, comment.text_start, comment.text_end, comment_end, edit found)
+  } else if stylesheet_href(source[..comment.text_end], at) is some(span) {
+    value = unescape(source, span.value_start, span.value_end)
+    if reference.read_at(value.bytes, 0, value.bytes.size, :embed, @base) is some(each) {
+      found.push(each.in_html_source_of(value, source))
+    }
   }
 
   end
+}
+
+// Finds the quoted `href` in the <?xml-stylesheet?> at `start`, which HTML takes for a comment.
+fn stylesheet_href(source: [u8], start: Size) -> scan.Attribute? {
+  rest = try source[start..].strip_prefix("<?xml-stylesheet")
+  if not attributes.spaces.has(try rest.first()) { return none }
+
+  var at = source.skip(source.size - rest.size, attributes.spaces)
+  while at < source.size {
+    (span, end) = scan.attribute(source, at)
+    if source[span.name_start..span.name_end] == "href" {
+      is_quoted = source.get(span.value_end) is some('"' | '\'')
+      return if is_quoted { span } else { none }
+    }
+
+    at = source.skip(end, attributes.spaces)
+  }
+
+  none
 }
 
 fn Scanner.scan_raw_text(
@@ -253,6 +277,7 @@ fn Scanner.scan_attributes(
     rel: keyword_in(source, spans, "rel"),
     http_equiv: keyword_in(source, spans, "http-equiv"),
     name: keyword_in(source, spans, "name"),
+    property: if element == "meta" { keyword_in(source, spans, "property") } else { "" },
     attribute_name: keyword_in(source, spans, "attributename"),
   }
 
