@@ -206,3 +206,12 @@ test "an xml-stylesheet and an og:image are rewritten" with scenarios {
     )
   )
 }
+
+test "ISO-2022-JP is refused" with scenarios {
+  with_a_capture(
+    () => expect_reply(
+      "<p>\u{1b}$B<!$X\u{1b}(B<img src=\"http://a.org/y.gif\">",
+      "refused ISO-2022-JP isn't supported\n",
+    )
+  )
+}
