@@ -435,6 +435,53 @@ fn reply_to(kind: Kind, input: [u8], chunk_size: Int, limits: Limits) -> Reply {
   :rewritten(rewrite(kind, input, chunk_size, limits) catch refusal { return :refused(refusal) })
 }
 
+// Why a document is refused, or "" if it isn't.
+fn refusal_of(kind: Kind, input: [u8], chunk_size: Int, limits: Limits = Limits {}) -> Text {
+  if reply_to(kind, input, chunk_size, limits) is :refused(refusal) { refusal.message } else { "" }
+}
+
+// The document itself, and each way to write it inside a page so that the page is plain ASCII.
+fn each_wrapping(kind: Kind, source: [u8]) -> (Kind, List<u8>) {
+  media_type = if kind is :page { "text/html" } else { "text/css" }
+  match each(0..if kind is :page { 4 } else { 3 }) {
+    0 => (kind, copy source)
+    1 => (:page, concat(["<embed src=data:{media_type};base64,{codec.base64(source)}>"]))
+    2 => (:style, concat(["@import 'data:{media_type},{source.percent_encode()}'"]))
+    else => {
+      value = source.flat_map(c => if c < 0x80 { concat(["&#{Int(c)};"]) } else { [c] })
+      (:page, concat(["<iframe srcdoc='", value, "'></iframe>"]))
+    }
+  }
+}
+
+const shift_pieces: [Str] = [
+  "\u{1b}",
+  "\u{1b}$",
+  "\u{1b}(",
+  "$",
+  "(",
+  "B",
+  "@",
+  "I",
+  "J",
+  "A",
+  "<!--",
+  "<p a=",
+  "/*",
+  "'",
+]
+
+test "a document is refused just when it shifts to a Japanese character set" (
+  kind: Kind,
+  choices: List<u8>,
+) {
+  source = soup(shift_pieces, choices.first_items(each(4, 30)))
+  shifts = ["$B", "$@", "(I"].any(shift => source.contains("\u{1b}{shift}"))
+  (outer_kind, outer) = each_wrapping(kind, source)
+  expect refusal_of(outer_kind, outer, each(1, 2, 1 << 20))
+    == if shifts { "ISO-2022-JP isn't supported" } else { "" }
+}
+
 type SmallLimit = Int where 1 <= it <= 60
 
 test "chunks make no difference to what's refused" (
