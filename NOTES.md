@@ -21,6 +21,7 @@
 - Addresses are compared, linked to and listed in one spelling: a lower-case scheme and host (in Punycode if it needs it), no user, password, default port or dot segments, and uniform percent escapes (`%7e` is `~`, and `(` is `%28`). The case of a path and the order of a query matter.
 - An uncaptured image points into the archive at its document's own date, so it works once somebody saves it. One whose address is malformed or over 16 KiB points to `invalid` in the archive, and such a link is left alone. Neither is listed as missing.
 - A document is never decoded. Bytes outside ASCII in an address are percent-encoded as they stand, and match a capture that was listed with those bytes.
+- Encodings aren't guessed. A document that has the byte ESC followed by `$B`, `$@` or `(I` is refused as ISO-2022-JP, inside a `srcdoc` or a `data:` URL too.
 - A page is read as HTML. What's in a `<noscript>`, `<noframes>`, `<noembed>`, `<iframe>` or a comment that begins `<!--[if` (in lower case) is rewritten and listed, but ends where it does in a browser that skips it, and has no effect on the rest. Other comments, scripts and a repeated attribute are left alone.
 - A page is refused if a new link would end a conditional comment early, as one that ends in `--` or `--!` does just before a `>`.
 - A `<link>` counts as something that's loaded, unless its `rel` only names another page, as `canonical` and `next` do.

@@ -1,6 +1,8 @@
 // Which of HTML's attributes hold references, and how each is written.
 import ./address { Address }
 import ./css
+import ./document { Refusal }
+import ./encoding
 import ./page
 import ./reference { Reference, Role }
 
@@ -85,6 +87,7 @@ pub fn references(value: [u8], syntax: Syntax, base: Address, depth: Size) -> Li
 
   (spans, role): (List<(Size, Size)>, Role) = match syntax {
     :style => return css.references(value, base)
+    :page if encoding.find_japanese_shift(value) is not none => fail Refusal.iso_2022_jp
     // allow(may-not-terminate): page.references refuses a depth over document.max_nesting.
     :page => return page.references(value, base, depth + 1)
     :single(its_role) => ([(0, value.size)], its_role)

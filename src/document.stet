@@ -5,6 +5,7 @@ pub type Kind = page | style
 // To pass such a document on as it is would leave its images live.
 pub table Refusal   | message: Str {
   utf_16            | "UTF-16 isn't supported"
+  iso_2022_jp       | "ISO-2022-JP isn't supported"
   token_too_large   | "a token is too large"
   too_many_missing  | "too many missing addresses"
   nested_too_deeply | "documents are nested too deeply"

@@ -5,6 +5,7 @@ import ./catalog { Catalog }
 import ./css
 import ./data_url { DataUrl }
 import ./document { Kind, Refusal }
+import ./encoding
 import ./linker { Linker, Terms }
 import ./page
 import ./piece { Piece }
@@ -22,6 +23,7 @@ pub type Rewriter {
   scanner: Scanner,
   held: List<u8> = [],        // the input that hasn't been passed on
   unfinished_size: Size = 0,  // how much of that the last scan left
+  last_bytes: List<u8> = [],  // the last two of the input, which may begin a shift
   has_begun: Bool = false,
   pieces: ProofOnly<List<Piece>> = proof_only([]),  // all that has been passed on
 }
@@ -78,14 +80,17 @@ pub fn Rewriter.feed(edit self, edit catalog: Catalog, bytes: [u8]) -> List<u8> 
     @linker.terms(catalog).is_same_as(old @linker.terms(catalog))
   }
 
-  @held.extend(bytes)
+  // What's before a shift is scanned first, since smaller chunks would reach any fault in it.
+  shift = @find_shift(bytes)
+  @held.extend(bytes[..shift else bytes.size])
 
   // A scan never sees more than one byte past the limit. Otherwise a token that's too large would
   // get through whenever a chunk happened to hold its end.
   var output = List<u8>()
-  while @is_worth_scanning() {
+  while shift is not none or @is_worth_scanning() {
     // However many scans it takes, each byte is either held or passed on.
-    invariant @input() == old @input() + bytes and @output() == old @output() + output
+    invariant @input() == old @input() + bytes[..shift else bytes.size]
+    invariant @output() == old @output() + output
     invariant @follows(old self, old catalog)
     invariant @linker.terms(catalog).is_same_as(old @linker.terms(catalog))
 
@@ -95,7 +100,15 @@ pub fn Rewriter.feed(edit self, edit catalog: Catalog, bytes: [u8]) -> List<u8> 
     if sees_everything { break }
   }
 
+  if shift is not none { fail Refusal.iso_2022_jp }
   output
+}
+
+// Returns the offset of the byte that shows the document to be in ISO-2022-JP.
+fn Rewriter.find_shift(edit self, bytes: [u8]) -> Size? {
+  recent = concat([@last_bytes, bytes])
+  @last_bytes = copy recent.last_items(2)
+  (try encoding.find_japanese_shift(recent)) - (recent.size - bytes.size)
 }
 
 // Returns the rest of the rewritten document.
@@ -269,6 +282,7 @@ fn Rewriter.rewrite_data_url(
 
   if depth > document.max_nesting { fail Refusal.nested_too_deeply }
   if is_utf_16(inner.body) { fail Refusal.utf_16 }
+  if encoding.find_japanese_shift(inner.body) is not none { fail Refusal.iso_2022_jp }
 
   references = match inner.kind {
     :page => page.references(inner.body, @address)
