@@ -215,3 +215,24 @@ test "ISO-2022-JP is refused" with scenarios {
     )
   )
 }
+
+// Writes each 表 as Shift JIS does, where its second byte is a backslash.
+fn shift_jis(text: Str) -> List<u8> { text.bytes.replace("表", [0x95, 0x5C]) }
+
+test "a backslash that may be part of a character is refused in CSS and in a path" with scenarios {
+  with_a_capture(() => {
+    refusal = "refused a backslash may be part of a character\n"
+    sheet = shift_jis(`a:after{content:"表"} b{background:url(http://a.org/x.gif)}`)
+    expect_reply(sheet, refusal, "style")
+    expect_reply(concat([shift_jis(`<img src="表`), [0x8E, 0xA6], `.gif">`]), refusal)
+    expect_reply(
+      shift_jis(`<p>表<a href="s?q=表#表"><img alt="表" src="é\x.gif"><style>/* 表 */</style>`),
+      shift_jis(
+        `<p>表<a href="http://a.org/d/s?q=%95%5C#表">`
+          + `<img alt="表" src="/web/20010101000000/http://a.org/d/%C3%A9/x.gif">`
+          + "<style>/* 表 */</style>\n"
+          + "missing http://a.org/d/s?q=%95%5C\nmissing http://a.org/d/%C3%A9/x.gif\ndone\n"
+      ),
+    )
+  })
+}
