@@ -483,6 +483,56 @@ test "a document is refused just when it shifts to a Japanese character set" (
     == if shifts { "ISO-2022-JP isn't supported" } else { "" }
 }
 
+const letters: [List<u8>] = [[0x95], [0x95, '\\'], [0xC3, 0xA9], ['\\'], ['x']]
+
+// What may come before and after some letters, and whether they're then a path or a CSS token.
+const places_for_letters: [(Kind, Str, Str, Bool)] = [
+  (:style, "a\{b:'", " '}", true),
+  (:style, "'", " \n", true),
+  (:style, ".", "x\{}", true),
+  (:style, "#", "x\{}", true),
+  (:style, "@", "x;", true),
+  (:style, "x", "x(", true),
+  (:style, "url(?", "x)", true),
+  (:style, "/*", "*/", false),
+  (:page, "<p style=\"a:'", " '\">", true),
+  (:page, "<noframes><style>'", " '</style>", true),
+  (:page, "<svg><style>'", " '</style>", true),
+  (:page, "<svg><style>/*<![CDATA[", "]]>*/</style>", false),
+  (:page, "<img src=x", ">", true),
+  (:page, "<img src=http:x", ">", true),
+  (:page, "<img srcset='a, /x", " 2x'>", true),
+  (:page, "<a href=https://t/", "?é>", true),
+  (:page, "<base href=//t/", "#é>", true),
+  (:page, "<a href=x?", ">", false),
+  (:page, "<a href=x#", ">", false),
+  (:page, "<a href=mailto:", ">", false),
+  (:page, "<img alt=", ">", false),
+  (:page, "<script>'", "'</script>", false),
+  (:page, "<p>", "", false),
+]
+
+test "a backslash is refused just where it may be half of a character that matters" (
+  choices: List<u8>,
+) {
+  (kind, before, after, matters) = places_for_letters[each(0..places_for_letters.size)]
+  text = choices.first_items(4).flat_map(choice => copy letters[choice % letters.size])
+  is_in_doubt = text.utf8() is none and (text.contains([0x95, '\\']) or text.contains("é\\"))
+  (outer_kind, outer) = each_wrapping(kind, concat([before, text, after]))
+  expect refusal_of(outer_kind, outer, each(1, 1 << 20))
+    == if matters and is_in_doubt { "a backslash may be part of a character" } else { "" }
+}
+
+test "only an address's path is asked to be UTF-8" {
+  (before, after) = each((`x/é\x?`, ""), (`x/é\x#`, ""), ("//", `@t/é\x`), (`ftp:é\`, ""))
+  expect refusal_of(:page, concat(["<img src=", before, [0x95], after, ">"]), 1) == ""
+}
+
+test "a character that markup cuts in two is still in an SVG style's token" {
+  expect refusal_of(:page, concat(["<svg><style>'", [0x95], `<!---->\'`]), each(1, 100))
+    == "a backslash may be part of a character"
+}
+
 type SmallLimit = Int where 1 <= it <= 60
 
 test "chunks make no difference to what's refused" (
