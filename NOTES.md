@@ -1,7 +1,6 @@
 # Notes
 
 ## Open questions
-- **Should a caller be able to name a document's encoding?** Today a byte below 128 is always read as ASCII, which is right for UTF-8, Latin-1 and EUC. Shift JIS, Big5, GBK and ISO-2022 also use such bytes inside characters, so one at the end of a CSS string, for example, can hide the references after it and leave them live. Convert those to UTF-8 first.
 - **Should one token's references have a limit of their own?** They're all held at once, so a `srcset` of ten million, or of 100,000 under a 16 KiB address, reaches the limit on memory. That connection is reset and loses its captures, and others carry on. A limit would refuse just the document.
 
 ## Rules that must always hold
@@ -22,6 +21,7 @@
 - An uncaptured image points into the archive at its document's own date, so it works once somebody saves it. One whose address is malformed or over 16 KiB points to `invalid` in the archive, and such a link is left alone. Neither is listed as missing.
 - A document is never decoded. Bytes outside ASCII in an address are percent-encoded as they stand, and match a capture that was listed with those bytes.
 - Encodings aren't guessed. A document that has the byte ESC followed by `$B`, `$@` or `(I` is refused as ISO-2022-JP, inside a `srcdoc` or a `data:` URL too.
+- In the same places, a document is refused if a web address's path, or a CSS token other than a comment, isn't valid UTF-8 and has a backslash straight after a byte above 127. That's judged once character references are decoded. The address in a command isn't judged.
 - A page is read as HTML. What's in a `<noscript>`, `<noframes>`, `<noembed>`, `<iframe>` or a comment that begins `<!--[if` (in lower case) is rewritten and listed, but ends where it does in a browser that skips it, and has no effect on the rest. Other comments, scripts and a repeated attribute are left alone.
 - A page is refused if a new link would end a conditional comment early, as one that ends in `--` or `--!` does just before a `>`.
 - A `<link>` counts as something that's loaded, unless its `rel` only names another page, as `canonical` and `next` do.
@@ -34,7 +34,7 @@
 - A page, an XML document or a style sheet inside a `data:` URL is rewritten too, against the outer document's address. If it changes, the whole URL is written again in base64.
 - A page is refused for an SVG `<style>` when a comment, a CDATA marker or a child element changes which references the CSS seems to have, as in `@import <![CDATA["a.css"]]>`. The usual `/* <![CDATA[ */` is fine.
 - An `integrity` attribute stays, even on a style sheet whose bytes will change.
-- A document with several faults is refused for the first one that's reached. A cut-up SVG `<style>` is reached at the next one, or at the page's end.
+- A document with several faults is refused for the first one that's reached. An SVG `<style>` that's cut up, or has such a backslash in a token, is reached at the next one, or at the page's end.
 - The limit on a token counts the bytes that it takes to see where the token ends, such as a script's `</script>`.
 - These are known limits, and can leave an image or a style sheet live:
   - Internet Explorer's `AlphaImageLoader`, an object's `codebase` and an applet's `archive`.

@@ -47,7 +47,7 @@ Lines end in LF or CR LF. A `DATE` is `20010203040506` or `2001-02-03` in UTC, o
 A document is any number of chunks, and then the line `end`. A chunk is the line `data SIZE`, that many bytes, and a line break. The rewritten document comes back in such chunks while you're still sending, and then one of these follows:
 
 - A line `missing ADDRESS` for each uncaptured address, in the order first seen, and then `done`.
-- `refused REASON`, for a document that's in UTF-16, is over a limit, or has an SVG `<style>` whose references are cut up by markup. Throw its chunks away. The connection carries on.
+- `refused REASON`, for a document whose encoding can't be read, that's over a limit, that has an SVG `<style>` whose references are cut up by markup, or in which a new link would end a conditional comment. Throw its chunks away. The connection carries on.
 
 Any other mistake gets `error REASON`, and closes the connection. So a document is only whole once you've read `done`.
 
@@ -62,6 +62,8 @@ A document may be any size, but start reading before you're 64 MiB ahead. These 
 | Documents inside `srcdoc`, or inside `data:` URLs | 8 deep |
 | A caller's silence | 60 s |
 | A connection's memory, past which it's reset | 2 GiB |
+
+The server doesn't guess encodings. It refuses UTF-16 and ISO-2022-JP. It also refuses a document where a backslash in a path or in CSS may be half of a character, as in Shift JIS, Big5 and GBK. Convert such documents to UTF-8, and send them again.
 
 ## What's proved, and what's tested
 

@@ -71,6 +71,15 @@ pub fn resolve(base: read Address?, written: [u8]) -> Resolution {
   if address is some(found) and found.text.size <= max_size { :web(found) } else { :invalid }
 }
 
+// Returns the path of a reference to the web, before it's resolved or given one spelling.
+pub fn path_as_written(base: Address, written: [u8]) -> List<u8> {
+  cleaned = clean(written)
+  (scheme, rest) = cut_scheme(cleaned)
+  has_host = leading_slashes(rest) >= 2 or scheme?.equals_no_case_ascii(base.scheme.name) == false
+  path_and_query = if has_host { cut_authority(rest).1 } else { rest }
+  copy path_and_query.cut('?').0
+}
+
 // Drops the fragment, and the white space that a browser ignores.
 pub fn clean(written: [u8]) -> List<u8> {
   trimmed = written.trim_chars(padding)
@@ -111,9 +120,7 @@ fn from_host_on(scheme: Scheme, written: [u8]) -> Address? {
   // Normalizing a host can make it many times longer, so the size is checked first too.
   if written.size > max_size { return none }
 
-  rest = written.trim_start_chars(slashes)
-  authority_end = rest.find_in_or_end(ascii_set("/\\?"))
-  authority = rest[..authority_end]
+  (authority, path_and_query) = cut_authority(written)
   host_and_port = authority.cut_last('@').1 else authority
 
   // The colons inside an IPv6 address don't begin a port.
@@ -124,7 +131,14 @@ fn from_host_on(scheme: Scheme, written: [u8]) -> Address? {
   }
 
   origin = "{scheme.name}://{try normal_host(host)}{try normal_port(scheme, port else "")}"
-  assemble(scheme, origin, rest[authority_end..])
+  assemble(scheme, origin, path_and_query)
+}
+
+// Returns the user, host and port, and then the path and query.
+fn cut_authority(written: [u8]) -> ([u8], [u8]) {
+  rest = written.trim_start_chars(slashes)
+  end = rest.find_in_or_end(ascii_set("/\\?"))
+  (rest[..end], rest[end..])
 }
 
 fn normal_host(written: [u8]) -> Text? {

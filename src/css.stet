@@ -2,12 +2,15 @@
 // agrees with a browser about what's in a comment or a string.
 import ./address { Address }
 import ./decoded { Decoded, Escape }
+import ./document { Refusal }
+import ./encoding
 import ./reference { Reference }
 
 // What has to be remembered from one piece of a style sheet to the next.
 pub type Scanner {
   rule: Rule = :other,
   parentheses: List<Bool> = [],  // for each open one, whether the strings in it are references
+  is_excerpt: Bool = false,
 }
 
 // The at-rule whose first argument comes next. A namespace looks like an address, but is a name.
@@ -33,11 +36,12 @@ const functions_of_addresses: [Str] = ["url", "src", "image", "image-set", "-web
 
 pub fn Scanner.new() -> Scanner { Scanner {} }
 
-// Returns the references in a whole style sheet or `style` attribute.
-pub fn references(css: [u8], base: Address) -> List<Reference> {
-  claim reference.end_at_fragments(result, css)
+// Returns the references in a whole style sheet or `style` attribute. An excerpt may begin inside
+// a comment, so its tokens' encoding isn't judged.
+pub fn references(css: [u8], base: Address, is_excerpt: Bool = false) -> List<Reference> {
+  claim if succeeds { reference.end_at_fragments(result, css) }
 
-  var scanner = Scanner {}, found = List<Reference>()
+  var scanner = Scanner { is_excerpt }, found = List<Reference>()
   _ = scanner.scan(css, true, base, edit found)
   found
 }
@@ -51,12 +55,19 @@ pub fn Scanner.scan(
   base: Address,
   edit found: List<Reference>,
 ) -> Size {
-  claim if reference.end_at_fragments(old found, css) { reference.end_at_fragments(found, css) }
+  claim if succeeds and reference.end_at_fragments(old found, css) {
+    reference.end_at_fragments(found, css)
+  }
 
   var at = 0
   while at < css.size {
     token = token_at(css, at)
     if token.end == css.size and not is_last { break }
+
+    is_judged = not @is_excerpt and token.kind is not :blank
+    if is_judged and encoding.has_doubtful_backslash(css[at..token.end]) {
+      fail Refusal.doubtful_backslash
+    }
 
     if @address_in(token.kind) is some((start, end)) {
       value = unescape(css, start, end)

@@ -13,3 +13,12 @@ pub fn find_japanese_shift(bytes: [u8]) -> Size? {
 
   none
 }
+
+// Whether a backslash could be the second byte of a character, as it is in Shift JIS, Big5 or GBK.
+pub fn has_doubtful_backslash(bytes: [u8]) -> Bool {
+  for at in 1..bytes.size {
+    if bytes[at] == '\\' and bytes[at - 1] > 127 { return bytes.utf8() is none }
+  }
+
+  false
+}

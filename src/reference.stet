@@ -3,6 +3,8 @@ import tasks
 import ./address { Address }
 import ./data_url { DataUrl }
 import ./decoded { Decoded }
+import ./document { Refusal }
+import ./encoding
 
 // A reader chooses to follow a `link`. A browser loads an `embed`, such as an image, by itself. A
 // `base` is what the other references in a page are resolved against.
@@ -41,7 +43,7 @@ pub spec fn Reference.ends_at_fragment(self, source: [u8]) -> Bool {
 // to a part of its own document.
 pub fn read_at(value: [u8], start: Size, end: Size, role: Role, base: Address) -> Reference? {
   // It ends at the first `#`, if there is one.
-  claim if result is some(found) {
+  claim if succeeds and result is some(found) {
     start <= found.start < found.end <= end
       and (every at in start..found.end { value[at] != '#' })
       and found.has_fragment == value[start..end].has('#')
@@ -54,7 +56,14 @@ pub fn read_at(value: [u8], start: Size, end: Size, role: Role, base: Address) -
   if from == to { return none }
 
   written = value[start + from..start + to]
-  subject: Subject = match address.resolve(base, value[start..end]) {
+  resolution = address.resolve(base, value[start..end])
+  if resolution is not :not_web
+      and written.has('\\')
+      and encoding.has_doubtful_backslash(address.path_as_written(base, written)) {
+    fail Refusal.doubtful_backslash
+  }
+
+  subject: Subject = match resolution {
     :web(found) =>
       :place(if address.is_absolute(written) { :absolute(found) } else { :relative(found) })
     // Old pages often have a base on their author's disk, which would break links to the archive.

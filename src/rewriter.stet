@@ -201,11 +201,13 @@ fn Scanner.scan(edit self, source: [u8], is_last: Bool, address: Address) -> Sca
   claim if is_last and result.refusal is none { result.settled >= source.size }
 
   var references = List<Reference>()
-  settled = match edit self {
-    :page(scanner) => scanner.scan(source, is_last, edit references) catch refusal {
-      return Scanned { settled: 0, references, refusal }
+  settled = {
+    match edit self {
+      :page(scanner) => scanner.scan(source, is_last, edit references)
+      :style(scanner) => scanner.scan(source, is_last, address, edit references)
     }
-    :style(scanner) => scanner.scan(source, is_last, address, edit references)
+  } catch refusal {
+    return Scanned { settled: 0, references, refusal }
   }
 
   Scanned { settled, references }

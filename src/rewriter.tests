@@ -205,6 +205,7 @@ test "a document with two faults is refused for the first, whatever the size of 
     ("<img src=a>", :too_many_missing),
     ("<embed src=data:text/html,a%00>", :utf_16),
     ("\u{1b}$B", :iso_2022_jp),
+    ("<embed src=data:text/css,%95%5C>", :doubtful_backslash),
     (too_deep, :nested_too_deeply),
     ("<!--{"a".repeat(1000)}-->", :token_too_large),
   ]

@@ -29,7 +29,7 @@ pub fn SvgStyle.read_run(
     self = SvgStyle { element_number }
   }
 
-  found = css.references(run, base)
+  found = css.references(run, base, is_excerpt: true)
   for each in found {
     @spans.push((@joined.size + each.start, @joined.size + each.end))
   }
