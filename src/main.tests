@@ -236,3 +236,21 @@ test "a backslash that may be part of a character is refused in CSS and in a pat
     )
   })
 }
+
+test "a token with too many references is refused, and the captures are kept" with scenarios {
+  set_time_limit(120s)
+  folder = "http://a.org/{"d".repeat(16_000)}"
+  (count, size) = (each(4_190, 4_191, 100_000), each(1, 1 << 20))
+  with_a_capture(() => {
+    reply = reply_to("<img srcset=\"{"a, ".repeat(count)}\">", size, "page", "{folder}/p.html")
+    expected = if count == 4_190 {
+      links = "/web/20010101000000/{folder}/a, ".repeat(count)
+      "<img srcset=\"{links}\">\nmissing {folder}/a\ndone\n"
+    } else {
+      "refused a token has too many references\n"
+    }
+
+    is_expected = reply == expected.bytes  // These are too long to print.
+    expect is_expected
+  })
+}
