@@ -12,7 +12,12 @@ import ./piece { Piece }
 import ./reference { Reference }
 import ./splice { Edit }
 
-pub data Limits { token_size: Size = 32 << 20, missing_size: Size = 64 << 20 }
+pub data Limits {
+  token_size: Size = 32 << 20,
+  missing_size: Size = 64 << 20,
+  reference_count: Size = 1_000_000,  // in one token
+  address_size: Size = 64 << 20,      // of one token's references, counting repeats
+}
 
 type Scanner = page(page.Scanner) | style(css.Scanner)
 

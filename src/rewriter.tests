@@ -534,6 +534,71 @@ test "a character that markup cuts in two is still in an SVG style's token" {
     == "a backslash may be part of a character"
 }
 
+// What's written for a reference, and the address that it resolves to, if it has one.
+const counted: [(Str, Str)] = [
+  ("a", "http://s/a"),
+  ("saved#b", "http://s/saved"),
+  ("HTTP://t:80/c/../d", "http://t/d"),
+  ("http://", ""),
+]
+
+// What comes before a token's references, on each side of one, and after them.
+const tokens_with_references: [(Str, Str, Str, Str)] = [
+  ("<img srcset='", "", ", mailto:a, #a, ", "'>"),
+  ("<p style='", "url(", ")", "'>"),
+  ("<style>", "@import '", "';", "</style>"),
+  ("<svg><set attributeName=href values='", "", ";", "'/></svg>"),
+  ("<svg><style>", "url(", ")", "</style></svg>"),
+  ("<svg><style>", "<![CDATA[url(", ")]]><g/>", "</style></svg>"),
+  ("<iframe srcdoc='", "<a href=", " >", "'></iframe>"),
+  ("<noscript>", "<img src=", " >", "</noscript>"),
+  ("<noframes>", "<style>url(", ")</style>", "</noframes>"),
+  ("<!--[if IE]>", "<noembed><img src=", " ></noembed>", "<![endif]-->"),
+]
+
+const too_many = "a token has too many references"
+
+// Expects each of two such tokens to be within limits of just `count` and `size`, and no less.
+fn expect_to_need(kind: Kind, token: [u8], count: Size, size: Size) {
+  (source, chunk_size) = (concat([token, token]), each(1, 1 << 20))
+  enough = Limits { reference_count: count, address_size: size }
+  expect refusal_of(kind, source, chunk_size, enough) == ""
+  if count > 0 {
+    expect refusal_of(kind, source, chunk_size, Limits { reference_count: count - 1 }) == too_many
+  }
+
+  if size > 0 {
+    expect refusal_of(kind, source, chunk_size, Limits { address_size: size - 1 }) == too_many
+  }
+}
+
+test "a token is refused just when its references are past a limit" (choices: List<u8>) {
+  (start, before, after, end) = tokens_with_references[each(0..tokens_with_references.size)]
+  chosen = choices.first_items(8).map(choice => counted[choice % counted.size])
+  token = concat([start, chosen.map(each => "{before}{each.0}{after}").join(""), end])
+  expect_to_need(:page, token, chosen.size, chosen.sum(each => each.1.size))
+}
+
+test "what's in a data: URL counts toward the token that it's in" (choices: List<u8>) {
+  chosen = choices.first_items(8).map(choice => counted[choice % counted.size])
+  url = "data:text/css;base64,{codec.base64(chosen.map(each => "url({each.0})").join(""))}"
+  (count, size) = (1 + chosen.size, chosen.sum(each => each.1.size))
+  match each(0..4) {
+    0 => expect_to_need(:style, "url({url})", count, size)
+    1 => expect_to_need(:page, "<img src={url} lowsrc={url} style=url({url})>", 3 * count, 3 * size)
+    2 => expect_to_need(:page, "<embed src='data:text/html,<img src={url}>'>", 1 + count, size)
+    else => {
+      token = "<svg><style>url({url})<!---->url({url})</style></svg>"
+      expect_to_need(:page, token, 2 * count, 2 * size)
+    }
+  }
+}
+
+test "a base after an SVG style doesn't lengthen the addresses in it" {
+  source = "<svg><style>url(a)url(a)</style></svg><base href=/longer/>"
+  expect refusal_of(:page, source, 1, Limits { address_size: 2 * "http://s/a".size }) == ""
+}
+
 type SmallLimit = Int where 1 <= it <= 60
 
 test "chunks make no difference to what's refused" (
@@ -542,7 +607,7 @@ test "chunks make no difference to what's refused" (
   size: SmallLimit,
 ) {
   document = soup(if kind is :page { page_pieces } else { css_pieces }, choices)
-  limits = Limits { token_size: size }
+  limits = each(Limits { token_size: size }, Limits { reference_count: 1, address_size: size })
   expect reply_to(kind, document, each(1, 7), limits) == reply_to(kind, document, 1 << 20, limits)
 }
 
