@@ -1,7 +1,7 @@
 # Notes
 
 ## Open questions
-- **Should one token's references have a limit of their own?** They're all held at once, so a `srcset` of ten million, or of 100,000 under a 16 KiB address, reaches the limit on memory. That connection is reset and loses its captures, and others carry on. A limit would refuse just the document.
+- **Should the address in a `capture`, `page` or `style` line be refused for a backslash that may be part of a character?** Only documents are judged today, since converting one wouldn't mend its address. Such a backslash is read as a slash, so a Shift JIS address has to be sent percent-encoded.
 
 ## Rules that must always hold
 1. Every byte outside a rewritten reference is unchanged, and no new link changes where a comment or an element ends.
@@ -10,6 +10,7 @@
 4. An uncaptured image or style sheet never points to the live site.
 5. The list after a document has each uncaptured address that it refers to, once, and no other.
 6. The reply is the same however the caller cuts the document into chunks.
+7. No page's references cost a caller its captures.
 
 ## Other rules
 - Times are compared to the microsecond, and a link names the second that its capture is in.
@@ -36,6 +37,7 @@
 - An `integrity` attribute stays, even on a style sheet whose bytes will change.
 - A document with several faults is refused for the first one that's reached. An SVG `<style>` that's cut up, or has such a backslash in a token, is reached at the next one, or at the page's end.
 - The limit on a token counts the bytes that it takes to see where the token ends, such as a script's `</script>`.
+- For the limits on a token's references, what's in a `srcdoc` or a `data:` URL counts toward the token around it, and a `data:` URL that holds a document is one more. A `<noscript>` or the like is one token, and so is an SVG `<style>`, however it's cut up. A `<base>` counts, and so does a link that's left alone, unless it's only a fragment or isn't to the web.
 - These are known limits, and can leave an image or a style sheet live:
   - Internet Explorer's `AlphaImageLoader`, an object's `codebase` and an applet's `archive`.
   - A string that reaches `image-set()` through `var()`.

@@ -58,6 +58,8 @@ A document may be any size, but start reading before you're 64 MiB ahead. These 
 | An address | 16 KiB |
 | A connection's `capture` lines | 256 MiB, or some 3 million captures |
 | One token: a tag, a comment, a script, a `<style>` or `<noscript>` element, or a CSS string | 32 MiB |
+| One token's references | 1,000,000 |
+| The addresses that those resolve to, counting repeats | 64 MiB |
 | A document's missing addresses | 64 MiB |
 | Documents inside `srcdoc`, or inside `data:` URLs | 8 deep |
 | A caller's silence | 60 s |

@@ -4,7 +4,7 @@ import ./css
 import ./document { Refusal }
 import ./encoding
 import ./page
-import ./reference { Reference, Role }
+import ./reference { Allowance, Reference, Role }
 
 // An element's name, and the attributes that change what its others mean. Each is in lower case,
 // and is "" if it's absent. A foreign element is one of SVG or MathML.
@@ -82,14 +82,20 @@ fn role_of_link_element(rel: Str) -> Role {
 
 // Returns the references in an attribute's decoded value. `depth` counts the pages around the
 // one that has the attribute.
-pub fn references(value: [u8], syntax: Syntax, base: Address, depth: Size) -> List<Reference> {
+pub fn references(
+  value: [u8],
+  syntax: Syntax,
+  base: Address,
+  depth: Size,
+  edit allowance: Allowance,
+) -> List<Reference> {
   claim if succeeds { reference.end_at_fragments(result, value) }
 
   (spans, role): (List<(Size, Size)>, Role) = match syntax {
-    :style => return css.references(value, base)
+    :style => return css.references(value, base, edit allowance)
     :page if encoding.find_japanese_shift(value) is not none => fail Refusal.iso_2022_jp
     // allow(may-not-terminate): page.references refuses a depth over document.max_nesting.
-    :page => return page.references(value, base, depth + 1)
+    :page => return page.references(value, base, edit allowance, depth + 1)
     :single(its_role) => ([(0, value.size)], its_role)
     :srcset => (srcset_addresses(value), :embed)
     :values => (animation_values(value), :embed)
@@ -98,7 +104,9 @@ pub fn references(value: [u8], syntax: Syntax, base: Address, depth: Size) -> Li
     :refresh_or_image => ([refresh_address(value) else (0, value.size)], :embed)
   }
 
-  spans.filter_map(((start, end)) => reference.read_at(value, start, end, role, base))
+  spans.filter_map(
+    ((start, end)) => reference.read_at(value, start, end, role, base, edit allowance)
+  )
 }
 
 pub const spaces = ascii_set(" \t\n\r\u{c}")

@@ -4,7 +4,7 @@ import ./address { Address }
 import ./decoded { Decoded, Escape }
 import ./document { Refusal }
 import ./encoding
-import ./reference { Reference }
+import ./reference { Allowance, Reference }
 
 // What has to be remembered from one piece of a style sheet to the next.
 pub type Scanner {
@@ -38,56 +38,75 @@ pub fn Scanner.new() -> Scanner { Scanner {} }
 
 // Returns the references in a whole style sheet or `style` attribute. An excerpt may begin inside
 // a comment, so its tokens' encoding isn't judged.
-pub fn references(css: [u8], base: Address, is_excerpt: Bool = false) -> List<Reference> {
+pub fn references(
+  css: [u8],
+  base: Address,
+  edit allowance: Allowance,
+  is_excerpt: Bool = false,
+) -> List<Reference> {
   claim if succeeds { reference.end_at_fragments(result, css) }
 
-  var scanner = Scanner { is_excerpt }, found = List<Reference>()
-  _ = scanner.scan(css, true, base, edit found)
+  var scanner = Scanner { is_excerpt }, found = List<Reference>(), at = 0
+  while scanner.scan_token(css, at, true, base, edit found, edit allowance) is some(end) {
+    at = end
+  }
+
   found
 }
 
-// Adds the references in `css` to `found`, and returns how many bytes it has finished with. Unless
-// `is_last`, the last token may be unfinished, so the next call has to begin with it.
-pub fn Scanner.scan(
+// Returns where each reference in a whole style sheet is, without holding their addresses.
+pub fn reference_spans(css: [u8], base: Address) -> List<(Size, Size)> {
+  var scanner = Scanner {}, found = List<Reference>(), allowance = reference.unlimited
+  var spans = List<(Size, Size)>(), at = 0
+  while scanner.scan_token(css, at, true, base, edit found, edit allowance) is some(end) {
+    if found.pop() is some(each) { spans.push((each.start, each.end)) }
+    at = end
+  }
+
+  spans
+}
+
+// Adds any reference in the token at `at` to `found`, and returns where the token ends. Returns
+// none if there's no token, or if it may be unfinished, which it can't be when `is_last`.
+pub fn Scanner.scan_token(
   edit self,
   css: [u8],
+  at: Size,
   is_last: Bool,
   base: Address,
   edit found: List<Reference>,
-) -> Size {
+  edit allowance: Allowance,
+) -> Size? {
   claim if succeeds and reference.end_at_fragments(old found, css) {
     reference.end_at_fragments(found, css)
   }
 
-  var at = 0
-  while at < css.size {
-    token = token_at(css, at)
-    if token.end == css.size and not is_last { break }
+  if at == css.size { return none }
+  token = token_at(css, at)
+  if token.end == css.size and not is_last { return none }
 
-    is_judged = not @is_excerpt and token.kind is not :blank
-    if is_judged and encoding.has_doubtful_backslash(css[at..token.end]) {
-      fail Refusal.doubtful_backslash
-    }
-
-    if @address_in(token.kind) is some((start, end)) {
-      value = unescape(css, start, end)
-      if reference.read_at(value.bytes, 0, value.bytes.size, :embed, base) is some(each) {
-        var written = each.in_source_of(value)
-
-        // Padding such as \20 would take in the d of a new data: URL, so it's replaced too.
-        if written.subject is :document(_) and css[written.start - 1].to_digit(16) is not none {
-          written.start = start
-        }
-
-        found.push(written)
-      }
-    }
-
-    @pass(token.kind, css[at..token.end])
-    at = token.end
+  is_judged = not @is_excerpt and token.kind is not :blank
+  if is_judged and encoding.has_doubtful_backslash(css[at..token.end]) {
+    fail Refusal.doubtful_backslash
   }
 
-  at
+  if @address_in(token.kind) is some((start, end)) {
+    value = unescape(css, start, end)
+    if reference.read_at(value.bytes, 0, value.bytes.size, :embed, base, edit allowance)
+        is some(each) {
+      var written = each.in_source_of(value)
+
+      // Padding such as \20 would take in the d of a new data: URL, so it's replaced too.
+      if written.subject is :document(_) and css[written.start - 1].to_digit(16) is not none {
+        written.start = start
+      }
+
+      found.push(written)
+    }
+  }
+
+  @pass(token.kind, css[at..token.end])
+  token.end
 }
 
 fn Scanner.address_in(self, kind: Kind) -> (Size, Size)? {

@@ -1,7 +1,8 @@
 import ./helpers { address_of, marked }
 
 fn found_in(css: [u8]) -> Text {
-  marked(css, references(css, address_of("http://s/d/main.css")))
+  var allowance = reference.unlimited
+  marked(css, references(css, address_of("http://s/d/main.css"), edit allowance))
 }
 
 test "references are found, without their padding and fragments" {

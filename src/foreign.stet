@@ -33,6 +33,10 @@ pub fn Nesting.is_in_template(self) -> Bool {
   @elements.any(each => each.language is :html and each.name == "template")
 }
 
+pub fn Nesting.is_in_svg_style(self) -> Bool {
+  @elements.any(each => each.language is :svg and each.name == "style")
+}
+
 // If the innermost element is an SVG <style>, returns which of the page's start tags began it.
 pub fn Nesting.svg_style(self) -> Int? {
   last = try @elements.last()

@@ -10,7 +10,7 @@ import ./css
 import ./decoded { Decoded, Escape }
 import ./document { Refusal }
 import ./foreign { Nesting }
-import ./reference { Reference }
+import ./reference { Allowance, Reference }
 import ./svg_style { SvgStyle }
 
 // What has to be remembered from one piece of a page to the next.
@@ -33,39 +33,55 @@ const comment_end = "-->"
 pub fn Scanner.new(take address: Address) -> Scanner { Scanner { base: address } }
 
 // Returns the references in a whole page.
-pub fn references(source: [u8], base: Address, depth: Size = 0) -> List<Reference> {
+pub fn references(
+  source: [u8],
+  base: Address,
+  edit allowance: Allowance,
+  depth: Size = 0,
+) -> List<Reference> {
   claim if succeeds { reference.end_at_fragments(result, source) }
 
   if depth > document.max_nesting { fail Refusal.nested_too_deeply }
-  var scanner = Scanner { base, depth }, found = List<Reference>()
-  _ = scanner.scan(source, true, edit found)
+  var scanner = Scanner { base, depth }
+  scanner.scan_whole(source, edit allowance)
+}
+
+fn Scanner.scan_whole(edit self, source: [u8], edit allowance: Allowance) -> List<Reference> {
+  claim if succeeds { reference.end_at_fragments(result, source) }
+
+  var found = List<Reference>(), at = 0
+  while @scan_token(source, at, true, edit found, edit allowance) is some(end) { at = end }
+  @finish()
   found
 }
 
-// Adds the references in `source` to `found`, and returns how many bytes it has finished with.
-// Unless `is_last`, the last token may be unfinished, so the next call has to begin with it.
-pub fn Scanner.scan(edit self, source: [u8], is_last: Bool, edit found: List<Reference>) -> Size {
+// Adds the references in the token at `at` to `found`, and returns where the token ends. Returns
+// none if there's no token, or if it may be unfinished. When `is_last`, that's only a tag that the
+// page ends in the middle of, which a browser drops.
+pub fn Scanner.scan_token(
+  edit self,
+  source: [u8],
+  at: Size,
+  is_last: Bool,
+  edit found: List<Reference>,
+  edit allowance: Allowance,
+) -> Size? {
   claim if succeeds and reference.end_at_fragments(old found, source) {
     reference.end_at_fragments(found, source)
   }
 
-  claim if succeeds and is_last { result >= source.size }
-
-  var at = 0
-  while at < source.size {
-    end = if @raw_element is not none {
-      @scan_raw_text(source, at, is_last, edit found)
-    } else {
-      @scan_markup(source, at, is_last, edit found)
-    }
-
-    at = end else break
+  if at == source.size { return none }
+  if @raw_element is not none {
+    @scan_raw_text(source, at, is_last, edit found, edit allowance)
+  } else {
+    @scan_markup(source, at, is_last, edit found, edit allowance)
   }
-
-  if not is_last { return at }
-  @svg_style.finish(@base)
-  source.size  // A browser drops a tag that the page ends in the middle of.
 }
+
+// Takes the end of the page.
+pub fn Scanner.finish(self) { @svg_style.finish(@base) }
+
+pub fn Scanner.is_in_svg_style(self) -> Bool { @nesting.is_in_svg_style() }
 
 // This and the next few return where the token at `at` ends, or none if it's unfinished.
 fn Scanner.scan_markup(
@@ -74,6 +90,7 @@ fn Scanner.scan_markup(
   at: Size,
   is_last: Bool,
   edit found: List<Reference>,
+  edit allowance: Allowance,
 ) -> Size? {
   claim if succeeds and reference.end_at_fragments(old found, source) {
     reference.end_at_fragments(found, source)
@@ -81,16 +98,16 @@ fn Scanner.scan_markup(
 
   if source[at] == '<' and source.size - at < 3 and not is_last { return none }
   if @nesting.allows_cdata() and source[at..].starts_with(cdata_start) {
-    return @scan_cdata(source, at, is_last, edit found)
+    return @scan_cdata(source, at, is_last, edit found, edit allowance)
   }
 
   var spans = List<scan.Attribute>()
   match scan.markup_at(source, at) {
     :text if @nesting.svg_style() is some(number) =>
-      @scan_svg_style(number, source, at, is_last, edit found)
+      @scan_svg_style(number, source, at, is_last, edit found, edit allowance)
     :text => at + 1 + source[at + 1..].find_or_end('<')
     :empty_end_tag => at + 3
-    :comment => @scan_comment(source, at, is_last, edit found)
+    :comment => @scan_comment(source, at, is_last, edit found, edit allowance)
     :end_tag => {
       tag = try scan.tag(source, at + 2, edit spans)
       _ = tasks.yield_now()  // A srcdoc can hold millions, and each may search the open elements.
@@ -105,7 +122,7 @@ fn Scanner.scan_markup(
         tag.is_self_closing,
         () => spans.map(span => (name_of(source, span), keyword_of(source, span))),
       )
-      @scan_attributes(source, name, is_foreign, spans, edit found)
+      @scan_attributes(source, name, is_foreign, spans, edit found, edit allowance)
       if not is_foreign and @holds_raw_text(name) { @raw_element = name }
       tag.end
     }
@@ -124,6 +141,7 @@ fn Scanner.scan_comment(
   at: Size,
   is_last: Bool,
   edit found: List<Reference>,
+  edit allowance: Allowance,
 ) -> Size? {
   is_conditional = source[at..].starts_with("<!--[if")
   if is_conditional and @fallback_ends.has(comment_end) { return at + "<!--".size }
@@ -133,10 +151,18 @@ fn Scanner.scan_comment(
 
   // allow(may-not-terminate): each kind of fallback is only entered once.
   if is_conditional {
-    @scan_fallback(source, comment.text_start, comment.text_end, comment_end, edit found)
+    @scan_fallback(
+      source,
+      comment.text_start,
+      comment.text_end,
+      comment_end,
+      edit found,
+      edit allowance,
+    )
   } else if stylesheet_href(source[..comment.text_end], at) is some(span) {
     value = unescape(source, span.value_start, span.value_end)
-    if reference.read_at(value.bytes, 0, value.bytes.size, :embed, @base) is some(each) {
+    if reference.read_at(value.bytes, 0, value.bytes.size, :embed, @base, edit allowance)
+        is some(each) {
       found.push(each.in_html_source_of(value, source))
     }
   }
@@ -169,15 +195,19 @@ fn Scanner.scan_raw_text(
   at: Size,
   is_last: Bool,
   edit found: List<Reference>,
+  edit allowance: Allowance,
 ) -> Size? {
   name = @raw_element else panic("not in raw text")
   if name == "plaintext" { return source.size }  // It has no end tag.
 
   end = try if_finished(scan.raw_text_end(source, at, name), source, is_last)
-  if name == "style" { @scan_css(source, at, end, edit found) }
+  if name == "style" { @scan_css(source, at, end, edit found, edit allowance) }
 
   // allow(may-not-terminate): each kind of fallback is only entered once.
-  if fallback_elements.has(name) { @scan_fallback(source, at, end, "</{name}>", edit found) }
+  if fallback_elements.has(name) {
+    @scan_fallback(source, at, end, "</{name}>", edit found, edit allowance)
+  }
+
   @raw_element = none
   end
 }
@@ -190,6 +220,7 @@ fn Scanner.scan_fallback(
   end: Size,
   ending: Str,
   edit found: List<Reference>,
+  edit allowance: Allowance,
 ) {
   var inner = Scanner {
     base: @base,
@@ -200,12 +231,11 @@ fn Scanner.scan_fallback(
 
   // For a browser that reads them, the ending finishes a tag that lacks its `>`. That may not
   // have arrived, unless this is inside another fallback, whose bytes needn't be copied again.
-  var inside = List<Reference>()
-  _ = if @fallback_ends.is_empty() {
-    inner.scan(concat([source[start..end], ending]), true, edit inside)
+  inside = if @fallback_ends.is_empty() {
+    inner.scan_whole(concat([source[start..end], ending]), edit allowance)
   } else {
     size = end - start + source[end..].find_or_end('>') + 1
-    inner.scan(source[start..].first_items(size), true, edit inside)
+    inner.scan_whole(source[start..].first_items(size), edit allowance)
   }
 
   for each in take inside {
@@ -222,12 +252,15 @@ fn Scanner.scan_cdata(
   at: Size,
   is_last: Bool,
   edit found: List<Reference>,
+  edit allowance: Allowance,
 ) -> Size? {
   start = at + cdata_start.size
   (text, rest) = source[start..].cut_bytes("]]>")
   if rest is none and not is_last { return none }
   if @nesting.svg_style() is some(number) {
-    for each in take @svg_style.read_run(number, text, @base) { found.push(each.moved_by(start)) }
+    for each in take @svg_style.read_run(number, text, @base, edit allowance) {
+      found.push(each.moved_by(start))
+    }
   }
 
   source.size - (rest?.size else 0)
@@ -240,18 +273,28 @@ fn Scanner.scan_svg_style(
   at: Size,
   is_last: Bool,
   edit found: List<Reference>,
+  edit allowance: Allowance,
 ) -> Size? {
   end = try if_finished(scan.text_end(source, at), source, is_last)
   text = unescape(source, at, end, in_attribute: false)
-  for each in take @svg_style.read_run(number, text.bytes, @base) {
+  for each in take @svg_style.read_run(number, text.bytes, @base, edit allowance) {
     found.push(each.in_html_source_of(text, source))
   }
 
   end
 }
 
-fn Scanner.scan_css(self, source: [u8], start: Size, end: Size, edit found: List<Reference>) {
-  for each in take css.references(source[start..end], @base) { found.push(each.moved_by(start)) }
+fn Scanner.scan_css(
+  self,
+  source: [u8],
+  start: Size,
+  end: Size,
+  edit found: List<Reference>,
+  edit allowance: Allowance,
+) {
+  for each in take css.references(source[start..end], @base, edit allowance) {
+    found.push(each.moved_by(start))
+  }
 }
 
 // A token that reaches the end of what has arrived may go on.
@@ -266,6 +309,7 @@ fn Scanner.scan_attributes(
   is_foreign: Bool,
   spans: [scan.Attribute],
   edit found: List<Reference>,
+  edit allowance: Allowance,
 ) {
   claim if succeeds and reference.end_at_fragments(old found, source) {
     reference.end_at_fragments(found, source)
@@ -284,7 +328,7 @@ fn Scanner.scan_attributes(
   for span in spans {
     syntax = attributes.syntax_of(owner, name_of(source, span)) else continue
     value = unescape(source, span.value_start, span.value_end)
-    in_value = attributes.references(value.bytes, syntax, @base, @depth)
+    in_value = attributes.references(value.bytes, syntax, @base, @depth, edit allowance)
     if syntax is :single(:base) and not @has_base_element and not @nesting.is_in_template() {
       @has_base_element = true
       if in_value.first()?.subject is some(:place(:absolute(base) | :relative(base))) {

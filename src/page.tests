@@ -1,9 +1,8 @@
 import ./helpers { address_of, marked }
 
 fn found_in(source: [u8]) -> Text {
-  var scanner = Scanner(address_of("http://s/d/")), found = List<Reference>()
-  expect scanner.scan(source, true, edit found) == source.size
-  marked(source, found)
+  var allowance = reference.unlimited
+  marked(source, references(source, address_of("http://s/d/"), edit allowance))
 }
 
 test "links and embeds are found, however they're quoted" {

@@ -39,9 +39,32 @@ pub spec fn Reference.ends_at_fragment(self, source: [u8]) -> Bool {
   if @has_fragment { source.get(@end) is some('#' | '&' | '\\') }
 }
 
+// How many more references a token may have, and how many bytes of resolved addresses. They're all
+// held at once, and a short one can resolve to 16 KiB.
+pub data Allowance { count: Size, address_size: Size }
+
+pub const unlimited: Allowance = Allowance {
+  count: Size.max_items(),
+  address_size: Size.max_items(),
+}
+
+fn Allowance.spend_on(edit self, subject: Subject) {
+  size = if subject is :place(:absolute(found) | :relative(found)) { found.text.size } else { 0 }
+  if @count == 0 or @address_size < size { fail Refusal.too_many_references }
+  @count -= 1
+  @address_size -= size
+}
+
 // Reads the reference in `value[start..end]`. Returns none if it can't lead to the web, or is only
 // to a part of its own document.
-pub fn read_at(value: [u8], start: Size, end: Size, role: Role, base: Address) -> Reference? {
+pub fn read_at(
+  value: [u8],
+  start: Size,
+  end: Size,
+  role: Role,
+  base: Address,
+  edit allowance: Allowance,
+) -> Reference? {
   // It ends at the first `#`, if there is one.
   claim if succeeds and result is some(found) {
     start <= found.start < found.end <= end
@@ -50,7 +73,7 @@ pub fn read_at(value: [u8], start: Size, end: Size, role: Role, base: Address) -
       and if found.has_fragment { value.get(found.end) == '#' }
   }
 
-  _ = tasks.yield_now()  // One token can hold millions, and other callers share this core.
+  _ = tasks.yield_now()  // One token can hold a million, and other callers share this core.
 
   (from, to) = without_fragment(value[start..end])
   if from == to { return none }
@@ -73,6 +96,7 @@ pub fn read_at(value: [u8], start: Size, end: Size, role: Role, base: Address) -
     :not_web => return none
   }
 
+  allowance.spend_on(subject)
   has_fragment: ProofOnly<Bool> = proof_only(value[start..end].has('#'))
   Reference { start: start + from, end: start + to, role, subject, has_fragment }
 }

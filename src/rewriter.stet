@@ -9,7 +9,7 @@ import ./encoding
 import ./linker { Linker, Terms }
 import ./page
 import ./piece { Piece }
-import ./reference { Reference }
+import ./reference { Allowance, Reference }
 import ./splice { Edit }
 
 pub data Limits {
@@ -19,6 +19,10 @@ pub data Limits {
   address_size: Size = 64 << 20,      // of one token's references, counting repeats
 }
 
+fn Limits.allowance(self) -> Allowance {
+  Allowance { count: @reference_count, address_size: @address_size }
+}
+
 type Scanner = page(page.Scanner) | style(css.Scanner)
 
 pub type Rewriter {
@@ -26,15 +30,21 @@ pub type Rewriter {
   address: Address,
   limits: Limits,
   scanner: Scanner,
-  held: List<u8> = [],        // the input that hasn't been passed on
-  unfinished_size: Size = 0,  // how much of that the last scan left
+  allowance: Allowance,       // what's left for the latest token
+  buffer: List<u8> = [],      // the latest input
+  passed_size: Size = 0,      // how much of that has been passed on
+  unfinished_size: Size = 0,  // how much of the rest is known to be one token
   last_bytes: List<u8> = [],  // the last two of the input, which may begin a shift
   has_begun: Bool = false,
+  is_finished: Bool = false,
   pieces: ProofOnly<List<Piece>> = proof_only([]),  // all that has been passed on
 }
 
+// The input that hasn't been passed on.
+fn Rewriter.held(self) -> [u8] { @buffer[@passed_size..] }
+
 // All the bytes that it has been given, and all that it has returned.
-pub spec fn Rewriter.input(self) -> [u8] { @pieces.flat_map(each => each.source) + @held }
+pub spec fn Rewriter.input(self) -> [u8] { @pieces.flat_map(each => each.source) + @held() }
 pub spec fn Rewriter.output(self) -> [u8] { @pieces.flat_map(each => each.output()) }
 
 // Whether each reference so far has gone to its destination, nothing else has changed, and the
@@ -52,7 +62,7 @@ pub spec fn Rewriter.follows(self, before: Rewriter, catalog: Catalog) -> Bool {
   }
 }
 
-pub spec fn Rewriter.has_passed_everything_on(self) -> Bool { @held.is_empty() }
+pub spec fn Rewriter.has_passed_everything_on(self) -> Bool { @held().is_empty() }
 
 pub fn Rewriter.new(
   kind: Kind,
@@ -71,7 +81,7 @@ pub fn Rewriter.new(
     :style => :style(css.Scanner())
   }
 
-  Rewriter { linker, address, limits, scanner }
+  Rewriter { linker, address, limits, scanner, allowance: limits.allowance() }
 }
 
 // Takes the next bytes of the document, and returns the next bytes of its rewritten form.
@@ -87,22 +97,19 @@ pub fn Rewriter.feed(edit self, edit catalog: Catalog, bytes: [u8]) -> List<u8> 
 
   // What's before a shift is scanned first, since smaller chunks would reach any fault in it.
   shift = @find_shift(bytes)
-  @held.extend(bytes[..shift else bytes.size])
+  @buffer.remove_range(0, @passed_size)
+  @passed_size = 0
+  @buffer.extend(bytes[..shift else bytes.size])
 
-  // A scan never sees more than one byte past the limit. Otherwise a token that's too large would
-  // get through whenever a chunk happened to hold its end.
   var output = List<u8>()
-  while shift is not none or @is_worth_scanning() {
+  while @held().size > @unfinished_size and (shift is not none or @is_worth_scanning()) {
     // However many scans it takes, each byte is either held or passed on.
     invariant @input() == old @input() + bytes[..shift else bytes.size]
     invariant @output() == old @output() + output
     invariant @follows(old self, old catalog)
     invariant @linker.terms(catalog).is_same_as(old @linker.terms(catalog))
 
-    size = min(@held.size, @limits.token_size + 1)
-    sees_everything = size == @held.size
-    output.append(@pass_on(edit catalog, size, false))
-    if sees_everything { break }
+    output.append(@pass_on(edit catalog, false))
   }
 
   if shift is not none { fail Refusal.iso_2022_jp }
@@ -129,19 +136,22 @@ pub fn Rewriter.finish(edit self, edit catalog: Catalog) -> List<u8> fails Refus
 
   claim if succeeds { @has_passed_everything_on() }
 
-  @pass_on(edit catalog, @held.size, true)
+  var output = List<u8>()
+  while not @is_finished { output.append(@pass_on(edit catalog, true)) }
+  output
 }
 
 // A long token is only scanned again once it has doubled, or small chunks would take quadratic
 // time.
 fn Rewriter.is_worth_scanning(self) -> Bool {
-  if not @has_begun and @held.size < 2 { return false }  // It takes two bytes to spot UTF-16.
-  @held.size > @limits.token_size or @unfinished_size <= 256 or @held.size >= 2 * @unfinished_size
+  if not @has_begun and @held().size < 2 { return false }  // It takes two bytes to spot UTF-16.
+  @held().size > @limits.token_size
+    or @unfinished_size <= 256
+    or @held().size >= 2 * @unfinished_size
 }
 
-// Scans the first `size` bytes that are held, and returns the tokens that end there, rewritten.
-fn Rewriter.pass_on(edit self, edit catalog: Catalog, size: Size, is_last: Bool) -> List<u8>
-    fails Refusal {
+// Returns the next tokens that are held, rewritten. Only the last of them has references.
+fn Rewriter.pass_on(edit self, edit catalog: Catalog, is_last: Bool) -> List<u8> fails Refusal {
   claim if succeeds {
     @input() == old @input() and @output() == old @output() + result
   }
@@ -150,8 +160,6 @@ fn Rewriter.pass_on(edit self, edit catalog: Catalog, size: Size, is_last: Bool)
   claim if succeeds {
     @linker.terms(catalog).is_same_as(old @linker.terms(catalog))
   }
-
-  claim if succeeds and is_last and size == old @held.size { @held.is_empty() }
 
   // The piece has all the references that the scanner found.
   claim if succeeds {
@@ -163,21 +171,25 @@ fn Rewriter.pass_on(edit self, edit catalog: Catalog, size: Size, is_last: Bool)
 
   // Their fragments are left where they were in the document's own bytes.
   claim if succeeds and @pieces.last() is some(added) {
-    reference.end_at_fragments(added.references, old @held)
+    reference.end_at_fragments(added.references, old @held())
   }
 
-  if not @has_begun and is_utf_16(@held) { fail Refusal.utf_16 }
+  if not @has_begun and is_utf_16(@held()) { fail Refusal.utf_16 }
   @has_begun = true
 
+  // A scan never sees more than one byte past the limit. Otherwise a token that's too large would
+  // get through whenever a chunk happened to hold its end.
+  size = min(@held().size, @limits.token_size + 1)
   spec terms = @linker.terms(catalog)
-  Scanned { settled, references, refusal } = @scanner.scan(@held[..size], is_last, @address)
+  Scanned { settled, references, refusal } =
+    @scanner.scan(@buffer[@passed_size..][..size], is_last, @address, @limits, edit @allowance)
   edits = @edits_for(edit catalog, references, 0)
 
   // This comes second, since smaller chunks would reach a fault in the earlier references first.
   if refusal is some(reason) { fail reason }
 
-  output = splice.apply(@held[..settled], edits)
-  spec next = Piece { source: @held[..settled], references, edits }
+  output = splice.apply(@held()[..settled], edits)
+  spec next = Piece { source: @held()[..settled], references, edits }
 
   // The edits were made by this call's catalog, which may be sorted differently from another's.
   prove every other: Terms {
@@ -191,8 +203,9 @@ fn Rewriter.pass_on(edit self, edit catalog: Catalog, size: Size, is_last: Bool)
   }
 
   @pieces = proof_only(@pieces + [next])
-  @held.remove_range(0, settled)
-  @unfinished_size = size - settled
+  @passed_size += settled
+  @unfinished_size = if references.is_empty() { size - settled } else { 0 }
+  @is_finished = is_last and references.is_empty()
   if @unfinished_size > @limits.token_size { fail Refusal.token_too_large }
   output
 }
@@ -201,15 +214,41 @@ fn Rewriter.pass_on(edit self, edit catalog: Catalog, size: Size, is_last: Bool)
 // refuse the document, these are the references before that.
 type Scanned { settled: Size, references: List<Reference>, refusal: Refusal? = none }
 
-fn Scanner.scan(edit self, source: [u8], is_last: Bool, address: Address) -> Scanned {
+// Scans as far as the first token that has references, so that only one token's are ever held.
+fn Scanner.scan(
+  edit self,
+  source: [u8],
+  is_last: Bool,
+  address: Address,
+  limits: Limits,
+  edit allowance: Allowance,
+) -> Scanned {
   claim if result.refusal is none { reference.end_at_fragments(result.references, source) }
-  claim if is_last and result.refusal is none { result.settled >= source.size }
+  claim if is_last and result.refusal is none and result.references.is_empty() {
+    result.settled >= source.size
+  }
 
-  var references = List<Reference>()
-  settled = {
-    match edit self {
-      :page(scanner) => scanner.scan(source, is_last, edit references)
-      :style(scanner) => scanner.scan(source, is_last, address, edit references)
+  var references = List<Reference>(), settled = 0
+  {
+    while references.is_empty() {
+      // An SVG <style> is one token for this limit, however markup cuts it up.
+      if allowance != limits.allowance() and not @is_in_svg_style() {
+        allowance = limits.allowance()
+      }
+
+      end = match edit self {
+        :page(scanner) =>
+          scanner.scan_token(source, settled, is_last, edit references, edit allowance)
+        :style(scanner) =>
+          scanner.scan_token(source, settled, is_last, address, edit references, edit allowance)
+      }
+
+      settled = end else break
+    }
+
+    if is_last and references.is_empty() {
+      if self is :page(scanner) { scanner.finish() }
+      settled = source.size
     }
   } catch refusal {
     return Scanned { settled: 0, references, refusal }
@@ -217,6 +256,8 @@ fn Scanner.scan(edit self, source: [u8], is_last: Bool, address: Address) -> Sca
 
   Scanned { settled, references }
 }
+
+fn Scanner.is_in_svg_style(self) -> Bool { self is :page(scanner) and scanner.is_in_svg_style() }
 
 // `depth` counts the data: URLs that the references are inside.
 fn Rewriter.edits_for(
@@ -232,14 +273,14 @@ fn Rewriter.edits_for(
   }
 
   claim @linker.terms(catalog).is_same_as(terms)
-  claim identical(self, Rewriter { ..old self, linker: @linker })
+  claim identical(self, Rewriter { ..old self, linker: @linker, allowance: @allowance })
 
   var edits = List<Edit>()
   for at, each in references {
     invariant piece.are_edits_for(edits, references[..at], terms)
     invariant piece.is_listed(@linker.missing, old @linker.missing, references[..at], terms)
     invariant @linker.terms(catalog).is_same_as(terms)
-    invariant identical(self, Rewriter { ..old self, linker: @linker })
+    invariant identical(self, Rewriter { ..old self, linker: @linker, allowance: @allowance })
 
     _ = tasks.yield_now()  // so that other callers aren't held up
     proof linker.same_terms_agree(@linker.terms(catalog), terms)
@@ -285,15 +326,15 @@ fn Rewriter.rewrite_data_url(
   }
 
   claim @linker.terms(catalog).is_same_as(terms)
-  claim identical(self, Rewriter { ..old self, linker: @linker })
+  claim identical(self, Rewriter { ..old self, linker: @linker, allowance: @allowance })
 
   if depth > document.max_nesting { fail Refusal.nested_too_deeply }
   if is_utf_16(inner.body) { fail Refusal.utf_16 }
   if encoding.find_japanese_shift(inner.body) is not none { fail Refusal.iso_2022_jp }
 
   references = match inner.kind {
-    :page => page.references(inner.body, @address)
-    :style => css.references(inner.body, @address)
+    :page => page.references(inner.body, @address, edit @allowance)
+    :style => css.references(inner.body, @address, edit @allowance)
   }
 
   edits = @edits_for(edit catalog, references, depth)

@@ -4,7 +4,7 @@
 import ./address { Address }
 import ./css
 import ./document { Refusal }
-import ./reference { Reference }
+import ./reference { Allowance, Reference }
 
 // The latest element that had any text.
 pub type SvgStyle {
@@ -21,6 +21,7 @@ pub fn SvgStyle.read_run(
   element_number: Int,
   run: [u8],
   base: Address,
+  edit allowance: Allowance,
 ) -> List<Reference> {
   // This goes on after another <style> inside it, so its earlier text is gone.
   if element_number < @element_number { fail Refusal.split_style }
@@ -29,7 +30,7 @@ pub fn SvgStyle.read_run(
     self = SvgStyle { element_number }
   }
 
-  found = css.references(run, base, is_excerpt: true)
+  found = css.references(run, base, edit allowance, is_excerpt: true)
   for each in found {
     @spans.push((@joined.size + each.start, @joined.size + each.end))
   }
@@ -39,7 +40,5 @@ pub fn SvgStyle.read_run(
 }
 
 pub fn SvgStyle.finish(self, base: Address) {
-  if css.references(@joined, base).map(each => (each.start, each.end)) != @spans {
-    fail Refusal.split_style
-  }
+  if css.reference_spans(@joined, base) != @spans { fail Refusal.split_style }
 }
