@@ -79,6 +79,12 @@ fn the_most_references_in_a_token(edit caller: Caller) {
   expect_too_many(caller.ask(long_folder, srcset(100_000)))
 }
 
+// The images arrive while the comment is waiting to be scanned again, and come to over 3 GB.
+fn many_tokens_after_a_long_one(edit caller: Caller) {
+  source = "<!--{"c".repeat(2_200_000)}-->{"<img src=a>".repeat(200_000)}"
+  expect_done(caller.ask(long_folder, source), rewritten_size(source, 200_000, long_folder))
+}
+
 fn main() {
   program = Env.get("PROGRAM") else panic("PROGRAM isn't set")
   port = settings.port("PORT") else panic("PORT isn't set")
@@ -90,6 +96,7 @@ fn main() {
   var caller = Caller { connection: net.connect("127.0.0.1", port) }
   caller.connection.add("capture 2000-01-01 {short_folder}saved\n".bytes)
   the_most_references_in_a_token(edit caller)
+  many_tokens_after_a_long_one(edit caller)
 
   saved = "<img src=saved>"
   expect_done(caller.ask(short_folder, saved), rewritten_size(saved, 1, short_folder), 0)
