@@ -17,6 +17,7 @@ pub data Limits {
   missing_size: Size = 64 << 20,
   reference_count: Size = 1_000_000,  // in one token
   address_size: Size = 64 << 20,      // of one token's references, counting repeats
+  output_size: Size = 256 << 10,      // how much is gathered before it's returned
 }
 
 fn Limits.allowance(self) -> Allowance {

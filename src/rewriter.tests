@@ -8,18 +8,29 @@ import ./timestamp { one_second }
 data Outcome { document: List<u8>, missing: List<Text> }
 
 // Rewrites a document of 1970-01-01 00:01:00, for which only http://s/saved has been captured.
+// Returns each output that the rewriter gave, and the missing addresses.
+fn outputs_of(
+  kind: Kind,
+  input: [u8],
+  chunk_size: Int,
+  limits: Limits,
+) -> (List<List<u8>>, List<Text>) {
+  var catalog = Catalog.new(), outputs = List<List<u8>>()
+  catalog.add("http://s/saved", one_second)
+  var rewriter = Rewriter(kind, address_of("http://s/here"), Linker("/w/", 60 * one_second), limits)
+  for chunk in input.chunks(chunk_size) { outputs.push(rewriter.feed(edit catalog, chunk)) }
+  outputs.push(rewriter.finish(edit catalog))
+  (outputs, rewriter.linker.missing.keys())
+}
+
 fn rewrite(
   kind: Kind,
   input: [u8],
   chunk_size: Int = 1 << 20,
   limits: Limits = Limits {},
 ) -> Outcome {
-  var catalog = Catalog.new(), document = List<u8>()
-  catalog.add("http://s/saved", one_second)
-  var rewriter = Rewriter(kind, address_of("http://s/here"), Linker("/w/", 60 * one_second), limits)
-  for chunk in input.chunks(chunk_size) { document.append(rewriter.feed(edit catalog, chunk)) }
-  document.append(rewriter.finish(edit catalog))
-  Outcome { document, missing: rewriter.linker.missing.keys() }
+  (outputs, missing) = outputs_of(kind, input, chunk_size, limits)
+  Outcome { document: outputs.flat_map(output => copy output), missing }
 }
 
 const sheet = `@import "saved#a"; /* url(x) */ b { c: image-set("lost" 1x, url( 'l\6f st' )) }`
@@ -600,6 +611,30 @@ test "a base after an SVG style doesn't lengthen the addresses in it" {
 }
 
 type SmallLimit = Int where 1 <= it <= 60
+
+// Expects a document to be the same when it's returned a little at a time, and each output to be
+// less than `slack` past the limit.
+fn expect_gradual(kind: Kind, source: [u8], chunk_size: Int, output_size: Size, slack: Size) {
+  (outputs, missing) = outputs_of(kind, source, chunk_size, Limits { output_size })
+  expect outputs.all(output => output.size < output_size + slack)
+  expect (Outcome { document: outputs.flat_map(output => copy output), missing })
+    == rewrite(kind, source)
+}
+
+test "however many tokens are waiting, they're returned a few at a time" (
+  comment_size: u8,
+  count: u8,
+  output_size: SmallLimit,
+) {
+  (kind, comment, token): (Kind, Str, Str) = each(
+    (:page, "<!--_-->", "<img src=a>"),
+    (:page, "<script>_</script>", "<embed src=data:text/css,url(a)>"),
+    (:style, "/*_*/", "url(a)"),
+  )
+  long = comment.replace("_", "c".repeat(4 * Int(comment_size)))
+  source = long + token.repeat(count)
+  expect_gradual(kind, source, each(1, 300, 1 << 20), output_size, long.size + 100)
+}
 
 test "chunks make no difference to what's refused" (
   kind: Kind,
