@@ -1,5 +1,7 @@
 import ./address { Address }
+import ./catalog { Catalog }
 import ./reference { Reference }
+import ./rewriter { Rewriter }
 
 pub fn address_of(text: Str) -> Address { address.parse(text) else panic("not an address") }
 
@@ -20,4 +22,21 @@ pub fn marked(source: [u8], references: [Reference]) -> Text {
   }
 
   text + source[at..].utf8_lossy()
+}
+
+// Feeds a whole document to `rewriter`, and returns each output that it gives.
+pub fn run(
+  edit rewriter: Rewriter,
+  edit catalog: Catalog,
+  source: [u8],
+  chunk_size: Int,
+) -> List<List<u8>> {
+  var outputs = List<List<u8>>()
+  for chunk in source.chunks(chunk_size) {
+    rewriter.feed(edit catalog, chunk)
+    while rewriter.next_output(edit catalog, false) is some(output) { outputs.push(output) }
+  }
+
+  while rewriter.next_output(edit catalog, true) is some(output) { outputs.push(output) }
+  outputs
 }

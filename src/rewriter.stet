@@ -12,12 +12,14 @@ import ./piece { Piece }
 import ./reference { Allowance, Reference }
 import ./splice { Edit }
 
+type OutputSize = Size where it > 0
+
 pub data Limits {
   token_size: Size = 32 << 20,
   missing_size: Size = 64 << 20,
-  reference_count: Size = 1_000_000,  // in one token
-  address_size: Size = 64 << 20,      // of one token's references, counting repeats
-  output_size: Size = 256 << 10,      // how much is gathered before it's returned
+  reference_count: Size = 1_000_000,    // in one token
+  address_size: Size = 64 << 20,        // of one token's references, counting repeats
+  output_size: OutputSize = 256 << 10,  // how much is gathered before it's returned
 }
 
 fn Limits.allowance(self) -> Allowance {
@@ -85,10 +87,10 @@ pub fn Rewriter.new(
   Rewriter { linker, address, limits, scanner, allowance: limits.allowance() }
 }
 
-// Takes the next bytes of the document, and returns the next bytes of its rewritten form.
-pub fn Rewriter.feed(edit self, edit catalog: Catalog, bytes: [u8]) -> List<u8> fails Refusal {
+// Takes the next bytes of the document.
+pub fn Rewriter.feed(edit self, edit catalog: Catalog, bytes: [u8]) fails Refusal {
   claim if succeeds {
-    @input() == old @input() + bytes and @output() == old @output() + result
+    @input() == old @input() + bytes and @output() == old @output()
   }
 
   claim if succeeds { @follows(old self, old catalog) }
@@ -96,25 +98,15 @@ pub fn Rewriter.feed(edit self, edit catalog: Catalog, bytes: [u8]) -> List<u8> 
     @linker.terms(catalog).is_same_as(old @linker.terms(catalog))
   }
 
-  // What's before a shift is scanned first, since smaller chunks would reach any fault in it.
   shift = @find_shift(bytes)
   @buffer.remove_range(0, @passed_size)
   @passed_size = 0
   @buffer.extend(bytes[..shift else bytes.size])
+  if shift is none { return }
 
-  var output = List<u8>()
-  while @held().size > @unfinished_size and (shift is not none or @is_worth_scanning()) {
-    // However many scans it takes, each byte is either held or passed on.
-    invariant @input() == old @input() + bytes[..shift else bytes.size]
-    invariant @output() == old @output() + output
-    invariant @follows(old self, old catalog)
-    invariant @linker.terms(catalog).is_same_as(old @linker.terms(catalog))
-
-    output.append(@pass_on(edit catalog, false))
-  }
-
-  if shift is not none { fail Refusal.iso_2022_jp }
-  output
+  // What's before the shift is scanned first, since smaller chunks would reach any fault in it.
+  while @held().size > @unfinished_size { _ = @pass_on(edit catalog, false) }
+  fail Refusal.iso_2022_jp
 }
 
 // Returns the offset of the byte that shows the document to be in ISO-2022-JP.
@@ -124,10 +116,13 @@ fn Rewriter.find_shift(edit self, bytes: [u8]) -> Size? {
   (try encoding.find_japanese_shift(recent)) - (recent.size - bytes.size)
 }
 
-// Returns the rest of the rewritten document.
-pub fn Rewriter.finish(edit self, edit catalog: Catalog) -> List<u8> fails Refusal {
+// Returns the next bytes of the rewritten document, or none if there are no more yet. `is_last`
+// says that all of the document has been fed. A few bytes can become gigabytes, so send each output
+// on before asking for another.
+pub fn Rewriter.next_output(edit self, edit catalog: Catalog, is_last: Bool) -> List<u8>?
+    fails Refusal {
   claim if succeeds {
-    @input() == old @input() and @output() == old @output() + result
+    @input() == old @input() and @output() == old @output() + (result else [])
   }
 
   claim if succeeds { @follows(old self, old catalog) }
@@ -135,20 +130,30 @@ pub fn Rewriter.finish(edit self, edit catalog: Catalog) -> List<u8> fails Refus
     @linker.terms(catalog).is_same_as(old @linker.terms(catalog))
   }
 
-  claim if succeeds { @has_passed_everything_on() }
+  claim if succeeds and is_last and result is none { @has_passed_everything_on() }
 
   var output = List<u8>()
-  while not @is_finished { output.append(@pass_on(edit catalog, true)) }
-  output
+  while output.size < @limits.output_size and @is_worth_scanning(is_last) {
+    // However many scans it takes, each byte is either held or passed on.
+    invariant @input() == old @input()
+    invariant @output() == old @output() + output
+    invariant @follows(old self, old catalog)
+    invariant @linker.terms(catalog).is_same_as(old @linker.terms(catalog))
+
+    output.append(@pass_on(edit catalog, is_last))
+  }
+
+  if output.is_empty() { none } else { output }
 }
 
 // A long token is only scanned again once it has doubled, or small chunks would take quadratic
 // time.
-fn Rewriter.is_worth_scanning(self) -> Bool {
-  if not @has_begun and @held().size < 2 { return false }  // It takes two bytes to spot UTF-16.
-  @held().size > @limits.token_size
-    or @unfinished_size <= 256
-    or @held().size >= 2 * @unfinished_size
+fn Rewriter.is_worth_scanning(self, is_last: Bool) -> Bool {
+  size = @held().size
+  if is_last { return size > 0 or not @is_finished }
+  if not @has_begun and size < 2 { return false }  // It takes two bytes to spot UTF-16.
+  size > @unfinished_size
+    and (size > @limits.token_size or @unfinished_size <= 256 or size >= 2 * @unfinished_size)
 }
 
 // Returns the next tokens that are held, rewritten. Only the last of them has references.

@@ -15,11 +15,10 @@ fn outputs_of(
   chunk_size: Int,
   limits: Limits,
 ) -> (List<List<u8>>, List<Text>) {
-  var catalog = Catalog.new(), outputs = List<List<u8>>()
+  var catalog = Catalog.new()
   catalog.add("http://s/saved", one_second)
   var rewriter = Rewriter(kind, address_of("http://s/here"), Linker("/w/", 60 * one_second), limits)
-  for chunk in input.chunks(chunk_size) { outputs.push(rewriter.feed(edit catalog, chunk)) }
-  outputs.push(rewriter.finish(edit catalog))
+  outputs = helpers.run(edit rewriter, edit catalog, input, chunk_size)
   (outputs, rewriter.linker.missing.keys())
 }
 
@@ -614,7 +613,7 @@ type SmallLimit = Int where 1 <= it <= 60
 
 // Expects a document to be the same when it's returned a little at a time, and each output to be
 // less than `slack` past the limit.
-fn expect_gradual(kind: Kind, source: [u8], chunk_size: Int, output_size: Size, slack: Size) {
+fn expect_gradual(kind: Kind, source: [u8], chunk_size: Int, output_size: OutputSize, slack: Size) {
   (outputs, missing) = outputs_of(kind, source, chunk_size, Limits { output_size })
   expect outputs.all(output => output.size < output_size + slack)
   expect (Outcome { document: outputs.flat_map(output => copy output), missing })

@@ -54,14 +54,10 @@ fn captures() -> Catalog {
 }
 
 fn expect_rewritten(kind: Kind, parts: [Part], chunk_size: Int) {
-  var catalog = captures(), output = List<u8>()
+  var catalog = captures()
   var rewriter = Rewriter(kind, address_of("http://s/d/here"), Linker("/w/", 60 * one_second))
-  for chunk in source_of(parts).chunks(chunk_size) {
-    output.append(rewriter.feed(edit catalog, chunk))
-  }
-
-  output.append(rewriter.finish(edit catalog))
-  expect output == expected_of(parts)
+  outputs = helpers.run(edit rewriter, edit catalog, source_of(parts), chunk_size)
+  expect outputs.flat_map(output => copy output) == expected_of(parts)
   expect rewriter.linker.missing.keys() == missing_of(parts)
 }
 

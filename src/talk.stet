@@ -91,10 +91,15 @@ fn Session.rewrite_document(
     while body.next(edit connection) is some(piece) {
       invariant rewriter.is_right(terms) and rewriter.linker.terms(@catalog).is_same_as(terms)
 
-      send_chunk(edit connection, rewriter.feed(edit @catalog, piece))
+      rewriter.feed(edit @catalog, piece)
+      while rewriter.next_output(edit @catalog, false) is some(bytes) {
+        send_chunk(edit connection, bytes)
+      }
     }
 
-    send_chunk(edit connection, rewriter.finish(edit @catalog))
+    while rewriter.next_output(edit @catalog, true) is some(bytes) {
+      send_chunk(edit connection, bytes)
+    }
   } catch Refusal(refusal) {
     // One bad document shouldn't cost the caller its list of captures.
     while body.next(edit connection) is not none {}
@@ -141,9 +146,7 @@ fn Body.next(edit self, edit connection: listener.Connection) -> List<u8>? {
 }
 
 fn send_chunk(edit connection: listener.Connection, bytes: [u8]) {
-  if not bytes.is_empty() {
-    reply(edit connection, concat(["data {bytes.size}\n", bytes, "\n"]))
-  }
+  reply(edit connection, concat(["data {bytes.size}\n", bytes, "\n"]))
 }
 
 fn reply(edit connection: listener.Connection, bytes: [u8]) {
