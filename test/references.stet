@@ -1,5 +1,6 @@
 // Sends the built server the pages whose references take the most memory, and checks that none
 // costs the caller its captures. Its path is in PROGRAM, and a free port is in PORT.
+import codec
 import exec
 import net
 import settings
@@ -85,6 +86,23 @@ fn many_tokens_after_a_long_one(edit caller: Caller) {
   expect_done(caller.ask(long_folder, source), rewritten_size(source, 200_000, long_folder))
 }
 
+// Each `&` of the address is escaped nine times, so one token of 64 MiB of addresses becomes 2.5
+// GB.
+fn the_most_escapes_in_a_token(edit caller: Caller) {
+  folder = long_folder.replace("d", "&")
+  var source = srcset(4_190)
+  for _ in 0..8 {
+    source = "<iframe srcdoc='{source.replace("&", "&amp;").replace("'", "&#39;")}'>"
+  }
+
+  size = rewritten_size(source, 4_190, folder.replace("&", "&" + "amp;".repeat(9)))
+  expect_done(caller.ask(folder, source), size)
+
+  start = "<embed src=data:text/html;base64,"
+  in_data_url = caller.ask(folder, "{start}{codec.base64(source)}>")
+  expect_done(in_data_url, start.size + size.ceil_div(3) * 4 + ">".size)
+}
+
 fn main() {
   program = Env.get("PROGRAM") else panic("PROGRAM isn't set")
   port = settings.port("PORT") else panic("PORT isn't set")
@@ -97,6 +115,7 @@ fn main() {
   caller.connection.add("capture 2000-01-01 {short_folder}saved\n".bytes)
   the_most_references_in_a_token(edit caller)
   many_tokens_after_a_long_one(edit caller)
+  the_most_escapes_in_a_token(edit caller)
 
   saved = "<img src=saved>"
   expect_done(caller.ask(short_folder, saved), rewritten_size(saved, 1, short_folder), 0)
