@@ -635,6 +635,23 @@ test "however many tokens are waiting, they're returned a few at a time" (
   expect_gradual(kind, source, each(1, 300, 1 << 20), output_size, long.size + 100)
 }
 
+test "however a token's links grow, it's returned a little at a time" (
+  layers: List<Bool>,
+  count: u8,
+  output_size: SmallLimit,
+) {
+  var source = "<img srcset='{"?&&, ".repeat(count)}'>"
+  for is_srcdoc in layers.first_items(3) {
+    source = if is_srcdoc {
+      in_srcdoc(source)
+    } else {
+      "<embed src=data:text/html;base64,{codec.base64(source)}>"
+    }
+  }
+
+  expect_gradual(:page, source, 1 << 20, output_size, 1000)
+}
+
 test "chunks make no difference to what's refused" (
   kind: Kind,
   choices: List<u8>,
