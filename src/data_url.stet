@@ -32,8 +32,8 @@ pub fn parse(written: [u8]) -> DataUrl? {
 const media_type_bytes =
   ascii_set_where(c => c.is_letter() or c.is_digit() or c is '/' | '+' | '-' | '_' | ';' | '=')
 
-// Writes the URL with a new body, in a form that needs no escapes.
-pub fn DataUrl.with_body(self, body: [u8]) -> Text {
+// What comes before a new body in base64, in a form that needs no escapes.
+pub fn DataUrl.header(self) -> Text {
   media_type = @media_type.filter(c => media_type_bytes.has(c)).utf8_lossy()
-  "data:{media_type};base64,{codec.base64(body)}"
+  "data:{media_type};base64,"
 }

@@ -42,7 +42,7 @@ pub spec fn is_edit_for(change: Edit, each: Reference, terms: Terms) -> Bool {
     and if each.subject is :place(target) {
       any destination: Text {
         linker.is_destination(destination, each.role, target, terms)
-          and change.text == each.escaped(destination)
+          and change.text.bytes() == each.escaped(destination)
       }
     }
 }
@@ -84,7 +84,7 @@ pub proof fn nothing_found_stays_live(piece: Piece, terms: Terms, each: Referenc
   claim any change in piece.edits {
     change.start == each.start
       and change.end == each.end
-      and change.text.starts_with(semicolons + terms.archive)
+      and change.text.bytes().starts_with(semicolons + terms.archive)
   }
 
   prove not terms.archive.has('&')

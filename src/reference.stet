@@ -5,6 +5,7 @@ import ./data_url { DataUrl }
 import ./decoded { Decoded }
 import ./document { Refusal }
 import ./encoding
+import ./lazy_bytes { LazyBytes }
 
 // A reader chooses to follow a `link`. A browser loads an `embed`, such as an image, by itself. A
 // `base` is what the other references in a page are resolved against.
@@ -157,9 +158,11 @@ pub spec fn Reference.escaped(self, destination: [u8]) -> [u8] {
 }
 
 // Returns `destination` as it has to be written in this reference's place.
-pub fn Reference.escape(self, destination: Str) -> List<u8> {
-  claim result == @escaped(destination)
+pub fn Reference.escape(self, take destination: Text) -> LazyBytes {
+  claim result.bytes() == @escaped(old destination)
 
   semicolons = ";".repeat(if destination.starts_with("/") { 0 } else { @open_escapes })
-  concat([semicolons, destination.bytes.replace("&", "&" + "amp;".repeat(@html_depth))])
+  var text = lazy_bytes.link(destination, @html_depth)
+  text.prepend_plain(semicolons)
+  text
 }

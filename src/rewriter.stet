@@ -6,10 +6,11 @@ import ./css
 import ./data_url { DataUrl }
 import ./document { Kind, Refusal }
 import ./encoding
+import ./lazy_bytes { LazyBytes }
 import ./linker { Linker, Terms }
 import ./page
 import ./piece { Piece }
-import ./reference { Allowance, Reference }
+import ./reference { Allowance, Reference, Target }
 import ./splice { Edit }
 
 type OutputSize = Size where it > 0
@@ -39,6 +40,7 @@ pub type Rewriter {
   unfinished_size: Size = 0,  // how much of the rest is known to be one token
   last_bytes: List<u8> = [],  // the last two of the input, which may begin a shift
   has_begun: Bool = false,
+  unread: LazyBytes = LazyBytes.new(),  // what has been passed on, but not yet returned
   is_finished: Bool = false,
   pieces: ProofOnly<List<Piece>> = proof_only([]),  // all that has been passed on
 }
@@ -46,9 +48,14 @@ pub type Rewriter {
 // The input that hasn't been passed on.
 fn Rewriter.held(self) -> [u8] { @buffer[@passed_size..] }
 
-// All the bytes that it has been given, and all that it has returned.
+// All the bytes that it has been given, and what those that it has passed on are rewritten to.
 pub spec fn Rewriter.input(self) -> [u8] { @pieces.flat_map(each => each.source) + @held() }
-pub spec fn Rewriter.output(self) -> [u8] { @pieces.flat_map(each => each.output()) }
+spec fn Rewriter.rewritten(self) -> [u8] { @pieces.flat_map(each => each.output()) }
+
+// Whether `output` is all that it has returned.
+pub spec fn Rewriter.has_returned(self, output: [u8]) -> Bool {
+  output + @unread.bytes() == @rewritten()
+}
 
 // Whether each reference so far has gone to its destination, nothing else has changed, and the
 // missing list is right.
@@ -65,7 +72,9 @@ pub spec fn Rewriter.follows(self, before: Rewriter, catalog: Catalog) -> Bool {
   }
 }
 
-pub spec fn Rewriter.has_passed_everything_on(self) -> Bool { @held().is_empty() }
+pub spec fn Rewriter.has_passed_everything_on(self) -> Bool {
+  @held().is_empty() and @unread.bytes().is_empty()
+}
 
 pub fn Rewriter.new(
   kind: Kind,
@@ -73,7 +82,7 @@ pub fn Rewriter.new(
   take linker: Linker,
   limits: Limits = Limits {},
 ) -> Rewriter {
-  claim result.input().is_empty() and result.output().is_empty()
+  claim result.input().is_empty() and result.has_returned([])
   claim identical(result.linker, old linker)
   claim if (old linker).missing.is_empty() {
     every terms: Terms { result.is_right(terms) }
@@ -89,8 +98,9 @@ pub fn Rewriter.new(
 
 // Takes the next bytes of the document.
 pub fn Rewriter.feed(edit self, edit catalog: Catalog, bytes: [u8]) fails Refusal {
+  claim if succeeds { @input() == old @input() + bytes }
   claim if succeeds {
-    @input() == old @input() + bytes and @output() == old @output()
+    every earlier: List<u8> { @has_returned(earlier) == (old self).has_returned(earlier) }
   }
 
   claim if succeeds { @follows(old self, old catalog) }
@@ -121,8 +131,11 @@ fn Rewriter.find_shift(edit self, bytes: [u8]) -> Size? {
 // on before asking for another.
 pub fn Rewriter.next_output(edit self, edit catalog: Catalog, is_last: Bool) -> List<u8>?
     fails Refusal {
+  claim if succeeds { @input() == old @input() }
   claim if succeeds {
-    @input() == old @input() and @output() == old @output() + (result else [])
+    every earlier: List<u8> {
+      if (old self).has_returned(earlier) { @has_returned(earlier + (result else [])) }
+    }
   }
 
   claim if succeeds { @follows(old self, old catalog) }
@@ -133,14 +146,19 @@ pub fn Rewriter.next_output(edit self, edit catalog: Catalog, is_last: Bool) -> 
   claim if succeeds and is_last and result is none { @has_passed_everything_on() }
 
   var output = List<u8>()
-  while output.size < @limits.output_size and @is_worth_scanning(is_last) {
+  loop {
     // However many scans it takes, each byte is either held or passed on.
     invariant @input() == old @input()
-    invariant @output() == old @output() + output
+    invariant every earlier: List<u8> {
+      if (old self).has_returned(earlier) { @has_returned(earlier + output) }
+    }
+
     invariant @follows(old self, old catalog)
     invariant @linker.terms(catalog).is_same_as(old @linker.terms(catalog))
 
-    output.append(@pass_on(edit catalog, is_last))
+    @unread.read_into(edit output, @limits.output_size)
+    if output.size >= @limits.output_size or not @is_worth_scanning(is_last) { break }
+    @unread = @pass_on(edit catalog, is_last)
   }
 
   if output.is_empty() { none } else { output }
@@ -157,9 +175,9 @@ fn Rewriter.is_worth_scanning(self, is_last: Bool) -> Bool {
 }
 
 // Returns the next tokens that are held, rewritten. Only the last of them has references.
-fn Rewriter.pass_on(edit self, edit catalog: Catalog, is_last: Bool) -> List<u8> fails Refusal {
+fn Rewriter.pass_on(edit self, edit catalog: Catalog, is_last: Bool) -> LazyBytes fails Refusal {
   claim if succeeds {
-    @input() == old @input() and @output() == old @output() + result
+    @input() == old @input() and @rewritten() == old @rewritten() + result.bytes()
   }
 
   claim if succeeds { @follows(old self, old catalog) }
@@ -194,8 +212,8 @@ fn Rewriter.pass_on(edit self, edit catalog: Catalog, is_last: Bool) -> List<u8>
   // This comes second, since smaller chunks would reach a fault in the earlier references first.
   if refusal is some(reason) { fail reason }
 
-  output = splice.apply(@held()[..settled], edits)
   spec next = Piece { source: @held()[..settled], references, edits }
+  output = splice.apply(@held()[..settled], edits)
 
   // The edits were made by this call's catalog, which may be sorted differently from another's.
   prove every other: Terms {
@@ -291,15 +309,14 @@ fn Rewriter.edits_for(
     _ = tasks.yield_now()  // so that other callers aren't held up
     proof linker.same_terms_agree(@linker.terms(catalog), terms)
     replacement = match each.subject {
-      :place(target) => @linker.destination(edit catalog, each.role, target)
+      :place(target) => @rewrite_link(edit catalog, each, target)
       // allow(may-not-terminate): rewrite_data_url refuses a depth over document.max_nesting.
-      :document(inner) => @rewrite_data_url(edit catalog, inner, depth + 1)
+      :document(inner) => @rewrite_data_url(edit catalog, each, inner, depth + 1)
     }
 
     if @linker.missing_size > @limits.missing_size { fail Refusal.too_many_missing }
     if replacement is some(text) {
-      if each.would_end_comment(text) { fail Refusal.ends_comment }
-      change = Edit { start: each.start, end: each.end, text: each.escape(text) }
+      change = Edit { start: each.start, end: each.end, text }
       prove piece.is_edit_for(change, each, terms)
       proof piece.one_more_reference(edits, references[..at], change, each, terms)
       edits.push(change)
@@ -314,13 +331,25 @@ fn Rewriter.edits_for(
   edits
 }
 
-// Returns none if nothing in it changes.
+// This and the next return what's written in place of `each`, or none if it's left alone.
+fn Rewriter.rewrite_link(
+  edit self,
+  edit catalog: Catalog,
+  each: Reference,
+  target: Target,
+) -> LazyBytes? {
+  destination = try @linker.destination(edit catalog, each.role, target)
+  if each.would_end_comment(destination) { fail Refusal.ends_comment }
+  each.escape(destination)
+}
+
 fn Rewriter.rewrite_data_url(
   edit self,
   edit catalog: Catalog,
+  each: Reference,
   inner: DataUrl,
   depth: Size,
-) -> Text? {
+) -> LazyBytes? {
   spec terms = old @linker.terms(catalog)
 
   // The missing list only grows, and only by addresses that have no capture.
@@ -344,7 +373,11 @@ fn Rewriter.rewrite_data_url(
   }
 
   edits = @edits_for(edit catalog, references, depth)
-  if edits.is_empty() { none } else { inner.with_body(splice.apply(inner.body, edits)) }
+  if edits.is_empty() { return none }
+
+  var text = lazy_bytes.base64(splice.apply(inner.body, edits))
+  text.prepend(each.escape(inner.header()))
+  text
 }
 
 // Looks for a byte order mark, or for a first character that's ASCII in two bytes.

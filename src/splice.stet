@@ -1,7 +1,8 @@
 // Replaces parts of a document, and copies the rest.
+import ./lazy_bytes { LazyBytes }
 
 // Puts `text` in place of the bytes at `start..end`.
-pub data Edit { start: Size, end: Size, text: List<u8> }
+pub data Edit { start: Size, end: Size, text: LazyBytes }
 
 // Whether the edits are in order, don't overlap, and fit in `size` bytes.
 pub spec fn are_in_order(edits: [Edit], size: Int) -> Bool {
@@ -13,13 +14,13 @@ pub spec fn are_in_order(edits: [Edit], size: Int) -> Bool {
 pub spec fn spliced(source: [u8], edits: [Edit]) -> [u8] {
   last = edits.last() else return source
   if not (last.start <= last.end <= source.size) { return source }
-  spliced(source[..last.start], edits[..edits.size - 1]) + last.text + source[last.end..]
+  spliced(source[..last.start], edits[..edits.size - 1]) + last.text.bytes() + source[last.end..]
 }
 
 // How far the edits move the byte at `at`.
 spec fn shift(edits: [Edit], at: Int) -> Int {
   edits.sum(change => if change.end <= at {
-    change.text.size - (change.end - change.start)
+    change.text.bytes().size - (change.end - change.start)
   } else {
     0
   })
@@ -29,29 +30,29 @@ spec fn is_edited(edits: [Edit], at: Int) -> Bool {
   any change in edits { change.start <= at < change.end }
 }
 
-pub fn apply(source: [u8], edits: [Edit]) -> List<u8> {
+pub fn apply(source: [u8], take edits: List<Edit>) -> LazyBytes {
   require edits.all(change => change.start <= change.end <= source.size)
   require every i in 1..edits.size { edits[i - 1].end <= edits[i].start }
-  claim result == spliced(source, edits)
+  claim result.bytes() == spliced(source, old edits)
 
   // No byte outside an edit is lost or changed.
   claim every at in 0..source.size {
-    is_edited(edits, at) or result.get(at + shift(edits, at)) == source[at]
+    is_edited(old edits, at) or result.bytes().get(at + shift(old edits, at)) == source[at]
   } by {
-    keeps_other_bytes(source, edits, at)
+    keeps_other_bytes(source, old edits, at)
   }
 
-  var output = List<u8>(), copied = 0
-  for index, change in edits {
-    invariant copied == if index == 0 { 0 } else { edits[index - 1].end }
-    invariant output == spliced(source[..copied], edits[..index])
+  var output = LazyBytes(), end = source.size
+  while edits.pop() is some(change) {
+    invariant end <= source.size and are_in_order(edits, end)
+    invariant spliced(source[..end], edits) + output.bytes() == spliced(source, old edits)
 
-    output.extend(source[copied..change.start])
-    output.extend(change.text)
-    copied = change.end
+    output.prepend_plain(source[change.end..end])
+    end = change.start
+    output.prepend(take change.text)
   }
 
-  output.extend(source[copied..])
+  output.prepend_plain(source[..end])
   output
 }
 
@@ -67,7 +68,12 @@ proof fn keeps_other_bytes(source: [u8], edits: [Edit], at: Int) {
   }
 }
 
-expect apply("abcdef", [
-  Edit { start: 0, end: 1, text: [] },
-  Edit { start: 2, end: 4, text: ['-'] },
-]) == "b-ef"
+test "each edit replaces just its own bytes" {
+  var output = List<u8>()
+  var rest = apply("abcdef", [
+    Edit { start: 0, end: 1, text: LazyBytes() },
+    Edit { start: 2, end: 4, text: lazy_bytes.link("-", 0) },
+  ])
+  rest.read_into(edit output, 100)
+  expect output == "b-ef"
+}
