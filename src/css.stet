@@ -68,7 +68,7 @@ pub fn reference_spans(css: [u8], base: Address) -> List<(Size, Size)> {
 
 // Adds any reference in the token at `at` to `found`, and returns where the token ends. Returns
 // none if there's no token, or if it may be unfinished, which it can't be when `is_last`.
-pub fn Scanner.scan_token(
+pub inline fn Scanner.scan_token(
   edit self,
   css: [u8],
   at: Size,

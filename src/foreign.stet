@@ -4,7 +4,11 @@
 import html
 
 // The open elements, outermost first.
-pub type Nesting { elements: List<Element> = [], start_tag_count: Int = 0 }
+pub type Nesting {
+  elements: List<Element> = [],
+  start_tag_count: Int = 0,
+  has_had_foreign: Bool = false,
+}
 
 // A switch is an element at which a page goes into a template or foreign content, or back to HTML.
 type Element {
@@ -34,7 +38,7 @@ pub fn Nesting.is_in_template(self) -> Bool {
 }
 
 pub fn Nesting.is_in_svg_style(self) -> Bool {
-  @elements.any(each => each.language is :svg and each.name == "style")
+  @has_had_foreign and @elements.any(each => each.language is :svg and each.name == "style")
 }
 
 // If the innermost element is an SVG <style>, returns which of the page's start tags began it.
@@ -67,6 +71,7 @@ pub fn Nesting.open(
     return false
   }
 
+  @has_had_foreign = true
   if is_self_closing { return true }
   (rank, holds_html): (Rank, Bool) = match (language, name) {
     (:svg, "foreignobject" | "desc" | "title") => (:scope, true)

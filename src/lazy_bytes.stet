@@ -68,10 +68,13 @@ pub fn LazyBytes.read_into(edit self, edit output: List<u8>, size: Size) {
   while output.size < size and @parts.pop() is some(part) {
     match take part {
       :plain(bytes) => output.append(bytes)
+      :link(text, _) if not text.has('&') => output.extend(text)
       :link(text, depth) => output.append(text.bytes.replace("&", "&" + "amp;".repeat(depth)))
       :base64(inner) => {
         // Only the end of base64 is padded, so the rest is encoded in whole groups of three.
         var rest = inner, start = List<u8>()
+
+        // allow(may-not-terminate): base64 is only nested as deeply as data: URLs are.
         rest.read_into(edit start, max(size - output.size, 3))
         if not rest.is_empty() {
           rest.prepend_plain(start.split_off(start.size / 3 * 3))
