@@ -107,6 +107,23 @@ fn the_longest_missing_list(port: net.Port) {
   if one_more.last_line != "refused too many missing addresses" { panic("it wasn't refused") }
 }
 
+// Short addresses take the most memory for their size, so these fill each limit with those.
+fn the_most_references_after_the_most_captures(port: net.Port) {
+  var captures = "", source = "", expected = ""
+  for n in 0..(256 << 20) / "capture 2001-01-01 ftp:00000".size {
+    captures += "capture 2001-01-01 ftp:{n.to_radix(36, 5)}\n"
+  }
+
+  missing_count = (64 << 20) / "http://s/00000".size
+  for n in 0..missing_count {
+    start = if n % 1_000_000 == 0 { "'><img srcset='" } else { ", " }
+    source += start + n.to_radix(36, 5)
+    expected += "{start}/web/20010101000000/http://s/{n.to_radix(36, 5)}"
+  }
+
+  expect_done(ask(port, captures, source + "'>"), expected + "'>", missing_count)
+}
+
 fn many_callers(port: net.Port) {
   _ = tasks.map_index(100, i => {
     reply = ask(port, "capture {1900 + i}-01-01 http://s/\n", "<a href=/>".repeat(1000))
@@ -127,6 +144,7 @@ fn main() {
   the_largest_token(port)
   the_longest_list_of_captures(port)
   the_longest_missing_list(port)
+  the_most_references_after_the_most_captures(port)
   many_callers(port)
 
   if exec.stop(server, :term, 20s) is not :exited(0) { panic("the server didn't stop cleanly") }
