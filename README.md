@@ -63,7 +63,7 @@ A document may be any size, but start reading before you're 64 MiB ahead. These 
 | A document's missing addresses | 64 MiB |
 | Documents inside `srcdoc`, or inside `data:` URLs | 8 deep |
 | A caller's silence | 60 s |
-| A connection's memory, past which it's reset | 2 GiB |
+| A connection's memory, past which it's reset | 4 GiB |
 
 The server doesn't guess encodings. It refuses UTF-16 and ISO-2022-JP. It also refuses a document where a backslash in a path or in CSS may be half of a character, as in Shift JIS, Big5 and GBK. Convert such documents to UTF-8, and send them again.
 

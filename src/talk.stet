@@ -21,7 +21,8 @@ pub const options: listener.Options = listener.Options {
   shutdown_timeout: 10s,
   files_per_connection: 0,
   memory_per_connection: 16 << 20,
-  limits: tasks.Limits { cpu: :per_slice(10s), memory: 2 << 30 },
+  // A caller that fills every limit at once, with short addresses, takes about 2.5 GiB.
+  limits: tasks.Limits { cpu: :per_slice(10s), memory: 4 << 30 },
 }
 
 // A mistake that ends the connection. Skipping a bad capture would send links to the wrong place.
