@@ -46,6 +46,7 @@ pub fn LazyBytes.is_empty(self) -> Bool {
 pub fn LazyBytes.prepend(edit self, take start: LazyBytes) {
   claim @bytes() == (old start).bytes() + old @bytes()
 
+  proof parts_join(start.parts, @parts)
   @parts.append(take start.parts)
 }
 
@@ -66,6 +67,8 @@ pub fn LazyBytes.read_into(edit self, edit output: List<u8>, size: Size) {
   claim output.size >= size or @is_empty()
 
   while output.size < size and @parts.pop() is some(part) {
+    invariant output + @bytes() == old output + old @bytes()
+
     match take part {
       :plain(bytes) => output.append(bytes)
       :link(text, _) if not text.has('&') => output.extend(text)
@@ -78,6 +81,7 @@ pub fn LazyBytes.read_into(edit self, edit output: List<u8>, size: Size) {
         rest.read_into(edit start, max(size - output.size, 3))
         if not rest.is_empty() {
           rest.prepend_plain(start.split_off(start.size / 3 * 3))
+          proof base64_joins(start, rest.bytes())
           @parts.push(:base64(rest))
         }
 
@@ -85,4 +89,16 @@ pub fn LazyBytes.read_into(edit self, edit output: List<u8>, size: Size) {
       }
     }
   }
+}
+
+proof fn parts_join(start: [Part], rest: [Part]) {
+  claim bytes_of(rest + start) == bytes_of(start) + bytes_of(rest)
+
+  if not start.is_empty() { parts_join(start[..start.size - 1], rest) }
+}
+
+proof fn base64_joins(start: [u8], rest: [u8]) {
+  require start.size % 3 == 0
+  claim codec.standard_base64_of(start + rest)
+    == codec.standard_base64_of(start) + codec.standard_base64_of(rest)
 }

@@ -44,6 +44,7 @@ pub type Rewriter {
   is_finished: Bool = false,
   pieces: ProofOnly<List<Piece>> = proof_only([]),  // all that has been passed on
 }
+  claim @passed_size <= @buffer.size
 
 // The input that hasn't been passed on.
 fn Rewriter.held(self) -> [u8] { @buffer[@passed_size..] }
@@ -212,8 +213,9 @@ fn Rewriter.pass_on(edit self, edit catalog: Catalog, is_last: Bool) -> LazyByte
   // This comes second, since smaller chunks would reach a fault in the earlier references first.
   if refusal is some(reason) { fail reason }
 
-  spec next = Piece { source: @held()[..settled], references, edits }
-  output = splice.apply(@held()[..settled], edits)
+  source = @held()[..settled]
+  spec next = Piece { source, references, edits }
+  output = splice.apply(source, edits)
 
   // The edits were made by this call's catalog, which may be sorted differently from another's.
   prove every other: Terms {

@@ -94,11 +94,15 @@ fn Session.rewrite_document(
 
       rewriter.feed(edit @catalog, piece)
       while rewriter.next_output(edit @catalog, false) is some(bytes) {
+        invariant rewriter.is_right(terms) and rewriter.linker.terms(@catalog).is_same_as(terms)
+
         send_chunk(edit connection, bytes)
       }
     }
 
     while rewriter.next_output(edit @catalog, true) is some(bytes) {
+      invariant rewriter.is_right(terms) and rewriter.linker.terms(@catalog).is_same_as(terms)
+
       send_chunk(edit connection, bytes)
     }
   } catch Refusal(refusal) {
