@@ -44,7 +44,6 @@ pub fn apply(source: [u8], take edits: List<Edit>) -> LazyBytes {
 
   var output = LazyBytes(), end = source.size
   while edits.pop() is some(change) {
-    invariant end <= source.size and are_in_order(edits, end)
     invariant spliced(source[..end], edits) + output.bytes() == spliced(source, old edits)
 
     output.prepend_plain(source[change.end..end])

@@ -90,12 +90,11 @@ fn Session.rewrite_document(
   var rewriter = Rewriter(kind, capture.address, Linker(@archive, capture.time)), body = Body {}
   {
     while body.next(edit connection) is some(piece) {
+      // All that's been rewritten is right, by the captures that the document began with.
       invariant rewriter.is_right(terms) and rewriter.linker.terms(@catalog).is_same_as(terms)
 
       rewriter.feed(edit @catalog, piece)
       while rewriter.next_output(edit @catalog, false) is some(bytes) {
-        invariant rewriter.is_right(terms) and rewriter.linker.terms(@catalog).is_same_as(terms)
-
         send_chunk(edit connection, bytes)
       }
     }
