@@ -39,13 +39,11 @@ pub fn syntax_of(owner: Owner, attribute: Str) -> Syntax? {
     ("object", "data") | ("applet", "codebase") => :single(:embed)
     ("param", "value") if owner.name is "movie" | "src" | "url" | "filename" => :single(:embed)
     ("img" | "image" | "source", "srcset") | ("link", "imagesrcset") => :srcset
-    ("meta", "content")
-      if preview_images.has(owner.property) or preview_images.has(owner.name) => if owner.http_equiv
-          == "refresh" {
-            :refresh_or_image
-          } else {
-            :single(:embed)
-          }
+    ("meta", "content") if is_preview_image(owner) => if owner.http_equiv == "refresh" {
+      :refresh_or_image
+    } else {
+      :single(:embed)
+    }
     ("meta", "content") if owner.http_equiv == "refresh" => :refresh
     // Scripts that load pictures lazily copy these to `src` and `srcset`.
     ("img" | "source" | "iframe", "data-src") => :single(:embed)
@@ -63,6 +61,10 @@ const elements_with_backgrounds: [Str] = [
 
 // What a <meta> calls the picture that's shown with a link to its page.
 const preview_images: [Str] = ["og:image", "og:image:url", "og:image:secure_url", "twitter:image"]
+
+fn is_preview_image(meta: Owner) -> Bool {
+  preview_images.has(meta.property) or preview_images.has(meta.name)
+}
 
 // The CSS properties that can hold a url(), and that SVG also has as attributes.
 const svg_properties: [Str] = [

@@ -1,4 +1,5 @@
-// Rewrites one document as it arrives. It only holds back a token that isn't finished yet.
+// Rewrites one document as it arrives. It only holds back a token that isn't finished yet, and
+// only holds the references of one token at a time.
 import tasks
 import ./address { Address }
 import ./catalog { Catalog }
@@ -40,8 +41,8 @@ pub type Rewriter {
   unfinished_size: Size = 0,  // how much of the rest is known to be one token
   last_bytes: List<u8> = [],  // the last two of the input, which may begin a shift
   has_begun: Bool = false,
-  unread: LazyBytes = LazyBytes.new(),  // what has been passed on, but not yet returned
   is_finished: Bool = false,
+  unread: LazyBytes = LazyBytes.new(),              // what has been passed on, but not yet returned
   pieces: ProofOnly<List<Piece>> = proof_only([]),  // all that has been passed on
 }
   claim @passed_size <= @buffer.size
@@ -206,8 +207,13 @@ fn Rewriter.pass_on(edit self, edit catalog: Catalog, is_last: Bool) -> LazyByte
   // get through whenever a chunk happened to hold its end.
   size = min(@held().size, @limits.token_size + 1)
   spec terms = @linker.terms(catalog)
-  Scanned { settled, references, refusal } =
-    @scanner.scan(@buffer[@passed_size..][..size], is_last, @address, @limits, edit @allowance)
+  Scanned { settled, references, refusal } = @scanner.scan(
+    @buffer[@passed_size..@passed_size + size],
+    is_last,
+    @address,
+    @limits,
+    edit @allowance,
+  )
   edits = @edits_for(edit catalog, references, 0)
 
   // This comes second, since smaller chunks would reach a fault in the earlier references first.
