@@ -37,6 +37,7 @@
 - An `integrity` attribute stays, even on a style sheet whose bytes will change.
 - A document with several faults is refused for the first one that's reached. An SVG `<style>` that's cut up, or has such a backslash in a token, is reached at the next one, or at the page's end.
 - The limit on a token counts the bytes that it takes to see where the token ends, such as a script's `</script>`.
+- The limit on a token's size applies to each run of a cut-up SVG `<style>`, but all of its text is held, so gigabytes of that reach the limit on memory.
 - For the limits on a token's references, what's in a `srcdoc` or a `data:` URL counts toward the token around it, and a `data:` URL that holds a document is one more. A `<noscript>` or the like is one token, and so is an SVG `<style>`, however it's cut up. A `<base>` counts, and so does a link that's left alone, unless it's only a fragment or isn't to the web.
 - These are known limits, and can leave an image or a style sheet live:
   - Internet Explorer's `AlphaImageLoader`, an object's `codebase` and an applet's `archive`.

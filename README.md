@@ -57,13 +57,15 @@ A document may be any size, but start reading before you're 64 MiB ahead. These 
 |-|-|
 | An address | 16 KiB |
 | A connection's `capture` lines | 256 MiB, or some 3 million captures |
-| One token: a tag, a comment, a script, a `<style>` or `<noscript>` element, or a CSS string | 32 MiB |
+| One token: a tag, a comment, a script, a `<style>` element, a `<noscript>` or the like, or a CSS string | 32 MiB |
 | One token's references | 1,000,000 |
 | The addresses that those resolve to, counting repeats | 64 MiB |
 | A document's missing addresses | 64 MiB |
 | Documents inside `srcdoc`, or inside `data:` URLs | 8 deep |
 | A caller's silence | 60 s |
 | A connection's memory, past which it's reset | 4 GiB |
+
+Past either limit on a token's references, the reply is `refused a token has too many references`. A rewritten document may be far larger than the one that you sent, since it flows back as it's made.
 
 The server doesn't guess encodings. It refuses UTF-16 and ISO-2022-JP. It also refuses a document where a backslash in a path or in CSS may be half of a character, as in Shift JIS, Big5 and GBK. Convert such documents to UTF-8, and send them again.
 
@@ -76,7 +78,7 @@ Proved:
 - **The nearest capture.** Each reference to a captured address is replaced by the archive, the 14 digits of the capture nearest in time, a slash and that address, with any `&` escaped in HTML. Here and below, a semicolon may come first to finish an escape such as `&quot`, and spotting those is only tested. A tie goes to the earlier capture.
 - **Nothing live.** Each reference that was found to be an image, a style sheet or a base is replaced by text that begins with the archive, captured or not.
 - **Fragments.** The part of a reference that's replaced stops at its first `#`. In the document's own bytes, it stops where that `#` is written, or where the escape that stands for it begins. That's proved for each layer of escapes, and the scanners are proved to end such a reference at a `#`, `&` or `\`. That they undo the right layers, and find no second reference inside a fragment, is only tested.
-- **New links.** No new link has a `#`, a quote, a space, a backslash, a parenthesis or an angle bracket, so none can take in its fragment or end the attribute, string or `url()` around it. It may have a comma or a semicolon, so that says nothing about lists such as `srcset`.
+- **New links.** No new link has a `#`, a quote, a space, a backslash, a parenthesis or an angle bracket, so none can take in its fragment or end the attribute, string or `url()` around it. It may have a comma or a semicolon, so that says nothing about lists such as `srcset`. It may also end in `--`, and that none ends a comment is only tested.
 - **The missing list.** It has each uncaptured address that was found, other than a base, and no captured one. If a document has no page or style sheet in a `data:` URL, it has nothing else.
 
 A `data:` URL that holds a page or a style sheet counts as one reference here. What's written in its place is only tested, and so is the listing of what's inside it.
@@ -84,9 +86,11 @@ A `data:` URL that holds a page or a style sheet counts as one reference here. W
 Checked on every call: that the replacements are in order and don't overlap. If they weren't, the connection would end without `done`.
 
 Only tested:
-- **Finding the references,** telling images from links, where SVG and `<noscript>` end, and what each escape means. Generated pages and style sheets must come out as exactly the bytes and the missing list that were built along with them, with `srcset`, `srcdoc`, refreshes, SVG and `data:` URLs nested in each other. Malformed ones are compared with a second HTML tokenizer and a second CSS reader. Nothing has been checked in a browser.
+- **Finding the references,** telling images from links, where SVG, conditional comments and elements such as `<noscript>` end, and what each escape means. Generated pages and style sheets must come out as exactly the bytes and the missing list that were built along with them, with `srcset`, `srcdoc`, refreshes, fallbacks, SVG and `data:` URLs nested in each other. Malformed ones are compared with a second HTML tokenizer and a second CSS reader. Nothing has been checked in a browser.
+- **Refusing** a document for its encoding, for a limit, or for a link that would end a comment.
 - **That chunks make no difference** to which references are found, or to whether and why a document is refused.
 - **Resolving addresses,** and reading any date that isn't 14 digits, such as one with a fraction of a second.
-- **The protocol,** which carries the captures and the bytes between the socket and the rewriter. A script takes the built server to its limits on captures, tokens and missing addresses. The limits on silence and memory are the listener's, and aren't tested here.
+- **The protocol,** which carries the captures and the bytes between the socket and the rewriter. Scripts take the built server to its limits on captures, tokens, references and missing addresses. The limits on silence and memory are the listener's, and aren't tested here.
+- **That no page's references cost a caller its captures.** The scripts send pages that grow to 3 GB, and the largest tokens on a connection that's full of captures.
 
 It isn't a sanitizer. Scripts are left alone, so they can still reach the live site, and so could markup that was written to get past it. NOTES.md has the cases that are known.
