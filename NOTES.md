@@ -1,24 +1,29 @@
 # Notes
 
 ## Open questions
-- **Should the address in a `capture`, `page` or `style` line be refused for a backslash that may be part of a character?** Only documents are judged today, since converting one wouldn't mend its address. Such a backslash is read as a slash, so a Shift JIS address has to be sent percent-encoded.
+None.
 
 ## Rules that must always hold
 1. Every byte outside a rewritten reference is unchanged, and no new link changes where a comment or an element ends.
-2. A link to a captured address goes to the capture nearest in time to its document, and a tie goes to the earlier one.
+2. A reference that finds a capture links to an address and a time that the caller listed together. That address is the same as the reference's, by the connection's `same` lines. No capture that it may match is nearer in time to its document, and a tie goes to the earlier one.
 3. A link keeps its fragment.
 4. An uncaptured image or style sheet never points to the live site.
-5. The list after a document has each uncaptured address that it refers to, once, and no other.
+5. The list after a document has the address of each reference that found no capture, once for each spelling, and no other.
 6. The reply is the same however the caller cuts the document into chunks.
 7. No page's references cost a caller its captures.
+8. The order of the `same` lines, and of the captures before a document, never changes its reply.
+9. A connection with no `same` line matches each address only in its own spelling, and is no slower for the command.
 
 ## Other rules
 - Times are compared to the microsecond, and a link names the second that its capture is in.
-- Captures belong to one connection, so no caller can redirect another's links.
+- Captures and `same` lines belong to one connection, so no caller can redirect another's links.
 - Only http, https and ftp addresses are rewritten.
 - An uncaptured ordinary link leads to the live site, and is made absolute if it was relative. Anything that a browser loads by itself (scripts, frames, fonts, media, a refresh) is treated as an image is.
-- `http://` and `https://`, `www.` and no `www.`, and other spellings of an IP address, such as `0x7f.1` or `[0::1]`, are different addresses. The spelling that wasn't captured is listed as missing.
-- Addresses are compared, linked to and listed in one spelling: a lower-case scheme and host (in Punycode if it needs it), no user, password, default port or dot segments, and uniform percent escapes (`%7e` is `~`, and `(` is `%28`). The case of a path and the order of a query matter.
+- `http://` and `https://`, `www.` and no `www.`, and other spellings of an IP address, such as `0x7f.1` or `[0::1]`, are different addresses, unless a `same` line says otherwise. The spelling that wasn't captured is listed as missing.
+- Addresses are compared, linked to and listed in one spelling: a lower-case scheme and host (in Punycode if it needs it), no user, password, default port or dot segments, and uniform percent escapes (`%7e` is `~`, and `(` is `%28`). The order of a query matters, and so does the case of a path without `same case`.
+- The steps of `same` apply to that one spelling, once each. So under `same scheme`, `https://a.org:443/` is `http://a.org/` and `https://a.org:80/` isn't. Under `same www`, `www.www.a.org` is neither `www.a.org` nor `a.org`.
+- The address that an image mustn't load by another spelling is the one in the `page` or `style` line, whatever the base is, and inside a `srcdoc` or a `data:` URL too. So an address can be listed as missing for an image while a link to it finds a capture.
+- A `same` line that's too long to be any command gets `error line too long`, and one inside a document is a bad chunk.
 - An uncaptured image points into the archive at its document's own date, so it works once somebody saves it. One whose address is malformed or over 16 KiB points to `invalid` in the archive, and such a link is left alone. Neither is listed as missing.
 - A document is never decoded. Bytes outside ASCII in an address are percent-encoded as they stand, and match a capture that was listed with those bytes.
 - Encodings aren't guessed. A document that has the byte ESC followed by `$B`, `$@` or `(I` is refused as ISO-2022-JP, inside a `srcdoc` or a `data:` URL too.
@@ -29,8 +34,9 @@
 - The quoted `href` of `<?xml-stylesheet ...?>`, both in lower case, is a style sheet.
 - The `content` of a `<meta>` whose `property` or `name` is `og:image`, `og:image:url`, `og:image:secure_url` or `twitter:image`, in any case, is an image. If that `<meta>` is also a refresh with an address, it's read as the refresh.
 - An address that an SVG animation gives to an `href` counts as an image. In a `values` list, a new link that has a `;` is read by a browser as two.
+- In a `srcset`, a browser drops a comma that ends a new link, as it does for a capture whose dropped query part ends in one.
 - A new link that could run into the escape before it, as `http:` would after `&quot` with no semicolon, begins with the semicolon that ends that escape.
-- A `<base>` applies only to what follows it. It's always pointed into the archive, and isn't listed as missing. One in a `<template>` has no effect, and one that isn't a web address is replaced by the page's own.
+- A `<base>` applies only to what follows it. It's matched as an ordinary link is, is always pointed into the archive, and isn't listed as missing. What follows is resolved against the base as it was written, and not against its capture. One in a `<template>` has no effect, and one that isn't a web address is replaced by the page's own.
 - `src` and `poster` are addresses on any element, and `background` only on a body, a layer or the parts of a table.
 - A page, an XML document or a style sheet inside a `data:` URL is rewritten too, against the outer document's address. If it changes, the whole URL is written again in base64.
 - A page is refused for an SVG `<style>` when a comment, a CDATA marker or a child element changes which references the CSS seems to have, as in `@import <![CDATA["a.css"]]>`. The usual `/* <![CDATA[ */` is fine.
@@ -39,6 +45,7 @@
 - The limit on a token counts the bytes that it takes to see where the token ends, such as a script's `</script>`.
 - The limit on a token's size applies to each run of a cut-up SVG `<style>`, but all of its text is held, so gigabytes of that reach the limit on memory.
 - For the limits on a token's references, what's in a `srcdoc` or a `data:` URL counts toward the token around it, and a `data:` URL that holds a document is one more. A `<noscript>` or the like is one token, and so is an SVG `<style>`, however it's cut up. A `<base>` counts, and so does a link that's left alone, unless it's only a fragment or isn't to the web.
+- A reference counts as the longer of its own address and its capture's. What a capture adds is counted once the whole token has been read, so a fault in reading that token may be reached first.
 - These are known limits, and can leave an image or a style sheet live:
   - Internet Explorer's `AlphaImageLoader`, an object's `codebase` and an applet's `archive`.
   - A string that reaches `image-set()` through `var()`.
