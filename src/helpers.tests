@@ -2,8 +2,19 @@ import ./address { Address }
 import ./catalog { Catalog }
 import ./reference { Reference }
 import ./rewriter { Rewriter }
+import ./sameness { Sameness }
 
 pub fn address_of(text: Str) -> Address { address.parse(text) else panic("not an address") }
+
+// Each line is what follows `same`.
+pub fn sameness_of(lines: [Str]) -> Sameness {
+  var all = Sameness.new()
+  for line in lines {
+    all.add(sameness.parse_step(line.bytes.words().list()) else panic("not a step"))
+  }
+
+  all
+}
 
 // Returns `source` with each reference replaced by its address, in [] for an embed and in «» for a
 // link.
