@@ -1,17 +1,29 @@
 // The captures that a caller has listed, and the choice of the nearest one.
+import sorted { SortedMap }
+import ./sameness { Sameness }
 import ./timestamp { Timestamp }
 
-pub type Catalog { timelines: Map<Text, Timeline> = Map() }
+pub type Catalog {
+  pub readonly sameness: Sameness,
+  timelines: Map<Text, Timeline> = Map(),
+
+  // For each key and instant, the first address in byte order that was captured then. It's empty
+  // if there are no steps. It has that address's position in `timelines`, since a copy of each, or
+  // a timeline for each key, would leave a full connection too little memory for its documents.
+  first_addresses: SortedMap<(List<u8>, Timestamp), Size> = SortedMap.new(),
+}
+
+pub data Capture { address: Text, time: Timestamp }
 
 // The times of one address. They're sorted when they're first needed, since keeping them sorted
 // would take quadratic time for a list that arrives newest first.
 type Timeline { times: List<Timestamp> = [], is_sorted: Bool = true }
   claim if @is_sorted { @times.is_sorted() }
 
-pub fn Catalog.new() -> Catalog {
+pub fn Catalog.new(take sameness: Sameness = Sameness.new()) -> Catalog {
   claim every address: Text, time: Timestamp { not result.has(address, time) }
 
-  Catalog {}
+  Catalog { sameness }
 }
 
 // Whether `address` was captured at `time`.
@@ -33,8 +45,13 @@ pub fn Catalog.add(edit self, address: Str, time: Timestamp) {
     @has(other, at) == ((old self).has(other, at) or (other == address and at == time))
   }
 
-  edit timeline = @timelines.get_or_insert(address, Timeline {})
-  timeline.add(time)
+  position = @timelines.position_or_insert(address, Timeline {})
+  @timelines.value_at(position).add(time)
+  if not @sameness.has_steps { return }
+
+  instant = (@sameness.key(address), time)
+  if @first_addresses.get(instant) is some(first) and @timelines.key_at(first) <= address { return }
+  _ = @first_addresses.put(instant, position)
 }
 
 // Whether `chosen` is nearer to `wanted` than `other` is, or as near and no later.
@@ -63,6 +80,36 @@ pub fn Catalog.nearest(edit self, address: Str, wanted: Timestamp) -> Timestamp?
   edit timeline = @timelines.get(address) else return none
   timeline.sort()
   nearest_of(timeline.times, wanted)
+}
+
+// Returns the capture that's nearest to `wanted`, among those of every address with `key`, which is
+// the key of `address`. At one instant, `address` itself wins, and then the first in byte order.
+pub fn Catalog.nearest_same(
+  edit self,
+  address: Str,
+  take key: List<u8>,
+  wanted: Timestamp,
+) -> Capture? {
+  (time, first) = try @nearest_instant((key, wanted))
+  is_own = @nearest(address, wanted) == time
+  Capture { address: if is_own { address } else { @timelines.key_at(first) }, time }
+}
+
+// Returns the nearest time that a key was captured at, and the position of its first address then.
+fn Catalog.nearest_instant(self, wanted: (List<u8>, Timestamp)) -> (Timestamp, Size)? {
+  var before = @first_addresses.iter().at_most(wanted).descending()
+  var after = @first_addresses.iter().at_least(wanted)
+  var best: (Timestamp, Size)? = none
+  if before.next() is some(earlier) and earlier.key.0 == wanted.0 {
+    best = (earlier.key.1, earlier.value)
+  }
+
+  if after.next() is some(later) and later.key.0 == wanted.0 {
+    if best is some((time, _)) and wanted.1 - time <= later.key.1 - wanted.1 { return best }
+    best = (later.key.1, later.value)
+  }
+
+  best
 }
 
 fn Timeline.add(edit self, time: Timestamp) {
