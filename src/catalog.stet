@@ -31,12 +31,9 @@ pub spec fn Catalog.has(self, address: Str, time: Timestamp) -> Bool {
   @timelines.get(address) is some(timeline) and timeline.times.has(time)
 }
 
-pub spec fn Catalog.is_captured(self, address: Str) -> Bool {
-  any time: Timestamp { @has(address, time) }
-}
-
 pub spec fn Catalog.has_same_captures(self, other: Catalog) -> Bool {
-  every address: Text, time: Timestamp { @has(address, time) == other.has(address, time) }
+  identical(@sameness, other.sameness)
+    and every address: Text, time: Timestamp { @has(address, time) == other.has(address, time) }
 }
 
 pub fn Catalog.add(edit self, address: Str, time: Timestamp) {
@@ -59,6 +56,12 @@ pub spec fn is_preferred(chosen: Int, other: Int, wanted: Int) -> Bool {
   distance = (chosen - wanted).abs()
   other_distance = (other - wanted).abs()
   distance < other_distance or (distance == other_distance and chosen <= other)
+}
+
+// Whether a reference to `own` should go to this capture, and not to one of `other` at `time`.
+pub spec fn Capture.is_preferred_to(self, other: Str, time: Int, own: Str, wanted: Int) -> Bool {
+  is_preferred(@time, time, wanted)
+    and if time == @time and @address != own { other != own and @address <= other }
 }
 
 // Whether `time` is the capture of `address` that a document from `wanted` should link to.

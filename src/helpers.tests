@@ -1,8 +1,11 @@
 import ./address { Address }
 import ./catalog { Catalog }
+import ./document { Kind }
+import ./linker { Linker }
 import ./reference { Reference }
-import ./rewriter { Rewriter }
+import ./rewriter { Limits, Rewriter }
 import ./sameness { Sameness }
+import ./timestamp { one_second }
 
 pub fn address_of(text: Str) -> Address { address.parse(text) else panic("not an address") }
 
@@ -33,6 +36,12 @@ pub fn marked(source: [u8], references: [Reference]) -> Text {
   }
 
   text + source[at..].utf8_lossy()
+}
+
+// The document is of 1970-01-01 00:01:00, and the archive is /w/.
+pub fn rewriter_of(kind: Kind, text: Str, catalog: Catalog, limits: Limits) -> Rewriter {
+  linker = Linker("/w/", 60 * one_second, catalog.sameness.key(text))
+  Rewriter(kind, address_of(text), linker, limits)
 }
 
 // Feeds a whole document to `rewriter`, and returns each output that it gives.

@@ -1,6 +1,6 @@
 // Decides where each reference in one document should point, and lists the uncaptured ones.
-import ./address { Address }
-import ./catalog { Catalog }
+import ./address
+import ./catalog { Capture, Catalog }
 import ./reference { Role, Target }
 import ./timestamp { Timestamp }
 
@@ -20,22 +20,49 @@ fn is_archive(text: Str) -> Bool {
 pub type Linker {
   pub readonly archive: Archive,
   pub readonly time: Timestamp,             // when the document was captured
+  pub readonly key: List<u8>,               // that of the document's own address
   pub readonly missing: Set<Text> = Set(),  // in the order that they were first seen
   pub readonly missing_size: Size = 0,      // the bytes of those addresses
 }
   claim @missing_size == @missing.keys().sum(text => text.size)
 
-pub fn Linker.new(archive: Archive, time: Timestamp) -> Linker { Linker { archive, time } }
+pub fn Linker.new(archive: Archive, time: Timestamp, take key: List<u8>) -> Linker {
+  Linker { archive, time, key }
+}
 
 // All that decides where a document's references go.
-pub spec data Terms { catalog: Catalog, archive: Archive, time: Timestamp }
+pub spec data Terms { catalog: Catalog, archive: Archive, time: Timestamp, key: List<u8> }
 
 pub spec fn Terms.is_same_as(self, other: Terms) -> Bool {
-  @catalog.has_same_captures(other.catalog) and @archive == other.archive and @time == other.time
+  @catalog.has_same_captures(other.catalog)
+    and @archive == other.archive
+    and @time == other.time
+    and @key == other.key
 }
 
 pub spec fn Linker.terms(self, catalog: Catalog) -> Terms {
-  Terms { catalog, archive: @archive, time: @time }
+  Terms { catalog, archive: @archive, time: @time, key: @key }
+}
+
+// Whether a reference to `own` may go to a capture of `other`.
+pub spec fn Terms.may_match(self, role: Role, own: Str, other: Str) -> Bool {
+  key = @catalog.sameness.key_of(own)
+  other == own or (@catalog.sameness.key_of(other) == key and not (role is :embed and key == @key))
+}
+
+pub spec fn Terms.has_match(self, role: Role, own: Str) -> Bool {
+  any other: Text, time: Timestamp { @catalog.has(other, time) and @may_match(role, own, other) }
+}
+
+// Whether `chosen` is the capture that a reference to `own` should go to.
+pub spec fn Terms.is_best_match(self, role: Role, own: Str, chosen: Capture) -> Bool {
+  @catalog.has(chosen.address, chosen.time)
+    and @may_match(role, own, chosen.address)
+    and every other: Text, time: Timestamp {
+      if @catalog.has(other, time) and @may_match(role, own, other) {
+        chosen.is_preferred_to(other, time, own, @time)
+      }
+    }
 }
 
 // Whether `link` is the archive, the 14 digits of `time`, a slash and `address`.
@@ -54,10 +81,10 @@ pub spec fn is_destination(destination: Text?, role: Role, target: Target, terms
     return destination is some(link) and link == terms.archive + "invalid"
   }
 
-  if terms.catalog.is_captured(found.text) {
-    destination is some(link) and any time: Timestamp {
-      terms.catalog.is_nearest(found.text, time, terms.time)
-        and is_link_to(link, terms.archive, time, found.text)
+  if terms.has_match(role, found.text) {
+    destination is some(link) and any chosen: Capture {
+      terms.is_best_match(role, found.text, chosen)
+        and is_link_to(link, terms.archive, chosen.time, chosen.address)
     }
   } else if role is not :link {
     destination is some(link) and is_link_to(link, terms.archive, terms.time, found.text)
@@ -78,19 +105,31 @@ pub proof fn same_terms_agree(a: Terms, b: Terms) {
 
 // Returns what a reference should be changed to, or none if it should be left alone.
 pub fn Linker.destination(edit self, edit catalog: Catalog, role: Role, target: Target) -> Text? {
-  claim is_destination(result, role, target, old @terms(catalog))
+  spec terms = old @terms(catalog)
+  claim is_destination(result, role, target, terms)
 
-  // A captured address never goes to a capture that doesn't exist, or past a nearer one.
+  // A captured address never goes to a capture that doesn't exist, to one of an address that isn't
+  // the same, or past a nearer one of its own.
   claim if target is :absolute(found) | :relative(found) {
     every other: Timestamp {
       if catalog.has(found.text, other) {
-        result is some(link) and any time: Timestamp {
-          is_link_to(link, @archive, time, found.text)
-            and catalog.has(found.text, time)
-            and (time - @time).abs() <= (other - @time).abs()
+        result is some(link) and any chosen: Capture {
+          is_link_to(link, @archive, chosen.time, chosen.address)
+            and catalog.has(chosen.address, chosen.time)
+            and catalog.sameness.key_of(chosen.address) == catalog.sameness.key_of(found.text)
+            and (chosen.time - @time).abs() <= (other - @time).abs()
         }
       }
     }
+  }
+
+  // A stub that loads another spelling of its own address is never sent back to itself.
+  claim if role is :embed
+      and target is :absolute(found) | :relative(found)
+      and catalog.sameness.key_of(found.text) == @key {
+    result is some(link)
+      and link.ends_with("/" + found.text)
+      and link.size == @archive.size + 15 + found.text.size
   }
 
   // What a browser loads by itself always comes from the archive, whatever was captured. The base
@@ -100,39 +139,53 @@ pub fn Linker.destination(edit self, edit catalog: Catalog, role: Role, target: 
   // A destination can't swallow the fragment after it, or break out of the markup around it.
   claim if result is some(text) { address.is_inert(text) }
 
-  // An address is listed as missing just when it has no capture, and stays listed. A base isn't
+  // An address is listed as missing just when it finds no capture, and stays listed. A base isn't
   // listed, since nothing is fetched from it.
   claim every text: Text {
-    @missing.has(text) == ((old @missing).has(text) or is_missing(text, role, target, old catalog))
+    @missing.has(text) == ((old @missing).has(text) or is_missing(text, role, target, terms))
   }
 
-  // The next reference is judged by the same captures, date and archive.
-  claim @time == old @time and @archive == old @archive
+  // The next reference is judged by the same captures, document and archive.
+  claim @time == old @time and @archive == old @archive and @key == old @key
   claim catalog.has_same_captures(old catalog)
 
   (:absolute(found) | :relative(found)) = target
     else return if role is :link { none } else { @archive + "invalid" }
-  if catalog.nearest(found.text, @time) is some(time) { return @archived(time, found) }
+  if @link_to_capture(edit catalog, role, found.text) is some(link) { return link }
 
   if role is not :base and @missing.add(found.text) { @missing_size += found.text.size }
   match role {
     // This is where the archive will have it, once somebody saves it.
-    :embed | :base => @archived(@time, found)
+    :embed | :base => @archived(@time, found.text)
     // A relative link would otherwise be resolved against the archive.
     :link => if target is :relative(_) { found.text } else { none }
   }
 }
 
+// Returns none if a reference to `own` finds no capture.
+fn Linker.link_to_capture(self, edit catalog: Catalog, role: Role, own: Str) -> Text? {
+  if catalog.sameness.has_steps {
+    // A stub often refreshes to another spelling of its own address, and mustn't load itself.
+    key = catalog.sameness.key(own)
+    if role is not :embed or key != @key {
+      chosen = try catalog.nearest_same(own, key, @time)
+      return @archived(chosen.time, chosen.address)
+    }
+  }
+
+  @archived(try catalog.nearest(own, @time), own)
+}
+
 // Whether a reference is a reason to list `text` as missing.
-pub spec fn is_missing(text: Str, role: Role, target: Target, catalog: Catalog) -> Bool {
+pub spec fn is_missing(text: Str, role: Role, target: Target, terms: Terms) -> Bool {
   role is not :base
     and target is :absolute(found) | :relative(found)
     and found.text == text
-    and not catalog.is_captured(text)
+    and not terms.has_match(role, text)
 }
 
-fn Linker.archived(self, time: Timestamp, address: Address) -> Text {
-  claim is_link_to(result, @archive, time, address.text)
+fn Linker.archived(self, time: Timestamp, address: Str) -> Text {
+  claim is_link_to(result, @archive, time, address)
 
-  @archive + timestamp.digits(time) + "/" + address.text
+  @archive + timestamp.digits(time) + "/" + address
 }

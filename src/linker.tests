@@ -1,10 +1,10 @@
-import ./helpers { address_of }
+import ./helpers { address_of, sameness_of }
 import ./timestamp { one_second }
 
 test "where each kind of reference goes" {
   saved = address_of("http://s/saved")
   lost = address_of("http://s/lost")
-  var catalog = Catalog.new(), linker = Linker("/web/", 60 * one_second)
+  var catalog = Catalog.new(), linker = Linker("/web/", 60 * one_second, "http://s/")
   catalog.add(saved.text, 0)
 
   expect linker.destination(
@@ -23,6 +23,27 @@ test "where each kind of reference goes" {
   expect linker.destination(edit catalog, :link, :relative(lost)) == "http://s/lost"
   expect linker.destination(edit catalog, :link, :absolute(lost)) is none
   expect linker.missing.keys() == ["http://s/lost"]
+}
+
+test "only an image of the document's own address keeps to its spelling" {
+  var catalog = Catalog.new(sameness_of(["www"]))
+  catalog.add("http://s/", 0)
+  catalog.add("http://s/other", 0)
+  var linker = Linker("/web/", 60 * one_second, catalog.sameness.key("http://s/"))
+  own: Target = :absolute(address_of("http://www.s/"))
+  other: Target = :absolute(address_of("http://www.s/other"))
+
+  expect linker.destination(edit catalog, each(Role.all), other)
+    == "/web/19700101000000/http://s/other"
+  expect linker.destination(edit catalog, each(Role.link, :base), own)
+    == "/web/19700101000000/http://s/"
+  expect linker.missing.is_empty()
+
+  expect linker.destination(edit catalog, :embed, own) == "/web/19700101000100/http://www.s/"
+  expect linker.missing.keys() == ["http://www.s/"]
+
+  catalog.add("http://www.s/", 300 * one_second)
+  expect linker.destination(edit catalog, :embed, own) == "/web/19700101000500/http://www.s/"
 }
 
 expect is_archive(each("/", "/web/", "https://archive.example:8443/a_b/"))

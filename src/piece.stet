@@ -60,17 +60,17 @@ pub spec fn is_listed(
   }
 }
 
-// Whether one of `references` is to `address`, which has no capture.
+// Whether one of `references` is to `address`, and finds no capture.
 spec fn must_list(address: Str, references: [Reference], terms: Terms) -> Bool {
   any each in references {
-    each.subject is :place(target) and linker.is_missing(address, each.role, target, terms.catalog)
+    each.subject is :place(target) and linker.is_missing(address, each.role, target, terms)
   }
 }
 
-// The same, or else it has no capture and could have been named inside a data: URL.
+// The same, or else it could have been named inside a data: URL, and found no capture as an image.
 spec fn may_list(address: Str, references: [Reference], terms: Terms) -> Bool {
   must_list(address, references, terms)
-    or (not terms.catalog.is_captured(address)
+    or (not terms.has_match(:embed, address)
       and any each in references { each.subject is :document(_) })
 }
 

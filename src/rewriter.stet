@@ -360,11 +360,11 @@ fn Rewriter.rewrite_data_url(
 ) -> LazyBytes? {
   spec terms = old @linker.terms(catalog)
 
-  // The missing list only grows, and only by addresses that have no capture.
+  // The missing list only grows, and only by addresses that find no capture, at least as images.
   claim if succeeds {
     every text: Text {
       @linker.missing.has(text) == (old @linker).missing.has(text)
-        or (@linker.missing.has(text) and not terms.catalog.is_captured(text))
+        or (@linker.missing.has(text) and not terms.has_match(:embed, text))
     }
   }
 

@@ -1,7 +1,7 @@
 import codec
 import html
 import random { Rng }
-import ./helpers { address_of }
+import ./helpers
 import ./plain_css
 import ./timestamp { one_second }
 
@@ -17,7 +17,7 @@ fn outputs_of(
 ) -> (List<List<u8>>, List<Text>) {
   var catalog = Catalog.new()
   catalog.add("http://s/saved", one_second)
-  var rewriter = Rewriter(kind, address_of("http://s/here"), Linker("/w/", 60 * one_second), limits)
+  var rewriter = helpers.rewriter_of(kind, "http://s/here", catalog, limits)
   outputs = helpers.run(edit rewriter, edit catalog, input, chunk_size)
   (outputs, rewriter.linker.missing.keys())
 }

@@ -4,9 +4,8 @@ import codec
 import random { Rng }
 import ./catalog { Catalog }
 import ./document { Kind }
-import ./helpers { address_of }
-import ./linker { Linker }
-import ./rewriter { Limits, Rewriter }
+import ./helpers
+import ./rewriter { Limits }
 import ./timestamp { one_second }
 
 // A run of bytes, what it's replaced with if it's rewritten, and the uncaptured addresses in it.
@@ -56,8 +55,7 @@ fn captures() -> Catalog {
 fn expect_rewritten(kind: Kind, parts: [Part], chunk_size: Int) {
   var catalog = captures()
   limits = Limits { output_size: chunk_size }
-  var rewriter =
-    Rewriter(kind, address_of("http://s/d/here"), Linker("/w/", 60 * one_second), limits)
+  var rewriter = helpers.rewriter_of(kind, "http://s/d/here", catalog, limits)
   outputs = helpers.run(edit rewriter, edit catalog, source_of(parts), chunk_size)
   expect outputs.flat_map(output => copy output) == expected_of(parts)
   expect rewriter.linker.missing.keys() == missing_of(parts)

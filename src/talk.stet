@@ -86,8 +86,15 @@ fn Session.rewrite_document(
   kind: Kind,
   capture: Capture,
 ) {
-  spec terms = Terms { catalog: @catalog, archive: @archive, time: capture.time }
-  var rewriter = Rewriter(kind, capture.address, Linker(@archive, capture.time)), body = Body {}
+  spec terms = Terms {
+    catalog: @catalog,
+    archive: @archive,
+    time: capture.time,
+    key: @catalog.sameness.key_of(capture.address.text),
+  }
+
+  linker = Linker(@archive, capture.time, @catalog.sameness.key(capture.address.text))
+  var rewriter = Rewriter(kind, capture.address, linker), body = Body {}
   {
     while body.next(edit connection) is some(piece) {
       // All that's been rewritten is right, by the captures that the document began with.
