@@ -176,6 +176,9 @@ fn Linker.link_to_capture(self, edit catalog: Catalog, role: Role, own: Str) -> 
   @archived(try catalog.nearest(own, @time), own)
 }
 
+// The bytes that come before the address in a link to the archive.
+pub fn Linker.prefix_size(self) -> Size { @archive.size + "YYYYMMDDhhmmss/".size }
+
 // Whether a reference is a reason to list `text` as missing.
 pub spec fn is_missing(text: Str, role: Role, target: Target, terms: Terms) -> Bool {
   role is not :base

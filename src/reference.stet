@@ -56,6 +56,15 @@ fn Allowance.spend_on(edit self, subject: Subject) {
   @address_size -= size
 }
 
+// A reference counts as the longer of its own address, which has been paid for, and the one that
+// it's linked to.
+pub fn Allowance.spend_on_link(edit self, target: Target, linked_size: Int) {
+  (:absolute(own) | :relative(own)) = target else return
+  excess = max(linked_size - own.text.size, 0)
+  if @address_size < excess { fail Refusal.too_many_references }
+  @address_size -= excess
+}
+
 // Reads the reference in `value[start..end]`. Returns none if it can't lead to the web, or is only
 // to a part of its own document.
 pub fn read_at(

@@ -347,6 +347,9 @@ fn Rewriter.rewrite_link(
   target: Target,
 ) -> LazyBytes? {
   destination = try @linker.destination(edit catalog, each.role, target)
+
+  // A destination outside the archive is the reference's own address, so it costs nothing more.
+  @allowance.spend_on_link(target, destination.size - @linker.prefix_size())
   if each.would_end_comment(destination) { fail Refusal.ends_comment }
   each.escape(destination)
 }

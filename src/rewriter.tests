@@ -604,6 +604,38 @@ test "what's in a data: URL counts toward the token that it's in" (choices: List
   }
 }
 
+// What's written for a reference, and the longer of its own address and its capture's.
+const counted_with_captures: [(Str, Str)] = [
+  ("long", "http://s/long?sid=1234"),
+  ("long?sid=12345#a", "http://s/long?sid=12345"),
+  ("short?sid=1", "http://s/short?sid=1"),
+  ("lost", "http://s/lost"),
+]
+
+fn is_within(limits: Limits, source: [u8], chunk_size: Int) -> Bool {
+  var catalog = Catalog.new(helpers.sameness_of(["without sid"]))
+  for address in ["http://s/long?sid=1234", "http://s/short"] { catalog.add(address, 0) }
+  var rewriter = helpers.rewriter_of(:page, "http://s/here", catalog, limits)
+  _ = helpers.run(edit rewriter, edit catalog, source, chunk_size) catch :too_many_references {
+    return false
+  }
+
+  true
+}
+
+test "a reference counts as the longer of its own address and its capture's" (choices: List<u8>) {
+  (start, before, after, end) = tokens_with_references[each(0..tokens_with_references.size)]
+  chosen =
+    choices.first_items(8).map(choice => counted_with_captures[choice % counted_with_captures.size])
+  token = start + chosen.map(each => "{before}{each.0}{after}").join("") + end
+  outer = each(token, "<embed src=data:text/html;base64,{codec.base64(token)}>")
+  (size, chunk_size) = (chosen.sum(each => each.1.size), each(1, 1 << 20))
+  expect is_within(Limits { address_size: size }, outer + outer, chunk_size)
+  if size > 0 {
+    expect not is_within(Limits { address_size: size - 1 }, outer, chunk_size)
+  }
+}
+
 test "a base after an SVG style doesn't lengthen the addresses in it" {
   source = "<svg><style>url(a)url(a)</style></svg><base href=/longer/>"
   expect refusal_of(:page, source, 1, Limits { address_size: 2 * "http://s/a".size }) == ""
