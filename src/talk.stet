@@ -8,10 +8,12 @@ import ./catalog { Catalog }
 import ./document { Kind, Refusal }
 import ./linker { Archive, Linker, Terms }
 import ./rewriter { Rewriter }
+import ./sameness { Step }
 import ./timestamp { Timestamp }
 
 const max_line_size = address.max_size + 100
 const max_list_size = 256 << 20  // the bytes of all of a connection's capture lines
+const max_same_count = 100
 const max_piece_size = 64 << 10  // how much of a chunk is rewritten at a time
 
 // A caller may send this much before it reads any reply, and neither side will be stuck.
@@ -30,16 +32,19 @@ table Mistake       | message: Str {
   unknown_command   | "unknown command"
   bad_date          | "bad date"
   bad_address       | "bad address"
+  bad_same          | "bad same"
   bad_chunk         | "bad chunk"
   too_many_captures | "too many captures"
 }
 
 // An address, and when it was captured.
 type Capture { address: Address, time: Timestamp }
-type Command = capture(Capture) | rewrite(Kind, Capture)
+type Command = same(Step) | capture(Capture) | rewrite(Kind, Capture)
 
 fn parse_command(line: [u8]) -> Command {
-  match line.words_n(3) {
+  words = line.words_n(3)
+  match words {
+    ["same", ..] => :same(sameness.parse_step(words[1..]) else fail Mistake.bad_same)
     ["capture", date, written] => :capture(parse_capture(date, written))
     ["page", date, written] => :rewrite(:page, parse_capture(date, written))
     ["style", date, written] => :rewrite(:style, parse_capture(date, written))
@@ -52,7 +57,12 @@ fn parse_capture(date: [u8], written: [u8]) -> Capture {
   Capture { address: address.parse(written) else fail Mistake.bad_address, time }
 }
 
-type Session { archive: Archive, catalog: Catalog = Catalog.new(), list_size: Int = 0 }
+type Session {
+  archive: Archive,
+  catalog: Catalog = Catalog.new(),
+  list_size: Int = 0,
+  same_lines_left: Size = max_same_count,  // There are none after any other command.
+}
 
 pub fn handle_connection(edit connection: listener.Connection, archive: Archive) {
   var session = Session { archive }, command_number = 0
@@ -67,7 +77,18 @@ pub fn handle_connection(edit connection: listener.Connection, archive: Archive)
 }
 
 fn Session.run_command(edit self, edit connection: listener.Connection, line: [u8]) {
-  match parse_command(line) {
+  command = parse_command(line)
+  if command is not :same(_) { @same_lines_left = 0 }
+  match command {
+    :same(step) => {
+      if @same_lines_left == 0 { fail Mistake.bad_same }
+      @same_lines_left -= 1
+
+      // There are no captures yet to lose.
+      var steps = copy @catalog.sameness
+      steps.add(step)
+      @catalog = Catalog(steps)
+    }
     :capture(capture) => {
       @list_size += line.size
       if @list_size > max_list_size or not config.has_memory_for_growth() {
