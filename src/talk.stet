@@ -23,7 +23,8 @@ pub const options: listener.Options = listener.Options {
   shutdown_timeout: 10s,
   files_per_connection: 0,
   memory_per_connection: 16 << 20,
-  // A caller that fills every limit at once, with short addresses, takes about 2.5 GiB.
+  // A caller that fills every limit at once, with short addresses, takes about 2.5 GiB, or 3 GiB
+  // after a `same` line.
   limits: tasks.Limits { cpu: :per_slice(10s), memory: 4 << 30 },
 }
 
