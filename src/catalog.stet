@@ -1,5 +1,6 @@
 // The captures that a caller has listed, and the choice of the nearest one.
 import sorted { SortedMap }
+import ./address { is_inert }
 import ./sameness { Sameness }
 import ./timestamp { Timestamp }
 
@@ -12,6 +13,27 @@ pub type Catalog {
   // a timeline for each key, would leave a full connection too little memory for its documents.
   first_addresses: SortedMap<(List<u8>, Timestamp), Size> = SortedMap.new(),
 }
+  claim every address, _ in @timelines { is_inert(address) }
+  claim @first_addresses.is_valid()
+
+  // Each entry is of a real capture.
+  claim every entry in @first_addresses.entries() {
+    entry.value < @timelines.size
+      and @has(@timelines.key_at(entry.value), entry.key.1)
+      and @sameness.key_of(@timelines.key_at(entry.value)) == entry.key.0
+  }
+
+  // Each capture has an entry, whose address is no later in byte order.
+  claim every address: Text, time: Timestamp {
+    if @sameness.has_steps and @has(address, time) {
+      any entry in @first_addresses.entries() {
+        entry.key.0 == @sameness.key_of(address)
+          and entry.key.1 == time
+          and entry.value < @timelines.size
+          and @timelines.key_at(entry.value) <= address
+      }
+    }
+  }
 
 pub data Capture { address: Text, time: Timestamp }
 
@@ -22,6 +44,7 @@ type Timeline { times: List<Timestamp> = [], is_sorted: Bool = true }
 
 pub fn Catalog.new(take sameness: Sameness = Sameness.new()) -> Catalog {
   claim every address: Text, time: Timestamp { not result.has(address, time) }
+  claim identical(result.sameness, old sameness)
 
   Catalog { sameness }
 }
@@ -37,6 +60,9 @@ pub spec fn Catalog.has_same_captures(self, other: Catalog) -> Bool {
 }
 
 pub fn Catalog.add(edit self, address: Str, time: Timestamp) {
+  proved require is_inert(address)
+  claim identical(@sameness, old @sameness)
+
   // This capture is added, and no other is added or lost.
   claim every other: Text, at: Timestamp {
     @has(other, at) == ((old self).has(other, at) or (other == address and at == time))
@@ -93,6 +119,21 @@ pub fn Catalog.nearest_same(
   take key: List<u8>,
   wanted: Timestamp,
 ) -> Capture? {
+  proved require @sameness.has_steps and key == @sameness.key_of(address)
+  claim if result is some(chosen) {
+    @has(chosen.address, chosen.time)
+      and @sameness.key_of(chosen.address) == old key
+      and is_inert(chosen.address)
+  }
+
+  claim every other: Text, time: Timestamp {
+    if @has(other, time) and @sameness.key_of(other) == old key {
+      result is some(chosen) and chosen.is_preferred_to(other, time, address, wanted)
+    }
+  }
+
+  claim @has_same_captures(old self)
+
   (time, first) = try @nearest_instant((key, wanted))
   is_own = @nearest(address, wanted) == time
   Capture { address: if is_own { address } else { @timelines.key_at(first) }, time }
@@ -100,6 +141,20 @@ pub fn Catalog.nearest_same(
 
 // Returns the nearest time that a key was captured at, and the position of its first address then.
 fn Catalog.nearest_instant(self, wanted: (List<u8>, Timestamp)) -> (Timestamp, Size)? {
+  claim if result is some((time, first)) {
+    any entry in @first_addresses.entries() {
+      entry.key.0 == wanted.0 and entry.key.1 == time and entry.value == first
+    }
+  }
+
+  claim every entry in @first_addresses.entries() {
+    if entry.key.0 == wanted.0 {
+      result is some((time, first))
+        and is_preferred(time, entry.key.1, wanted.1)
+        and if time == entry.key.1 { first == entry.value }
+    }
+  }
+
   var before = @first_addresses.iter().at_most(wanted).descending()
   var after = @first_addresses.iter().at_least(wanted)
   var best: (Timestamp, Size)? = none

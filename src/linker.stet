@@ -98,9 +98,16 @@ pub spec fn is_destination(destination: Text?, role: Role, target: Target, terms
 // Looking a capture up sorts the catalog, which changes no destination.
 pub proof fn same_terms_agree(a: Terms, b: Terms) {
   require a.is_same_as(b)
+  claim every role: Role, own: Text { a.has_match(role, own) == b.has_match(role, own) }
   claim every destination: Text?, role: Role, target: Target {
     is_destination(destination, role, target, a) == is_destination(destination, role, target, b)
   }
+}
+
+// Only one capture is the best, so the order that they were listed in can't decide a link.
+pub proof fn best_match_is_unique(terms: Terms, role: Role, own: Str, a: Capture, b: Capture) {
+  require terms.is_best_match(role, own, a), terms.is_best_match(role, own, b)
+  claim a == b
 }
 
 // Returns what a reference should be changed to, or none if it should be left alone.
@@ -164,16 +171,31 @@ pub fn Linker.destination(edit self, edit catalog: Catalog, role: Role, target: 
 
 // Returns none if a reference to `own` finds no capture.
 fn Linker.link_to_capture(self, edit catalog: Catalog, role: Role, own: Str) -> Text? {
+  spec terms = old @terms(catalog)
+  proved require address.is_inert(own)
+  claim (result is not none) == terms.has_match(role, own)
+  claim if result is some(link) {
+    address.is_inert(link) and any chosen: Capture {
+      terms.is_best_match(role, own, chosen)
+        and is_link_to(link, @archive, chosen.time, chosen.address)
+    }
+  }
+
+  claim catalog.has_same_captures(old catalog)
+
   if catalog.sameness.has_steps {
     // A stub often refreshes to another spelling of its own address, and mustn't load itself.
     key = catalog.sameness.key(own)
     if role is not :embed or key != @key {
       chosen = try catalog.nearest_same(own, key, @time)
+      prove terms.is_best_match(role, own, chosen)
       return @archived(chosen.time, chosen.address)
     }
   }
 
-  @archived(try catalog.nearest(own, @time), own)
+  time = try catalog.nearest(own, @time)
+  prove terms.is_best_match(role, own, Capture { address: own, time })
+  @archived(time, own)
 }
 
 // The bytes that come before the address in a link to the archive.

@@ -346,6 +346,23 @@ fn Rewriter.rewrite_link(
   each: Reference,
   target: Target,
 ) -> LazyBytes? {
+  spec terms = old @linker.terms(catalog)
+  claim if succeeds and result is none { linker.is_destination(none, each.role, target, terms) }
+  claim if succeeds and result is some(text) {
+    any destination: Text {
+      linker.is_destination(destination, each.role, target, terms)
+        and text.bytes() == each.escaped(destination)
+    }
+  }
+
+  claim every text: Text {
+    @linker.missing.has(text)
+      == ((old @linker).missing.has(text) or linker.is_missing(text, each.role, target, terms))
+  }
+
+  claim @linker.terms(catalog).is_same_as(terms)
+  claim identical(self, Rewriter { ..old self, linker: @linker, allowance: @allowance })
+
   destination = try @linker.destination(edit catalog, each.role, target)
 
   // A destination outside the archive is the reference's own address, so it costs nothing more.
