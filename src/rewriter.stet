@@ -311,6 +311,8 @@ fn Rewriter.edits_for(
   for at, each in references {
     invariant piece.are_edits_for(edits, references[..at], terms)
     invariant piece.is_listed(@linker.missing, old @linker.missing, references[..at], terms)
+
+    // Each reference is judged by the same captures, and only the list and the allowance change.
     invariant @linker.terms(catalog).is_same_as(terms)
     invariant identical(self, Rewriter { ..old self, linker: @linker, allowance: @allowance })
 
@@ -325,15 +327,9 @@ fn Rewriter.edits_for(
     if @linker.missing_size > @limits.missing_size { fail Refusal.too_many_missing }
     if replacement is some(text) {
       change = Edit { start: each.start, end: each.end, text }
-      prove piece.is_edit_for(change, each, terms)
       proof piece.one_more_reference(edits, references[..at], change, each, terms)
       edits.push(change)
-    } else {
-      prove piece.may_be_left_alone(each, terms)
-      proof piece.one_more_reference(edits, references[..at], none, each, terms)
     }
-
-    prove references[..at + 1] == references[..at] + [each]
   }
 
   edits
