@@ -40,13 +40,14 @@ Lines end in LF or CR LF. A `DATE` is `20010203040506` or `2001-02-03` in UTC, o
 
 | Command | Meaning |
 |-|-|
+| `same STEP` | Says which [spellings of an address](#other-spellings-of-an-address) are the same on this connection. There's no reply. |
 | `capture DATE ADDRESS` | Adds a capture to this connection's list, for the documents after it. There's no reply. |
 | `page DATE ADDRESS` | Begins an HTML page, with the time and address that it was captured at. |
 | `style DATE ADDRESS` | Begins a style sheet, in the same way. |
 
 A document is any number of chunks, and then the line `end`. A chunk is the line `data SIZE`, that many bytes, and a line break. The rewritten document comes back in such chunks while you're still sending, and then one of these follows:
 
-- A line `missing ADDRESS` for each uncaptured address, in the order first seen, and then `done`.
+- A line `missing ADDRESS` for each address that found no capture, in the order first seen, and then `done`.
 - `refused REASON`, for a document whose encoding can't be read, that's over a limit, that has an SVG `<style>` whose references are cut up by markup, or in which a new link would end a conditional comment. Throw its chunks away. The connection carries on.
 
 Any other mistake gets `error REASON`, and closes the connection. So a document is only whole once you've read `done`.
@@ -56,10 +57,11 @@ A document may be any size, but start reading before you're 64 MiB ahead. These 
 | What | Limit |
 |-|-|
 | An address | 16 KiB |
+| A connection's `same` lines | 100 |
 | A connection's `capture` lines | 256 MiB, or some 3 million captures |
 | One token: a tag, a comment, a script, a `<style>` element, a `<noscript>` or the like, or a CSS string | 32 MiB |
 | One token's references | 1,000,000 |
-| The addresses that those resolve to, counting repeats | 64 MiB |
+| The addresses that those resolve to, or their captures' where those are longer, counting repeats | 64 MiB |
 | A document's missing addresses | 64 MiB |
 | Documents inside `srcdoc`, or inside `data:` URLs | 8 deep |
 | A caller's silence | 60 s |
@@ -67,7 +69,43 @@ A document may be any size, but start reading before you're 64 MiB ahead. These 
 
 Past either limit on a token's references, the reply is `refused a token has too many references`. A rewritten document may be far larger than the one that you sent, since it flows back as it's made.
 
-The server doesn't guess encodings. It refuses UTF-16 and ISO-2022-JP. It also refuses a document where a backslash in a path or in CSS may be half of a character, as in Shift JIS, Big5 and GBK. Convert such documents to UTF-8, and send them again.
+The server doesn't guess encodings. It refuses UTF-16 and ISO-2022-JP. It also refuses a document where a backslash in a path or in CSS may be half of a character, as in Shift JIS, Big5 and GBK. Convert such documents to UTF-8, and send them again. The address in a command isn't judged, and a backslash in its path is read as a slash, so percent-encode a Shift JIS address.
+
+## Other spellings of an address
+
+A crawler may have saved `/news/` where the pages link to `/news/index.html`. To have such links find their captures, begin the connection with `same` lines. Two addresses are the same if they're equal after the steps that you asked for. The steps apply once each, in this order, whatever the order of the lines:
+
+| Line | Step |
+|-|-|
+| `same scheme` | `https` becomes `http`. A port in the address stays. |
+| `same www` | One leading `www.` is dropped from the host. |
+| `same case` | The path's ASCII letters become lower case, and so does each index NAME. |
+| `same index NAME` | The path's last segment is dropped if it's a NAME, leaving its slash. |
+| `same slash` | One final slash is dropped from the path. |
+| `same without NAME` | Each `&`-separated part of the query that is NAME, or begins `NAME=`, is dropped. Case matters. |
+
+After any `same` line, a last step drops an empty query's `?`. A NAME is 1 to 100 ASCII letters, digits, `.`, `_` or `-`, and several NAMEs take several lines. A `same` line that's malformed, that's the 101st, or that follows a `capture`, `page` or `style` gets `error bad same in command N`.
+
+For example:
+
+    same www
+    same index index.html
+    same without sid
+    capture 2000-01-01 http://www.example.org/news/?sid=1
+    page 2001-01-01 http://example.org/
+    data 34
+    <a href=news/index.html?sid=2#top>
+    end
+
+The reply is:
+
+    data 67
+    <a href=/web/20000101000000/http://www.example.org/news/?sid=1#top>
+    done
+
+- A reference goes to the capture nearest in time among all those of the same address, and a tie goes to the earlier. At one instant its own spelling wins, and otherwise the first address in byte order.
+- The link names that capture's own address. A reference that finds no capture keeps its own spelling, and each spelling is listed as missing.
+- An image, a frame, a refresh or the like that's the same as its document's own address matches only captures of its own spelling. So a stub at `http://a.org/` that refreshes to `http://www.a.org/` doesn't load itself forever.
 
 ## What's proved, and what's tested
 
@@ -75,11 +113,12 @@ The proofs begin with the references that a scanner has found and resolved, and 
 
 Proved:
 - **Other bytes.** However a document is cut into chunks, the rewriter returns every byte outside the references once, in order and unchanged. The server doesn't say `done` while the rewriter still holds any.
-- **The nearest capture.** Each reference to a captured address is replaced by the archive, the 14 digits of the capture nearest in time, a slash and that address, with any `&` escaped in HTML. Here and below, a semicolon may come first to finish an escape such as `&quot`, and spotting those is only tested. A tie goes to the earlier capture.
+- **The nearest capture.** Each reference that may match a capture is replaced by the archive, the 14 digits of the nearest such capture in time, a slash and the address that was listed with that time, with any `&` escaped in HTML. Here and below, a semicolon may come first to finish an escape such as `&quot`, and spotting those is only tested. A tie goes to the earlier capture, then to the reference's own spelling, and then to the first address in byte order. That leaves just one, so the order of the captures can't decide it.
+- **The same address.** That capture's address is equal to the reference's after the connection's steps. An image of the document's own address keeps its own spelling. That the steps are the ones that the `same` lines asked for, in any order, is only tested.
 - **Nothing live.** Each reference that was found to be an image, a style sheet or a base is replaced by text that begins with the archive, captured or not.
 - **Fragments.** The part of a reference that's replaced stops at its first `#`. In the document's own bytes, it stops where that `#` is written, or where the escape that stands for it begins. That's proved for each layer of escapes, and the scanners are proved to end such a reference at a `#`, `&` or `\`. That they undo the right layers, and find no second reference inside a fragment, is only tested.
 - **New links.** No new link has a `#`, a quote, a space, a backslash, a parenthesis or an angle bracket, so none can take in its fragment or end the attribute, string or `url()` around it. It may have a comma or a semicolon, so that says nothing about lists such as `srcset`. It may also end in `--`, and that none ends a comment is only tested.
-- **The missing list.** It has each uncaptured address that was found, other than a base, and no captured one. If a document has no page or style sheet in a `data:` URL, it has nothing else.
+- **The missing list.** It has the address of each reference that found no capture, other than a base, and none that was captured in that spelling. If a document has no page or style sheet in a `data:` URL, it has nothing else.
 
 A `data:` URL that holds a page or a style sheet counts as one reference here. What's written in its place is only tested, and so is the listing of what's inside it.
 
@@ -87,10 +126,11 @@ Checked on every call: that the replacements are in order and don't overlap. If 
 
 Only tested:
 - **Finding the references,** telling images from links, where SVG, conditional comments and elements such as `<noscript>` end, and what each escape means. Generated pages and style sheets must come out as exactly the bytes and the missing list that were built along with them, with `srcset`, `srcdoc`, refreshes, fallbacks, SVG and `data:` URLs nested in each other. Malformed ones are compared with a second HTML tokenizer and a second CSS reader. Nothing has been checked in a browser.
+- **What each step of `same` does.** The proof compares the code with a second wording of the steps, so they're also tested on examples, and on addresses that are built from their parts.
 - **Refusing** a document for its encoding, for a limit, or for a link that would end a comment.
 - **That chunks make no difference** to which references are found, or to whether and why a document is refused.
 - **Resolving addresses,** and reading any date that isn't 14 digits, such as one with a fraction of a second.
-- **The protocol,** which carries the captures and the bytes between the socket and the rewriter. Scripts take the built server to its limits on captures, tokens, references and missing addresses. The limits on silence and memory are the listener's, and aren't tested here.
-- **That no page's references cost a caller its captures.** The scripts send pages that grow to 3 GB, and the largest tokens on a connection that's full of captures.
+- **The protocol,** which carries the captures and the bytes between the socket and the rewriter. Scripts take the built server to its limits on captures, tokens, references and missing addresses, and give it a million spellings of one address. The limits on silence and memory are the listener's, and aren't tested here.
+- **That no page's references cost a caller its captures.** The scripts send pages that grow to 3 GB, and the largest tokens on a connection that's full of captures, with and without a `same` line.
 
 It isn't a sanitizer. Scripts are left alone, so they can still reach the live site, and so could markup that was written to get past it. NOTES.md has the cases that are known.
