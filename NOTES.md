@@ -1,7 +1,7 @@
 # Notes
 
 ## Open questions
-None.
+- **Should a page be refused when a link in a `srcset` would end in a comma?** Under `same without sid`, `a?sid=1` can find a capture of `a?sid=2,`. The link names that address today, and a browser takes its last comma for a separator. `%2C` would be another address.
 
 ## Rules that must always hold
 1. Every byte outside a rewritten reference is unchanged, and no new link changes where a comment or an element ends.
@@ -34,7 +34,6 @@ None.
 - The quoted `href` of `<?xml-stylesheet ...?>`, both in lower case, is a style sheet.
 - The `content` of a `<meta>` whose `property` or `name` is `og:image`, `og:image:url`, `og:image:secure_url` or `twitter:image`, in any case, is an image. If that `<meta>` is also a refresh with an address, it's read as the refresh.
 - An address that an SVG animation gives to an `href` counts as an image. In a `values` list, a new link that has a `;` is read by a browser as two.
-- In a `srcset`, a browser drops a comma that ends a new link, as it does for a capture whose dropped query part ends in one.
 - A new link that could run into the escape before it, as `http:` would after `&quot` with no semicolon, begins with the semicolon that ends that escape.
 - A `<base>` applies only to what follows it. It's matched as an ordinary link is, is always pointed into the archive, and isn't listed as missing. What follows is resolved against the base as it was written, and not against its capture. One in a `<template>` has no effect, and one that isn't a web address is replaced by the page's own.
 - `src` and `poster` are addresses on any element, and `background` only on a body, a layer or the parts of a table.
