@@ -45,6 +45,11 @@ pub fn parse(written: [u8]) -> Address? {
   address
 }
 
+// Returns the host, without any port.
+pub fn Address.host(self) -> [u8] {
+  cut_port(@text.bytes[@scheme.name.size + "://".size..@path_start]).0
+}
+
 // Whether `written` names the same place whatever document it's in.
 pub fn is_absolute(written: [u8]) -> Bool {
   (scheme, rest) = cut_scheme(clean(written))
@@ -121,15 +126,7 @@ fn from_host_on(scheme: Scheme, written: [u8]) -> Address? {
   if written.size > max_size { return none }
 
   (authority, path_and_query) = cut_authority(written)
-  host_and_port = authority.cut_last('@').1 else authority
-
-  // The colons inside an IPv6 address don't begin a port.
-  (host, port) = if host_and_port.ends_with("]") {
-    (host_and_port, none)
-  } else {
-    host_and_port.cut_last(':')
-  }
-
+  (host, port) = cut_port(authority.cut_last('@').1 else authority)
   origin = "{scheme.name}://{try normal_host(host)}{try normal_port(scheme, port else "")}"
   assemble(scheme, origin, path_and_query)
 }
@@ -139,6 +136,11 @@ fn cut_authority(written: [u8]) -> ([u8], [u8]) {
   rest = written.trim_start_chars(slashes)
   end = rest.find_in_or_end(ascii_set("/\\?"))
   (rest[..end], rest[end..])
+}
+
+// The colons inside an IPv6 address don't begin a port.
+fn cut_port(host_and_port: [u8]) -> ([u8], [u8]?) {
+  if host_and_port.ends_with("]") { (host_and_port, none) } else { host_and_port.cut_last(':') }
 }
 
 fn normal_host(written: [u8]) -> Text? {

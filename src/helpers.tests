@@ -2,6 +2,7 @@ import ./address { Address }
 import ./catalog { Catalog }
 import ./document { Kind }
 import ./linker { Linker }
+import ./live_hosts { LiveHosts }
 import ./reference { Reference }
 import ./rewriter { Limits, Rewriter }
 import ./sameness { Sameness }
@@ -14,6 +15,15 @@ pub fn sameness_of(lines: [Str]) -> Sameness {
   var all = Sameness.new()
   for line in lines {
     all.add(sameness.parse_step(line.bytes.words().list()) else panic("not a step"))
+  }
+
+  all
+}
+
+pub fn live_hosts_of(hosts: [Str]) -> LiveHosts {
+  var all = LiveHosts.new()
+  for host in hosts {
+    all.add(live_hosts.parse_host(host) else panic("not a host"))
   }
 
   all
