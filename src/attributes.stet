@@ -15,6 +15,7 @@ pub data Owner {
   name: Text,
   property: Text,
   attribute_name: Text,
+  loads: Text,  // the `as` of a <link>, or the `type` of an <object>, an <embed> or a <source>
   is_foreign: Bool,
 }
 
@@ -24,29 +25,34 @@ pub type Syntax = single(Role) | style | srcset | values | refresh | refresh_or_
 pub fn syntax_of(owner: Owner, attribute: Str) -> Syntax? {
   match (owner.element[..], attribute) {
     ("a" | "area", "href") | ("a", "xlink:href") => :single(:link)
-    (_, "href" | "xlink:href") if owner.is_foreign => :single(:embed)
+    (_, "href" | "xlink:href") if owner.is_foreign => :single(role_of_source(owner))
     (_, name) if owner.is_foreign and svg_properties.has(name) => :style
     ("set" | "animate", "from" | "to" | "values") => match owner.attribute_name[..] {
-      "href" | "xlink:href" => if attribute == "values" { :values } else { :single(:embed) }
+      "href" | "xlink:href" => if attribute == "values" {
+        :values
+      } else {
+        :single(:image_or_style)
+      }
       name => if svg_properties.has(name) { :style } else { none }
     }
-    ("link", "href") => :single(role_of_link_element(owner.rel))
+    ("link", "href") => :single(role_of_link_element(owner))
     ("base", "href") => :single(:base)
     ("form", "action") | ("button" | "input", "formaction") => :single(:link)
     ("blockquote" | "q" | "ins" | "del", "cite") | (_, "longdesc") => :single(:link)
-    (_, "src" | "poster" | "lowsrc" | "dynsrc") => :single(:embed)
-    (element, "background") if elements_with_backgrounds.has(element) => :single(:embed)
-    ("object", "data") | ("applet", "codebase") => :single(:embed)
+    (_, "src") | ("object", "data") => :single(role_of_source(owner))
+    (_, "poster" | "lowsrc") => :single(:image_or_style)
+    (element, "background") if elements_with_backgrounds.has(element) => :single(:image_or_style)
+    (_, "dynsrc") | ("applet", "codebase") => :single(:embed)
     ("param", "value") if owner.name is "movie" | "src" | "url" | "filename" => :single(:embed)
     ("img" | "image" | "source", "srcset") | ("link", "imagesrcset") => :srcset
     ("meta", "content") if is_preview_image(owner) => if owner.http_equiv == "refresh" {
       :refresh_or_image
     } else {
-      :single(:embed)
+      :single(:image_or_style)
     }
     ("meta", "content") if owner.http_equiv == "refresh" => :refresh
     // Scripts that load pictures lazily copy these to `src` and `srcset`.
-    ("img" | "source" | "iframe", "data-src") => :single(:embed)
+    ("img" | "source" | "iframe", "data-src") => :single(role_of_source(owner))
     ("img" | "source", "data-srcset") => :srcset
     ("iframe", "srcdoc") => :page
     (_, "style") => :style
@@ -78,8 +84,25 @@ const relations_to_follow: [Str] = [
   "index", "last", "license", "made", "me", "next", "prev", "previous", "shortlink", "start", "up",
 ]
 
-fn role_of_link_element(rel: Str) -> Role {
-  if rel.words().all(word => relations_to_follow.has(word)) { :link } else { :embed }
+fn role_of_link_element(link: Owner) -> Role {
+  if link.rel.words().all(word => relations_to_follow.has(word)) { return :link }
+
+  // Icons have many names, such as apple-touch-icon and image_src.
+  may_be_image_or_style = ["stylesheet", "icon", "image"].any(part => link.rel.contains(part))
+    or link.loads is "image" | "style"
+    or (link.loads.is_empty() and link.rel.words().any(word => word is "preload" | "prefetch"))
+  if may_be_image_or_style { :image_or_style } else { :embed }
+}
+
+// Any other element that has a source, such as <input> or <amp-img>, may show an image.
+const embedding_elements: [Str] = [
+  "script", "iframe", "frame", "layer", "ilayer", "object", "embed", "video", "audio", "source",
+  "track", "bgsound",
+]
+
+fn role_of_source(owner: Owner) -> Role {
+  is_embed = embedding_elements.has(owner.element) and not owner.loads.starts_with("image")
+  if is_embed { :embed } else { :image_or_style }
 }
 
 // Returns the references in an attribute's decoded value. `depth` counts the pages around the
@@ -99,11 +122,14 @@ pub fn references(
     // allow(may-not-terminate): page.references refuses a depth over document.max_nesting.
     :page => return page.references(value, base, edit allowance, depth + 1)
     :single(its_role) => ([(0, value.size)], its_role)
-    :srcset => (srcset_addresses(value), :embed)
-    :values => (animation_values(value), :embed)
-    // The reader doesn't choose to follow a refresh, so it mustn't lead out of the archive.
+    :srcset => (srcset_addresses(value), :image_or_style)
+    :values => (animation_values(value), :image_or_style)
+    // The reader doesn't choose to follow a refresh, so it isn't a link.
     :refresh => ([refresh_address(value) else return []], :embed)
-    :refresh_or_image => ([refresh_address(value) else (0, value.size)], :embed)
+    :refresh_or_image => match refresh_address(value) {
+      some(span) => ([span], :embed)
+      none => ([(0, value.size)], :image_or_style)
+    }
   }
 
   spans.filter_map(

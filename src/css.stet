@@ -92,7 +92,7 @@ pub inline fn Scanner.scan_token(
 
   if @address_in(token.kind) is some((start, end)) {
     value = unescape(css, start, end)
-    if reference.read_at(value.bytes, 0, value.bytes.size, :embed, base, edit allowance)
+    if reference.read_at(value.bytes, 0, value.bytes.size, :image_or_style, base, edit allowance)
         is some(each) {
       var written = each.in_source_of(value)
 

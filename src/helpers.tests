@@ -29,8 +29,8 @@ pub fn live_hosts_of(hosts: [Str]) -> LiveHosts {
   all
 }
 
-// Returns `source` with each reference replaced by its address, in [] for an embed and in «» for a
-// link.
+// Returns `source` with each reference replaced by its address, in «» for a link and in [] for
+// anything else.
 pub fn marked(source: [u8], references: [Reference]) -> Text {
   var text = "", at = 0
   for each in references {

@@ -47,7 +47,8 @@ pub spec fn Linker.terms(self, catalog: Catalog) -> Terms {
 // Whether a reference to `own` may go to a capture of `other`.
 pub spec fn Terms.may_match(self, role: Role, own: Str, other: Str) -> Bool {
   key = @catalog.sameness.key_of(own)
-  other == own or (@catalog.sameness.key_of(other) == key and not (role is :embed and key == @key))
+  other == own
+    or (@catalog.sameness.key_of(other) == key and not (role.is_loaded() and key == @key))
 }
 
 pub spec fn Terms.has_match(self, role: Role, own: Str) -> Bool {
@@ -131,7 +132,7 @@ pub fn Linker.destination(edit self, edit catalog: Catalog, role: Role, target: 
   }
 
   // A stub that loads another spelling of its own address is never sent back to itself.
-  claim if role is :embed
+  claim if role is :image_or_style | :embed
       and target is :absolute(found) | :relative(found)
       and catalog.sameness.key_of(found.text) == @key {
     result is some(link)
@@ -163,7 +164,7 @@ pub fn Linker.destination(edit self, edit catalog: Catalog, role: Role, target: 
   if role is not :base and @missing.add(found.text) { @missing_size += found.text.size }
   match role {
     // This is where the archive will have it, once somebody saves it.
-    :embed | :base => @archived(@time, found.text)
+    :image_or_style | :embed | :base => @archived(@time, found.text)
     // A relative link would otherwise be resolved against the archive.
     :link => if target is :relative(_) { found.text } else { none }
   }
@@ -186,7 +187,7 @@ fn Linker.link_to_capture(self, edit catalog: Catalog, role: Role, own: Str) -> 
   if catalog.sameness.has_steps {
     // A stub often refreshes to another spelling of its own address, and mustn't load itself.
     key = catalog.sameness.key(own)
-    if role is not :embed or key != @key {
+    if not role.is_loaded() or key != @key {
       chosen = try catalog.nearest_same(own, key, @time)
       prove terms.is_best_match(role, own, chosen)
       return @archived(chosen.time, chosen.address)

@@ -12,13 +12,14 @@ test "where each kind of reference goes" {
     each(Role.all),
     each(Target.absolute(saved), :relative(saved)),
   ) == "/web/19700101000000/http://s/saved"
-  expect linker.destination(edit catalog, :embed, :invalid) == "/web/invalid"
+  loaded = each(Role.image_or_style, :embed)
+  expect linker.destination(edit catalog, loaded, :invalid) == "/web/invalid"
   expect linker.destination(edit catalog, :link, :invalid) is none
   expect linker.destination(edit catalog, :base, :absolute(lost))
     == "/web/19700101000100/http://s/lost"
   expect linker.missing.is_empty()
 
-  expect linker.destination(edit catalog, :embed, :absolute(lost))
+  expect linker.destination(edit catalog, loaded, :absolute(lost))
     == "/web/19700101000100/http://s/lost"
   expect linker.destination(edit catalog, :link, :relative(lost)) == "http://s/lost"
   expect linker.destination(edit catalog, :link, :absolute(lost)) is none
@@ -39,11 +40,12 @@ test "only an image of the document's own address keeps to its spelling" {
     == "/web/19700101000000/http://s/"
   expect linker.missing.is_empty()
 
-  expect linker.destination(edit catalog, :embed, own) == "/web/19700101000100/http://www.s/"
+  loaded = each(Role.image_or_style, :embed)
+  expect linker.destination(edit catalog, loaded, own) == "/web/19700101000100/http://www.s/"
   expect linker.missing.keys() == ["http://www.s/"]
 
   catalog.add("http://www.s/", 300 * one_second)
-  expect linker.destination(edit catalog, :embed, own) == "/web/19700101000500/http://www.s/"
+  expect linker.destination(edit catalog, loaded, own) == "/web/19700101000500/http://www.s/"
 }
 
 expect is_archive(each("/", "/web/", "https://archive.example:8443/a_b/"))

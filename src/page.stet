@@ -161,7 +161,7 @@ fn Scanner.scan_comment(
     )
   } else if stylesheet_href(source[..comment.text_end], at) is some(span) {
     value = unescape(source, span.value_start, span.value_end)
-    if reference.read_at(value.bytes, 0, value.bytes.size, :embed, @base, edit allowance)
+    if reference.read_at(value.bytes, 0, value.bytes.size, :image_or_style, @base, edit allowance)
         is some(each) {
       found.push(each.in_html_source_of(value, source))
     }
@@ -323,6 +323,11 @@ fn Scanner.scan_attributes(
     name: keyword_in(source, spans, "name"),
     property: if element == "meta" { keyword_in(source, spans, "property") } else { "" },
     attribute_name: keyword_in(source, spans, "attributename"),
+    loads: match element {
+      "link" => keyword_in(source, spans, "as")
+      "object" | "embed" | "source" => keyword_in(source, spans, "type")
+      else => ""
+    },
   }
 
   for span in spans {

@@ -27,10 +27,81 @@ test "links and embeds are found, however they're quoted" {
   expect found_in(source) == expected
 }
 
-test "a link element is an embed unless it only leads to another page" {
+test "a link element is loaded unless it only leads to another page" {
   expect found_in(`<link href=/a rel=Canonical>`) == `<link href=«http://s/a» rel=Canonical>`
   rel = each("stylesheet", "alternate STYLESHEET", "&#115;tylesheet", "shortcut icon", "new")
   expect found_in("<link href=/a rel='{rel}'>") == "<link href=[http://s/a] rel='{rel}'>"
+}
+
+fn roles_in(source: [u8]) -> List<reference.Role> {
+  var allowance = reference.unlimited
+  references(source, address_of("http://s/d/"), edit allowance).map(each => each.role)
+}
+
+test "whatever may be an image or a style sheet counts as one" {
+  source = each(
+    `<img src=a>`,
+    `<img srcset=a>`,
+    `<img lowsrc=a>`,
+    `<img data-src=a>`,
+    `<image src=a>`,
+    `<input type=image src=a>`,
+    `<amp-img src=a>`,
+    `<video poster=a>`,
+    `<layer background=a>`,
+    `<source srcset=a>`,
+    `<source data-srcset=a>`,
+    `<source data-src=a type=image/webp>`,
+    `<object data=a type=" IMAGE/png">`,
+    `<embed type=image/svg+xml src=a>`,
+    `<iframe style="background:url(a)">`,
+    `<iframe srcdoc="<img src=a>">`,
+    `<link href=a rel="alternate StyleSheet">`,
+    `<link href=a rel="preconnect stylesheet" as=script>`,
+    `<link href=a rel="shortcut icon">`,
+    `<link href=a rel=apple-touch-startup-image>`,
+    `<link href=a rel=preload as=Image>`,
+    `<link href=a rel=preload as=style>`,
+    `<link href=a rel=prefetch>`,
+    `<link imagesrcset=a rel=preload>`,
+    `<?xml-stylesheet href="a"?>`,
+    `<style>@import "a"</style>`,
+    `<meta property=og:image content=a>`,
+    `<meta property=og:image http-equiv=refresh content=a>`,
+    `<svg><image href=a>`,
+    `<svg><use xlink:href=a#b>`,
+    `<svg><set attributeName=href to=a>`,
+    `<svg><animate attributeName=href values=a>`,
+  )
+  expect roles_in(source) == [:image_or_style]
+}
+
+test "a script, a frame, a player or a refresh is an embed" {
+  source = each(
+    `<script src=a>`,
+    `<svg><script href=a>`,
+    `<iframe src=a>`,
+    `<iframe data-src=a>`,
+    `<iframe srcdoc="<frame src=a>">`,
+    `<layer src=a>`,
+    `<ilayer src=a>`,
+    `<video src=a>`,
+    `<audio src=a>`,
+    `<source src=a type=video/mp4>`,
+    `<track src=a>`,
+    `<bgsound src=a>`,
+    `<img dynsrc=a>`,
+    `<embed src=a type=application/x-shockwave-flash>`,
+    `<object data=a>`,
+    `<param name=movie value=a>`,
+    `<applet codebase=a>`,
+    `<link href=a rel=preconnect>`,
+    `<link href=a rel=modulepreload>`,
+    `<link href=a rel=preload as=font>`,
+    `<meta http-equiv=refresh content="0;url=a">`,
+    `<meta property=og:image http-equiv=refresh content="0;url=a">`,
+  )
+  expect roles_in(source) == [:embed]
 }
 
 test "character references are decoded, and those outside the address are kept" {

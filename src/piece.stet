@@ -70,7 +70,7 @@ spec fn must_list(address: Str, references: [Reference], terms: Terms) -> Bool {
 // The same, or else it could have been named inside a data: URL, and found no capture as an image.
 spec fn may_list(address: Str, references: [Reference], terms: Terms) -> Bool {
   must_list(address, references, terms)
-    or (not terms.has_match(:embed, address)
+    or (not terms.has_match(:image_or_style, address)
       and any each in references { each.subject is :document(_) })
 }
 

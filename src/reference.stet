@@ -7,9 +7,12 @@ import ./document { Refusal }
 import ./encoding
 import ./lazy_bytes { LazyBytes }
 
-// A reader chooses to follow a `link`. A browser loads an `embed`, such as an image, by itself. A
-// `base` is what the other references in a page are resolved against.
-pub type Role = link | embed | base
+// A reader chooses to follow a `link`. A browser loads an `image_or_style` by itself, and so it
+// does an `embed`, which is anything else, such as a script, a frame or a video. A `base` is what
+// the other references in a page are resolved against.
+pub type Role = link | image_or_style | embed | base
+
+pub fn Role.is_loaded(self) -> Bool { self is :image_or_style | :embed }
 
 pub type Target = absolute(Address) | relative(Address) | invalid
 
@@ -102,7 +105,7 @@ pub fn read_at(
     // Old pages often have a base on their author's disk, which would break links to the archive.
     :invalid | :not_web if role is :base => :place(:relative(base))
     :invalid => :place(:invalid)
-    :not_web if role is :embed => :document(try data_url.parse(written))
+    :not_web if role.is_loaded() => :document(try data_url.parse(written))
     :not_web => return none
   }
 

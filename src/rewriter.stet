@@ -380,7 +380,7 @@ fn Rewriter.rewrite_data_url(
   claim if succeeds {
     every text: Text {
       @linker.missing.has(text) == (old @linker).missing.has(text)
-        or (@linker.missing.has(text) and not terms.has_match(:embed, text))
+        or (@linker.missing.has(text) and not terms.has_match(:image_or_style, text))
     }
   }
 
