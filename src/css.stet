@@ -4,17 +4,22 @@ import ./address { Address }
 import ./decoded { Decoded, Escape }
 import ./document { Refusal }
 import ./encoding
-import ./reference { Allowance, Reference }
+import ./reference { Allowance, Reference, Role }
 
 // What has to be remembered from one piece of a style sheet to the next.
 pub type Scanner {
   rule: Rule = :other,
+  font_source: FontSource = :outside,
   parentheses: List<Bool> = [],  // for each open one, whether the strings in it are references
   is_excerpt: Bool = false,
 }
 
 // The at-rule whose first argument comes next. A namespace looks like an address, but is a name.
 type Rule = import_rule | namespace_rule | other
+
+// How far it is into a declaration such as `src: url(a.woff), url(a.ttf)`. That names a font, where
+// any other address in CSS may be an image or a style sheet.
+type FontSource = outside | after_name | in_value
 
 type Token { kind: Kind, end: Size }
 
@@ -92,7 +97,8 @@ pub inline fn Scanner.scan_token(
 
   if @address_in(token.kind) is some((start, end)) {
     value = unescape(css, start, end)
-    if reference.read_at(value.bytes, 0, value.bytes.size, :image_or_style, base, edit allowance)
+    role: Role = if @font_source is :in_value { :embed } else { :image_or_style }
+    if reference.read_at(value.bytes, 0, value.bytes.size, role, base, edit allowance)
         is some(each) {
       var written = each.in_source_of(value)
 
@@ -119,6 +125,7 @@ fn Scanner.address_in(self, kind: Kind) -> (Size, Size)? {
 }
 
 fn Scanner.pass(edit self, kind: Kind, written: [u8]) {
+  @font_source = @font_source.after(kind, written)
   match kind {
     :blank | :word => {}
     :at_keyword => @rule = rule_named(name_of(written[1..]))
@@ -130,6 +137,17 @@ fn Scanner.pass(edit self, kind: Kind, written: [u8]) {
     :open => @parentheses.push(false)
     :close => _ = @parentheses.pop()
     :string(_, _) | :url(_, _) | :other => @rule = :other
+  }
+}
+
+fn FontSource.after(self, kind: Kind, written: [u8]) -> FontSource {
+  match (self, kind) {
+    (:outside, :word) if written.equals_no_case_ascii("src") => :after_name
+    (:outside, _) | (_, :at_keyword) => :outside
+    (:after_name, :blank) => :after_name
+    (:after_name, _) => if written == ":" { :in_value } else { :outside }
+    (:in_value, :other) if written != "," => :outside
+    (:in_value, _) => :in_value
   }
 }
 

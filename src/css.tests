@@ -59,3 +59,29 @@ test "a string is a reference in each function that takes an address" {
   name = each("url", "src", "image", "image-set", "-webkit-image-set")
   expect found_in("a:{name}('/b')") == "a:{name}('[http://s/b]')"
 }
+
+fn roles_in(css: [u8]) -> List<Role> {
+  var allowance = reference.unlimited
+  references(css, address_of("http://s/"), edit allowance).map(each => each.role)
+}
+
+test "each address in a src declaration is a font" {
+  expect roles_in(`@font-face{SRC /**/: local(A B), url(a?#b) format("eot"), url("c") tech(d-e)}`)
+    == [:embed, :embed]
+}
+
+test "an image or a style sheet near a src declaration isn't a font" {
+  css = each(
+    `@font-face{src:local(a)}b{background:url(c)}`,
+    `src:a;background:url(c)`,
+    `img.src:hover{background:url(c)}`,
+    `[src]{background:url(c)}`,
+    `src:a @import url(c)`,
+    `--src:url(c)`,
+    `background:src("c")`,
+    `mask:src url(c)`,
+    `/* src: */ url(c)`,
+    `src: */ url(c)`,  // A run of an SVG style may begin inside a comment.
+  )
+  expect roles_in(css) == [:image_or_style]
+}
