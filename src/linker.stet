@@ -1,6 +1,7 @@
 // Decides where each reference in one document should point, and lists the uncaptured ones.
-import ./address
+import ./address { Address }
 import ./catalog { Capture, Catalog }
+import ./live_hosts { LiveHosts }
 import ./reference { Role, Target }
 import ./timestamp { Timestamp }
 
@@ -19,29 +20,42 @@ fn is_archive(text: Str) -> Bool {
 
 pub type Linker {
   pub readonly archive: Archive,
-  pub readonly time: Timestamp,             // when the document was captured
-  pub readonly key: List<u8>,               // that of the document's own address
+  pub readonly time: Timestamp,  // when the document was captured
+  pub readonly key: List<u8>,    // that of the document's own address
+  pub readonly live: Frozen<LiveHosts>,
   pub readonly missing: Set<Text> = Set(),  // in the order that they were first seen
   pub readonly missing_size: Size = 0,      // the bytes of those addresses
 }
   claim @missing_size == @missing.keys().sum(text => text.size)
 
-pub fn Linker.new(archive: Archive, time: Timestamp, take key: List<u8>) -> Linker {
-  Linker { archive, time, key }
+pub fn Linker.new(
+  archive: Archive,
+  time: Timestamp,
+  take key: List<u8>,
+  take live: Frozen<LiveHosts> = Frozen.of(LiveHosts.new()),
+) -> Linker {
+  Linker { archive, time, key, live }
 }
 
 // All that decides where a document's references go.
-pub spec data Terms { catalog: Catalog, archive: Archive, time: Timestamp, key: List<u8> }
+pub spec data Terms {
+  catalog: Catalog,
+  archive: Archive,
+  time: Timestamp,
+  key: List<u8>,
+  live: LiveHosts,
+}
 
 pub spec fn Terms.is_same_as(self, other: Terms) -> Bool {
   @catalog.has_same_captures(other.catalog)
     and @archive == other.archive
     and @time == other.time
     and @key == other.key
+    and identical(@live, other.live)
 }
 
 pub spec fn Linker.terms(self, catalog: Catalog) -> Terms {
-  Terms { catalog, archive: @archive, time: @time, key: @key }
+  Terms { catalog, archive: @archive, time: @time, key: @key, live: @live.value }
 }
 
 // Whether a reference to `own` may go to a capture of `other`.
@@ -66,6 +80,11 @@ pub spec fn Terms.is_best_match(self, role: Role, own: Str, chosen: Capture) -> 
     }
 }
 
+// Whether a reference that finds no capture is left to its own site, and isn't missing.
+pub spec fn Terms.is_live(self, role: Role, own: Address) -> Bool {
+  role is :link | :embed and @live.covers(own.host())
+}
+
 // Whether `link` is the archive, the 14 digits of `time`, a slash and `address`.
 pub spec fn is_link_to(link: [u8], archive: [u8], time: Int, address: [u8]) -> Bool {
   slash = archive.size + 14
@@ -87,7 +106,7 @@ pub spec fn is_destination(destination: Text?, role: Role, target: Target, terms
       terms.is_best_match(role, found.text, chosen)
         and is_link_to(link, terms.archive, chosen.time, chosen.address)
     }
-  } else if role is not :link {
+  } else if role is not :link and not terms.is_live(role, found) {
     destination is some(link) and is_link_to(link, terms.archive, terms.time, found.text)
   } else if target is :relative(_) {
     destination == found.text
@@ -135,39 +154,50 @@ pub fn Linker.destination(edit self, edit catalog: Catalog, role: Role, target: 
   claim if role is :image_or_style | :embed
       and target is :absolute(found) | :relative(found)
       and catalog.sameness.key_of(found.text) == @key {
-    result is some(link)
-      and link.ends_with("/" + found.text)
-      and link.size == @archive.size + 15 + found.text.size
+    (result is some(link)
+        and link.ends_with("/" + found.text)
+        and link.size == @archive.size + 15 + found.text.size)
+      or (terms.is_live(role, found) and (result is none or result == found.text))
   }
 
-  // What a browser loads by itself always comes from the archive, whatever was captured. The base
-  // has to be there too, or a path such as /web/ would be one on the live site.
-  claim if role is not :link { result is some(text) and text.starts_with(@archive) }
+  // An image or a style sheet always comes from the archive, whatever was captured or is live. The
+  // base has to be there too, or a path such as /web/ would be one on the live site.
+  claim if role is :image_or_style | :base { result is some(text) and text.starts_with(@archive) }
+
+  // Anything else that a browser loads by itself comes from there too, unless its host is live.
+  claim if role is :embed {
+    (result is some(text) and text.starts_with(@archive))
+      or (target is :absolute(found) | :relative(found) and @live.covers(found.host()))
+  }
 
   // A destination can't swallow the fragment after it, or break out of the markup around it.
   claim if result is some(text) { address.is_inert(text) }
 
-  // An address is listed as missing just when it finds no capture, and stays listed. A base isn't
-  // listed, since nothing is fetched from it.
+  // An address is listed as missing just when it finds no capture and isn't left to a live host,
+  // and stays listed. A base isn't listed, since nothing is fetched from it.
   claim every text: Text {
     @missing.has(text) == ((old @missing).has(text) or is_missing(text, role, target, terms))
   }
 
-  // The next reference is judged by the same captures, document and archive.
+  // The next reference is judged by the same captures, document, archive and live hosts.
   claim @time == old @time and @archive == old @archive and @key == old @key
+  claim identical(@live, old @live)
   claim catalog.has_same_captures(old catalog)
 
   (:absolute(found) | :relative(found)) = target
     else return if role is :link { none } else { @archive + "invalid" }
   if @link_to_capture(edit catalog, role, found.text) is some(link) { return link }
 
-  if role is not :base and @missing.add(found.text) { @missing_size += found.text.size }
-  match role {
-    // This is where the archive will have it, once somebody saves it.
-    :image_or_style | :embed | :base => @archived(@time, found.text)
-    // A relative link would otherwise be resolved against the archive.
-    :link => if target is :relative(_) { found.text } else { none }
+  is_live = role is :link | :embed and not @live.is_empty() and @live.has(found.host())
+  if role is not :base and not is_live and @missing.add(found.text) {
+    @missing_size += found.text.size
   }
+
+  // This is where the archive will have it, once somebody saves it.
+  if role is not :link and not is_live { return @archived(@time, found.text) }
+
+  // A relative address would otherwise be resolved against the archive.
+  if target is :relative(_) { found.text } else { none }
 }
 
 // Returns none if a reference to `own` finds no capture.
@@ -208,6 +238,7 @@ pub spec fn is_missing(text: Str, role: Role, target: Target, terms: Terms) -> B
     and target is :absolute(found) | :relative(found)
     and found.text == text
     and not terms.has_match(role, text)
+    and not terms.is_live(role, found)
 }
 
 fn Linker.archived(self, time: Timestamp, address: Str) -> Text {

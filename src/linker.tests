@@ -1,4 +1,4 @@
-import ./helpers { address_of, sameness_of }
+import ./helpers { address_of, live_hosts_of, sameness_of }
 import ./timestamp { one_second }
 
 test "where each kind of reference goes" {
@@ -46,6 +46,29 @@ test "only an image of the document's own address keeps to its spelling" {
 
   catalog.add("http://www.s/", 300 * one_second)
   expect linker.destination(edit catalog, loaded, own) == "/web/19700101000500/http://www.s/"
+}
+
+test "where each kind of reference to a live host goes" {
+  saved = address_of("http://t/saved")
+  lost = address_of("http://t/lost")
+  var catalog = Catalog.new()
+  var linker = Linker("/web/", 60 * one_second, "http://s/", Frozen.of(live_hosts_of(["t"])))
+  catalog.add(saved.text, 0)
+
+  expect linker.destination(edit catalog, each(Role.all), :absolute(saved))
+    == "/web/19700101000000/http://t/saved"
+  role = each(Role.link, :embed)
+  expect linker.destination(edit catalog, role, :absolute(lost)) is none
+  expect linker.destination(edit catalog, role, :relative(lost)) == "http://t/lost"
+  expect linker.destination(edit catalog, :base, :absolute(lost))
+    == "/web/19700101000100/http://t/lost"
+  expect linker.missing.is_empty() and linker.missing_size == 0
+
+  expect linker.destination(edit catalog, :image_or_style, :absolute(lost))
+    == "/web/19700101000100/http://t/lost"
+  expect linker.destination(edit catalog, :embed, :absolute(address_of("http://s/lost")))
+    == "/web/19700101000100/http://s/lost"
+  expect linker.missing.keys() == ["http://t/lost", "http://s/lost"]
 }
 
 expect is_archive(each("/", "/web/", "https://archive.example:8443/a_b/"))

@@ -37,10 +37,10 @@ pub fn LiveHosts.add(edit self, listed: Host) {
   @hosts.add(listed)
 }
 
+pub fn LiveHosts.is_empty(self) -> Bool { @hosts.is_empty() }
+
 pub fn LiveHosts.has(self, host: [u8]) -> Bool {
   claim result == @covers(host)
-
-  if @hosts.is_empty() { return false }
 
   // A host may have thousands of labels, so only the endings that could be listed are looked up.
   for start in max(host.size - max_host_size, 0)..host.size {

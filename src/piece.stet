@@ -74,11 +74,15 @@ spec fn may_list(address: Str, references: [Reference], terms: Terms) -> Bool {
       and any each in references { each.subject is :document(_) })
 }
 
-// In a piece that's right, whatever a browser would load is replaced by text in the archive. Only
-// the semicolons that finish the escapes before it can come first.
+// In a piece that's right, whatever a browser would load is replaced by text in the archive, unless
+// it's an embed on a live host. Only the semicolons that finish the escapes before it can come
+// first.
 pub proof fn nothing_found_stays_live(piece: Piece, terms: Terms, each: Reference) {
   require piece.is_right(terms), piece.references.has(each)
   require each.role is not :link, each.subject is :place(_)
+  require if each.role is :embed and each.subject is :place(:absolute(found) | :relative(found)) {
+    not terms.live.covers(found.host())
+  }
 
   spec semicolons = ";".repeat(if terms.archive.starts_with("/") { 0 } else { each.open_escapes })
   claim any change in piece.edits {

@@ -7,6 +7,7 @@ import ./address { Address }
 import ./catalog { Catalog }
 import ./document { Kind, Refusal }
 import ./linker { Archive, Linker, Terms }
+import ./live_hosts
 import ./rewriter { Rewriter }
 import ./sameness { Step }
 import ./timestamp { Timestamp }
@@ -113,6 +114,7 @@ fn Session.rewrite_document(
     archive: @archive,
     time: capture.time,
     key: @catalog.sameness.key_of(capture.address.text),
+    live: live_hosts.LiveHosts.new(),
   }
 
   linker = Linker(@archive, capture.time, @catalog.sameness.key(capture.address.text))
