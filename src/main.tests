@@ -457,3 +457,114 @@ test "a same line that's malformed, late or the 101st closes the connection" wit
     expect_error("same www\r\n".repeat(101), "error bad same in command 101\n")
   })
 }
+
+test "a live host and its subdomains are left alone, and aren't missing" with scenarios {
+  start = `<iframe src="https://WWW.tube.com/embed/x#t=5"></iframe><a href=http://tube.com:8080/w>`
+  with_server(() => after_lines(["live Tube.com"], () => {
+    expect_reply(
+      start + "<iframe src=http://mytube.com/e></iframe><a href=http://tube.com.b.org/>",
+      start
+        + "<iframe src=/web/20010101000000/http://mytube.com/e></iframe>"
+        + "<a href=http://tube.com.b.org/>\n"
+        + "missing http://mytube.com/e\nmissing http://tube.com.b.org/\ndone\n",
+    )
+  }))
+}
+
+test "a relative reference to a live host is made absolute" with scenarios {
+  with_server(() => after_lines(["live cdn.net"], () => {
+    expect_reply(
+      `<script src=//cdn.net/j.js></script><video src="//CDN.net/v/../a.mp4#t=1"></video>`
+        + `<script src=/j.js></script>`,
+      `<script src=http://cdn.net/j.js></script><video src="http://cdn.net/a.mp4#t=1"></video>`
+        + "<script src=/web/20010101000000/http://a.org/j.js></script>\n"
+        + "missing http://a.org/j.js\ndone\n",
+    )
+  }))
+}
+
+test "a capture on a live host is still found, wherever the live line comes" with scenarios {
+  var lines: List<Str> = ["same scheme", "capture 1996-01-01 http://cdn.net/j.js"]
+  lines.insert(each(0..=2), "live cdn.net")
+  with_server(() => after_lines(lines, () => {
+    expect_reply(
+      "<script src=https://cdn.net/j.js></script><a href=https://cdn.net/>",
+      "<script src=/web/19960101000000/http://cdn.net/j.js></script><a href=https://cdn.net/>"
+        + "\ndone\n",
+    )
+  }))
+}
+
+test "a same line doesn't change which hosts are live" with scenarios {
+  source = "<a href=http://b.org/x><a href=http://www.b.org/x>"
+  with_server(() => after_lines(["same www", "live www.b.org"], () => {
+    expect_reply(source, source + "\nmissing http://b.org/x\ndone\n")
+  }))
+}
+
+test "a live line applies to the documents after it, on its own connection" with scenarios {
+  source = "<a href=x.html#top><frame src=../menu.html>"
+  link = "<a href=http://a.org/d/x.html#top>"
+  frame = "<frame src=/web/20010101000000/http://a.org/menu.html>"
+  ending = "missing http://a.org/d/x.html\nmissing http://a.org/menu.html\ndone\n"
+  with_server(() => {
+    expect_reply(source, "{link}{frame}\n{ending}")
+    expect send("a", "live a.org\n") == ""
+    expect_reply(source, "{link}<frame src=http://a.org/menu.html>\ndone\n")
+    expect send("b", "page 2001-01-01 {here}\n{chunk(source)}end\n") == chunk(link + frame) + ending
+  })
+}
+
+test "callers at the same time each get their own live hosts" with scenarios {
+  source = "<a href=http://0/><a href=http://1/>"
+  with_server(() => {
+    replies = simulate(only: [], () => tasks.map_index(2, i => {
+      _ = send("caller-{i}", "live {i}\n")
+      send("caller-{i}", "page 2001-01-01 {here}\n{chunk(source)}end\n")
+    }))
+
+    for i, reply in replies {
+      expect reply == chunk(source) + "missing http://{1 - i}/\ndone\n"
+    }
+  })
+}
+
+test "a live line that's malformed or the 1,001st closes the connection" with scenarios {
+  with_server(() => {
+    for line in ["live", "live a.org b.org", "live http://a.org/", "live a.org:80"] {
+      expect_error("{line}\n", "error bad live in command 1\n")
+    }
+
+    expect_error("live a.org\n".repeat(1001), "error bad live in command 1001\n")
+
+    // It doesn't let a same line come after a capture.
+    expect_error("capture 2001-01-01 {here}\nlive a\nsame www\n", "error bad same in command 3\n")
+  })
+}
+
+test "an uncaptured image or style sheet stays in the archive, even on a live host" with scenarios {
+  archived = "/web/20010101000000/http://cdn.net"
+  with_server(() => after_lines(["live cdn.net"], () => {
+    expect_reply(
+      "<link rel=stylesheet href=http://cdn.net/s><video src=//cdn.net/v poster=//cdn.net/i>",
+      "<link rel=stylesheet href={archived}/s><video src=http://cdn.net/v poster={archived}/i>\n"
+        + "missing http://cdn.net/s\nmissing http://cdn.net/i\ndone\n",
+    )
+    expect_reply(
+      `@font-face{src:url(//cdn.net/f)}a{background:url(//cdn.net/i)}`,
+      "@font-face\{src:url(http://cdn.net/f)}a\{background:url({archived}/i)}\n"
+        + "missing http://cdn.net/i\ndone\n",
+      "style",
+    )
+  }))
+}
+
+test "a base on a live host stays in the archive, so later links reach it" with scenarios {
+  with_server(() => after_lines(["live cdn.net", "capture 2000-01-01 http://a.org/b"], () => {
+    expect_reply(
+      "<base href=http://cdn.net/u/><a href=//a.org/b><frame src=f>",
+      "<base href=/web/20010101000000/http://cdn.net/u/>"
+        + "<a href=/web/20000101000000/http://a.org/b><frame src=http://cdn.net/u/f>\ndone\n",
+    )
+  }))
+}

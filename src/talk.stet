@@ -7,7 +7,7 @@ import ./address { Address }
 import ./catalog { Catalog }
 import ./document { Kind, Refusal }
 import ./linker { Archive, Linker, Terms }
-import ./live_hosts
+import ./live_hosts { Host, LiveHosts }
 import ./rewriter { Rewriter }
 import ./sameness { Step }
 import ./timestamp { Timestamp }
@@ -15,6 +15,7 @@ import ./timestamp { Timestamp }
 const max_line_size = address.max_size + 100
 const max_list_size = 256 << 20  // the bytes of all of a connection's capture lines
 const max_same_count = 100
+const max_live_count = 1000
 const max_piece_size = 64 << 10  // how much of a chunk is rewritten at a time
 
 // A caller may send this much before it reads any reply, and neither side will be stuck.
@@ -35,18 +36,21 @@ table Mistake       | message: Str {
   bad_date          | "bad date"
   bad_address       | "bad address"
   bad_same          | "bad same"
+  bad_live          | "bad live"
   bad_chunk         | "bad chunk"
   too_many_captures | "too many captures"
 }
 
 // An address, and when it was captured.
 type Capture { address: Address, time: Timestamp }
-type Command = same(Step) | capture(Capture) | rewrite(Kind, Capture)
+type Command = same(Step) | live(Host) | capture(Capture) | rewrite(Kind, Capture)
 
 fn parse_command(line: [u8]) -> Command {
   words = line.words_n(3)
   match words {
     ["same", ..] => :same(sameness.parse_step(words[1..]) else fail Mistake.bad_same)
+    ["live", host] => :live(live_hosts.parse_host(host) else fail Mistake.bad_live)
+    ["live", ..] => fail Mistake.bad_live
     ["capture", date, written] => :capture(parse_capture(date, written))
     ["page", date, written] => :rewrite(:page, parse_capture(date, written))
     ["style", date, written] => :rewrite(:style, parse_capture(date, written))
@@ -63,7 +67,9 @@ type Session {
   archive: Archive,
   catalog: Catalog = Catalog.new(),
   list_size: Int = 0,
-  same_lines_left: Size = max_same_count,  // There are none after any other command.
+  same_lines_left: Size = max_same_count,  // There are none after a capture or a document.
+  live: Frozen<LiveHosts> = Frozen.of(LiveHosts.new()),
+  live_lines_left: Size = max_live_count,
 }
 
 pub fn handle_connection(edit connection: listener.Connection, archive: Archive) {
@@ -80,7 +86,7 @@ pub fn handle_connection(edit connection: listener.Connection, archive: Archive)
 
 fn Session.run_command(edit self, edit connection: listener.Connection, line: [u8]) {
   command = parse_command(line)
-  if command is not :same(_) { @same_lines_left = 0 }
+  if command is :capture(_) | :rewrite(_, _) { @same_lines_left = 0 }
   match command {
     :same(step) => {
       if @same_lines_left == 0 { fail Mistake.bad_same }
@@ -90,6 +96,11 @@ fn Session.run_command(edit self, edit connection: listener.Connection, line: [u
       var steps = copy @catalog.sameness
       steps.add(step)
       @catalog = Catalog(steps)
+    }
+    :live(host) => {
+      if @live_lines_left == 0 { fail Mistake.bad_live }
+      @live_lines_left -= 1
+      @live.edit_value(hosts => hosts.add(host))
     }
     :capture(capture) => {
       @list_size += line.size
@@ -114,10 +125,10 @@ fn Session.rewrite_document(
     archive: @archive,
     time: capture.time,
     key: @catalog.sameness.key_of(capture.address.text),
-    live: live_hosts.LiveHosts.new(),
+    live: @live.value,
   }
 
-  linker = Linker(@archive, capture.time, @catalog.sameness.key(capture.address.text))
+  linker = Linker(@archive, capture.time, @catalog.sameness.key(capture.address.text), @live)
   var rewriter = Rewriter(kind, capture.address, linker), body = Body {}
   {
     while body.next(edit connection) is some(piece) {
