@@ -102,9 +102,14 @@ pub inline fn Scanner.scan_token(
         is some(each) {
       var written = each.in_source_of(value)
 
-      // Padding such as \20 would take in the d of a new data: URL, so it's replaced too.
-      if written.subject is :document(_) and css[written.start - 1].to_digit(16) is not none {
-        written.start = start
+      if css[written.start - 1].to_digit(16) is not none {
+        // Padding such as \20 would take in the d of a new data: URL, so it's replaced too.
+        if written.subject is :document(_) { written.start = start }
+
+        // It would take in the f of a font that's made absolute, so that one stays in the archive.
+        if written.subject is :place(:relative(font)) and font.text.starts_with("ftp:") {
+          written.role = :image_or_style
+        }
       }
 
       found.push(written)

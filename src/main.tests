@@ -568,3 +568,15 @@ test "a base on a live host stays in the archive, so later links reach it" with 
     )
   }))
 }
+
+test "a font on a live host doesn't run into the CSS escape before it" with scenarios {
+  with_server(() => after_lines(["live b.org"], () => {
+    expect_reply(
+      `src:url(\20//b.org/f),url(\20http:b.org/f),url(\20 //b.org/f)`,
+      `src:url(\20/web/20010101000000/ftp://b.org/f),url(\20http://b.org/f),url(\20 ftp://b.org/f)`
+        + "\nmissing ftp://b.org/f\ndone\n",
+      "style",
+      "ftp://a.org/s.css",
+    )
+  }))
+}
