@@ -49,8 +49,15 @@ pub fn marked(source: [u8], references: [Reference]) -> Text {
 }
 
 // The document is of 1970-01-01 00:01:00, and the archive is /w/.
-pub fn rewriter_of(kind: Kind, text: Str, catalog: Catalog, limits: Limits) -> Rewriter {
-  linker = Linker("/w/", 60 * one_second, catalog.sameness.key(text))
+pub fn rewriter_of(
+  kind: Kind,
+  text: Str,
+  catalog: Catalog,
+  limits: Limits,
+  live: [Str] = [],
+) -> Rewriter {
+  linker =
+    Linker("/w/", 60 * one_second, catalog.sameness.key(text), Frozen.of(live_hosts_of(live)))
   Rewriter(kind, address_of(text), linker, limits)
 }
 

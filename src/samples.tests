@@ -29,8 +29,16 @@ fn in_any_case(edit rng: Rng, name: Str) -> List<u8> {
   name.bytes.map(c => if rng.below(4) == 0 { c.upper_ascii() } else { c })
 }
 
-// What relative references are resolved against, and how many documents may still be nested.
-data Place { host: Text = "s", folder: Text = "d", nesting_left: Int = 2 }
+// What relative references are resolved against, how many documents may still be nested, and the
+// hosts that are live.
+data Place { host: Text = "s", folder: Text = "d", nesting_left: Int = 2, live: List<Text> }
+
+fn any_start(edit rng: Rng) -> Place {
+  Place { live: ["s", "t"].filter_map(host => if rng.below(3) == 0 { copy host } else { none }) }
+}
+
+// A style sheet counts as an image here, and an embed is anything else that's loaded.
+type Purpose = link | image | embed
 
 // Each file's name as it's written and as it's spelled in a link, and the capture that a document
 // of 00:01:00 should link to.
@@ -52,29 +60,31 @@ fn captures() -> Catalog {
   catalog
 }
 
-fn expect_rewritten(kind: Kind, parts: [Part], chunk_size: Int) {
+fn expect_rewritten(kind: Kind, parts: [Part], live: [Text], chunk_size: Int) {
   var catalog = captures()
   limits = Limits { output_size: chunk_size }
-  var rewriter = helpers.rewriter_of(kind, "http://s/d/here", catalog, limits)
+  var rewriter =
+    helpers.rewriter_of(kind, "http://s/d/here", catalog, limits, live.map(host => host[..]))
   outputs = helpers.run(edit rewriter, edit catalog, source_of(parts), chunk_size)
   expect outputs.flat_map(output => copy output) == expected_of(parts)
   expect rewriter.linker.missing.keys() == missing_of(parts)
 }
 
 // An address and its fragment, with no escapes and no white space.
-fn any_reference(edit rng: Rng, place: Place, is_loaded: Bool) -> List<Part> {
+fn any_reference(edit rng: Rng, place: Place, purpose: Purpose) -> List<Part> {
+  is_loaded = purpose is not :link
   address = match rng.below(10) {
     0 => kept(one_of(edit rng, ["#top", "mailto:a@b", "data:image/gif;base64,AA=="]))
     1 if is_loaded => [Part { written: copy "http://".bytes, replacement: copy "/w/invalid".bytes }]
     1 => kept("http://")
-    2 if is_loaded and place.nesting_left > 0 => [data_url(edit rng, place.nesting_left - 1)]
-    else => [web_address(edit rng, place, is_loaded)]
+    2 if is_loaded and place.nesting_left > 0 => [data_url(edit rng, place)]
+    else => [web_address(edit rng, place, purpose)]
   }
 
   address + kept(one_of(edit rng, ["", "", "#", "#a", "#a#b", "#/c?d&e", "#é(%7e)"]))
 }
 
-fn web_address(edit rng: Rng, place: Place, is_loaded: Bool) -> Part {
+fn web_address(edit rng: Rng, place: Place, purpose: Purpose) -> Part {
   Place { host, folder, .. } = place
   (name, spelled, capture) = files[rng.below(files.size)]
   start = one_of(edit rng, [
@@ -91,7 +101,8 @@ fn web_address(edit rng: Rng, place: Place, is_loaded: Bool) -> Part {
     return Part { written, replacement: concat(["/w/{time}/{address}"]) }
   }
 
-  replacement: List<u8>? = if is_loaded {
+  is_live = place.live.has(host) and purpose is not :image
+  replacement: List<u8>? = if purpose is not :link and not is_live {
     concat(["/w/19700101000100/{address}"])
   } else if start.starts_with("HTTP:") {
     none
@@ -99,12 +110,12 @@ fn web_address(edit rng: Rng, place: Place, is_loaded: Bool) -> Part {
     concat([address])
   }
 
-  Part { written, replacement, missing: [address] }
+  Part { written, replacement, missing: if is_live { [] } else { [address] } }
 }
 
-fn data_url(edit rng: Rng, nesting_left: Int) -> Part {
+fn data_url(edit rng: Rng, outer: Place) -> Part {
   // Its references are resolved against the outermost document, whatever base the page has.
-  place = Place { nesting_left }
+  place = Place { nesting_left: outer.nesting_left - 1, live: outer.live }
   (media_type, document) = if rng.below(2) == 0 {
     ("text/css", any_style_sheet(edit rng, place))
   } else {
@@ -156,9 +167,9 @@ fn in_css(edit rng: Rng, bytes: [u8]) -> List<u8> {
 
 fn css_name(edit rng: Rng, name: Str) -> List<u8> { in_css(edit rng, in_any_case(edit rng, name)) }
 
-fn css_address(edit rng: Rng, place: Place, quote: Str) -> List<Part> {
+fn css_address(edit rng: Rng, place: Place, quote: Str, purpose: Purpose = :image) -> List<Part> {
   var parts = kept(quote + one_of(edit rng, ["", "", " ", "\t"]))
-  for part in any_reference(edit rng, place, true) {
+  for part in any_reference(edit rng, place, purpose) {
     parts.push(Part { ..part, written: in_css(edit rng, part.written) })
   }
 
@@ -169,9 +180,9 @@ fn css_string(edit rng: Rng, place: Place) -> List<Part> {
   css_address(edit rng, place, one_of(edit rng, ["\"", "'"]))
 }
 
-fn css_url(edit rng: Rng, place: Place) -> List<Part> {
+fn css_url(edit rng: Rng, place: Place, purpose: Purpose = :image) -> List<Part> {
   kept(concat([css_name(edit rng, "url"), one_of(edit rng, ["(", "(", "( ", "(\r\n"])]))
-    + css_address(edit rng, place, one_of(edit rng, ["", "\"", "'"]))
+    + css_address(edit rng, place, one_of(edit rng, ["", "\"", "'"]), purpose)
     + kept(one_of(edit rng, [")", ")", "\n)"]))
 }
 
@@ -196,7 +207,7 @@ const css_without_references: [Str] = [
 fn any_style_sheet(edit rng: Rng, place: Place) -> List<Part> {
   var parts = List<Part>()
   for _ in 0..rng.below(7) {
-    parts += match rng.below(8) {
+    parts += match rng.below(9) {
       0 => kept(concat(["@", css_name(edit rng, "import"), one_of(edit rng, ["", " ", "/**/"])]))
         + css_string(edit rng, place)
         + kept(" print;")
@@ -208,6 +219,11 @@ fn any_style_sheet(edit rng: Rng, place: Place) -> List<Part> {
         + kept(" 2x);")
       3 | 4 => kept("b\{c:") + css_url(edit rng, place) + kept("}")
       5 => kept(['/', '*', 0xE9, 0, 0xFF, '*', '/'])
+      6 => kept(concat(["@font-face\{", in_any_case(edit rng, "src"), ": "]))
+        + css_url(edit rng, place, :embed)
+        + kept(` format("woff"),`)
+        + css_url(edit rng, place, :embed)
+        + kept("}")
       else => kept(one_of(edit rng, css_without_references))
     }
   }
@@ -217,8 +233,8 @@ fn any_style_sheet(edit rng: Rng, place: Place) -> List<Part> {
 
 test "a generated style sheet is rewritten to exactly the bytes expected" (seed: u64) {
   var rng = random.new(seed)
-  parts = any_style_sheet(edit rng, Place {})
-  expect_rewritten(:style, parts, each(1, 13, 1 << 20))
+  place = any_start(edit rng)
+  expect_rewritten(:style, any_style_sheet(edit rng, place), place.live, each(1, 13, 1 << 20))
 }
 
 // Writes parts where character references are decoded. A replacement needs only its `&` escaped.
@@ -259,44 +275,44 @@ fn tag(edit rng: Rng, element: Str, other: Str, name: Str, value: [Part]) -> Lis
     + kept(last + one_of(edit rng, [">", " >", " />"]))
 }
 
-// Each is an element, its other attributes, the one with the reference, and whether it's loaded.
-const single_references: [(Str, Str, Str, Bool)] = [
-  ("a", " title='<img src=a>'", "href", false),
-  ("area", "", "href", false),
-  ("form", " METHOD=get", "action", false),
-  ("button", "", "formaction", false),
-  ("blockquote", "", "cite", false),
-  ("img", "", "longdesc", false),
-  ("link", " rel=canonical", "href", false),
-  ("link", " rel='Alternate StyleSheet'", "href", true),
-  ("link", " rel=icon", "href", true),
-  ("img", " alt=\"a > b\"", "src", true),
-  ("img", "", "lowsrc", true),
-  ("img", "", "data-src", true),
-  ("input", " type=image", "src", true),
-  ("body", "", "background", true),
-  ("video", " controls ", "poster", true),
-  ("frame", "", "src", true),
-  ("object", "", "data", true),
-  ("param", " name=movie", "value", true),
-  ("meta", " property=OG:Image", "content", true),
-  ("meta", " name='twitter:image'", "content", true),
+// Each is an element, its other attributes, the one with the reference, and what that's for.
+const single_references: [(Str, Str, Str, Purpose)] = [
+  ("a", " title='<img src=a>'", "href", :link),
+  ("area", "", "href", :link),
+  ("form", " METHOD=get", "action", :link),
+  ("button", "", "formaction", :link),
+  ("blockquote", "", "cite", :link),
+  ("img", "", "longdesc", :link),
+  ("link", " rel=canonical", "href", :link),
+  ("link", " rel='Alternate StyleSheet'", "href", :image),
+  ("link", " rel=icon", "href", :image),
+  ("img", " alt=\"a > b\"", "src", :image),
+  ("img", "", "lowsrc", :image),
+  ("img", "", "data-src", :image),
+  ("input", " type=image", "src", :image),
+  ("body", "", "background", :image),
+  ("video", " controls ", "poster", :image),
+  ("frame", "", "src", :embed),
+  ("object", "", "data", :embed),
+  ("param", " name=movie", "value", :embed),
+  ("meta", " property=OG:Image", "content", :image),
+  ("meta", " name='twitter:image'", "content", :image),
 ]
 
 fn srcset(edit rng: Rng, place: Place) -> List<Part> {
   var parts = kept(one_of(edit rng, ["", " ", ","]))
   for _ in 0..=rng.below(3) {
-    parts += any_reference(edit rng, place, true)
+    parts += any_reference(edit rng, place, :image)
     parts += kept(one_of(edit rng, [", ", " 2x,", "\n100w ,\n", " (a, b),"]))
   }
 
-  parts + any_reference(edit rng, place, true)
+  parts + any_reference(edit rng, place, :image)
 }
 
 fn refresh(edit rng: Rng, place: Place) -> List<Part> {
   quote = one_of(edit rng, ["", "'", "\""])
   kept(one_of(edit rng, ["0;url=", "5, URL = ", " 1.5 ", "0;"]) + quote)
-    + any_reference(edit rng, place, true)
+    + any_reference(edit rng, place, :embed)
     + kept(quote)
 }
 
@@ -304,7 +320,7 @@ fn xml_stylesheet(edit rng: Rng, place: Place) -> List<Part> {
   quote = one_of(edit rng, ["\"", "'"])
   others = ["", " type='text/css'", ` title="href='a'"`, "\r\nxhref = 'a'"]
   kept("<?xml-stylesheet{one_of(edit rng, others)} href{one_of(edit rng, ["=", " = "])}{quote}")
-    + in_html(edit rng, any_reference(edit rng, place, true), quote)
+    + in_html(edit rng, any_reference(edit rng, place, :image), quote)
     + kept(quote + one_of(edit rng, others) + one_of(edit rng, ["?>", " ?>"]))
 }
 
@@ -316,7 +332,7 @@ fn animation(edit rng: Rng, place: Place, name: Str) -> List<Part> {
     next = if name == "fill" {
       css_url(edit rng, place)
     } else {
-      any_reference(edit rng, place, true)
+      any_reference(edit rng, place, :image)
     }
 
     if holder == "values" and source_of(next).has(';') { continue }  // A list can't hold one.
@@ -332,8 +348,8 @@ fn animation(edit rng: Rng, place: Place, name: Str) -> List<Part> {
 fn in_svg(edit rng: Rng, place: Place) -> List<Part> {
   name = one_of(edit rng, ["href", "xlink:href"])
   parts = match rng.below(6) {
-    0 => tag(edit rng, "a", "", name, any_reference(edit rng, place, false))
-    1 => tag(edit rng, "image", "", name, any_reference(edit rng, place, true))
+    0 => tag(edit rng, "a", "", name, any_reference(edit rng, place, :link))
+    1 => tag(edit rng, "image", "", name, any_reference(edit rng, place, :image))
     2 => tag(edit rng, "path", " d=M0", "fill", css_url(edit rng, place))
     3 => kept("<style><![CDATA[") + any_style_sheet(edit rng, place) + kept("]]></style>")
     4 => animation(edit rng, place, one_of(edit rng, [name, "fill"]))
@@ -371,9 +387,9 @@ fn fallback(edit rng: Rng, place: Place, end: Str) -> List<Part> {
 fn any_markup(edit rng: Rng, place: Place) -> List<Part> {
   match rng.below(16) {
     0..=2 => {
-      (element, other, name, is_loaded) = single_references[rng.below(single_references.size)]
+      (element, other, name, purpose) = single_references[rng.below(single_references.size)]
       value = kept(one_of(edit rng, ["", "", " ", "\n"]))
-        + any_reference(edit rng, place, is_loaded)
+        + any_reference(edit rng, place, purpose)
         + kept(one_of(edit rng, ["", "", " "]))
       tag(edit rng, element, other, name, value)
     }
@@ -415,6 +431,6 @@ fn any_page(edit rng: Rng, outer: Place) -> List<Part> {
 
 test "a generated page is rewritten to exactly the bytes expected" (seed: u64) {
   var rng = random.new(seed)
-  parts = any_page(edit rng, Place {})
-  expect_rewritten(:page, parts, each(1, 13, 1 << 20))
+  place = any_start(edit rng)
+  expect_rewritten(:page, any_page(edit rng, place), place.live, each(1, 13, 1 << 20))
 }
