@@ -7,7 +7,7 @@ import ./page
 import ./reference { Allowance, Reference, Role }
 
 // An element's name, and the attributes that change what its others mean. Each is in lower case,
-// and is "" if it's absent. A foreign element is one of SVG or MathML.
+// and is "" if it's absent or means nothing there. A foreign element is one of SVG or MathML.
 pub data Owner {
   element: Text,
   rel: Text,

@@ -130,7 +130,12 @@ fn Scanner.address_in(self, kind: Kind) -> (Size, Size)? {
 }
 
 fn Scanner.pass(edit self, kind: Kind, written: [u8]) {
-  @font_source = @font_source.after(kind, written)
+  if @font_source is not :outside {
+    @font_source = @font_source.after(kind, written)
+  } else if kind is :word and written is ['s' | 'S', 'r' | 'R', 'c' | 'C'] {
+    @font_source = :after_name
+  }
+
   match kind {
     :blank | :word => {}
     :at_keyword => @rule = rule_named(name_of(written[1..]))
@@ -147,7 +152,6 @@ fn Scanner.pass(edit self, kind: Kind, written: [u8]) {
 
 fn FontSource.after(self, kind: Kind, written: [u8]) -> FontSource {
   match (self, kind) {
-    (:outside, :word) if written.equals_no_case_ascii("src") => :after_name
     (:outside, _) | (_, :at_keyword) => :outside
     (:after_name, :blank) => :after_name
     (:after_name, _) => if written == ":" { :in_value } else { :outside }
@@ -163,6 +167,7 @@ table rule_named(name: Str) -> Rule {
 }
 
 fn name_of(written: [u8]) -> Text {
+  if not written.has('\\') { return written.lower_ascii().utf8_lossy() }
   unescape(written, 0, written.size).bytes.lower_ascii().utf8_lossy()
 }
 

@@ -318,11 +318,15 @@ fn Scanner.scan_attributes(
   owner = Owner {
     element,
     is_foreign,
-    rel: keyword_in(source, spans, "rel"),
-    http_equiv: keyword_in(source, spans, "http-equiv"),
-    name: keyword_in(source, spans, "name"),
+    rel: if element == "link" { keyword_in(source, spans, "rel") } else { "" },
+    http_equiv: if element == "meta" { keyword_in(source, spans, "http-equiv") } else { "" },
+    name: if element is "meta" | "param" { keyword_in(source, spans, "name") } else { "" },
     property: if element == "meta" { keyword_in(source, spans, "property") } else { "" },
-    attribute_name: keyword_in(source, spans, "attributename"),
+    attribute_name: if element is "set" | "animate" {
+      keyword_in(source, spans, "attributename")
+    } else {
+      ""
+    },
     loads: match element {
       "link" => keyword_in(source, spans, "as")
       "object" | "embed" | "source" => keyword_in(source, spans, "type")
