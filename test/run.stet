@@ -69,6 +69,20 @@ fn the_longest_missing_list(port: net.Port) {
   if one_more.last_line != "refused too many missing addresses" { panic("it wasn't refused") }
 }
 
+// Each host has 8,000 labels, and its last 253 bytes may or may not be one of 1,000 live hosts.
+fn the_most_live_hosts(port: net.Port) {
+  var commands = "", source = ""
+  for n in 0..1000 { commands += "live {"a.".repeat(124)}{n.zero_pad(5)}\n" }
+  for n in 0..4000 {
+    source += "<a href=http://{"a.".repeat(7999)}{n.zero_pad(5)}/>"
+  }
+
+  // This takes a few seconds, where looking up every ending of each host would take minutes.
+  start = Clock.monotonic()
+  expect_done(ask(port, commands, source), source, 3000)
+  if Clock.monotonic() - start > 60s { panic("the live hosts were too slow") }
+}
+
 fn many_callers(port: net.Port) {
   _ = tasks.map_index(100, i => {
     reply = ask(port, "capture {1900 + i}-01-01 http://s/\n", "<a href=/>".repeat(1000))
@@ -83,6 +97,7 @@ fn main() {
     the_largest_token(port)
     the_longest_list_of_captures(port)
     the_longest_missing_list(port)
+    the_most_live_hosts(port)
     caller.fill_every_limit(port, "")
     many_callers(port)
   })
