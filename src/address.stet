@@ -47,7 +47,7 @@ pub fn parse(written: [u8]) -> Address? {
 
 // Returns the host, without any port.
 pub fn Address.host(self) -> [u8] {
-  cut_port(@text.bytes[@scheme.name.size + "://".size..@path_start]).0
+  cut_port((@text.bytes.cut_bytes("://").1 else "").cut('/').0).0
 }
 
 // Whether `written` names the same place whatever document it's in.

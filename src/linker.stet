@@ -82,6 +82,7 @@ pub spec fn Terms.is_best_match(self, role: Role, own: Str, chosen: Capture) -> 
 
 // Whether a reference that finds no capture is left to its own site, and isn't missing.
 pub spec fn Terms.is_live(self, role: Role, own: Address) -> Bool {
+  opaque
   role is :link | :embed and @live.covers(own.host())
 }
 
@@ -128,6 +129,29 @@ pub proof fn same_terms_agree(a: Terms, b: Terms) {
 pub proof fn best_match_is_unique(terms: Terms, role: Role, own: Str, a: Capture, b: Capture) {
   require terms.is_best_match(role, own, a), terms.is_best_match(role, own, b)
   claim a == b
+}
+
+// A reference that finds a capture, or that's on another host, is treated as if no host were live.
+pub proof fn live_hosts_change_nothing_else(
+  terms: Terms,
+  role: Role,
+  target: Target,
+  none_live: LiveHosts,
+) {
+  require every host: List<u8> { not none_live.covers(host) }
+  require if target is :absolute(found) | :relative(found) {
+    terms.has_match(role, found.text) or not terms.live.covers(found.host())
+  }
+
+  spec without = Terms { ..terms, live: none_live }
+  claim every destination: Text? {
+    is_destination(destination, role, target, terms)
+      == is_destination(destination, role, target, without)
+  }
+
+  claim every text: Text {
+    is_missing(text, role, target, terms) == is_missing(text, role, target, without)
+  }
 }
 
 // Returns what a reference should be changed to, or none if it should be left alone.

@@ -44,6 +44,10 @@ pub fn LiveHosts.has(self, host: [u8]) -> Bool {
 
   // A host may have thousands of labels, so only the endings that could be listed are looked up.
   for start in max(host.size - max_host_size, 0)..host.size {
+    invariant every listed in @hosts {
+      if is_under(host, listed) { start <= host.size - listed.size }
+    }
+
     if (start == 0 or host[start - 1] == '.') and @hosts.has(host[start..]) { return true }
   }
 
