@@ -34,6 +34,8 @@ The image wasn't captured, so it points to where the archive will have it. The l
 
 An `integrity` attribute is left as it is, so a browser rejects a style sheet that has one once rewriting has changed that sheet's bytes.
 
+A link in a `srcset` can end in a comma, when it finds a capture such as `a?sid=2,`. A browser takes that comma for a separator, so that picture is lost. The page isn't refused.
+
 ## The protocol
 
 Lines end in LF or CR LF. A `DATE` is `20010203040506` or `2001-02-03` in UTC, or an RFC 3339 time.
@@ -41,13 +43,14 @@ Lines end in LF or CR LF. A `DATE` is `20010203040506` or `2001-02-03` in UTC, o
 | Command | Meaning |
 |-|-|
 | `same STEP` | Says which [spellings of an address](#other-spellings-of-an-address) are the same on this connection. There's no reply. |
+| `live HOST` | Says that a host is [in no danger](#sites-that-are-in-no-danger), for the documents after it on this connection. There's no reply. |
 | `capture DATE ADDRESS` | Adds a capture to this connection's list, for the documents after it. There's no reply. |
 | `page DATE ADDRESS` | Begins an HTML page, with the time and address that it was captured at. |
 | `style DATE ADDRESS` | Begins a style sheet, in the same way. |
 
 A document is any number of chunks, and then the line `end`. A chunk is the line `data SIZE`, that many bytes, and a line break. The rewritten document comes back in such chunks while you're still sending, and then one of these follows:
 
-- A line `missing ADDRESS` for each address that found no capture, in the order first seen, and then `done`.
+- A line `missing ADDRESS` for each address that found no capture and wasn't left to a live host, in the order first seen, and then `done`.
 - `refused REASON`, for a document whose encoding can't be read, that's over a limit, that has an SVG `<style>` whose references are cut up by markup, or in which a new link would end a conditional comment. Throw its chunks away. The connection carries on.
 
 Any other mistake gets `error REASON`, and closes the connection. So a document is only whole once you've read `done`.
@@ -58,6 +61,7 @@ A document may be any size, but start reading before you're 64 MiB ahead. These 
 |-|-|
 | An address | 16 KiB |
 | A connection's `same` lines | 100 |
+| A connection's `live` lines | 1,000 |
 | A connection's `capture` lines | 256 MiB, or some 3 million captures |
 | One token: a tag, a comment, a script, a `<style>` element, a `<noscript>` or the like, or a CSS string | 32 MiB |
 | One token's references | 1,000,000 |
@@ -107,6 +111,31 @@ The reply is:
 - The link names that capture's own address. A reference that finds no capture keeps its own spelling, and each spelling is listed as missing.
 - An image, a frame, a refresh or the like that's the same as its document's own address matches only captures of its own spelling. So a stub at `http://a.org/` that refreshes to `http://www.a.org/` doesn't load itself forever.
 
+## Sites that are in no danger
+
+A page may embed a video or load a script from a large host that nobody is going to save. To let it go on using that host, send `live HOST`, before or after any `same` and `capture` lines:
+
+    live tube.com
+    page 2001-01-01 http://example.org/
+    data 74
+    <iframe src=//www.tube.com/v></iframe><img src=//tube.com/i.gif><a href=x>
+    end
+
+The reply is:
+
+    data 123
+    <iframe src=http://www.tube.com/v></iframe><img src=/web/20010101000000/http://tube.com/i.gif><a href=http://example.org/x>
+    missing http://tube.com/i.gif
+    missing http://example.org/x
+    done
+
+- An address is on a live host if its host is HOST, or ends in a dot and HOST. Its scheme and port don't matter, and nor do `same` lines.
+- A reference to such an address still goes to a capture if it finds one. Otherwise it points to the site itself, and isn't listed as missing. It's left as it's written if it's absolute, and otherwise made absolute.
+- **Images and style sheets are the exception,** since an uncaptured one never points to the live site. They point into the archive and are listed as missing, as on any other host. Links, scripts, frames, video, sound and fonts do go to a live host, and [NOTES.md](NOTES.md) says which is which.
+- A `<base>` always points into the archive too, or it would take the links after it to the live host.
+
+A HOST is 1 to 253 ASCII letters, digits, `.` or `-`, in any case. A `live` line that's malformed, or that's the 1,001st, gets `error bad live in command N`.
+
 ## What's proved, and what's tested
 
 The proofs begin with the references that a scanner has found and resolved, and end with the bytes that the rewriter returns. They're about documents that aren't refused, and calls that don't panic.
@@ -115,22 +144,23 @@ Proved:
 - **Other bytes.** However a document is cut into chunks, the rewriter returns every byte outside the references once, in order and unchanged. The server doesn't say `done` while the rewriter still holds any.
 - **The nearest capture.** Each reference that may match a capture is replaced by the archive, the 14 digits of the nearest such capture in time, a slash and the address that was listed with that time, with any `&` escaped in HTML. Here and below, a semicolon may come first to finish an escape such as `&quot`, and spotting those is only tested. A tie goes to the earlier capture, then to the reference's own spelling, and then to the first address in byte order. That leaves just one, so the order of the captures can't decide it.
 - **The same address.** That capture's address is equal to the reference's after the connection's steps. An image of the document's own address keeps its own spelling. That the steps are the ones that the `same` lines asked for, in any order, is only tested.
-- **Nothing live.** Each reference that was found to be an image, a style sheet or a base is replaced by text that begins with the archive, captured or not.
+- **Nothing live.** Each reference that was found to be an image, a style sheet or a base is replaced by text that begins with the archive, captured or not, and whichever hosts are live. So is anything else that a browser loads, unless its host is live.
+- **Live hosts.** A link, a script, a frame or the like that finds no capture is left alone or made absolute if its host is a live one, or ends in a dot and one. Live hosts make no difference to a reference that finds a capture, or that's on any other host. Reading the `live` lines, and picking the host out of an address, are only tested.
 - **Fragments.** The part of a reference that's replaced stops at its first `#`. In the document's own bytes, it stops where that `#` is written, or where the escape that stands for it begins. That's proved for each layer of escapes, and the scanners are proved to end such a reference at a `#`, `&` or `\`. That they undo the right layers, and find no second reference inside a fragment, is only tested.
 - **New links.** No new link has a `#`, a quote, a space, a backslash, a parenthesis or an angle bracket, so none can take in its fragment or end the attribute, string or `url()` around it. It may have a comma or a semicolon, so that says nothing about lists such as `srcset`. It may also end in `--`, and that none ends a comment is only tested.
-- **The missing list.** It has the address of each reference that found no capture, other than a base, and none that was captured in that spelling. If a document has no page or style sheet in a `data:` URL, it has nothing else.
+- **The missing list.** It has the address of each reference that found no capture, other than a base or one that's left to a live host, and none that was captured in that spelling. If a document has no page or style sheet in a `data:` URL, it has nothing else.
 
 A `data:` URL that holds a page or a style sheet counts as one reference here. What's written in its place is only tested, and so is the listing of what's inside it.
 
 Checked on every call: that the replacements are in order and don't overlap. If they weren't, the connection would end without `done`.
 
 Only tested:
-- **Finding the references,** telling images from links, where SVG, conditional comments and elements such as `<noscript>` end, and what each escape means. Generated pages and style sheets must come out as exactly the bytes and the missing list that were built along with them, with `srcset`, `srcdoc`, refreshes, fallbacks, SVG and `data:` URLs nested in each other. Malformed ones are compared with a second HTML tokenizer and a second CSS reader. Nothing has been checked in a browser.
+- **Finding the references,** telling images and style sheets from links and from the other things that are loaded, where SVG, conditional comments and elements such as `<noscript>` end, and what each escape means. Generated pages and style sheets must come out as exactly the bytes and the missing list that were built along with them, with `srcset`, `srcdoc`, refreshes, fallbacks, SVG and `data:` URLs nested in each other, and with or without live hosts. Malformed ones are compared with a second HTML tokenizer and a second CSS reader. Nothing has been checked in a browser.
 - **What each step of `same` does.** The proof compares the code with a second wording of the steps, so they're also tested on examples, and on addresses that are built from their parts.
 - **Refusing** a document for its encoding, for a limit, or for a link that would end a comment.
 - **That chunks make no difference** to which references are found, or to whether and why a document is refused.
 - **Resolving addresses,** and reading any date that isn't 14 digits, such as one with a fraction of a second.
-- **The protocol,** which carries the captures and the bytes between the socket and the rewriter. Scripts take the built server to its limits on captures, tokens, references and missing addresses, and give it a million spellings of one address. The limits on silence and memory are the listener's, and aren't tested here.
+- **The protocol,** which carries the captures and the bytes between the socket and the rewriter. Scripts take the built server to its limits on captures, live hosts, tokens, references and missing addresses, and give it a million spellings of one address. The limits on silence and memory are the listener's, and aren't tested here.
 - **That no page's references cost a caller its captures.** The scripts send pages that grow to 3 GB, and the largest tokens on a connection that's full of captures, with and without a `same` line.
 
 It isn't a sanitizer. Scripts are left alone, so they can still reach the live site, and so could markup that was written to get past it. NOTES.md has the cases that are known.
