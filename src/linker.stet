@@ -123,6 +123,12 @@ pub proof fn same_terms_agree(a: Terms, b: Terms) {
   claim every destination: Text?, role: Role, target: Target {
     is_destination(destination, role, target, a) == is_destination(destination, role, target, b)
   }
+
+  // These aren't needed, but the search is much shorter with them.
+  prove every role: Role, own: Address { a.is_live(role, own) == b.is_live(role, own) }
+  prove every role: Role, own: Text, chosen: Capture {
+    a.is_best_match(role, own, chosen) == b.is_best_match(role, own, chosen)
+  }
 }
 
 // Only one capture is the best, so the order that they were listed in can't decide a link.
