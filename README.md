@@ -144,7 +144,7 @@ Proved:
 - **Other bytes.** However a document is cut into chunks, the rewriter returns every byte outside the references once, in order and unchanged. The server doesn't say `done` while the rewriter still holds any.
 - **The nearest capture.** Each reference that may match a capture is replaced by the archive, the 14 digits of the nearest such capture in time, a slash and the address that was listed with that time, with any `&` escaped in HTML. Here and below, a semicolon may come first to finish an escape such as `&quot`, and spotting those is only tested. A tie goes to the earlier capture, then to the reference's own spelling, and then to the first address in byte order. That leaves just one, so the order of the captures can't decide it.
 - **The same address.** That capture's address is equal to the reference's after the connection's steps. An image of the document's own address keeps its own spelling. That the steps are the ones that the `same` lines asked for, in any order, is only tested.
-- **Nothing live.** Each reference that was found to be an image, a style sheet or a base is replaced by text that begins with the archive, captured or not, and whichever hosts are live. So is anything else that a browser loads, unless its host is live.
+- **Nothing live.** Each reference that was found to be an image, a style sheet or a base is replaced by text that begins with the archive, captured or not, and whichever hosts are live. So is each script, frame or the like that was found, unless its host is live.
 - **Live hosts.** A link, a script, a frame or the like that finds no capture is left alone or made absolute if its host is a live one, or ends in a dot and one. Live hosts make no difference to a reference that finds a capture, or that's on any other host. Reading the `live` lines, and picking the host out of an address, are only tested.
 - **Fragments.** The part of a reference that's replaced stops at its first `#`. In the document's own bytes, it stops where that `#` is written, or where the escape that stands for it begins. That's proved for each layer of escapes, and the scanners are proved to end such a reference at a `#`, `&` or `\`. That they undo the right layers, and find no second reference inside a fragment, is only tested.
 - **New links.** No new link has a `#`, a quote, a space, a backslash, a parenthesis or an angle bracket, so none can take in its fragment or end the attribute, string or `url()` around it. It may have a comma or a semicolon, so that says nothing about lists such as `srcset`. It may also end in `--`, and that none ends a comment is only tested.
