@@ -138,29 +138,31 @@ A HOST is 1 to 253 ASCII letters, digits, `.` or `-`, in any case. A `live` line
 
 ## What's proved, and what's tested
 
-The proofs begin with the references that a scanner has found and resolved, and end with the bytes that the rewriter returns. They're about documents that aren't refused, and calls that don't panic.
+A reference is an address that's written in a document, such as a link's or an image's. The rules below are proved for the references that the server finds, in a document that ends in `done`. That it finds them all, tells which kind each is, and resolves its address rightly is only tested.
 
 Proved:
-- **Other bytes.** However a document is cut into chunks, the rewriter returns every byte outside the references once, in order and unchanged. The server doesn't say `done` while the rewriter still holds any.
-- **The nearest capture.** Each reference that may match a capture is replaced by the archive, the 14 digits of the nearest such capture in time, a slash and the address that was listed with that time, with any `&` escaped in HTML. Here and below, a semicolon may come first to finish an escape such as `&quot`, and spotting those is only tested. A tie goes to the earlier capture, then to the reference's own spelling, and then to the first address in byte order. That leaves just one, so the order of the captures can't decide it.
-- **The same address.** That capture's address is equal to the reference's after the connection's steps. An image of the document's own address keeps its own spelling. That the steps are the ones that the `same` lines asked for, in any order, is only tested.
-- **Nothing live.** Each reference that was found to be an image, a style sheet or a base is replaced by text that begins with the archive, captured or not, and whichever hosts are live. So is each script, frame or the like that was found, unless its host is live.
-- **Live hosts.** A link, a script, a frame or the like that finds no capture is left alone or made absolute if its host is a live one, or ends in a dot and one. Live hosts make no difference to a reference that finds a capture, or that's on any other host. Reading the `live` lines, and picking the host out of an address, are only tested.
-- **Fragments.** The part of a reference that's replaced stops at its first `#`. In the document's own bytes, it stops where that `#` is written, or where the escape that stands for it begins. That's proved for each layer of escapes, and the scanners are proved to end such a reference at a `#`, `&` or `\`. That they undo the right layers, and find no second reference inside a fragment, is only tested.
-- **New links.** No new link has a `#`, a quote, a space, a backslash, a parenthesis or an angle bracket, so none can take in its fragment or end the attribute, string or `url()` around it. It may have a comma or a semicolon, so that says nothing about lists such as `srcset`. It may also end in `--`, and that none ends a comment is only tested.
-- **The missing list.** It has the address of each reference that found no capture, other than a base or one that's left to a live host, and none that was captured in that spelling. If a document has no page or style sheet in a `data:` URL, it has nothing else.
+- **Other bytes.** Every byte outside the references comes back once, in order and unchanged, however the document is cut into chunks. The server doesn't say `done` while it still holds any back.
+- **The nearest capture.** If a reference's address was captured, in any spelling that the next rule allows, it's replaced by `/web/TIMESTAMP/ADDRESS` for the capture that's nearest in time. A tie goes to the earlier capture, then to the reference's own spelling, and then to the first address in byte order. So the order of the captures can't decide it.
+- **The same address.** A reference only goes to a capture whose address equals its own, after the connection's `same` steps. An image, a frame or the like of the document's own address only goes to a capture of its own spelling.
+- **Nothing live.** An image, a style sheet or a `<base>` always points into the archive, captured or not, and whichever hosts are live. So does a script, a frame or the like, unless its host is live.
+- **Live hosts.** On a live host or its subdomains, a link, a script, a frame or the like that finds no capture points to the site itself. Live hosts make no difference to a reference that finds a capture, or that's on any other host.
+- **Fragments.** The part of a reference that's replaced stops at its first `#`, so the fragment stays. Where the reference has escapes, such as `&#35;`, that's proved for each layer of them. That the right layers are undone, and that no second reference is found inside a fragment, is only tested.
+- **New links.** No new link has a `#`, a quote, a space, a backslash, a parenthesis or an angle bracket, so none can end the attribute, string or `url()` around it. One may have a comma or a semicolon, which can split an item of a list such as `srcset`.
+- **The missing list.** It has the address of each reference that found no capture, and nothing else. It leaves out a `<base>`, a reference that's left to a live host, and an address that's malformed or over 16 KiB.
 
-A `data:` URL that holds a page or a style sheet counts as one reference here. What's written in its place is only tested, and so is the listing of what's inside it.
+These rules share two more gaps, which are only tested:
+- **Escaping a new link.** In an attribute, each `&` is escaped, and a semicolon may come first to finish an escape such as `&quot`. The proofs don't say that this is done in the right places, or the right number of times.
+- **A page or a style sheet inside a `data:` URL.** The proofs don't say what's written in its place. Of what it adds to the missing list, they only say that none of it was captured in that spelling.
 
 Checked on every call: that the replacements are in order and don't overlap. If they weren't, the connection would end without `done`.
 
 Only tested:
 - **Finding the references,** telling images and style sheets from links and from the other things that are loaded, where SVG, conditional comments and elements such as `<noscript>` end, and what each escape means. Generated pages and style sheets must come out as exactly the bytes and the missing list that were built along with them, with `srcset`, `srcdoc`, refreshes, fallbacks, SVG and `data:` URLs nested in each other, and with or without live hosts. Malformed ones are compared with a second HTML tokenizer and a second CSS reader. Nothing has been checked in a browser.
-- **What each step of `same` does.** The proof compares the code with a second wording of the steps, so they're also tested on examples, and on addresses that are built from their parts.
-- **Refusing** a document for its encoding, for a limit, or for a link that would end a comment.
+- **What the `same` and `live` lines mean:** that the steps and hosts are the ones that you asked for, in any order, and what each step does. The proof only compares the steps with a second wording of them, so they're also tested on examples, and on addresses that are built from their parts.
+- **Refusing** a document for its encoding, for a limit, or for a link that would end a comment, and that other documents aren't refused.
 - **That chunks make no difference** to which references are found, or to whether and why a document is refused.
-- **Resolving addresses,** and reading any date that isn't 14 digits, such as one with a fraction of a second.
-- **The protocol,** which carries the captures and the bytes between the socket and the rewriter. Scripts take the built server to its limits on captures, live hosts, tokens, references and missing addresses, and give it a million spellings of one address. The limits on silence and memory are the listener's, and aren't tested here.
+- **Resolving addresses,** picking out their hosts, and reading any date that isn't 14 digits, such as one with a fraction of a second.
+- **The protocol,** which reads your captures and documents, and sends back the rewritten bytes and the `missing` lines, in order. Scripts take the built server to its limits on captures, live hosts, tokens, references and missing addresses, and give it a million spellings of one address. The limits on silence and memory are the listener's, and aren't tested here.
 - **That no page's references cost a caller its captures.** The scripts send pages that grow to 3 GB, and the largest tokens on a connection that's full of captures, with and without a `same` line.
 
 It isn't a sanitizer. Scripts are left alone, so they can still reach the live site, and so could markup that was written to get past it. NOTES.md has the cases that are known.
