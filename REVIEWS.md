@@ -43,3 +43,50 @@ These look deliberate, but could hurt a user. Each reply ends in `done`.
 7. **Images that stay live, and aren't listed:** `AlphaImageLoader(src='http://a.org/i.png')`, which was common on old sites, and a string that reaches `image-set()` through `var()`. On a live host, so does `<object data=//cdn.net/a.gif>`.
 8. **An object's `codebase`.** `<object codebase=http://b.org/m/ data=x.swf>` is pointed at, and lists, `http://a.org/d/x.swf`. The browsers that it was written for loaded `http://b.org/m/x.swf`.
 9. **An image on an odd host is lost.** `<img src=http://a+b.org/i.gif>` becomes `<img src=/web/invalid>` and isn't listed, so nothing in the reply says what it was.
+
+## 2027-01-07, a second review, at d53d55a
+
+Two more small bugs: a page in a link's `data:` URL isn't rewritten, and one order of captures is slow. I saw no panic or lost reply. The code hasn't changed since the first review, so its bugs stand.
+
+### What I tried
+All of it was against the built server, and none in a browser. What's said of browsers here is from the standards.
+- 300,000 generated references against a separate model of the URL standard and the one spelling, 159,000 Unicode characters in a host against Python's `idna`, and every named character reference with four endings. All agreed.
+- Some 50 pages by hand: templates, typos in CSS, unclosed SVG, comments inside conditional comments, Shift JIS and `data:` URLs. Also leap seconds, time zones, odd `capture` lines and odd values of `--archive`.
+- 900,000 small documents sent before reading, and a bad line after up to 200,000 documents with 34 MB still to come. Every reply arrived, and so did the error.
+- 32 callers at once with different captures and refused documents, while 16 others reset 3,200 connections in mid-document. Each of the 32 got its own answers.
+- Captures sent between pages in three orders, and 256 MiB of captures outside ASCII, up to the limit and one past it.
+- How long other callers wait during 19 large documents that were built to be slow. The longest wait was 3.5 s.
+
+### Bugs
+Pages are sent as in the first review, unless a bug says otherwise.
+
+**1. A page in a link's `data:` URL isn't rewritten, so its image stays live and isn't listed.**
+
+    <a target=main href="data:text/html,<img src=http://a.org/i.gif>">x</a><iframe name=main></iframe>
+
+- Right: the URL is written again in base64, with the image in the archive, and `http://a.org/i.gif` is listed. NOTES.md says that a page inside a `data:` URL "is rewritten too", and its known limits don't have this case. Rule 4 says that the image never points to the live site.
+- Seen: the page comes back unchanged, with nothing missing, and `done`. A capture of the image isn't used either. The same URL in an `<iframe src>` is rewritten.
+- The image only loads once a reader follows the link. If links are meant to be left alone, it's NOTES.md that's wrong.
+
+**2. Captures of one address take quadratic time, if they come newest first and between pages.** For each of 250,000 times an hour apart, newest first, send:
+
+    capture TIME http://a.org/
+    page TIME http://a.org/
+    data 10
+    <a href=/>
+    end
+
+- Right: a few seconds. It's 24 MB, well within the limits, and the same lines take 3.6 s oldest first.
+- Seen: 90 s. At 80,000 it's 6.7 s against 1.3 s, and a shuffled order is as slow.
+- It takes an address with very many captures. At 10,000 it's only 0.2 s.
+
+### For the owner to decide
+These look deliberate, but could hurt a user. Each reply ends in `done`.
+1. **A live script under an `https` archive.** With `--archive https://archive.example/web/` and `live cdn.net`, `<script src=//cdn.net/j.js>` gets `http://cdn.net/j.js`, as the ticket's case 2 has it. A browser blocks that as mixed content, so the menus still don't open. As it was written, it would have loaded.
+2. **Shift JIS file names.** README.md says to percent-encode such an address, but the capture `http://a.org/d/%83%40.gif` isn't found for `<img src="ァ.gif">`, which is listed as `%83@.gif`. After `same case`, `ア.gif` (`83 41`) goes to a nearer capture of `ヂ.gif` (`83 61`), which is another picture.
+3. **A stray `%`.** `<a href="s.asp?q=%u4e2d">`, as JavaScript's `escape()` wrote it, is linked to and listed as `s.asp?q=%25u4e2d`. A browser would have sent it as it was, so a server that reads `%u` now gets another query.
+4. **Templates.** `<a href="{{url}}">` becomes `http://a.org/d/%7B%7Burl%7D%7D`, and is listed. A script such as AngularJS can no longer fill it in. It's the same for `<img src="{{pic}}">`.
+5. **More columns in a `capture` line.** `capture 2001-01-01 http://a.org/d/i.gif 200 image/gif` gets no error. The columns become part of the address, so `i.gif` is listed as missing.
+6. **A script after unclosed SVG is changed.** In `<span><p>a<div></div><svg></span><script>w("<img src=x>")</script>`, the `x` in the script is rewritten and listed. A browser has left the SVG by then. NOTES.md names implied tags as a limit, but only as one that leaves an image live.
+7. **More images that stay live, and aren't listed:** the `srcset` of an `<amp-img>`, and an `<img>`'s `data-original` or `data-lazy-src`. Each takes a script to load it.
+8. **A `<meta>` with a `Content-Security-Policy`,** such as `img-src http://a.org`, is kept. So a browser blocks the images once they point into the archive.
