@@ -580,3 +580,41 @@ test "a font on a live host doesn't run into the CSS escape before it" with scen
     )
   }))
 }
+
+// How a link to the archive begins, for an address that wasn't captured.
+const unsaved = "/web/20010101000000/http://a.org"
+
+test "the pictures that a lazy loader loads are rewritten and listed" with scenarios {
+  with_server(() => after_lines(["capture 2000-01-01 http://a.org/d/c.gif"], () => {
+    expect_reply(
+      `<img data-original=c.gif#x><img data-lazy-src=http://a.org/e.gif data-lazy-srcset="f.gif 2x">`
+        + `<amp-img srcset="g.gif 2x"></amp-img><input data-original=h>`,
+      "<img data-original=/web/20000101000000/http://a.org/d/c.gif#x>"
+        + "<img data-lazy-src={unsaved}/e.gif data-lazy-srcset=\"{unsaved}/d/f.gif 2x\">"
+        + "<amp-img srcset=\"{unsaved}/d/g.gif 2x\"></amp-img><input data-original=h>\n"
+        + "missing http://a.org/e.gif\nmissing http://a.org/d/f.gif\n"
+        + "missing http://a.org/d/g.gif\ndone\n",
+    )
+  }))
+}
+
+test "the data-src of a video, a script or an embed is treated as its src is" with scenarios {
+  source = "<video data-src=v.mp4></video><script data-src=j.js></script>"
+    + "<embed data-src=e.swf><embed type=image/png data-src=k.png>"
+  video = "<video data-src=/web/20000101000000/http://a.org/d/v.mp4></video>"
+  image = "<embed type=image/png data-src={unsaved}/d/k.png>"
+  with_server(() => after_lines(["capture 2000-01-01 http://a.org/d/v.mp4"], () => {
+    expect_reply(
+      source,
+      "{video}<script data-src={unsaved}/d/j.js></script><embed data-src={unsaved}/d/e.swf>{image}\n"
+        + "missing http://a.org/d/j.js\nmissing http://a.org/d/e.swf\n"
+        + "missing http://a.org/d/k.png\ndone\n",
+    )
+    expect send("a", "live a.org\n") == ""
+    expect_reply(
+      source,
+      "{video}<script data-src=http://a.org/d/j.js></script><embed data-src=http://a.org/d/e.swf>"
+        + "{image}\nmissing http://a.org/d/k.png\ndone\n",
+    )
+  }))
+}
