@@ -302,7 +302,7 @@ const homes_of_attributes: [(Str, Str)] = [
   ("cite", "blockquote q ins del"),
   ("data", "object"),
   ("codebase", "applet"),
-  ("srcset", "img image source"),
+  ("srcset", "img image source amp-img"),
 ]
 
 test "an attribute is only a reference on the elements where it's an address" {
@@ -311,6 +311,33 @@ test "an attribute is only a reference on the elements where it's an address" {
   for element in elements.words() {
     source = "<{element} {name}=/a>"
     expect (found_in(source) != source) == homes.words().has(element)
+  }
+}
+
+// The attributes that README.md says a script loads from, the one that each is copied to, and the
+// elements where it is.
+const lazy_attributes: [(Str, Str, Str)] = [
+  ("data-src", "src", "img script frame iframe layer ilayer embed"),
+  ("data-src", "src", "audio video source track bgsound"),
+  ("data-original", "src", "img"),
+  ("data-lazy-src", "src", "img"),
+  ("data-srcset", "srcset", "img source"),
+  ("data-lazy-srcset", "srcset", "img"),
+]
+
+test "a lazy attribute is read as the one that it's copied to, on its own elements alone" {
+  (lazy, plain, _) = lazy_attributes[each(0..lazy_attributes.size)]
+  homes = lazy_attributes.filter(row => row.0 == lazy).map(row => row.2).join(" ")
+  elements = lazy_attributes.map(row => row.2).join(" ") + " object input div amp-img my-player"
+  rest = "='/a#b 1x, /c 2x'{each("", " type=image/png", " type=video/mp4")}>"
+  for element in elements.words() {
+    (source, copied) = ("<{element} {lazy}{rest}", "<{element} {plain}{rest}")
+    if homes.words().has(element) {
+      expect found_in(source).replace(lazy, plain) == found_in(copied)
+      expect roles_in(source) == roles_in(copied) and not roles_in(source).is_empty()
+    } else {
+      expect found_in(source) == source
+    }
   }
 }
 

@@ -289,6 +289,10 @@ const single_references: [(Str, Str, Str, Purpose)] = [
   ("img", " alt=\"a > b\"", "src", :image),
   ("img", "", "lowsrc", :image),
   ("img", "", "data-src", :image),
+  ("img", "", "data-original", :image),
+  ("img", "", "data-lazy-src", :image),
+  ("embed", " type=image/png ", "data-src", :image),
+  ("embed", "", "data-src", :embed),
   ("input", " type=image", "src", :image),
   ("body", "", "background", :image),
   ("video", " controls ", "poster", :image),
@@ -393,7 +397,11 @@ fn any_markup(edit rng: Rng, place: Place) -> List<Part> {
         + kept(one_of(edit rng, ["", "", " "]))
       tag(edit rng, element, other, name, value)
     }
-    3 => tag(edit rng, one_of(edit rng, ["img", "source"]), "", "srcset", srcset(edit rng, place))
+    3 => {
+      element = one_of(edit rng, ["img", "source", "amp-img"])
+      name = if element == "img" and rng.below(2) == 0 { "data-lazy-srcset" } else { "srcset" }
+      tag(edit rng, element, "", name, srcset(edit rng, place))
+    }
     4 => tag(edit rng, "link", " rel=preload", "imagesrcset", srcset(edit rng, place))
     5 => tag(edit rng, "meta", " http-equiv=Refresh", "content", refresh(edit rng, place))
     6 => tag(edit rng, "p", "", "style", any_style_sheet(edit rng, place))
