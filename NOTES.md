@@ -58,6 +58,7 @@
 - These are known limits, and can leave an image or a style sheet live:
   - Internet Explorer's `AlphaImageLoader`, an object's `codebase` and an applet's `archive`.
   - On a live host, an SVG `<style>` that's cut up so that a run seems to have a `src:` declaration, as in `--a<!---->src:url(…)`.
+  - An attribute that only a script reads, unless README.md lists it.
   - A string that reaches `image-set()` through `var()`.
   - XML's own syntax, such as `<title/>` or an `<?xml-stylesheet?>` with a `>` before the end of its `href`, since XHTML and SVG files are read as HTML, in `data:` URLs too.
   - A `data:` URL whose type isn't that of CSS, HTML, XHTML, SVG or plain XML.

@@ -32,6 +32,17 @@ The reply is:
 
 The image wasn't captured, so it points to where the archive will have it. The last link wasn't either, so it still leads to the live site. [NOTES.md](NOTES.md) has the finer rules.
 
+A script may load a picture or a video from an attribute of its own. Which ones it reads is a guess, so these are rewritten, and others aren't:
+
+| Attribute | On | Treated as its |
+|-|-|-|
+| `data-src` | `img`, `script`, `frame`, `iframe`, `layer`, `ilayer`, `embed`, `audio`, `video`, `source`, `track`, `bgsound` | `src` |
+| `data-original`, `data-lazy-src` | `img` | `src` |
+| `data-srcset` | `img`, `source` | `srcset` |
+| `data-lazy-srcset` | `img` | `srcset` |
+
+An `<amp-img>`'s `src` and `srcset` are rewritten too, as an `<img>`'s are.
+
 An `integrity` attribute is left as it is, so a browser rejects a style sheet that has one once rewriting has changed that sheet's bytes.
 
 A link in a `srcset` can end in a comma, when it finds a capture such as `a?sid=2,`. A browser takes that comma for a separator, so that picture is lost. The page isn't refused.

@@ -44,16 +44,18 @@ pub fn syntax_of(owner: Owner, attribute: Str) -> Syntax? {
     (element, "background") if elements_with_backgrounds.has(element) => :single(:image_or_style)
     (_, "dynsrc") | ("applet", "codebase") => :single(:embed)
     ("param", "value") if owner.name is "movie" | "src" | "url" | "filename" => :single(:embed)
-    ("img" | "image" | "source", "srcset") | ("link", "imagesrcset") => :srcset
+    ("img" | "image" | "amp-img" | "source", "srcset") | ("link", "imagesrcset") => :srcset
     ("meta", "content") if is_preview_image(owner) => if owner.http_equiv == "refresh" {
       :refresh_or_image
     } else {
       :single(:image_or_style)
     }
     ("meta", "content") if owner.http_equiv == "refresh" => :refresh
-    // Scripts that load pictures lazily copy these to `src` and `srcset`.
-    ("img" | "source" | "iframe", "data-src") => :single(role_of_source(owner))
-    ("img" | "source", "data-srcset") => :srcset
+    // Scripts that load things lazily copy these to `src` and `srcset`.
+    ("img", "data-src" | "data-original" | "data-lazy-src") => :single(:image_or_style)
+    (element, "data-src") if element != "object" and embedding_elements.has(element) =>
+      :single(role_of_source(owner))
+    ("img" | "source", "data-srcset") | ("img", "data-lazy-srcset") => :srcset
     ("iframe", "srcdoc") => :page
     (_, "style") => :style
     else => none
