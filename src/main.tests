@@ -618,3 +618,19 @@ test "the data-src of a video, a script or an embed is treated as its src is" wi
     )
   }))
 }
+
+test "an embed on a live host that's written with no scheme is left as it is" with scenarios {
+  archive = each("/web/", "https://saved.example/web/")
+  live = `<script src=//cdn.net/j.js></script><video src="//CDN.net/v/../a.mp4#t=1"></video>`
+  scenarios.run(main, settings: ["--listen", "127.0.0.1:8090", "--archive", archive], () => {
+    expect send("a", "live cdn.net\ncapture 2000-01-01 http://cdn.net/k.js\n") == ""
+    expect_reply(
+      "{live}<script src=//cdn.net/k.js></script><script src=//b.org/j.js></script>"
+        + "<a href=//cdn.net/><img src=//cdn.net/i.gif>",
+      "{live}<script src={archive}20000101000000/http://cdn.net/k.js></script>"
+        + "<script src={archive}20010101000000/http://b.org/j.js></script>"
+        + "<a href=http://cdn.net/><img src={archive}20010101000000/http://cdn.net/i.gif>\n"
+        + "missing http://b.org/j.js\nmissing http://cdn.net/i.gif\ndone\n",
+    )
+  })
+}
