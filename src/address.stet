@@ -50,10 +50,14 @@ pub fn Address.host(self) -> [u8] {
   cut_port((@text.bytes.cut_bytes("://").1 else "").cut('/').0).0
 }
 
-// Whether `written` names the same place whatever document it's in.
-pub fn is_absolute(written: [u8]) -> Bool {
+// How a reference is written. An `absolute` one names the same place whatever document it's in. A
+// `schemeless` one, such as //a.org/b, names a host and takes only its scheme from the document.
+pub type Form = absolute | schemeless | relative
+
+pub fn form_of(written: [u8]) -> Form {
   (scheme, rest) = cut_scheme(clean(written))
-  scheme is not none and leading_slashes(rest) >= 2
+  if leading_slashes(rest) < 2 { return :relative }
+  if scheme is none { :schemeless } else { :absolute }
 }
 
 // Resolves a reference in a document whose address is `base`.

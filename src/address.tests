@@ -62,7 +62,9 @@ expect resolved("/" + "a".repeat(max_size - 9)).size == max_size
 expect resolved("/" + "a".repeat(max_size - 8)) == "invalid"
 expect resolved(each("/", "https://x/") + "../".repeat(max_size)) == "invalid"
 expect parse("/relative") is none
-expect is_absolute("HTTP://x.org") and not is_absolute("//x.org") and not is_absolute("http:a")
+expect form_of("HTTP://x.org") is :absolute
+expect form_of(each("//x.org", `\\x.org`, `/\x.org`, " /\n//x.org")) is :schemeless
+expect form_of(each("http:a", "http:/a", "/a//b", "/ /a", "?//a", "/#/a")) is :relative
 
 type Piece = usual(u8) | other(u8)
 

@@ -35,7 +35,7 @@ pub fn marked(source: [u8], references: [Reference]) -> Text {
   var text = "", at = 0
   for each in references {
     target = match each.subject {
-      :place(:absolute(found) | :relative(found)) => found.text
+      :place(:web(found, _)) => found.text
       :place(:invalid) => "invalid"
       :document(inner) => inner.kind.name
     }

@@ -97,7 +97,7 @@ pub spec fn is_link_to(link: [u8], archive: [u8], time: Int, address: [u8]) -> B
 
 // Whether a reference should be changed to `destination`, or left alone if that's none.
 pub spec fn is_destination(destination: Text?, role: Role, target: Target, terms: Terms) -> Bool {
-  (:absolute(found) | :relative(found)) = target else {
+  :web(found, form) = target else {
     if role is :link { return destination is none }
     return destination is some(link) and link == terms.archive + "invalid"
   }
@@ -109,7 +109,7 @@ pub spec fn is_destination(destination: Text?, role: Role, target: Target, terms
     }
   } else if role is not :link and not terms.is_live(role, found) {
     destination is some(link) and is_link_to(link, terms.archive, terms.time, found.text)
-  } else if target is :relative(_) {
+  } else if form is not :absolute {
     destination == found.text
   } else {
     destination is none
@@ -145,7 +145,7 @@ pub proof fn live_hosts_change_nothing_else(
   none_live: LiveHosts,
 ) {
   require every host: List<u8> { not none_live.covers(host) }
-  require if target is :absolute(found) | :relative(found) {
+  require if target is :web(found, _) {
     terms.has_match(role, found.text) or not terms.live.covers(found.host())
   }
 
@@ -167,7 +167,7 @@ pub fn Linker.destination(edit self, edit catalog: Catalog, role: Role, target: 
 
   // A captured address never goes to a capture that doesn't exist, to one of an address that isn't
   // the same, or past a nearer one of its own.
-  claim if target is :absolute(found) | :relative(found) {
+  claim if target is :web(found, _) {
     every other: Timestamp {
       if catalog.has(found.text, other) {
         result is some(link) and any chosen: Capture {
@@ -182,7 +182,7 @@ pub fn Linker.destination(edit self, edit catalog: Catalog, role: Role, target: 
 
   // A stub that loads another spelling of its own address is never sent back to itself.
   claim if role is :image_or_style | :embed
-      and target is :absolute(found) | :relative(found)
+      and target is :web(found, _)
       and catalog.sameness.key_of(found.text) == @key {
     (result is some(link)
         and link.ends_with("/" + found.text)
@@ -197,7 +197,13 @@ pub fn Linker.destination(edit self, edit catalog: Catalog, role: Role, target: 
   // Anything else that a browser loads by itself comes from there too, unless its host is live.
   claim if role is :embed {
     (result is some(text) and text.starts_with(@archive))
-      or (target is :absolute(found) | :relative(found) and @live.covers(found.host()))
+      or (target is :web(found, _) and @live.covers(found.host()))
+  }
+
+  // A browser blocks http: in an https page. So an embed that took its scheme from the page is
+  // never tied to one, unless it comes from the archive.
+  claim if role is :embed and target is :web(_, :schemeless) and result is some(text) {
+    text.starts_with(@archive)
   }
 
   // A destination can't swallow the fragment after it, or break out of the markup around it.
@@ -214,8 +220,7 @@ pub fn Linker.destination(edit self, edit catalog: Catalog, role: Role, target: 
   claim identical(@live, old @live)
   claim catalog.has_same_captures(old catalog)
 
-  (:absolute(found) | :relative(found)) = target
-    else return if role is :link { none } else { @archive + "invalid" }
+  :web(found, form) = target else return if role is :link { none } else { @archive + "invalid" }
   if @link_to_capture(edit catalog, role, found.text) is some(link) { return link }
 
   is_live = role is :link | :embed and not @live.is_empty() and @live.has(found.host())
@@ -227,7 +232,7 @@ pub fn Linker.destination(edit self, edit catalog: Catalog, role: Role, target: 
   if role is not :link and not is_live { return @archived(@time, found.text) }
 
   // A relative address would otherwise be resolved against the archive.
-  if target is :relative(_) { found.text } else { none }
+  if form is not :absolute { found.text } else { none }
 }
 
 // Returns none if a reference to `own` finds no capture.
@@ -265,7 +270,7 @@ pub fn Linker.prefix_size(self) -> Size { @archive.size + "YYYYMMDDhhmmss/".size
 // Whether a reference is a reason to list `text` as missing.
 pub spec fn is_missing(text: Str, role: Role, target: Target, terms: Terms) -> Bool {
   role is not :base
-    and target is :absolute(found) | :relative(found)
+    and target is :web(found, _)
     and found.text == text
     and not terms.has_match(role, text)
     and not terms.is_live(role, found)

@@ -1,3 +1,4 @@
+import ./address { Form }
 import ./helpers { address_of, live_hosts_of, sameness_of }
 import ./timestamp { one_second }
 
@@ -7,22 +8,19 @@ test "where each kind of reference goes" {
   var catalog = Catalog.new(), linker = Linker("/web/", 60 * one_second, "http://s/")
   catalog.add(saved.text, 0)
 
-  expect linker.destination(
-    edit catalog,
-    each(Role.all),
-    each(Target.absolute(saved), :relative(saved)),
-  ) == "/web/19700101000000/http://s/saved"
+  expect linker.destination(edit catalog, each(Role.all), :web(saved, each(Form.all)))
+    == "/web/19700101000000/http://s/saved"
   loaded = each(Role.image_or_style, :embed)
   expect linker.destination(edit catalog, loaded, :invalid) == "/web/invalid"
   expect linker.destination(edit catalog, :link, :invalid) is none
-  expect linker.destination(edit catalog, :base, :absolute(lost))
+  expect linker.destination(edit catalog, :base, :web(lost, :absolute))
     == "/web/19700101000100/http://s/lost"
   expect linker.missing.is_empty()
 
-  expect linker.destination(edit catalog, loaded, :absolute(lost))
+  expect linker.destination(edit catalog, loaded, :web(lost, :absolute))
     == "/web/19700101000100/http://s/lost"
-  expect linker.destination(edit catalog, :link, :relative(lost)) == "http://s/lost"
-  expect linker.destination(edit catalog, :link, :absolute(lost)) is none
+  expect linker.destination(edit catalog, :link, :web(lost, :relative)) == "http://s/lost"
+  expect linker.destination(edit catalog, :link, :web(lost, :absolute)) is none
   expect linker.missing.keys() == ["http://s/lost"]
 }
 
@@ -31,8 +29,8 @@ test "only an image of the document's own address keeps to its spelling" {
   catalog.add("http://s/", 0)
   catalog.add("http://s/other", 0)
   var linker = Linker("/web/", 60 * one_second, catalog.sameness.key("http://s/"))
-  own: Target = :absolute(address_of("http://www.s/"))
-  other: Target = :absolute(address_of("http://www.s/other"))
+  own: Target = :web(address_of("http://www.s/"), :absolute)
+  other: Target = :web(address_of("http://www.s/other"), :absolute)
 
   expect linker.destination(edit catalog, each(Role.all), other)
     == "/web/19700101000000/http://s/other"
@@ -55,18 +53,18 @@ test "where each kind of reference to a live host goes" {
   var linker = Linker("/web/", 60 * one_second, "http://s/", Frozen.of(live_hosts_of(["t"])))
   catalog.add(saved.text, 0)
 
-  expect linker.destination(edit catalog, each(Role.all), :absolute(saved))
+  expect linker.destination(edit catalog, each(Role.all), :web(saved, :absolute))
     == "/web/19700101000000/http://t/saved"
   role = each(Role.link, :embed)
-  expect linker.destination(edit catalog, role, :absolute(lost)) is none
-  expect linker.destination(edit catalog, role, :relative(lost)) == "http://t/lost"
-  expect linker.destination(edit catalog, :base, :absolute(lost))
+  expect linker.destination(edit catalog, role, :web(lost, :absolute)) is none
+  expect linker.destination(edit catalog, role, :web(lost, :relative)) == "http://t/lost"
+  expect linker.destination(edit catalog, :base, :web(lost, :absolute))
     == "/web/19700101000100/http://t/lost"
   expect linker.missing.is_empty() and linker.missing_size == 0
 
-  expect linker.destination(edit catalog, :image_or_style, :absolute(lost))
+  expect linker.destination(edit catalog, :image_or_style, :web(lost, :absolute))
     == "/web/19700101000100/http://t/lost"
-  expect linker.destination(edit catalog, :embed, :absolute(address_of("http://s/lost")))
+  expect linker.destination(edit catalog, :embed, :web(address_of("http://s/lost"), :absolute))
     == "/web/19700101000100/http://s/lost"
   expect linker.missing.keys() == ["http://t/lost", "http://s/lost"]
 }

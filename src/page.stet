@@ -340,9 +340,7 @@ fn Scanner.scan_attributes(
     in_value = attributes.references(value.bytes, syntax, @base, @depth, edit allowance)
     if syntax is :single(:base) and not @has_base_element and not @nesting.is_in_template() {
       @has_base_element = true
-      if in_value.first()?.subject is some(:place(:absolute(base) | :relative(base))) {
-        @base = base
-      }
+      if in_value.first()?.subject is some(:place(:web(base, _))) { @base = base }
     }
 
     for each in take in_value { found.push(each.in_html_source_of(value, source)) }

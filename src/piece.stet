@@ -80,7 +80,7 @@ spec fn may_list(address: Str, references: [Reference], terms: Terms) -> Bool {
 pub proof fn nothing_found_stays_live(piece: Piece, terms: Terms, each: Reference) {
   require piece.is_right(terms), piece.references.has(each)
   require each.role is not :link, each.subject is :place(_)
-  require if each.role is :embed and each.subject is :place(:absolute(found) | :relative(found)) {
+  require if each.role is :embed and each.subject is :place(:web(found, _)) {
     not terms.live.covers(found.host())
   }
 

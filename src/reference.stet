@@ -1,6 +1,6 @@
 // A place in a document that names something on the web.
 import tasks
-import ./address { Address }
+import ./address { Address, Form }
 import ./data_url { DataUrl }
 import ./decoded { Decoded }
 import ./document { Refusal }
@@ -14,7 +14,7 @@ pub type Role = link | image_or_style | embed | base
 
 pub fn Role.is_loaded(self) -> Bool { self is :image_or_style | :embed }
 
-pub type Target = absolute(Address) | relative(Address) | invalid
+pub type Target = web(Address, Form) | invalid
 
 // What a reference holds: the address of something, or a whole document.
 pub type Subject = place(Target) | document(DataUrl)
@@ -53,7 +53,7 @@ pub const unlimited: Allowance = Allowance {
 }
 
 fn Allowance.spend_on(edit self, subject: Subject) {
-  size = if subject is :place(:absolute(found) | :relative(found)) { found.text.size } else { 0 }
+  size = if subject is :place(:web(found, _)) { found.text.size } else { 0 }
   if @count == 0 or @address_size < size { fail Refusal.too_many_references }
   @count -= 1
   @address_size -= size
@@ -62,7 +62,7 @@ fn Allowance.spend_on(edit self, subject: Subject) {
 // A reference counts as the longer of its own address, which has been paid for, and the one that
 // it's linked to.
 pub fn Allowance.spend_on_link(edit self, target: Target, linked_size: Int) {
-  (:absolute(own) | :relative(own)) = target else return
+  :web(own, _) = target else return
   excess = max(linked_size - own.text.size, 0)
   if @address_size < excess { fail Refusal.too_many_references }
   @address_size -= excess
@@ -100,10 +100,9 @@ pub fn read_at(
   }
 
   subject: Subject = match resolution {
-    :web(found) =>
-      :place(if address.is_absolute(written) { :absolute(found) } else { :relative(found) })
+    :web(found) => :place(:web(found, address.form_of(written)))
     // Old pages often have a base on their author's disk, which would break links to the archive.
-    :invalid | :not_web if role is :base => :place(:relative(base))
+    :invalid | :not_web if role is :base => :place(:web(base, :relative))
     :invalid => :place(:invalid)
     :not_web if role.is_loaded() => :document(try data_url.parse(written))
     :not_web => return none

@@ -93,6 +93,7 @@ fn web_address(edit rng: Rng, place: Place, purpose: Purpose) -> Part {
     "../{folder}/",
     "/{folder}/",
     "//{host}/{folder}/",
+    "\\/{host}:80/{folder}/",
     "HTTP://{host}:80/{folder}/",
   ])
   written = concat([start, name])
@@ -104,7 +105,7 @@ fn web_address(edit rng: Rng, place: Place, purpose: Purpose) -> Part {
   is_live = place.live.has(host) and purpose is not :image
   replacement: List<u8>? = if purpose is not :link and not is_live {
     concat(["/w/19700101000100/{address}"])
-  } else if start.starts_with("HTTP:") {
+  } else if start.starts_with("HTTP:") or (purpose is :embed and start.contains("/{host}")) {
     none
   } else {
     concat([address])
