@@ -134,14 +134,14 @@ A page may embed a video or load a script from a large host that nobody is going
 
 The reply is:
 
-    data 123
-    <iframe src=http://www.tube.com/v></iframe><img src=/web/20010101000000/http://tube.com/i.gif><a href=http://example.org/x>
+    data 118
+    <iframe src=//www.tube.com/v></iframe><img src=/web/20010101000000/http://tube.com/i.gif><a href=http://example.org/x>
     missing http://tube.com/i.gif
     missing http://example.org/x
     done
 
 - An address is on a live host if its host is HOST, or ends in a dot and HOST. Its scheme and port don't matter, and nor do `same` lines.
-- A reference to such an address still goes to a capture if it finds one. Otherwise it points to the site itself, and isn't listed as missing. It's left as it's written if it's absolute, and otherwise made absolute.
+- A reference to such an address still goes to a capture if it finds one. Otherwise it points to the site itself, and isn't listed as missing. It's left as it's written if it's absolute. So is a script, a frame or the like that names a host but no scheme, since an `https` archive would block it as `http`. Any other is made absolute.
 - **Images and style sheets are the exception,** since an uncaptured one never points to the live site. They point into the archive and are listed as missing, as on any other host. Links, scripts, frames, video, sound and fonts do go to a live host, and [NOTES.md](NOTES.md) says which is which.
 - A `<base>` always points into the archive too, or it would take the links after it to the live host.
 
@@ -156,7 +156,7 @@ Proved:
 - **The nearest capture.** If a reference's address was captured, in any spelling that the next rule allows, it's replaced by `/web/TIMESTAMP/ADDRESS` for the capture that's nearest in time. A tie goes to the earlier capture, then to the reference's own spelling, and then to the first address in byte order. So the order of the captures can't decide it.
 - **The same address.** A reference only goes to a capture whose address equals its own, after the connection's `same` steps. An image, a frame or the like of the document's own address only goes to a capture of its own spelling.
 - **Nothing live.** An image, a style sheet or a `<base>` always points into the archive, captured or not, and whichever hosts are live. So does a script, a frame or the like, unless its host is live.
-- **Live hosts.** On a live host or its subdomains, a link, a script, a frame or the like that finds no capture points to the site itself. Live hosts make no difference to a reference that finds a capture, or that's on any other host.
+- **Live hosts.** On a live host or its subdomains, a link, a script, a frame or the like that finds no capture points to the site itself. A script, a frame or the like that names that host but no scheme is left as it's written. Live hosts make no difference to a reference that finds a capture, or that's on any other host.
 - **Fragments.** The part of a reference that's replaced stops at its first `#`, so the fragment stays. Where the reference has escapes, such as `&#35;`, that's proved for each layer of them. That the right layers are undone, and that no second reference is found inside a fragment, is only tested.
 - **New links.** No new link has a `#`, a quote, a space, a backslash, a parenthesis or an angle bracket, so none can end the attribute, string or `url()` around it. One may have a comma or a semicolon, which can split an item of a list such as `srcset`.
 - **The missing list.** It has the address of each reference that found no capture, and nothing else. It leaves out a `<base>`, a reference that's left to a live host, and an address that's malformed or over 16 KiB.
@@ -172,7 +172,7 @@ Only tested:
 - **What the `same` and `live` lines mean:** that the steps and hosts are the ones that you asked for, in any order, and what each step does. The proof only compares the steps with a second wording of them, so they're also tested on examples, and on addresses that are built from their parts.
 - **Refusing** a document for its encoding, for a limit, or for a link that would end a comment, and that other documents aren't refused.
 - **That chunks make no difference** to which references are found, or to whether and why a document is refused.
-- **Resolving addresses,** picking out their hosts, and reading any date that isn't 14 digits, such as one with a fraction of a second.
+- **Resolving addresses,** picking out their hosts, telling whether one was written with a scheme or a host, and reading any date that isn't 14 digits, such as one with a fraction of a second.
 - **The protocol,** which reads your captures and documents, and sends back the rewritten bytes and the `missing` lines, in order. Scripts take the built server to its limits on captures, live hosts, tokens, references and missing addresses, and give it a million spellings of one address. The limits on silence and memory are the listener's, and aren't tested here.
 - **That no page's references cost a caller its captures.** The scripts send pages that grow to 3 GB, and the largest tokens on a connection that's full of captures, with and without a `same` line.
 

@@ -107,8 +107,7 @@ pub inline fn Scanner.scan_token(
         if written.subject is :document(_) { written.start = start }
 
         // It would take in the f of a font that's made absolute, so that one stays in the archive.
-        if written.subject is :place(:web(font, :schemeless | :relative))
-            and font.text.starts_with("ftp:") {
+        if written.subject is :place(:web(font, :relative)) and font.text.starts_with("ftp:") {
           written.role = :image_or_style
         }
       }

@@ -109,7 +109,7 @@ pub spec fn is_destination(destination: Text?, role: Role, target: Target, terms
     }
   } else if role is not :link and not terms.is_live(role, found) {
     destination is some(link) and is_link_to(link, terms.archive, terms.time, found.text)
-  } else if form is not :absolute {
+  } else if form is :relative or (form is :schemeless and role is :link) {
     destination == found.text
   } else {
     destination is none
@@ -231,8 +231,10 @@ pub fn Linker.destination(edit self, edit catalog: Catalog, role: Role, target: 
   // This is where the archive will have it, once somebody saves it.
   if role is not :link and not is_live { return @archived(@time, found.text) }
 
-  // A relative address would otherwise be resolved against the archive.
-  if form is not :absolute { found.text } else { none }
+  match (form, role) {
+    (:absolute, _) | (:schemeless, :embed) => none
+    else => found.text  // It would otherwise be resolved against the archive.
+  }
 }
 
 // Returns none if a reference to `own` finds no capture.

@@ -58,6 +58,8 @@ test "where each kind of reference to a live host goes" {
   role = each(Role.link, :embed)
   expect linker.destination(edit catalog, role, :web(lost, :absolute)) is none
   expect linker.destination(edit catalog, role, :web(lost, :relative)) == "http://t/lost"
+  expect linker.destination(edit catalog, :link, :web(lost, :schemeless)) == "http://t/lost"
+  expect linker.destination(edit catalog, :embed, :web(lost, :schemeless)) is none
   expect linker.destination(edit catalog, :base, :web(lost, :absolute))
     == "/web/19700101000100/http://t/lost"
   expect linker.missing.is_empty() and linker.missing_size == 0

@@ -471,14 +471,20 @@ test "a live host and its subdomains are left alone, and aren't missing" with sc
   }))
 }
 
-test "a relative reference to a live host is made absolute" with scenarios {
+test "a relative reference to a live host is made absolute, unless it names the host"
+    with scenarios {
   with_server(() => after_lines(["live cdn.net"], () => {
     expect_reply(
       `<script src=//cdn.net/j.js></script><video src="//CDN.net/v/../a.mp4#t=1"></video>`
         + `<script src=/j.js></script>`,
-      `<script src=http://cdn.net/j.js></script><video src="http://cdn.net/a.mp4#t=1"></video>`
+      `<script src=//cdn.net/j.js></script><video src="//CDN.net/v/../a.mp4#t=1"></video>`
         + "<script src=/web/20010101000000/http://a.org/j.js></script>\n"
         + "missing http://a.org/j.js\ndone\n",
+    )
+    expect_reply(
+      `<video src="/v/../a.mp4#t=1"></video><embed src=http:e.swf>`,
+      "<video src=\"http://cdn.net/a.mp4#t=1\"></video><embed src=http://cdn.net/e.swf>\ndone\n",
+      address: "http://CDN.net/",
     )
   }))
 }
@@ -547,12 +553,12 @@ test "an uncaptured image or style sheet stays in the archive, even on a live ho
   with_server(() => after_lines(["live cdn.net"], () => {
     expect_reply(
       "<link rel=stylesheet href=http://cdn.net/s><video src=//cdn.net/v poster=//cdn.net/i>",
-      "<link rel=stylesheet href={archived}/s><video src=http://cdn.net/v poster={archived}/i>\n"
+      "<link rel=stylesheet href={archived}/s><video src=//cdn.net/v poster={archived}/i>\n"
         + "missing http://cdn.net/s\nmissing http://cdn.net/i\ndone\n",
     )
     expect_reply(
       `@font-face{src:url(//cdn.net/f)}a{background:url(//cdn.net/i)}`,
-      "@font-face\{src:url(http://cdn.net/f)}a\{background:url({archived}/i)}\n"
+      "@font-face\{src:url(//cdn.net/f)}a\{background:url({archived}/i)}\n"
         + "missing http://cdn.net/i\ndone\n",
       "style",
     )
@@ -572,11 +578,12 @@ test "a base on a live host stays in the archive, so later links reach it" with 
 test "a font on a live host doesn't run into the CSS escape before it" with scenarios {
   with_server(() => after_lines(["live b.org"], () => {
     expect_reply(
-      `src:url(\20//b.org/f),url(\20http:b.org/f),url(\20 //b.org/f)`,
+      `src:url(\20/f),url(\20http:b.org/f),url(\20 /f),url(\20//b.org/f)`,
       `src:url(\20/web/20010101000000/ftp://b.org/f),url(\20http://b.org/f),url(\20 ftp://b.org/f)`
+        + `,url(\20//b.org/f)`
         + "\nmissing ftp://b.org/f\ndone\n",
       "style",
-      "ftp://a.org/s.css",
+      "ftp://b.org/s.css",
     )
   }))
 }
