@@ -641,3 +641,29 @@ test "an embed on a live host that's written with no scheme is left as it is" wi
     )
   })
 }
+
+test "a source in a picture stays in the archive, even on a live host" with scenarios {
+  with_server(() => after_lines(["live a.org"], () => {
+    expect_reply(
+      "<picture><source data-src=big.jpg><source src=mid.jpg><img data-src=small.jpg></picture>"
+        + "<video><source src=v.mp4></video>",
+      "<picture><source data-src={unsaved}/d/big.jpg><source src={unsaved}/d/mid.jpg>"
+        + "<img data-src={unsaved}/d/small.jpg></picture>"
+        + "<video><source src=http://a.org/d/v.mp4></video>\n"
+        + "missing http://a.org/d/big.jpg\nmissing http://a.org/d/mid.jpg\n"
+        + "missing http://a.org/d/small.jpg\ndone\n",
+    )
+  }))
+}
+
+test "a param of an image's object stays in the archive, even on a live host" with scenarios {
+  with_server(() => after_lines(["live a.org"], () => {
+    expect_reply(
+      "<object type=image/svg+xml><param name=src value=x.svg></object>"
+        + "<object><param name=movie value=m.swf></object>",
+      "<object type=image/svg+xml><param name=src value={unsaved}/d/x.svg></object>"
+        + "<object><param name=movie value=http://a.org/d/m.swf></object>\n"
+        + "missing http://a.org/d/x.svg\ndone\n",
+    )
+  }))
+}
