@@ -104,6 +104,66 @@ test "a script, a frame, a player or a refresh is an embed" {
   expect roles_in(source) == [:embed]
 }
 
+// What comes before and after some markup, and whether it makes an image of a <source> and of a
+// <param> there. That's none if it leaves it to what's further out.
+data Wrapper { start: Str, end: Str, source: Bool? = none, param: Bool? = none }
+
+const wrappers: [Wrapper] = [
+  Wrapper { start: "<Picture>", end: "</picture>", source: true },
+  Wrapper { start: "<video>", end: "</video>", source: false },
+  Wrapper { start: "<audio type=image/png>", end: "</audio>", source: false },
+  Wrapper { start: "<object TYPE=' Image&sol;png' type=a>", end: "</object>", param: true },
+  Wrapper { start: "<object type=video/mp4 type=image/png>", end: "</object>", param: false },
+  Wrapper { start: "<object>", end: "</object>", param: false },
+  Wrapper { start: "<applet type=image/png>", end: "</applet>", param: false },
+  Wrapper { start: "<div><b>", end: "</b></div>" },
+  Wrapper { start: "<svg><foreignObject>", end: "</foreignObject></svg>" },
+  Wrapper { start: "<noscript>", end: "</noscript>" },
+  Wrapper { start: "<!--[if IE]>", end: "<![endif]-->" },
+]
+
+type Move = enter(u8) | leave
+
+test "a source or a param is an image just when the element that it belongs to is" (
+  moves: List<Move>,
+) {
+  tags = "<source src=a><source type={each("video/mp4", "x")} data-src=a><param name=src value=a>"
+  var source = "", open = List<Wrapper>(), expected = List<Bool>()
+  for move in moves {
+    match move {
+      :enter(choice) => {
+        wrapper = wrappers[choice % wrappers.size]
+        if wrapper.end is "</noscript>" | "<![endif]-->" and open.has(wrapper) { continue }
+        source += wrapper.start
+        open.push(wrapper)
+      }
+      :leave => source += open.pop()?.end else ""
+    }
+
+    is_image = open.filter_map(each => each.source).last() else false
+    source += tags
+    expected += [is_image, is_image, open.filter_map(each => each.param).last() else false]
+  }
+
+  expect roles_in(source).map(role => role is :image_or_style) == expected
+}
+
+test "a picture or an image's object lasts until it's closed, however much is in it" {
+  (start, tag, end) = each(
+    ("<picture>", "<source src=a>", "</picture>"),
+    ("<div><picture>", "<source src=a>", "</div>"),
+    ("<object type=image/png>", "<param name=src value=a>", "</object>"),
+  )
+  inside = if start.starts_with("<div>") {
+    "<i>"
+  } else {
+    each("<i>".repeat(2000), "<i>".repeat(2000) + "</i>".repeat(2000), "<!--[if IE 9]><video>-->")
+  }
+
+  expect roles_in(start + inside + tag + end + tag) == [:image_or_style, :embed]
+  expect roles_in("{start}<iframe srcdoc='{tag}'>") == [:embed]
+}
+
 test "character references are decoded, and those outside the address are kept" {
   (source, expected) = each(
     (`<a href="/?a&amp;b&#38;c&copy=d">`, `<a href="«http://s/?a&b&c&copy=d»">`),
