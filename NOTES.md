@@ -28,7 +28,7 @@
   - A `<link>`, unless its `rel` has `stylesheet`, `icon` or `image` in it, its `as` is `image` or `style`, or it's a `preload` or a `prefetch` with no `as`.
   - A font, which is an address in a CSS `src:` declaration. One stays in the archive if that `src` has an escape in it, if markup cuts it off from its `src:`, or if it would be made an absolute `ftp` address straight after an escape such as `\20`, which would take in the `f`.
 - One of those that names a host but no scheme, as `//cdn.net/j.js` and `\\cdn.net\j.js` do, is left as it's written, whatever `--archive` is. That goes for one inside a `data:` URL too, where a browser has no scheme to give it.
-- An `<object>`, an `<embed>` or a `<source>` whose `type` begins with `image` is an image. An address's ending, such as `.png`, isn't looked at, so a frame or an object with no `type` can show a picture from a live host.
+- An `<object>`, an `<embed>` or a `<source>` whose `type` begins with `image` is an image. So is a `<param>` of such an object, and a `<source>` in a `<picture>`, whatever its `type`. A `<source>` belongs to the nearest `<picture>`, `<video>` or `<audio>` around it, and a `<param>` to the nearest `<object>` or `<applet>`, even from inside a `<noscript>` or the like. An address's ending, such as `.png`, isn't looked at, so a frame or an object with no `type` can show a picture from a live host.
 - A HOST is only put in lower case. So one that begins or ends with a dot is accepted and matches nothing, and a host outside ASCII has to be given in Punycode. A repeated `live` line counts toward the 1,000.
 - `http://` and `https://`, `www.` and no `www.`, and other spellings of an IP address, such as `0x7f.1` or `[0::1]`, are different addresses, unless a `same` line says otherwise. The spelling that wasn't captured is listed as missing.
 - Addresses are compared, linked to and listed in one spelling: a lower-case scheme and host (in Punycode if it needs it), no user, password, default port or dot segments, and uniform percent escapes (`%7e` is `~`, and `(` is `%28`). The order of a query matters, and so does the case of a path without `same case`.

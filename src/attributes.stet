@@ -5,6 +5,7 @@ import ./document { Refusal }
 import ./encoding
 import ./page
 import ./reference { Allowance, Reference, Role }
+import ./surroundings { Surroundings }
 
 // An element's name, and the attributes that change what its others mean. Each is in lower case,
 // and is "" if it's absent or means nothing there. A foreign element is one of SVG or MathML.
@@ -17,6 +18,7 @@ pub data Owner {
   attribute_name: Text,
   loads: Text,  // the `as` of a <link>, or the `type` of an <object>, an <embed> or a <source>
   is_foreign: Bool,
+  surroundings: Surroundings,
 }
 
 pub type Syntax = single(Role) | style | srcset | values | refresh | refresh_or_image | page
@@ -43,7 +45,8 @@ pub fn syntax_of(owner: Owner, attribute: Str) -> Syntax? {
     (_, "poster" | "lowsrc") => :single(:image_or_style)
     (element, "background") if elements_with_backgrounds.has(element) => :single(:image_or_style)
     (_, "dynsrc") | ("applet", "codebase") => :single(:embed)
-    ("param", "value") if owner.name is "movie" | "src" | "url" | "filename" => :single(:embed)
+    ("param", "value") if owner.name is "movie" | "src" | "url" | "filename" =>
+      :single(if is_marked_as_image(owner) { :image_or_style } else { :embed })
     ("img" | "image" | "amp-img" | "source", "srcset") | ("link", "imagesrcset") => :srcset
     ("meta", "content") if is_preview_image(owner) => if owner.http_equiv == "refresh" {
       :refresh_or_image
@@ -103,8 +106,12 @@ const embedding_elements: [Str] = [
 ]
 
 fn role_of_source(owner: Owner) -> Role {
-  is_embed = embedding_elements.has(owner.element) and not owner.loads.starts_with("image")
+  is_embed = embedding_elements.has(owner.element) and not is_marked_as_image(owner)
   if is_embed { :embed } else { :image_or_style }
+}
+
+fn is_marked_as_image(owner: Owner) -> Bool {
+  surroundings.is_image_type(owner.loads) or owner.surroundings.make_image_of(owner.element)
 }
 
 // Returns the references in an attribute's decoded value. `depth` counts the pages around the

@@ -2,15 +2,18 @@
 // <script> hold markup, and a CDATA section is text. An HTML end tag can end it, so HTML's open
 // elements are followed too, but not those that a browser opens or closes without a tag.
 import html
+import ./surroundings { Surroundings }
 
 // The open elements, outermost first.
 pub type Nesting {
   elements: List<Element> = [],
+  outside: Surroundings,  // that of a tag that's in none of them
   start_tag_count: Int = 0,
   has_had_foreign: Bool = false,
 }
 
-// A switch is an element at which a page goes into a template or foreign content, or back to HTML.
+// A switch is an element at which a page goes into a template or foreign content, or back to HTML,
+// or that changes the surroundings.
 type Element {
   number: Int,
   name: Text,
@@ -18,6 +21,7 @@ type Element {
   rank: Rank,
   holds_html: Bool,
   is_switch: Bool,
+  inside: Surroundings,
 }
 
 type Language = html | svg | math
@@ -28,7 +32,9 @@ type Rank = ordinary | formatting | special | scope
 // Old pages leave any number of paragraphs open, so past this many the oldest are forgotten.
 const max_open = 256
 
-pub fn Nesting.new() -> Nesting { Nesting {} }
+pub fn Nesting.new(outside: Surroundings = Surroundings {}) -> Nesting { Nesting { outside } }
+
+pub fn Nesting.surroundings(self) -> Surroundings { @elements.last()?.inside else @outside }
 
 // A CDATA section is text wherever the innermost element is foreign, even one that holds HTML.
 pub fn Nesting.allows_cdata(self) -> Bool { @elements.last()?.language is some(:svg | :math) }
@@ -61,11 +67,14 @@ pub fn Nesting.open(
 
   @start_tag_count += 1
   (number, language) = (@start_tag_count, @language_of(name))
+  inside = @surroundings()
+    .inside(name, () => attributes().first_where(each => each.0 == "type")?.1 else "")
   if language is :html {
     // The end tags of these four leave what's inside them open.
     if not html.is_void(name) and name is not "html" | "head" | "body" | "form" {
       is_switch = name == "template"
-      @push(Element { number, name, language, rank: rank_of(name), holds_html: true, is_switch })
+      rank = rank_of(name)
+      @push(Element { number, name, language, rank, holds_html: true, is_switch, inside })
     }
 
     return false
@@ -88,6 +97,7 @@ pub fn Nesting.open(
     rank,
     holds_html,
     is_switch: holds_html or name == language.name,
+    inside,
   })
 
   true
@@ -162,6 +172,7 @@ fn Nesting.language_of(self, name: Str) -> Language {
 }
 
 fn Nesting.push(edit self, take element: Element) {
+  if element.inside != @surroundings() { element.is_switch = true }
   if @elements.size == max_open {
     _ = @elements.remove(@elements.find_where(each => not each.is_switch) else 0)
   }

@@ -227,6 +227,7 @@ fn Scanner.scan_fallback(
     depth: @depth,
     has_base_element: @has_base_element,
     fallback_ends: @fallback_ends + [ending],
+    nesting: Nesting.new(@nesting.surroundings()),
   }
 
   // For a browser that reads them, the ending finishes a tag that lacks its `>`. That may not
@@ -318,6 +319,7 @@ fn Scanner.scan_attributes(
   owner = Owner {
     element,
     is_foreign,
+    surroundings: @nesting.surroundings(),
     rel: if element == "link" { keyword_in(source, spans, "rel") } else { "" },
     http_equiv: if element == "meta" { keyword_in(source, spans, "http-equiv") } else { "" },
     name: if element is "meta" | "param" { keyword_in(source, spans, "name") } else { "" },
