@@ -667,3 +667,16 @@ test "a param of an image's object stays in the archive, even on a live host" wi
     )
   }))
 }
+
+test "a condition in CSS is left alone, and its block is rewritten" with scenarios {
+  with_server(() => {
+    expect_reply(
+      `<style>@document url(http://a.org/){a{b:url(i.gif)}}@-moz-document url("x"),url(y){}`
+        + `@supports (mask:url(m.svg)){a{mask:url(n.svg)}}</style>`,
+      "<style>@document url(http://a.org/)\{a\{b:url({unsaved}/d/i.gif)}}"
+        + `@-moz-document url("x"),url(y){}`
+        + "@supports (mask:url(m.svg))\{a\{mask:url({unsaved}/d/n.svg)}}</style>\n"
+        + "missing http://a.org/d/i.gif\nmissing http://a.org/d/n.svg\ndone\n",
+    )
+  })
+}
