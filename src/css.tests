@@ -55,6 +55,27 @@ test "what only looks like a reference isn't one" {
   expect found_in(css) == css
 }
 
+test "a rule has its condition wherever a rule may begin" {
+  before = each("", "\u{feff}", "<!--", "-->", `a{b:c}`, `a:b{`, `a{b:c;`, `@import;/*:*/`)
+  expect found_in(before + `@supports (a:url(/b)){c:url(/d)}`)
+    == before + `@supports (a:url(/b)){c:url([http://s/d])}`
+}
+
+test "what only looks like a condition hides nothing" {
+  before = each(
+    `@supports-x `,
+    `@media `,
+    `/* @supports */`,
+    `"@supports"`,
+    `\@supports `,
+    `a{--b:c @supports `,
+    `@font-face{src:@document,`,
+    `a{b:var(--c,{}@supports) `,
+    `a[b=c@document.org]{d:`,
+  )
+  expect found_in(before + "url(/x)") == before + "url([http://s/x])"
+}
+
 test "a string is a reference in each function that takes an address" {
   name = each("url", "src", "image", "image-set", "-webkit-image-set")
   expect found_in("a:{name}('/b')") == "a:{name}('[http://s/b]')"

@@ -119,15 +119,57 @@ fn tokens_of(css: Str) -> List<Token> {
   tokens
 }
 
+// Returns the position after the token at `start`, or after the brackets that it opens.
+fn component_end(tokens: [Token], start: Int) -> Int {
+  closer = match tokens[start].written[..] {
+    "[" => "]"
+    "\{" => "}"
+    _ if tokens[start].kind is :function | :open => ")"
+    else => return start + 1
+  }
+
+  var at = start + 1
+  while at < tokens.size and tokens[at].written != closer { at = component_end(tokens, at) }
+  min(at + 1, tokens.size)
+}
+
+// An at-keyword begins no rule in parentheses, or in a declaration's value.
+fn may_begin_rule(before: [Token]) -> Bool {
+  before.last_where(token => token.written is ":" | ";" | "\{" | "}")?.written != ":"
+}
+
+// Returns the position after the condition that begins at `start`.
+fn condition_end(tokens: [Token], start: Int) -> Int {
+  var at = start
+  while at < tokens.size and tokens[at].written is not "\{" | ";" | "}" {
+    at = component_end(tokens, at)
+  }
+
+  at
+}
+
 // Expects `after` to have the same bytes as `before` outside its addresses, to keep their
-// fragments, and to load nothing live. Returns the addresses that were put in.
+// fragments and its conditions, and to load nothing live. Returns the addresses that were put in.
 pub fn expect_only_archived(before: Str, after: Str) -> List<Text> {
   (old_tokens, tokens) = (tokens_of(before), tokens_of(after))
   expect tokens.size == old_tokens.size
 
   var addresses = List<Text>(), functions = List<Text>(), rule = "", is_first_in_rule = false
+  var unchanged_until = 0
   for at, old_token in old_tokens {
     token = tokens[at]
+    if at < unchanged_until {
+      expect token == old_token
+      continue
+    }
+
+    if token.kind is :at_keyword
+        and token.value is "document" | "-moz-document" | "supports"
+        and functions.is_empty()
+        and may_begin_rule(tokens[..at]) {
+      unchanged_until = condition_end(tokens, at + 1)
+    }
+
     is_string = token.kind is :string
     is_address = token.kind is :url or (is_string and functions.last() is some("url" | "image-set"))
     is_import = is_string and rule == "import"

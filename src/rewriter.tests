@@ -175,6 +175,12 @@ test "an SVG style may hide its CDATA markers in CSS comments" {
     == ["http://s/c"]
 }
 
+test "a condition in an SVG style is left alone, unless markup cuts it up" {
+  start = "<svg><style>/* <![CDATA[ */ @supports (a:url(b))"
+  expect rewrite(:page, start + `{c{d:url(e)}} /*]]>*/</style>`).missing == ["http://s/e"]
+  expect rewrite(:page, `<svg><style>@document <![CDATA[url(b){}]]>`) fails Refusal.split_style
+}
+
 test "bytes that aren't UTF-8 pass through" {
   around: List<u8> = ['/', '*', 0xE9, 0, 0xFF, '*', '/', '\r']
   expect rewrite(:style, concat([around, "url(saved)", around])).document
@@ -240,6 +246,8 @@ const css_pieces: [Str] = [
   "rl(",
   "@import",
   "@namespace",
+  "@Supports ",
+  ";@document ",
   "image-set(",
   "saved",
   "lost",
@@ -254,6 +262,10 @@ const css_pieces: [Str] = [
   "url(//live/a#b)",
   "'//live/c'",
   "\{",
+  "}",
+  "[",
+  "]",
+  ":",
 ]
 
 fn soup(pieces: [Str], choices: [u8]) -> List<u8> {

@@ -205,10 +205,40 @@ const css_without_references: [Str] = [
   `@media (k:1){}`,
 ]
 
+// Nothing in it loads. Only in brackets may it have what would otherwise end it.
+fn condition(edit rng: Rng, place: Place, depth: Int = 0) -> List<u8> {
+  var written = List<u8>()
+  for _ in 0..rng.below(4) {
+    written += match rng.below(6) {
+      0 | 1 => concat([" ", source_of(css_url(edit rng, place))])
+      2 | 3 if depth < 3 => {
+        brackets = [("(", ")"), ("[", "]"), (" image-set(", ")"), ("(a:\{", "})")]
+        (open, close) = brackets[rng.below(brackets.size)]
+        concat([open, condition(edit rng, place, depth + 1), close])
+      }
+      4 if depth > 0 => concat([one_of(edit rng, [";", `{}`, `(})`, "[)]", "@import 'a'"])])
+      else => concat([one_of(edit rng, [",", " not ", `"{;"`, `/*{;*/`, ` \{\;`, " src:"])])
+    }
+  }
+
+  written
+}
+
+// A rule with a condition. It has a block, or ends with a semicolon or with the block around it.
+fn conditional_rule(edit rng: Rng, place: Place) -> List<Part> {
+  name = css_name(edit rng, one_of(edit rng, ["document", "-moz-document", "supports"]))
+  rule = kept(concat(["@", name, " ", condition(edit rng, place)]))
+  match rng.below(4) {
+    0 => rule + kept(";")
+    1 => kept("a\{") + rule + kept("}")
+    else => rule + kept("\{") + any_style_sheet(edit rng, place) + kept("}")
+  }
+}
+
 fn any_style_sheet(edit rng: Rng, place: Place) -> List<Part> {
   var parts = List<Part>()
   for _ in 0..rng.below(7) {
-    parts += match rng.below(9) {
+    parts += match rng.below(10) {
       0 => kept(concat(["@", css_name(edit rng, "import"), one_of(edit rng, ["", " ", "/**/"])]))
         + css_string(edit rng, place)
         + kept(" print;")
@@ -225,6 +255,7 @@ fn any_style_sheet(edit rng: Rng, place: Place) -> List<Part> {
         + kept(` format("woff"),`)
         + css_url(edit rng, place, :embed)
         + kept("}")
+      7 => conditional_rule(edit rng, place)
       else => kept(one_of(edit rng, css_without_references))
     }
   }
