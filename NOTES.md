@@ -49,6 +49,7 @@
 - A `<base>` applies only to what follows it. It's matched as an ordinary link is, is always pointed into the archive, and isn't listed as missing. That goes for one on a live host too, since it would take every `/web/` link after it to that host. What follows is resolved against the base as it was written, and not against its capture. One in a `<template>` has no effect, and one that isn't a web address is replaced by the page's own.
 - `src` and `poster` are addresses on any element, and `background` only on a body, a layer or the parts of a table.
 - A page, an XML document or a style sheet inside a `data:` URL is rewritten too, against the outer document's address. If it changes, the whole URL is written again in base64.
+- The condition of `@document`, `@-moz-document` or `@supports`, in any case, is left alone and lists nothing. As in a browser, it ends at the first `{`, `;` or `}` outside its own brackets, so one with an unclosed bracket runs to the end of its style sheet. Those words begin no condition in parentheses or in a declaration's value. An address in any other condition, such as an `@import`'s `supports()`, is rewritten and listed.
 - A page is refused for an SVG `<style>` when a comment, a CDATA marker or a child element changes which references the CSS seems to have, as in `@import <![CDATA["a.css"]]>`. The usual `/* <![CDATA[ */` is fine.
 - An `integrity` attribute stays, even on a style sheet whose bytes will change.
 - A document with several faults is refused for the first one that's reached. An SVG `<style>` that's cut up, or has such a backslash in a token, is reached at the next one, or at the page's end.

@@ -168,7 +168,7 @@ These rules share two more gaps, which are only tested:
 Checked on every call: that the replacements are in order and don't overlap. If they weren't, the connection would end without `done`.
 
 Only tested:
-- **Finding the references,** telling images and style sheets from links and from the other things that are loaded, where SVG, conditional comments and elements such as `<noscript>` end, and what each escape means. Generated pages and style sheets must come out as exactly the bytes and the missing list that were built along with them, with `srcset`, `srcdoc`, refreshes, fallbacks, SVG and `data:` URLs nested in each other, and with or without live hosts. Malformed ones are compared with a second HTML tokenizer and a second CSS reader. Nothing has been checked in a browser.
+- **Finding the references,** telling images and style sheets from links and from the other things that are loaded, where SVG, conditional comments, CSS conditions and elements such as `<noscript>` and `<picture>` end, and what each escape means. Generated pages and style sheets must come out as exactly the bytes and the missing list that were built along with them, with `srcset`, `srcdoc`, refreshes, fallbacks, SVG and `data:` URLs nested in each other, and with or without live hosts. Malformed ones are compared with a second HTML tokenizer and a second CSS reader. Nothing has been checked in a browser.
 - **What the `same` and `live` lines mean:** that the steps and hosts are the ones that you asked for, in any order, and what each step does. The proof only compares the steps with a second wording of them, so they're also tested on examples, and on addresses that are built from their parts.
 - **Refusing** a document for its encoding, for a limit, or for a link that would end a comment, and that other documents aren't refused.
 - **That chunks make no difference** to which references are found, or to whether and why a document is refused.

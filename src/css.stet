@@ -10,12 +10,15 @@ import ./reference { Allowance, Reference, Role }
 pub type Scanner {
   rule: Rule = :other,
   font_source: FontSource = :outside,
-  parentheses: List<Bool> = [],  // for each open one, whether the strings in it are references
+  parentheses: List<Bool> = [],      // for each open one, whether the strings in it are references
+  condition_closers: List<u8> = [],  // what ends each bracket that's open in a condition
+  is_in_value: Bool = false,         // A `:` has come since the last `;` or brace.
   is_excerpt: Bool = false,
 }
 
-// The at-rule whose first argument comes next. A namespace looks like an address, but is a name.
-type Rule = import_rule | namespace_rule | other
+// The at-rule whose first argument comes next. A namespace looks like an address, but is a name. A
+// conditional rule lasts for the whole of its condition, in which nothing is loaded.
+type Rule = import_rule | namespace_rule | conditional_rule | other
 
 // How far it is into a declaration such as `src: url(a.woff), url(a.ttf)`. That names a font, where
 // any other address in CSS may be an image or a style sheet.
@@ -121,7 +124,7 @@ pub inline fn Scanner.scan_token(
 }
 
 fn Scanner.address_in(self, kind: Kind) -> (Size, Size)? {
-  if @rule is :namespace_rule { return none }
+  if @rule is :namespace_rule | :conditional_rule { return none }
   match kind {
     :url(start, end) => (start, end)
     :string(start, end) if @rule is :import_rule or @parentheses.last() == true => (start, end)
@@ -130,6 +133,8 @@ fn Scanner.address_in(self, kind: Kind) -> (Size, Size)? {
 }
 
 fn Scanner.pass(edit self, kind: Kind, written: [u8]) {
+  if @rule is :conditional_rule and @stays_in_condition(kind, written) { return }
+
   if @font_source is not :outside {
     @font_source = @font_source.after(kind, written)
   } else if kind is :word and written is ['s' | 'S', 'r' | 'R', 'c' | 'C'] {
@@ -138,7 +143,14 @@ fn Scanner.pass(edit self, kind: Kind, written: [u8]) {
 
   match kind {
     :blank | :word => {}
-    :at_keyword => @rule = rule_named(name_of(written[1..]))
+    :at_keyword => {
+      @rule = rule_named(name_of(written[1..]))
+
+      // No rule can begin here, and what follows may still load.
+      if @rule is :conditional_rule and (@is_in_value or not @parentheses.is_empty()) {
+        @rule = :other
+      }
+    }
     :function => {
       name = name_of(written[..written.size - 1])
       @parentheses.push(functions_of_addresses.has(name))
@@ -146,8 +158,25 @@ fn Scanner.pass(edit self, kind: Kind, written: [u8]) {
     }
     :open => @parentheses.push(false)
     :close => _ = @parentheses.pop()
-    :string(_, _) | :url(_, _) | :other => @rule = :other
+    :string(_, _) | :url(_, _) => @rule = :other
+    :other => {
+      @rule = :other
+      if written[0] is ':' | ';' | '{' | '}' { @is_in_value = written[0] == ':' }
+    }
   }
+}
+
+// Takes a token, and returns false if it ends the condition. Inside brackets, nothing does.
+fn Scanner.stays_in_condition(edit self, kind: Kind, written: [u8]) -> Bool {
+  match if kind is :function { '(' } else { written[0] } {
+    '{' | ';' | '}' if @condition_closers.is_empty() => return false
+    '(' => @condition_closers.push(')')
+    '[' => @condition_closers.push(']')
+    '{' => @condition_closers.push('}')
+    c => if @condition_closers.last() == c { _ = @condition_closers.pop() }
+  }
+
+  true
 }
 
 fn FontSource.after(self, kind: Kind, written: [u8]) -> FontSource {
@@ -161,9 +190,10 @@ fn FontSource.after(self, kind: Kind, written: [u8]) -> FontSource {
 }
 
 table rule_named(name: Str) -> Rule {
-  "import"    => :import_rule
-  "namespace" => :namespace_rule
-  else        => :other
+  "import"                                    => :import_rule
+  "namespace"                                 => :namespace_rule
+  "document" or "-moz-document" or "supports" => :conditional_rule
+  else                                        => :other
 }
 
 fn name_of(written: [u8]) -> Text {
