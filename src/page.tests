@@ -252,6 +252,10 @@ test "an end tag closes all the SVG inside its element, but none outside an HTML
 
   open = `<svg><desc><b><math><math></svg>`
   expect found_in(open + "<use href=/a>") == open + "<use href=[http://s/a]>"
+
+  // The paragraph is still open, so the last title is HTML's, and holds the rest as text.
+  ignored = `<svg><style><svg><title><p style=<img src=http://live/a></svg><title>`
+  expect found_in(ignored + "<img src=/b>").ends_with("<title><img src=/b>")
 }
 
 test "the first base element changes what relative references mean" {

@@ -722,6 +722,7 @@ test "a page keeps its tags, text and fragments, and loads nothing live" (choice
   // The text of each style element, before and after, by the position of its start tag.
   var sheets = Map<Int, (Text, Text)>(), open = List<(Int, html.Tag)>()
   for at, token in before {
+    if token is :end("svg") and has_html_in_svg_title(open) { return }
     match (token, after[at]) {
       (:start(old_tag), :start(tag)) => expect_same_but_archived(old_tag, tag)
       (:text(old_text), :text(text))
@@ -777,6 +778,12 @@ fn tokens_of(document: [u8]) -> List<html.Token> {
 fn has_cdata_after_svg_title(document: [u8]) -> Bool {
   after_title = document.cut_bytes("<svg>").1?.cut_bytes("<title>").1 else return false
   after_title.contains("<![CDATA[")
+}
+
+// For the same reason, it lets an </svg> close those, where the standard ignores that tag.
+fn has_html_in_svg_title(open: [(Int, html.Tag)]) -> Bool {
+  title = open.find_last_where(each => each.1.foreign and each.1.name == "title") else return false
+  open[title..].any(each => not each.1.foreign and each.1.name != "svg")
 }
 
 fn expect_same_but_archived(old_tag: html.Tag, tag: html.Tag) {
