@@ -38,17 +38,28 @@ fn orders() -> List<(Text, List<Int>)> {
   oldest_first = List.filled_by(count, n => n)
   var shuffled = copy oldest_first, rng = random.new(1)
   rng.shuffle(edit shuffled)
+
+  // Several crawls are joined: each is in order, one way or the other, and has any length.
+  var crawls = List<Int>(), left = copy shuffled
+  while not left.is_empty() {
+    crawl = left.split_off(max(left.size - (1 << rng.below(15)), 0)).sorted()
+    crawls += if rng.below(2) == 0 { crawl } else { crawl.reversed() }
+  }
+
   [
     ("oldest first", oldest_first),
     ("newest first", oldest_first.reversed()),
     ("shuffled", shuffled),
+    ("crawl by crawl", crawls),
   ]
 }
 
-fn compare_orders(port: net.Port) {
+fn compare_orders(port: net.Port, same_lines: Str) {
   var runs = List<Run>()
   for (name, hours) in take orders() {
-    runs.push(Run { name, hours, connection: net.connect("127.0.0.1", port) })
+    connection = net.connect("127.0.0.1", port)
+    connection.add(same_lines.bytes)
+    runs.push(Run { name, hours, connection })
   }
 
   // The orders take turns, so that a busy machine slows them all alike.
@@ -60,4 +71,8 @@ fn compare_orders(port: net.Port) {
   if runs.any(run => run.elapsed > runs[0].elapsed * 2 + 1s) { panic("an order was too slow") }
 }
 
-fn main() { caller.with_server(port => compare_orders(port)) }
+fn main() {
+  caller.with_server(port => {
+    for same_lines in ["", "same www\n"] { compare_orders(port, same_lines) }
+  })
+}
