@@ -11,7 +11,7 @@
 5. The list after a document has the address of each reference that found no capture, once for each spelling, and no other. It leaves out the references that point to a live host.
 6. The reply is the same however the caller cuts the document into chunks.
 7. No page's references cost a caller its captures.
-8. The order of the `same` lines, and of the captures before a document, never changes its reply.
+8. The order of the `same` lines, and of the captures before a document, never changes its reply. No order of captures takes more than about twice as long as oldest first, even with pages between them.
 9. A connection with no `same` line matches each address only in its own spelling, and is no slower for the command.
 10. A reference that finds a capture goes to it, whether or not its host is live.
 11. A `live` line changes nothing for an address on any other host.

@@ -174,6 +174,7 @@ Only tested:
 - **That chunks make no difference** to which references are found, or to whether and why a document is refused.
 - **Resolving addresses,** picking out their hosts, telling whether one was written with a scheme or a host, and reading any date that isn't 14 digits, such as one with a fraction of a second.
 - **The protocol,** which reads your captures and documents, and sends back the rewritten bytes and the `missing` lines, in order. Scripts take the built server to its limits on captures, live hosts, tokens, references and missing addresses, and give it a million spellings of one address. The limits on silence and memory are the listener's, and aren't tested here.
+- **That the order of the captures costs little time.** A script sends 250,000 of one address between pages, in four orders, with and without a `same` line.
 - **That no page's references cost a caller its captures.** The scripts send pages that grow to 3 GB, and the largest tokens on a connection that's full of captures, with and without a `same` line.
 
 It isn't a sanitizer. Scripts are left alone, so they can still reach the live site, and so could markup that was written to get past it. NOTES.md has the cases that are known.

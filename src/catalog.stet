@@ -38,9 +38,11 @@ pub type Catalog {
 pub data Capture { address: Text, time: Timestamp }
 
 // The times of one address. They're sorted when they're first needed, since keeping them sorted
-// would take quadratic time for a list that arrives newest first.
-type Timeline { times: List<Timestamp> = [], is_sorted: Bool = true }
-  claim if @is_sorted { @times.is_sorted() }
+// would take quadratic time for a list that arrives newest first. So would sorting them all for
+// each page that comes between them, so those from `recent_start` on are sorted by themselves.
+type Timeline { times: List<Timestamp> = [], recent_start: Size = 0, is_sorted: Bool = true }
+  claim @recent_start <= @times.size and @times[..@recent_start].is_sorted()
+  claim if @is_sorted { @times[@recent_start..].is_sorted() }
 
 pub fn Catalog.new(take sameness: Sameness = Sameness.new()) -> Catalog {
   claim every address: Text, time: Timestamp { not result.has(address, time) }
@@ -108,7 +110,7 @@ pub fn Catalog.nearest(edit self, address: Str, wanted: Timestamp) -> Timestamp?
 
   edit timeline = @timelines.get(address) else return none
   timeline.sort()
-  nearest_of(timeline.times, wanted)
+  timeline.nearest(wanted)
 }
 
 // Returns the capture that's nearest to `wanted`, among those of every address with `key`, which is
@@ -180,8 +182,29 @@ fn Timeline.sort(edit self) {
   claim every time: Timestamp { @times.has(time) == (old @times).has(time) }
 
   if @is_sorted { return }
-  @times.sort()
+
+  // At this size, sorting the recent ones for each capture costs about as much as merging them.
+  if @times.size - @recent_start > @times.size.isqrt() {
+    @times.sort()
+    @recent_start = @times.size
+  } else {
+    @times[@recent_start..].sort()
+  }
+
   @is_sorted = true
+}
+
+fn Timeline.nearest(self, wanted: Timestamp) -> Timestamp? {
+  proved require @is_sorted
+  claim (result is none) == @times.is_empty()
+  claim if result is some(time) {
+    @times.has(time) and every other in @times { is_preferred(time, other, wanted) }
+  }
+
+  recent = nearest_of(@times[@recent_start..], wanted)
+  older = nearest_of(@times[..@recent_start], wanted) else return recent
+  other = recent else return older
+  nearer_of(min(older, other), max(older, other), wanted)
 }
 
 fn nearest_of(times: [Timestamp], wanted: Timestamp) -> Timestamp? {
@@ -194,5 +217,9 @@ fn nearest_of(times: [Timestamp], wanted: Timestamp) -> Timestamp? {
   at = times.partition_point(time => time < wanted)
   earlier = times.get(at - 1) else return times.first()
   later = times.get(at) else return earlier
+  nearer_of(earlier, later, wanted)
+}
+
+fn nearer_of(earlier: Timestamp, later: Timestamp, wanted: Timestamp) -> Timestamp {
   if wanted - earlier <= later - wanted { earlier } else { later }
 }
