@@ -132,7 +132,7 @@ fn Scanner.address_in(self, kind: Kind) -> (Size, Size)? {
   }
 }
 
-fn Scanner.pass(edit self, kind: Kind, written: [u8]) {
+inline fn Scanner.pass(edit self, kind: Kind, written: [u8]) {
   if @rule is :conditional_rule and @stays_in_condition(kind, written) { return }
 
   if @font_source is not :outside {

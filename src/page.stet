@@ -316,6 +316,8 @@ fn Scanner.scan_attributes(
     reference.end_at_fragments(found, source)
   }
 
+  if spans.is_empty() { return }
+
   owner = Owner {
     element,
     is_foreign,
