@@ -1,13 +1,10 @@
 # Notes
 
-## Open questions
-- **May an uncaptured image or style sheet point to a live host?** The ticket for `live` sends every uncaptured reference on such a host to the site itself. SPEC.md and rule 4 forbid that for images and style sheets, and the ticket doesn't say that it lifts the rule. So they still point into the archive, and they're still listed as missing, since they only work once somebody saves them.
-
 ## Rules that must always hold
 1. Every byte outside a rewritten reference is unchanged, and no new link changes where a comment or an element ends.
 2. A reference that finds a capture links to an address and a time that the caller listed together. That address is the same as the reference's, by the connection's `same` lines. No capture that it may match is nearer in time to its document, and a tie goes to the earlier one.
 3. A link keeps its fragment.
-4. An uncaptured image or style sheet never points to the live site, even on a live host.
+4. An uncaptured image or style sheet never points to the live site, even on a live host, and it stays on the missing list.
 5. The list after a document has the address of each reference that found no capture, once for each spelling, and no other. It leaves out the references that point to a live host.
 6. The reply is the same however the caller cuts the document into chunks.
 7. No page's references cost a caller its captures.
@@ -48,7 +45,9 @@
 - A new link that could run into the escape before it, as `http:` would after `&quot` with no semicolon, begins with the semicolon that ends that escape.
 - A `<base>` applies only to what follows it. It's matched as an ordinary link is, is always pointed into the archive, and isn't listed as missing. That goes for one on a live host too, since it would take every `/web/` link after it to that host. What follows is resolved against the base as it was written, and not against its capture. One in a `<template>` has no effect, and one that isn't a web address is replaced by the page's own.
 - `src` and `poster` are addresses on any element, and `background` only on a body, a layer or the parts of a table.
-- A page, an XML document or a style sheet inside a `data:` URL is rewritten too, against the outer document's address. If it changes, the whole URL is written again in base64.
+- A page, an XML document or a style sheet inside a `data:` URL that's loaded is rewritten too, against the outer document's address. If it changes, the whole URL is written again in base64.
+- A `data:` URL in an ordinary link is left alone, since it may be a file to download, and nothing in it loads with the page.
+- A `/web/` link inside a `data:` URL only works if `--archive` names a host.
 - The condition of `@document`, `@-moz-document` or `@supports`, in any case, is left alone and lists nothing. As in a browser, it ends at the first `{`, `;` or `}` outside its own brackets, so one with an unclosed bracket runs to the end of its style sheet. Those words begin no condition in parentheses or in a declaration's value. An address in any other condition, such as an `@import`'s `supports()`, is rewritten and listed.
 - A page is refused for an SVG `<style>` when a comment, a CDATA marker or a child element changes which references the CSS seems to have, as in `@import <![CDATA["a.css"]]>`. The usual `/* <![CDATA[ */` is fine.
 - An `integrity` attribute stays, even on a style sheet whose bytes will change.

@@ -45,6 +45,8 @@ An `<amp-img>`'s `src` and `srcset` are rewritten too, as an `<img>`'s are.
 
 An `integrity` attribute is left as it is, so a browser rejects a style sheet that has one once rewriting has changed that sheet's bytes.
 
+A `data:` URL in an ordinary link is left alone, since it may be a file to download, and nothing in it loads with the page. One that's loaded, such as a frame's, is rewritten. But a browser can't resolve a path against it, so a `/web/` link inside it only works if `--archive` names a host.
+
 A link in a `srcset` can end in a comma, when it finds a capture such as `a?sid=2,`. A browser takes that comma for a separator, so that picture is lost. The page isn't refused.
 
 ## The protocol

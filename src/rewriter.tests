@@ -108,6 +108,11 @@ test "a data: URL that loads nothing is left alone" {
   expect rewritten_page(source) == source
 }
 
+test "a data: URL in an ordinary link is left alone" {
+  source = `<a href="data:text/html,<img src=http://live/i.gif>">`
+  expect rewrite(:page, source) == Outcome { document: copy source.bytes, missing: [] }
+}
+
 fn in_srcdoc(source: Str) -> Text {
   "<iframe srcdoc='{source.replace("&", "&amp;").replace("'", "&#39;")}'></iframe>"
 }
