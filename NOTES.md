@@ -1,5 +1,8 @@
 # Notes
 
+## Open questions
+- **Should a live script with no scheme be made absolute inside a `data:` URL?** `//cdn.net/j.js` is left as it's written there too, since the rule has no exception. But a browser has no scheme to give it in such a document, so it doesn't load, where `http://cdn.net/j.js` would under an `http` archive.
+
 ## Rules that must always hold
 1. Every byte outside a rewritten reference is unchanged, and no new link changes where a comment or an element ends.
 2. A reference that finds a capture links to an address and a time that the caller listed together. That address is the same as the reference's, by the connection's `same` lines. No capture that it may match is nearer in time to its document, and a tie goes to the earlier one.
@@ -24,7 +27,7 @@
   - An object's `data`, an applet's `codebase`, a `<param>` and a refresh.
   - A `<link>`, unless its `rel` has `stylesheet`, `icon` or `image` in it, its `as` is `image` or `style`, or it's a `preload` or a `prefetch` with no `as`.
   - A font, which is an address in a CSS `src:` declaration. One stays in the archive if that `src` has an escape in it, if markup cuts it off from its `src:`, or if it would be made an absolute `ftp` address straight after an escape such as `\20`, which would take in the `f`.
-- One of those that names a host but no scheme, as `//cdn.net/j.js` and `\\cdn.net\j.js` do, is left as it's written, whatever `--archive` is. That goes for one inside a `data:` URL too, where a browser has no scheme to give it.
+- One of those that names a host but no scheme, as `//cdn.net/j.js` and `\\cdn.net\j.js` do, is left as it's written, whatever `--archive` is.
 - An `<object>`, an `<embed>` or a `<source>` whose `type` begins with `image` is an image. So is a `<param>` of such an object, and a `<source>` in a `<picture>`, whatever its `type`. A `<source>` belongs to the nearest `<picture>`, `<video>` or `<audio>` around it, and a `<param>` to the nearest `<object>` or `<applet>`, even from inside a `<noscript>` or the like. An address's ending, such as `.png`, isn't looked at, so a frame or an object with no `type` can show a picture from a live host.
 - A HOST is only put in lower case. So one that begins or ends with a dot is accepted and matches nothing, and a host outside ASCII has to be given in Punycode. A repeated `live` line counts toward the 1,000.
 - `http://` and `https://`, `www.` and no `www.`, and other spellings of an IP address, such as `0x7f.1` or `[0::1]`, are different addresses, unless a `same` line says otherwise. The spelling that wasn't captured is listed as missing.
