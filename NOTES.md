@@ -28,7 +28,7 @@
   - A `<link>`, unless its `rel` has `stylesheet`, `icon` or `image` in it, its `as` is `image` or `style`, or it's a `preload` or a `prefetch` with no `as`.
   - A font, which is an address in a CSS `src:` declaration. One stays in the archive if that `src` has an escape in it, if markup cuts it off from its `src:`, or if it would be made an absolute `ftp` address straight after an escape such as `\20`, which would take in the `f`.
 - One of those that names a host but no scheme, as `//cdn.net/j.js` and `\\cdn.net\j.js` do, is left as it's written, whatever `--archive` is.
-- An `<object>`, an `<embed>` or a `<source>` whose `type` begins with `image` is an image. So is a `<param>` of such an object, and a `<source>` in a `<picture>`, whatever its `type`. A `<source>` belongs to the nearest `<picture>`, `<video>` or `<audio>` around it, and a `<param>` to the nearest `<object>` or `<applet>`, even from inside a `<noscript>` or the like. An address's ending, such as `.png`, isn't looked at, so a frame or an object with no `type` can show a picture from a live host.
+- An `<object>`, an `<embed>` or a `<source>` whose `type` begins with `image` is an image. So is a `<param>` of such an object, and a `<source>` in a `<picture>`, whatever its `type`. A `<source>` belongs to the nearest `<picture>`, `<video>` or `<audio>` around it, and a `<param>` to the nearest `<object>` or `<applet>`, even from inside a `<noscript>` or the like.
 - A HOST is only put in lower case. So one that begins or ends with a dot is accepted and matches nothing, and a host outside ASCII has to be given in Punycode. A repeated `live` line counts toward the 1,000.
 - `http://` and `https://`, `www.` and no `www.`, and other spellings of an IP address, such as `0x7f.1` or `[0::1]`, are different addresses, unless a `same` line says otherwise. The spelling that wasn't captured is listed as missing.
 - Addresses are compared, linked to and listed in one spelling: a lower-case scheme and host (in Punycode if it needs it), no user, password, default port or dot segments, and uniform percent escapes (`%7e` is `~`, and `(` is `%28`). The order of a query matters, and so does the case of a path without `same case`.
@@ -44,27 +44,16 @@
 - A `<link>` counts as something that's loaded, unless its `rel` only names another page, as `canonical` and `next` do.
 - The quoted `href` of `<?xml-stylesheet ...?>`, both in lower case, is a style sheet.
 - The `content` of a `<meta>` whose `property` or `name` is `og:image`, `og:image:url`, `og:image:secure_url` or `twitter:image`, in any case, is an image. If that `<meta>` is also a refresh with an address, it's read as the refresh.
-- An address that an SVG animation gives to an `href` counts as an image. In a `values` list, a new link that has a `;` is read by a browser as two.
+- An address that an SVG animation gives to an `href` counts as an image.
 - A new link that could run into the escape before it, as `http:` would after `&quot` with no semicolon, begins with the semicolon that ends that escape.
 - A `<base>` applies only to what follows it. It's matched as an ordinary link is, is always pointed into the archive, and isn't listed as missing. That goes for one on a live host too, since it would take every `/web/` link after it to that host. What follows is resolved against the base as it was written, and not against its capture. One in a `<template>` has no effect, and one that isn't a web address is replaced by the page's own.
 - `src` and `poster` are addresses on any element, and `background` only on a body, a layer or the parts of a table.
 - A page, an XML document or a style sheet inside a `data:` URL that's loaded is rewritten too, against the outer document's address. If it changes, the whole URL is written again in base64.
 - A `data:` URL in an ordinary link is left alone, since it may be a file to download, and nothing in it loads with the page.
-- A `/web/` link inside a `data:` URL only works if `--archive` names a host.
 - The condition of `@document`, `@-moz-document` or `@supports`, in any case, is left alone and lists nothing. As in a browser, it ends at the first `{`, `;` or `}` outside its own brackets, so one with an unclosed bracket runs to the end of its style sheet. Those words begin no condition in parentheses or in a declaration's value. An address in any other condition, such as an `@import`'s `supports()`, is rewritten and listed.
 - A page is refused for an SVG `<style>` when a comment, a CDATA marker or a child element changes which references the CSS seems to have, as in `@import <![CDATA["a.css"]]>`. The usual `/* <![CDATA[ */` is fine.
-- An `integrity` attribute stays, even on a style sheet whose bytes will change.
 - A document with several faults is refused for the first one that's reached. An SVG `<style>` that's cut up, or has such a backslash in a token, is reached at the next one, or at the page's end.
 - The limit on a token counts the bytes that it takes to see where the token ends, such as a script's `</script>`.
 - The limit on a token's size applies to each run of a cut-up SVG `<style>`, but all of its text is held, so gigabytes of that reach the limit on memory.
 - For the limits on a token's references, what's in a `srcdoc` or a `data:` URL counts toward the token around it, and a `data:` URL that holds a document is one more. A `<noscript>` or the like is one token, and so is an SVG `<style>`, however it's cut up. A `<base>` counts, and so does a link that's left alone, unless it's only a fragment or isn't to the web.
 - A reference counts as the longer of its own address and its capture's. What a capture adds is counted once the whole token has been read, so a fault in reading that token may be reached first.
-- These are known limits, and can leave an image or a style sheet live:
-  - Internet Explorer's `AlphaImageLoader`, an object's `codebase` and an applet's `archive`.
-  - On a live host, an SVG `<style>` that's cut up so that a run seems to have a `src:` declaration, as in `--a<!---->src:url(…)`.
-  - An attribute that only a script reads, unless README.md lists it.
-  - A string that reaches `image-set()` through `var()`.
-  - XML's own syntax, such as `<title/>` or an `<?xml-stylesheet?>` with a `>` before the end of its `href`, since XHTML and SVG files are read as HTML, in `data:` URLs too.
-  - A `data:` URL whose type isn't that of CSS, HTML, XHTML, SVG or plain XML.
-  - Tags that a browser ignores or implies, such as a `<script>` in a `<frameset>`, or SVG that's only closed by `</tbody>` with no `<tbody>`. Only 256 open elements are remembered.
-  - An address or an attribute that runs past the end of a `<noscript>` or the like, for a browser that reads what's in it.

@@ -43,11 +43,7 @@ A script may load a picture or a video from an attribute of its own. Which ones 
 
 An `<amp-img>`'s `src` and `srcset` are rewritten too, as an `<img>`'s are.
 
-An `integrity` attribute is left as it is, so a browser rejects a style sheet that has one once rewriting has changed that sheet's bytes.
-
-A `data:` URL in an ordinary link is left alone, since it may be a file to download, and nothing in it loads with the page. One that's loaded, such as a frame's, is rewritten. But a browser can't resolve a path against it, so a `/web/` link inside it only works if `--archive` names a host.
-
-A link in a `srcset` can end in a comma, when it finds a capture such as `a?sid=2,`. A browser takes that comma for a separator, so that picture is lost. The page isn't refused.
+A `data:` URL in an ordinary link is left alone, since it may be a file to download, and nothing in it loads with the page. One that's loaded, such as a frame's, is rewritten.
 
 ## The protocol
 
@@ -179,4 +175,31 @@ Only tested:
 - **That the order of the captures costs little time.** A script sends 250,000 of one address between pages, in four orders, with and without a `same` line.
 - **That no page's references cost a caller its captures.** The scripts send pages that grow to 3 GB, and the largest tokens on a connection that's full of captures, with and without a `same` line.
 
-It isn't a sanitizer. Scripts are left alone, so they can still reach the live site, and so could markup that was written to get past it. NOTES.md has the cases that are known.
+## Known limits
+
+The server isn't a sanitizer. Scripts are left alone, so they can still reach the live site, and so could markup that was written to get past it.
+
+These can leave an image or a style sheet pointing to the live site:
+- Internet Explorer's `AlphaImageLoader`, an object's `codebase` and an applet's `archive` aren't read.
+- An attribute that only a script reads is left alone, unless it's in the table of lazy attributes above.
+- A string that reaches `image-set()` through `var()` isn't seen to be an address.
+- XHTML and SVG files are read as HTML, in `data:` URLs too. So XML's own syntax is misread, such as `<title/>`, or an `<?xml-stylesheet?>` with a `>` before the end of its `href`.
+- A `data:` URL isn't looked into unless its type is that of CSS, HTML, XHTML, SVG or plain XML.
+- The server doesn't follow the tags that a browser ignores or implies, such as a `<script>` in a `<frameset>`, or a `</tbody>` that closes SVG though there was no `<tbody>`. It only remembers 256 open elements.
+- An address or an attribute that runs past the end of a `<noscript>` or the like is missed, though a browser that reads what's in there would use it.
+- An address's ending, such as `.png`, isn't looked at. So a frame, or an object with no `type`, can show a picture from a live host.
+- On a live host, an image is taken for a font if markup cuts up an SVG `<style>` so that a part of it seems to begin with `src:`, as in `--a<!---->src:url(…)`.
+
+These can keep a rewritten page from working:
+- An `integrity` attribute stays, so a browser rejects a style sheet that has one once rewriting has changed that sheet's bytes.
+- A `Content-Security-Policy` in a `<meta>` stays, and may block the archive's images.
+- A browser can't resolve a path against a `data:` URL, so a `/web/` link inside one only works if `--archive` names a host.
+- A new link can split an item of a list, and that picture is then lost. In a `srcset` it does so if it ends in a comma, as a capture of `a?sid=2,` does, and in an SVG animation's `values` if it has a semicolon. The page isn't refused.
+- A script that follows SVG has its text rewritten if only an implied tag closes that SVG.
+
+These can give a reference the wrong address, or the wrong capture:
+- A stray `%` is escaped, so `?q=%u4e2d` becomes `?q=%25u4e2d`.
+- A template's `{{url}}` is taken for an address.
+- More columns in a `capture` line become part of its address.
+- A Latin-1 `café` doesn't find the capture `caf%C3%A9`. In Shift JIS, `%83%40` isn't the same as `%83@`, and `same case` can take two different characters for one.
+- A host such as `a+b.org` counts as malformed.
