@@ -1,15 +1,17 @@
 # Links Into the Archive
 
-A TCP server that rewrites the links in pages and style sheets to point at their nearest saved copies, and leaves every other byte alone. You send it a list of captures, and then documents. Each one flows back rewritten, followed by the addresses that nobody has saved yet.
+Volunteers who save vanishing websites need the saved pages to link to one another. This is a TCP server that rewrites the links in pages and style sheets to point at their nearest saved copies, and leaves every other byte alone.
+
+You send it a list of *captures*, each of which is an address and the time at which it was saved. Then you send it pages and style sheets. Each one flows back rewritten, followed by the addresses that nobody has saved yet. The server saves nothing, fetches nothing, and doesn't ask callers who they are.
 
 ## Running it
+
+Build the server, and start it:
 
     stet build
     tmp/main --listen 127.0.0.1:9000
 
-Links point to `/web/TIMESTAMP/ADDRESS`. To replace `/web/`, pass something like `--archive https://archive.example/web/`. The server saves nothing, fetches nothing, and doesn't ask callers who they are.
-
-Try it from bash:
+Then, from bash in another terminal, send it two captures and a page:
 
     exec 3<>/dev/tcp/127.0.0.1/9000
     cat >&3 <<'END'
@@ -30,24 +32,13 @@ The reply is:
     missing http://example.org/x
     done
 
-The image wasn't captured, so it points to where the archive will have it. The last link wasn't either, so it still leads to the live site. [NOTES.md](NOTES.md) has the finer rules.
+The first link now goes to the nearer of its two captures. The image wasn't captured, so it points to where the archive will have it. The last link wasn't captured either, so it still leads to the live site.
 
-A script may load a picture or a video from an attribute of its own. Which ones it reads is a guess, so these are rewritten, and others aren't:
-
-| Attribute | On | Treated as its |
-|-|-|-|
-| `data-src` | `img`, `script`, `frame`, `iframe`, `layer`, `ilayer`, `embed`, `audio`, `video`, `source`, `track`, `bgsound` | `src` |
-| `data-original`, `data-lazy-src` | `img` | `src` |
-| `data-srcset` | `img`, `source` | `srcset` |
-| `data-lazy-srcset` | `img` | `srcset` |
-
-An `<amp-img>`'s `src` and `srcset` are rewritten too, as an `<img>`'s are.
-
-A `data:` URL in an ordinary link is left alone, since it may be a file to download, and nothing in it loads with the page. One that's loaded, such as a frame's, is rewritten.
+A link into the archive has the form `/web/TIMESTAMP/ADDRESS`. To replace `/web/`, start the server with something like `--archive https://archive.example/web/`.
 
 ## The protocol
 
-Lines end in LF or CR LF. A `DATE` is `20010203040506` or `2001-02-03` in UTC, or an RFC 3339 time.
+A caller sends commands, one on each line. What it tells the server belongs to its own connection, so no caller can redirect another's links. Lines end in LF or CR LF. A `DATE` is `20010203040506` or `2001-02-03` in UTC, or an RFC 3339 time.
 
 | Command | Meaning |
 |-|-|
@@ -63,6 +54,8 @@ A document is any number of chunks, and then the line `end`. A chunk is the line
 - `refused REASON`, for a document whose encoding can't be read, that's over a limit, that has an SVG `<style>` whose references are cut up by markup, or in which a new link would end a conditional comment. Throw its chunks away. The connection carries on.
 
 Any other mistake gets `error REASON`, and closes the connection. So a document is only whole once you've read `done`.
+
+### Limits and encodings
 
 A document may be any size, but start reading before you're 64 MiB ahead. These are the limits:
 
@@ -83,6 +76,26 @@ A document may be any size, but start reading before you're 64 MiB ahead. These 
 Past either limit on a token's references, the reply is `refused a token has too many references`. A rewritten document may be far larger than the one that you sent, since it flows back as it's made.
 
 The server doesn't guess encodings. It refuses UTF-16 and ISO-2022-JP. It also refuses a document where a backslash in a path or in CSS may be half of a character, as in Shift JIS, Big5 and GBK. Convert such documents to UTF-8, and send them again. The address in a command isn't judged, and a backslash in its path is read as a slash, so percent-encode a Shift JIS address.
+
+## What's rewritten
+
+A *reference* is an address that's written in a document, such as a link's or an image's. The server finds references in HTML's attributes and in CSS. A reference that has captures goes to the one that's nearest in time to its document, and keeps its `#fragment`. One that has none is listed as missing, and where it goes depends on its kind:
+
+- An ordinary link, which a reader chooses to follow, leads to the live site. It's made absolute if it was relative.
+- Anything that a browser loads by itself points into the archive at its document's own date, so it works once somebody saves it. That covers images, style sheets, scripts, frames, fonts, video, sound and refreshes.
+
+A page or a style sheet inside a `data:` URL is rewritten too if it's loaded, as a frame's is. A `data:` URL in an ordinary link is left alone, since it may be a file to download, and nothing in it loads with the page.
+
+A script may load a picture or a video from an attribute of its own, which is called a lazy attribute. Which ones it reads is a guess, so these are rewritten, and others aren't:
+
+| Attribute | On | Treated as its |
+|-|-|-|
+| `data-src` | `img`, `script`, `frame`, `iframe`, `layer`, `ilayer`, `embed`, `audio`, `video`, `source`, `track`, `bgsound` | `src` |
+| `data-original`, `data-lazy-src` | `img` | `src` |
+| `data-srcset` | `img`, `source` | `srcset` |
+| `data-lazy-srcset` | `img` | `srcset` |
+
+An `<amp-img>`'s `src` and `srcset` are rewritten too, as an `<img>`'s are. [NOTES.md](NOTES.md) has the finer rules.
 
 ## Other spellings of an address
 
@@ -147,33 +160,38 @@ A HOST is 1 to 253 ASCII letters, digits, `.` or `-`, in any case. A `live` line
 
 ## What's proved, and what's tested
 
-A reference is an address that's written in a document, such as a link's or an image's. The rules below are proved for the references that the server finds, in a document that ends in `done`. That it finds them all, tells which kind each is, and resolves its address rightly is only tested.
+The server has two jobs: it finds the references in a document, and it replaces them. The first job is only tested, which means that it has been tried on many inputs. Most of the second is proved, which means that the compiler has checked it for every input. `stet prove --thorough` checks the proofs, and `stet test --thorough --scripts` runs the tests. Nothing has been tried in a browser.
 
-Proved:
-- **Other bytes.** Every byte outside the references comes back once, in order and unchanged, however the document is cut into chunks. The server doesn't say `done` while it still holds any back.
-- **The nearest capture.** If a reference's address was captured, in any spelling that the next rule allows, it's replaced by `/web/TIMESTAMP/ADDRESS` for the capture that's nearest in time. A tie goes to the earlier capture, then to the reference's own spelling, and then to the first address in byte order. So the order of the captures can't decide it.
-- **The same address.** A reference only goes to a capture whose address equals its own, after the connection's `same` steps. An image, a frame or the like of the document's own address only goes to a capture of its own spelling.
-- **Nothing live.** An image, a style sheet or a `<base>` always points into the archive, captured or not, and whichever hosts are live. So does a script, a frame or the like, unless its host is live.
-- **Live hosts.** On a live host or its subdomains, a link, a script, a frame or the like that finds no capture points to the site itself. A script, a frame or the like that names that host but no scheme is left as it's written. Live hosts make no difference to a reference that finds a capture, or that's on any other host.
-- **Fragments.** The part of a reference that's replaced stops at its first `#`, so the fragment stays. Where the reference has escapes, such as `&#35;`, that's proved for each layer of them. That the right layers are undone, and that no second reference is found inside a fragment, is only tested.
-- **New links.** No new link has a `#`, a quote, a space, a backslash, a parenthesis or an angle bracket, so none can end the attribute, string or `url()` around it. One may have a comma or a semicolon, which can split an item of a list such as `srcset`.
-- **The missing list.** It has the address of each reference that found no capture, and nothing else. It leaves out a `<base>`, a reference that's left to a live host, and an address that's malformed or over 16 KiB.
+### Proved
 
-These rules share two more gaps, which are only tested:
-- **Escaping a new link.** In an attribute, each `&` is escaped, and a semicolon may come first to finish an escape such as `&quot`. The proofs don't say that this is done in the right places, or the right number of times.
-- **A page or a style sheet inside a `data:` URL.** The proofs don't say what's written in its place. Of what it adds to the missing list, they only say that none of it was captured in that spelling.
+These rules hold for the references that the server finds, in a document whose reply ends in `done`. They take it on trust that the server has worked out each reference's kind and address rightly.
 
-Checked on every call: that the replacements are in order and don't overlap. If they weren't, the connection would end without `done`.
+- **Nothing else changes.** Every byte outside the references comes back once, in order and unchanged, however you cut the document into chunks. The server doesn't say `done` while it still holds any back.
+- **A reference goes to its nearest capture.** If it has captures, it's replaced by `/web/TIMESTAMP/ADDRESS` for the one that's nearest in time. A tie goes to the earlier capture, then to the reference's own spelling, and then to the first address in byte order. So the order in which you listed the captures can't decide it.
+- **It never goes to a capture of something else.** The capture's address equals the reference's, after the connection's `same` steps. If a document loads its own address, as an image or a frame may, that only goes to a capture of the very same spelling.
+- **Images and style sheets never point to the live site.** They point into the archive, captured or not, and whichever hosts are live, and so does a `<base>`. So does a script, a frame or the like, unless its host is live.
+- **A live host only affects its own uncaptured references.** On that host or its subdomains, a link, a script, a frame or the like that has no capture points to the site itself. A script, a frame or the like that names that host but no scheme is left as it's written. A reference that has a capture, or that's on another host, goes where it would have gone anyway.
+- **A fragment stays.** Only the part of a reference before its first `#` is replaced. That also holds where the `#` is written as an escape, such as `&#35;`, for each layer of escapes that the server undoes.
+- **A new link can't break out of the quotes or the `url()` around it.** It has no `#`, quote, space, backslash, parenthesis or angle bracket. It may have a comma or a semicolon, which can split an item of a list such as `srcset`.
+- **The missing list is exact.** It has the address of each reference that found no capture, and nothing else. It leaves out a `<base>`, a reference that's left to a live host, and an address that's malformed or over 16 KiB.
 
-Only tested:
-- **Finding the references,** telling images and style sheets from links and from the other things that are loaded, where SVG, conditional comments, CSS conditions and elements such as `<noscript>` and `<picture>` end, and what each escape means. Generated pages and style sheets must come out as exactly the bytes and the missing list that were built along with them, with `srcset`, `srcdoc`, refreshes, fallbacks, SVG and `data:` URLs nested in each other, and with or without live hosts. Malformed ones are compared with a second HTML tokenizer and a second CSS reader. Nothing has been checked in a browser.
-- **What the `same` and `live` lines mean:** that the steps and hosts are the ones that you asked for, in any order, and what each step does. The proof only compares the steps with a second wording of them, so they're also tested on examples, and on addresses that are built from their parts.
-- **Refusing** a document for its encoding, for a limit, or for a link that would end a comment, and that other documents aren't refused.
-- **That chunks make no difference** to which references are found, or to whether and why a document is refused.
-- **Resolving addresses,** picking out their hosts, telling whether one was written with a scheme or a host, and reading any date that isn't 14 digits, such as one with a fraction of a second.
-- **The protocol,** which reads your captures and documents, and sends back the rewritten bytes and the `missing` lines, in order. Scripts take the built server to its limits on captures, live hosts, tokens, references and missing addresses, and give it a million spellings of one address. The limits on silence and memory are the listener's, and aren't tested here.
-- **That the order of the captures costs little time.** A script sends 250,000 of one address between pages, in four orders, with and without a `same` line.
-- **That no page's references cost a caller its captures.** The scripts send pages that grow to 3 GB, and the largest tokens on a connection that's full of captures, with and without a `same` line.
+The proofs leave two gaps in those rules, which only tests cover:
+
+- **How a new link is escaped is only tested.** In an attribute, each `&` has to become `&amp;`, and a semicolon may have to come first to finish an escape such as `&quot`. The proofs don't say that this is done in the right places, or the right number of times.
+- **What becomes of a page or a style sheet inside a `data:` URL is only tested.** Of the addresses that it adds to the missing list, the proofs only say that none was captured in that spelling.
+
+One more rule is checked on every call, and not proved: the replacements are in order and don't overlap. If they weren't, the connection would end without `done`.
+
+### Only tested
+
+- **The server finds every reference, and tells which kind it is.** For that it has to know where SVG, conditional comments, CSS conditions and elements such as `<noscript>` and `<picture>` end, which escapes to undo and what they mean, and that a fragment holds no second reference. A generator writes pages and style sheets along with the exact bytes and the missing list that they should give. It nests `srcset`, `srcdoc`, refreshes, `<noscript>` and the like, SVG and `data:` URLs in each other, with and without live hosts. Malformed documents are compared with a second HTML tokenizer and a second CSS reader.
+- **Addresses and dates are read rightly.** That covers resolving an address, picking out its host, telling whether it was written with a scheme or a host, and reading any date that isn't 14 digits, such as one with a fraction of a second.
+- **The `same` and `live` lines do what this page says,** in any order. The proof only compares the `same` steps with a second wording of them, so they're also tested on examples, and on addresses that are built from their parts.
+- **The right documents are refused,** for their encoding, for a limit, or for a link that would end a comment, and other documents aren't.
+- **Chunks make no difference** to which references are found, or to whether and why a document is refused.
+- **The protocol works as described.** It reads your captures and documents, and sends back the rewritten bytes and the `missing` lines, in order. Scripts take the built server to its limits on captures, live hosts, tokens, references and missing addresses, and give it a million spellings of one address. The limits on silence and memory belong to Stet's server library, and aren't tested here.
+- **The order of the captures costs little time.** A script sends 250,000 captures of one address between pages, in four orders, with and without a `same` line.
+- **No page's references cost a caller its captures** by using up its connection's memory. The scripts send pages that grow to 3 GB, and the largest tokens on a connection that's full of captures, with and without a `same` line.
 
 ## Known limits
 
