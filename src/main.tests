@@ -1,24 +1,34 @@
 // These tests run the real main on a simulated network and clock.
 import codec
 import tasks
-import server/scenarios { checkpoint, send_sigterm, write_bytes }
+import server/scenarios { checkpoint, send_sigterm }
+import ./client { chunk, expect_error, expect_reply, here, reply_to, send, send_lines, unsaved }
 
-fn with_server(scenario: fn()) {
-  scenarios.run(main, settings: ["--listen", "127.0.0.1:8090"], scenario)
+pub fn with_server(cases: fn()) {
+  scenarios.run(main, settings: ["--listen", "127.0.0.1:8090"], cases)
 }
 
-// Sends text on the named connection, which stays open, and returns what arrives within a second.
-fn send(connection: Str, text: Str) -> Text {
-  write_bytes(connection, text, 1s).bytes().utf8_lossy()
+// Runs `cases` on a new server, once the client has sent it `lines`.
+pub fn with_lines(lines: [Str], cases: fn()) {
+  with_server(() => {
+    send_lines(lines)
+    cases()
+  })
 }
 
-// Expects `text` to be answered with `expected`, and then the connection to be closed.
-fn expect_error(text: Str, expected: Str) {
-  reply = write_bytes("mistaken", text, 1s)
-  expect reply.bytes().utf8_lossy() == expected
-  expect reply.is_closed()
-  scenarios.close("mistaken")
+// Runs `cases` on a connection that has one capture, and expects it to have that afterward.
+fn expect_to_keep_capture(cases: fn()) {
+  with_lines(["capture 2000-01-01 http://a.org/ie.css"], () => {
+    cases()
+    expect_reply(
+      `<link rel=stylesheet href=/ie.css>`,
+      "<link rel=stylesheet href=/web/20000101000000/http://a.org/ie.css>\ndone\n",
+    )
+  })
 }
+
+// Writes each 表 as Shift JIS does, where its second byte is a backslash.
+fn shift_jis(text: Str) -> List<u8> { text.bytes.replace("表", [0x95, 0x5C]) }
 
 test "captures get no reply, and a mistake closes the connection" with scenarios {
   with_server(() => {
@@ -30,8 +40,6 @@ test "captures get no reply, and a mistake closes the connection" with scenarios
     expect_error("capture 2001-01-01 {"a".repeat(20_000)}\n", "error line too long\n")
   })
 }
-
-fn chunk(text: Str) -> Text { "data {text.size}\n{text}\n" }
 
 test "a style sheet flows back as it arrives, and then the missing addresses" with scenarios {
   with_server(() => {
@@ -142,44 +150,9 @@ test "a fraction of a second decides which capture is nearer" with scenarios {
   })
 }
 
-// Sends a document of 2001-01-01. Returns its rewritten bytes and the lines after them, or just the
-// line that refuses it.
-fn reply_to(source: [u8], chunk_size: Int, command: Str, address: Str) -> List<u8> {
-  var request = concat(["{command} 2001-01-01 {address}\n"]), document = List<u8>()
-  for part in source.chunks(chunk_size) { request += concat(["data {part.size}\n", part, "\n"]) }
-
-  received = write_bytes("a", request + "end\n", 1s).bytes()
-  var rest = received[..]
-  while rest.cut('\n') is (line, some(after))
-      and line.strip_prefix("data ")?.to_int() is some(size) {
-    document.extend(after[..size])
-    rest = after[size + 1..]
-  }
-
-  if rest.starts_with("refused ") { copy rest } else { concat([document, "\n", rest]) }
-}
-
-const here = "http://a.org/d/p.html"
-
-fn expect_reply(source: [u8], expected: [u8], command: Str = "page", address: Str = here) {
-  for size in [1, 1 << 20] { expect reply_to(source, size, command, address) == expected }
-}
-
-// Runs `cases` on a connection that has one capture, and expects it to have that afterward.
-fn with_a_capture(cases: fn()) {
-  with_server(() => {
-    expect send("a", "capture 2000-01-01 http://a.org/ie.css\n") == ""
-    cases()
-    expect_reply(
-      `<link rel=stylesheet href=/ie.css>`,
-      "<link rel=stylesheet href=/web/20000101000000/http://a.org/ie.css>\ndone\n",
-    )
-  })
-}
-
 test "what a browser without frames shows is rewritten, with no effect on the rest" with scenarios {
-  with_a_capture(
-    () => expect_reply(
+  expect_to_keep_capture(() => {
+    expect_reply(
       `<noframes><base href="http://b.org/"><a href=m.html><img src=x.gif></noframes>`
         + `<iframe src=f.html><script></iframe><img src=y.gif>`,
       `<noframes><base href="/web/20010101000000/http://b.org/"><a href=http://b.org/m.html>`
@@ -189,23 +162,23 @@ test "what a browser without frames shows is rewritten, with no effect on the re
         + "missing http://b.org/m.html\nmissing http://b.org/x.gif\n"
         + "missing http://a.org/d/f.html\nmissing http://a.org/d/y.gif\ndone\n",
     )
-  )
+  })
 }
 
 test "a conditional comment is rewritten, and other comments aren't" with scenarios {
-  with_a_capture(
-    () => expect_reply(
+  expect_to_keep_capture(() => {
+    expect_reply(
       `<!--[if lt IE 7]><link rel=stylesheet href="http://a.org/ie.css#x"><img src=ie.gif>`
         + `<![endif]--><!-- <img src=no.gif> -->`,
       `<!--[if lt IE 7]><link rel=stylesheet href="/web/20000101000000/http://a.org/ie.css#x">`
         + `<img src=/web/20010101000000/http://a.org/d/ie.gif><![endif]--><!-- <img src=no.gif> -->`
         + "\nmissing http://a.org/d/ie.gif\ndone\n",
     )
-  )
+  })
 }
 
 test "a link that would end a comment is refused" with scenarios {
-  with_a_capture(() => {
+  expect_to_keep_capture(() => {
     expect_reply(`<!--[if IE]><a href=x%2D%2D><![endif]-->`, "refused a link would end a comment\n")
     expect_reply(
       `<!--[if IE]><a href="x%2D%2D"><![endif]-->`,
@@ -216,8 +189,8 @@ test "a link that would end a comment is refused" with scenarios {
 }
 
 test "an xml-stylesheet and an og:image are rewritten" with scenarios {
-  with_a_capture(
-    () => expect_reply(
+  expect_to_keep_capture(() => {
+    expect_reply(
       `<?xml-stylesheet type="text/css" href="../ie.css"?><meta content="/t.png" property="OG:image">`
         + `<meta property="og:image:width" content="600">`,
       `<?xml-stylesheet type="text/css" href="/web/20000101000000/http://a.org/ie.css"?>`
@@ -225,23 +198,20 @@ test "an xml-stylesheet and an og:image are rewritten" with scenarios {
         + `<meta property="og:image:width" content="600">`
         + "\nmissing http://a.org/t.png\ndone\n",
     )
-  )
+  })
 }
 
 test "ISO-2022-JP is refused" with scenarios {
-  with_a_capture(
-    () => expect_reply(
+  expect_to_keep_capture(() => {
+    expect_reply(
       "<p>\u{1b}$B<!$X\u{1b}(B<img src=\"http://a.org/y.gif\">",
       "refused ISO-2022-JP isn't supported\n",
     )
-  )
+  })
 }
 
-// Writes each 表 as Shift JIS does, where its second byte is a backslash.
-fn shift_jis(text: Str) -> List<u8> { text.bytes.replace("表", [0x95, 0x5C]) }
-
 test "a backslash that may be part of a character is refused in CSS and in a path" with scenarios {
-  with_a_capture(() => {
+  expect_to_keep_capture(() => {
     refusal = "refused a backslash may be part of a character\n"
     sheet = shift_jis(`a:after{content:"表"} b{background:url(http://a.org/x.gif)}`)
     expect_reply(sheet, refusal, "style")
@@ -262,7 +232,7 @@ test "a token with too many references is refused, and the captures are kept" wi
   set_time_limit(120s)
   folder = "http://a.org/{"d".repeat(16_000)}"
   (count, size) = (each(4_190, 4_191, 100_000), each(1, 1 << 20))
-  with_a_capture(() => {
+  expect_to_keep_capture(() => {
     reply = reply_to("<img srcset=\"{"a, ".repeat(count)}\">", size, "page", "{folder}/p.html")
     expected = if count == 4_190 {
       links = "/web/20010101000000/{folder}/a, ".repeat(count)
@@ -276,13 +246,6 @@ test "a token with too many references is refused, and the captures are kept" wi
   })
 }
 
-// Runs `cases` on a new connection, once it has sent `lines`.
-fn after_lines(lines: [Str], cases: fn()) {
-  expect send("a", lines.map(line => "{line}\n").join("")) == ""
-  cases()
-  scenarios.close("a")
-}
-
 test "a link finds a capture with another scheme or www, on its own connection" with scenarios {
   captures: List<Str> = [
     "capture 1999-01-01 http://a.org/x",
@@ -292,14 +255,12 @@ test "a link finds a capture with another scheme or www, on its own connection" 
   source = `<a href="/x#top"><img src=//www.a.org/y><a href=http://a.org:8080/x>`
   rest = "<img src=/web/20010101000000/http://www.a.org/y><a href=http://a.org:8080/x>\n"
     + "missing http://www.a.org/y\nmissing http://a.org:8080/x\ndone\n"
-  with_server(() => {
-    after_lines(["same scheme", "same www"] + captures, () => {
-      expect_reply(source, `<a href="/web/20010201000000/https://www.a.org/x#top">` + rest)
-    })
+  with_lines(["same scheme", "same www"] + captures, () => {
+    expect_reply(source, `<a href="/web/20010201000000/https://www.a.org/x#top">` + rest)
 
-    after_lines(captures, () => {
-      expect_reply(source, `<a href="/web/19990101000000/http://a.org/x#top">` + rest)
-    })
+    scenarios.close("a")
+    send_lines(captures)
+    expect_reply(source, `<a href="/web/19990101000000/http://a.org/x#top">` + rest)
   })
 }
 
@@ -311,7 +272,7 @@ test "a link finds a capture in another case, or with no index or slash" with sc
     "capture 2000-01-01 http://a.org/News/",
     "capture 2000-01-01 http://a.org/",
   ]
-  with_server(() => after_lines(lines, () => {
+  with_lines(lines, () => {
     expect_reply(
       "<a href=/news><a href=/NEWS/INDEX.HTML#A><a href=../index.html>"
         + "<a href=/news/index.htm><a href=/Newsindex.html>",
@@ -321,7 +282,7 @@ test "a link finds a capture in another case, or with no index or slash" with sc
         + "<a href=http://a.org/news/index.htm><a href=http://a.org/Newsindex.html>\n"
         + "missing http://a.org/news/index.htm\nmissing http://a.org/Newsindex.html\ndone\n",
     )
-  }))
+  })
 }
 
 test "a link finds a capture with another session number" with scenarios {
@@ -330,7 +291,7 @@ test "a link finds a capture with another session number" with scenarios {
     "capture 2000-01-01 http://a.org/t?id=1&sid=aa&p=2",
     "capture 2000-01-01 http://a.org/f.eot",
   ]
-  with_server(() => after_lines(lines, () => {
+  with_lines(lines, () => {
     expect_reply(
       `<a href="/t?sid=bb&amp;id=1&amp;p=2"><a href="/t?p=2&amp;id=1">`
         + `<a href="/f.eot?SID=1"><a href="/f.eot?side=1">`,
@@ -346,7 +307,7 @@ test "a link finds a capture with another session number" with scenarios {
         + "url(/web/20000101000000/http://a.org/f.eot)}\ndone\n",
       "style",
     )
-  }))
+  })
 }
 
 test "at one instant a link's own spelling wins, and then the first in byte order" with scenarios {
@@ -365,20 +326,20 @@ test "at one instant a link's own spelling wins, and then the first in byte orde
     lines.push(at_one_instant.remove(each(0..at_one_instant.size)))
   }
 
-  with_server(() => after_lines(lines, () => {
+  with_lines(lines, () => {
     expect_reply(
       "<a href=/t><a href=https://a.org/u><a href=/u>",
       "<a href=/web/20001230000000/https://a.org/t><a href=/web/20000101000000/https://a.org/u>"
         + "<a href=/web/20000101000000/http://www.a.org/u>\ndone\n",
     )
-  }))
+  })
 }
 
 test "a stub doesn't refresh to itself" with scenarios {
   source = `<meta http-equiv=refresh content="0;url=http://www.a.org/"><a href="http://www.a.org/">`
   start = `<meta http-equiv=refresh content="0;url=/web/`
   rest = `/http://www.a.org/"><a href="/web/20010101000000/http://a.org/">`
-  with_server(() => after_lines(["same www", "capture 2001-01-01 http://a.org/"], () => {
+  with_lines(["same www", "capture 2001-01-01 http://a.org/"], () => {
     stub = "http://a.org/"
     expect_reply(
       source,
@@ -387,7 +348,7 @@ test "a stub doesn't refresh to itself" with scenarios {
     )
     expect send("a", "capture 2003-01-01 http://www.a.org/\n") == ""
     expect_reply(source, "{start}20030101000000{rest}\ndone\n", address: stub)
-  }))
+  })
 }
 
 test "spellings match in srcdoc and data:, and a base doesn't change a page's own" with scenarios {
@@ -401,19 +362,19 @@ test "spellings match in srcdoc and data:, and a base doesn't change a page's ow
     + "<frame src=/web/20010101000000/http://www.a.org/d/p.html>"
     + "<img src=/web/20000101000000/http://a.org/b>"
   ending = "\nmissing http://www.a.org/d/p.html\ndone\n"
-  with_server(() => after_lines(lines, () => {
+  with_lines(lines, () => {
     expect_reply(inner, rewritten + ending)
     expect_reply("<iframe srcdoc='{inner}'>", "<iframe srcdoc='{rewritten}'>{ending}")
     expect_reply(
       "<embed src='data:text/html,{inner}'>",
       "<embed src='data:text/html;base64,{codec.base64(rewritten)}'>{ending}",
     )
-  }))
+  })
 }
 
 test "what follows a base is resolved against the base as it was written" with scenarios {
   lines: List<Str> = ["same slash", "same scheme", "capture 2000-01-01 http://a.org/n/"]
-  with_server(() => after_lines(lines, () => {
+  with_lines(lines, () => {
     expect_reply(
       "<base href=/n><img src=i.gif><img src=https://a.org/i.gif>",
       "<base href=/web/20000101000000/http://a.org/n/>"
@@ -421,7 +382,7 @@ test "what follows a base is resolved against the base as it was written" with s
         + "<img src=/web/20010101000000/https://a.org/i.gif>\n"
         + "missing http://a.org/i.gif\nmissing https://a.org/i.gif\ndone\n",
     )
-  }))
+  })
 }
 
 test "a token whose captures' addresses are too long is refused" with scenarios {
@@ -429,7 +390,7 @@ test "a token whose captures' addresses are too long is refused" with scenarios 
   saved = "http://a.org/a?sid={"x".repeat(15_996)}"
   capture = "capture 2000-01-01 {saved}"
   size = each(1, 1 << 20)
-  with_server(() => after_lines(["same without sid", capture], () => {
+  with_lines(["same without sid", capture], () => {
     expect reply_to("<img srcset=\"{"/a, ".repeat(4_191)}\">", size, "page", here)
       == "refused a token has too many references\n".bytes
 
@@ -437,7 +398,7 @@ test "a token whose captures' addresses are too long is refused" with scenarios 
     expected = "<img srcset=\"{"/web/20000101000000/{saved}, ".repeat(4_190)}\">\ndone\n"
     is_expected = reply == expected.bytes  // These are too long to print.
     expect is_expected
-  }))
+  })
 }
 
 test "a same line that's malformed, late or the 101st closes the connection" with scenarios {
@@ -460,7 +421,7 @@ test "a same line that's malformed, late or the 101st closes the connection" wit
 
 test "a live host and its subdomains are left alone, and aren't missing" with scenarios {
   start = `<iframe src="https://WWW.tube.com/embed/x#t=5"></iframe><a href=http://tube.com:8080/w>`
-  with_server(() => after_lines(["live Tube.com"], () => {
+  with_lines(["live Tube.com"], () => {
     expect_reply(
       start + "<iframe src=http://mytube.com/e></iframe><a href=http://tube.com.b.org/>",
       start
@@ -468,12 +429,12 @@ test "a live host and its subdomains are left alone, and aren't missing" with sc
         + "<a href=http://tube.com.b.org/>\n"
         + "missing http://mytube.com/e\nmissing http://tube.com.b.org/\ndone\n",
     )
-  }))
+  })
 }
 
 test "a relative reference to a live host is made absolute, unless it names the host"
     with scenarios {
-  with_server(() => after_lines(["live cdn.net"], () => {
+  with_lines(["live cdn.net"], () => {
     expect_reply(
       `<script src=//cdn.net/j.js></script><video src="//CDN.net/v/../a.mp4#t=1"></video>`
         + `<script src=/j.js></script>`,
@@ -486,26 +447,26 @@ test "a relative reference to a live host is made absolute, unless it names the 
       "<video src=\"http://cdn.net/a.mp4#t=1\"></video><embed src=http://cdn.net/e.swf>\ndone\n",
       address: "http://CDN.net/",
     )
-  }))
+  })
 }
 
 test "a capture on a live host is still found, wherever the live line comes" with scenarios {
   var lines: List<Str> = ["same scheme", "capture 1996-01-01 http://cdn.net/j.js"]
   lines.insert(each(0..=2), "live cdn.net")
-  with_server(() => after_lines(lines, () => {
+  with_lines(lines, () => {
     expect_reply(
       "<script src=https://cdn.net/j.js></script><a href=https://cdn.net/>",
       "<script src=/web/19960101000000/http://cdn.net/j.js></script><a href=https://cdn.net/>"
         + "\ndone\n",
     )
-  }))
+  })
 }
 
 test "a same line doesn't change which hosts are live" with scenarios {
   source = "<a href=http://b.org/x><a href=http://www.b.org/x>"
-  with_server(() => after_lines(["same www", "live www.b.org"], () => {
+  with_lines(["same www", "live www.b.org"], () => {
     expect_reply(source, source + "\nmissing http://b.org/x\ndone\n")
-  }))
+  })
 }
 
 test "a live line applies to the documents after it, on its own connection" with scenarios {
@@ -550,7 +511,7 @@ test "a live line that's malformed or the 1,001st closes the connection" with sc
 
 test "an uncaptured image or style sheet stays in the archive, even on a live host" with scenarios {
   archived = "/web/20010101000000/http://cdn.net"
-  with_server(() => after_lines(["live cdn.net"], () => {
+  with_lines(["live cdn.net"], () => {
     expect_reply(
       "<link rel=stylesheet href=http://cdn.net/s><video src=//cdn.net/v poster=//cdn.net/i>",
       "<link rel=stylesheet href={archived}/s><video src=//cdn.net/v poster={archived}/i>\n"
@@ -562,21 +523,21 @@ test "an uncaptured image or style sheet stays in the archive, even on a live ho
         + "missing http://cdn.net/i\ndone\n",
       "style",
     )
-  }))
+  })
 }
 
 test "a base on a live host stays in the archive, so later links reach it" with scenarios {
-  with_server(() => after_lines(["live cdn.net", "capture 2000-01-01 http://a.org/b"], () => {
+  with_lines(["live cdn.net", "capture 2000-01-01 http://a.org/b"], () => {
     expect_reply(
       "<base href=http://cdn.net/u/><a href=//a.org/b><frame src=f>",
       "<base href=/web/20010101000000/http://cdn.net/u/>"
         + "<a href=/web/20000101000000/http://a.org/b><frame src=http://cdn.net/u/f>\ndone\n",
     )
-  }))
+  })
 }
 
 test "a font on a live host doesn't run into the CSS escape before it" with scenarios {
-  with_server(() => after_lines(["live b.org"], () => {
+  with_lines(["live b.org"], () => {
     expect_reply(
       `src:url(\20/f),url(\20http:b.org/f),url(\20 /f),url(\20//b.org/f)`,
       `src:url(\20/web/20010101000000/ftp://b.org/f),url(\20http://b.org/f),url(\20 ftp://b.org/f)`
@@ -585,14 +546,11 @@ test "a font on a live host doesn't run into the CSS escape before it" with scen
       "style",
       "ftp://b.org/s.css",
     )
-  }))
+  })
 }
 
-// How a link to the archive begins, for an address that wasn't captured.
-const unsaved = "/web/20010101000000/http://a.org"
-
 test "the pictures that a lazy loader loads are rewritten and listed" with scenarios {
-  with_server(() => after_lines(["capture 2000-01-01 http://a.org/d/c.gif"], () => {
+  with_lines(["capture 2000-01-01 http://a.org/d/c.gif"], () => {
     expect_reply(
       `<img data-original=c.gif#x><img data-lazy-src=http://a.org/e.gif data-lazy-srcset="f.gif 2x">`
         + `<amp-img srcset="g.gif 2x"></amp-img><input data-original=h>`,
@@ -602,7 +560,7 @@ test "the pictures that a lazy loader loads are rewritten and listed" with scena
         + "missing http://a.org/e.gif\nmissing http://a.org/d/f.gif\n"
         + "missing http://a.org/d/g.gif\ndone\n",
     )
-  }))
+  })
 }
 
 test "the data-src of a video, a script or an embed is treated as its src is" with scenarios {
@@ -610,7 +568,7 @@ test "the data-src of a video, a script or an embed is treated as its src is" wi
     + "<embed data-src=e.swf><embed type=image/png data-src=k.png>"
   video = "<video data-src=/web/20000101000000/http://a.org/d/v.mp4></video>"
   image = "<embed type=image/png data-src={unsaved}/d/k.png>"
-  with_server(() => after_lines(["capture 2000-01-01 http://a.org/d/v.mp4"], () => {
+  with_lines(["capture 2000-01-01 http://a.org/d/v.mp4"], () => {
     expect_reply(
       source,
       "{video}<script data-src={unsaved}/d/j.js></script><embed data-src={unsaved}/d/e.swf>{image}\n"
@@ -623,7 +581,7 @@ test "the data-src of a video, a script or an embed is treated as its src is" wi
       "{video}<script data-src=http://a.org/d/j.js></script><embed data-src=http://a.org/d/e.swf>"
         + "{image}\nmissing http://a.org/d/k.png\ndone\n",
     )
-  }))
+  })
 }
 
 test "an embed on a live host that's written with no scheme is left as it is" with scenarios {
@@ -643,7 +601,7 @@ test "an embed on a live host that's written with no scheme is left as it is" wi
 }
 
 test "a source in a picture stays in the archive, even on a live host" with scenarios {
-  with_server(() => after_lines(["live a.org"], () => {
+  with_lines(["live a.org"], () => {
     expect_reply(
       "<picture><source data-src=big.jpg><source src=mid.jpg><img data-src=small.jpg></picture>"
         + "<video><source src=v.mp4></video>",
@@ -653,11 +611,11 @@ test "a source in a picture stays in the archive, even on a live host" with scen
         + "missing http://a.org/d/big.jpg\nmissing http://a.org/d/mid.jpg\n"
         + "missing http://a.org/d/small.jpg\ndone\n",
     )
-  }))
+  })
 }
 
 test "a param of an image's object stays in the archive, even on a live host" with scenarios {
-  with_server(() => after_lines(["live a.org"], () => {
+  with_lines(["live a.org"], () => {
     expect_reply(
       "<object type=image/svg+xml><param name=src value=x.svg></object>"
         + "<object><param name=movie value=m.swf></object>",
@@ -665,7 +623,7 @@ test "a param of an image's object stays in the archive, even on a live host" wi
         + "<object><param name=movie value=http://a.org/d/m.swf></object>\n"
         + "missing http://a.org/d/x.svg\ndone\n",
     )
-  }))
+  })
 }
 
 test "a condition in CSS is left alone, and its block is rewritten" with scenarios {
