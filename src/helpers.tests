@@ -29,6 +29,10 @@ pub fn live_hosts_of(hosts: [Str]) -> LiveHosts {
   all
 }
 
+pub fn in_srcdoc(source: Str) -> Text {
+  "<iframe srcdoc='{source.replace("&", "&amp;").replace("'", "&#39;")}'></iframe>"
+}
+
 // Returns `source` with each reference replaced by its address, in «» for a link and in [] for
 // anything else.
 pub fn marked(source: [u8], references: [Reference]) -> Text {

@@ -2,7 +2,7 @@
 // the main_*.tests files have the rest.
 import tasks
 import server/scenarios { checkpoint, send_sigterm }
-import ./client { chunk, expect_error, send, send_lines }
+import ./client { chunk, expect_error, expect_reply, send, send_lines }
 
 pub fn with_server(cases: fn()) {
   scenarios.run(main, settings: ["--listen", "127.0.0.1:8090"], cases)
@@ -58,6 +58,19 @@ test "a page links to the nearest captures, and a tie goes to the earlier one" w
     )
     expect send("a", "page {date} http://a.org/x/\n" + chunk("<a href=../b#c>") + "end\n")
       == chunk("<a href=/web/200101{nearest}000000/http://a.org/b#c>") + "done\n"
+  })
+}
+
+test "captures that come out of order between pages each count" with scenarios {
+  with_lines(["capture 2001-01-09 http://a.org/d/x"], () => {
+    // The second ties with the first.
+    for date in ["2001-01-05", "2000-12-28", "2001-01-04"] {
+      send_lines(["capture {date} http://a.org/d/x"])
+      expect_reply(
+        "<a href=x>",
+        "<a href=/web/{date.replace("-", "")}000000/http://a.org/d/x>\ndone\n",
+      )
+    }
   })
 }
 

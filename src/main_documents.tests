@@ -1,6 +1,8 @@
 // What's rewritten in a document and what's refused, as a client of the server sees it.
+import codec
 import server/scenarios
 import ./client { expect_reply, reply_to, send, unsaved }
+import ./helpers { in_srcdoc }
 import ./main { with_lines, with_server }
 
 // Runs `cases` on a connection that has one capture, and expects it to have that afterward.
@@ -16,6 +18,17 @@ fn expect_to_keep_capture(cases: fn()) {
 
 // Writes each 表 as Shift JIS does, where its second byte is a backslash.
 fn shift_jis(text: Str) -> List<u8> { text.bytes.replace("表", [0x95, 0x5C]) }
+
+// Puts a page inside some srcdocs, and those inside some data: URLs.
+fn wrapped(page: Str, srcdoc_count: Int, data_url_count: Int) -> Text {
+  var source: Text = page
+  for _ in 0..srcdoc_count { source = in_srcdoc(source) }
+  for _ in 0..data_url_count {
+    source = "<embed src=data:text/html;base64,{codec.base64(source)}>"
+  }
+
+  source
+}
 
 test "what a browser without frames shows is rewritten, with no effect on the rest" with scenarios {
   expect_to_keep_capture(() => {
@@ -102,6 +115,56 @@ test "a condition in CSS is left alone, and its block is rewritten" with scenari
         + "@supports (mask:url(m.svg))\{a\{mask:url({unsaved}/d/n.svg)}}</style>\n"
         + "missing http://a.org/d/i.gif\nmissing http://a.org/d/n.svg\ndone\n",
     )
+  })
+}
+
+test "an address in an import's condition is rewritten and listed" with scenarios {
+  with_server(() => {
+    expect_reply(
+      "<style>@import url(a.css) supports(mask:url(m.svg));</style>",
+      "<style>@import url({unsaved}/d/a.css) supports(mask:url({unsaved}/d/m.svg));</style>\n"
+        + "missing http://a.org/d/a.css\nmissing http://a.org/d/m.svg\ndone\n",
+    )
+  })
+}
+
+test "a base applies only to what follows it" with scenarios {
+  with_server(() => {
+    expect_reply(
+      "<a href=x><base href=http://b.org/q/><a href=x>",
+      "<a href=http://a.org/d/x><base href=/web/20010101000000/http://b.org/q/>"
+        + "<a href=http://b.org/q/x>\nmissing http://a.org/d/x\nmissing http://b.org/q/x\ndone\n",
+    )
+  })
+}
+
+// README.md lists these as known limits.
+test "a stray %, more columns, Latin-1 and a template are taken as they stand" with scenarios {
+  captures: List<Str> = [
+    "capture 2000-01-01 http://a.org/d/s?q=%u4e2d",
+    "capture 2000-01-01 http://a.org/d/i.gif 200",
+    "capture 2000-01-01 http://a.org/d/caf%C3%A9",
+  ]
+  with_lines(captures, () => {
+    expect_reply(
+      concat(["<a href=s?q=%u4e2d><img src=i.gif><a href=caf", [0xE9], `><a href={{url}}>`]),
+      "<a href=/web/20000101000000/http://a.org/d/s?q=%25u4e2d><img src={unsaved}/d/i.gif>"
+        + "<a href=http://a.org/d/caf%E9><a href=http://a.org/d/%7B%7Burl%7D%7D>\n"
+        + "missing http://a.org/d/i.gif\nmissing http://a.org/d/caf%E9\n"
+        + "missing http://a.org/d/%7B%7Burl%7D%7D\ndone\n",
+    )
+  })
+}
+
+test "a page may be in eight srcdocs and eight data: URLs, but not nine of either" with scenarios {
+  with_server(() => {
+    expect_reply(
+      wrapped("<img src=i>", 8, 8),
+      wrapped("<img src={unsaved}/d/i>", 8, 8) + "\nmissing http://a.org/d/i\ndone\n",
+    )
+    for source in [wrapped("<img src=i>", 9, 8), wrapped("<img src=i>", 8, 9)] {
+      expect_reply(source, "refused documents are nested too deeply\n")
+    }
   })
 }
 

@@ -51,6 +51,11 @@ test "an embed on a live host that's written with no scheme is left as it is" wi
   })
 }
 
+test "a live script with no scheme is left as it is inside a data: URL too" with scenarios {
+  source = `<iframe src="data:text/html,<script src=//cdn.net/j.js></script>"></iframe>`
+  with_lines(["live cdn.net"], () => expect_reply(source, source + "\ndone\n"))
+}
+
 test "a capture on a live host is still found, wherever the live line comes" with scenarios {
   var lines: List<Str> = ["same scheme", "capture 1996-01-01 http://cdn.net/j.js"]
   lines.insert(each(0..=2), "live cdn.net")
@@ -76,6 +81,19 @@ test "an uncaptured image or style sheet stays in the archive, even on a live ho
       "@font-face\{src:url(//cdn.net/f)}a\{background:url({archived}/i)}\n"
         + "missing http://cdn.net/i\ndone\n",
       "style",
+    )
+  })
+}
+
+test "only a link element's `as` makes it an image, and only an embed's `type`" with scenarios {
+  with_lines(["live a.org"], () => {
+    expect_reply(
+      "<link rel=manifest type=image/png href=m><embed as=image src=e>"
+        + "<link rel=preload as=image type=text/plain href=i>",
+      "<link rel=manifest type=image/png href=http://a.org/d/m>"
+        + "<embed as=image src=http://a.org/d/e>"
+        + "<link rel=preload as=image type=text/plain href={unsaved}/d/i>\n"
+        + "missing http://a.org/d/i\ndone\n",
     )
   })
 }
@@ -125,6 +143,16 @@ test "a font on a live host doesn't run into the CSS escape before it" with scen
         + "\nmissing ftp://b.org/f\ndone\n",
       "style",
       "ftp://b.org/s.css",
+    )
+  })
+}
+
+test "a malformed host isn't live" with scenarios {
+  with_lines(["live org"], () => {
+    expect_reply(
+      "<img src=http://a+b.org/i.gif><script src=http://a+b.org/j.js></script>"
+        + "<a href=http://a+b.org/>",
+      "<img src=/web/invalid><script src=/web/invalid></script><a href=http://a+b.org/>\ndone\n",
     )
   })
 }

@@ -1,7 +1,7 @@
 import codec
 import html
 import random { Rng }
-import ./helpers
+import ./helpers { in_srcdoc }
 import ./plain_css
 import ./timestamp { one_second }
 
@@ -111,10 +111,6 @@ test "a data: URL that loads nothing is left alone" {
 test "a data: URL in an ordinary link is left alone" {
   source = `<a href="data:text/html,<img src=http://live/i.gif>">`
   expect rewrite(:page, source) == Outcome { document: copy source.bytes, missing: [] }
-}
-
-fn in_srcdoc(source: Str) -> Text {
-  "<iframe srcdoc='{source.replace("&", "&amp;").replace("'", "&#39;")}'></iframe>"
 }
 
 // Escapes the quotes and some other bytes, mostly without a semicolon.
