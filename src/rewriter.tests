@@ -2,35 +2,9 @@ import codec
 import html
 import random { Rng }
 import ./helpers { in_srcdoc }
+import ./outcomes { Outcome, outputs_of, refusal_of, reply_to, rewrite, rewritten_page }
 import ./plain_css
-import ./timestamp { one_second }
-
-data Outcome { document: List<u8>, missing: List<Text> }
-
-// Rewrites a document of 1970-01-01 00:01:00, for which only http://s/saved has been captured.
-// Returns each output that the rewriter gave, and the missing addresses.
-fn outputs_of(
-  kind: Kind,
-  input: [u8],
-  chunk_size: Int,
-  limits: Limits,
-) -> (List<List<u8>>, List<Text>) {
-  var catalog = Catalog.new()
-  catalog.add("http://s/saved", one_second)
-  var rewriter = helpers.rewriter_of(kind, "http://s/here", catalog, limits)
-  outputs = helpers.run(edit rewriter, edit catalog, input, chunk_size)
-  (outputs, rewriter.linker.missing.keys())
-}
-
-fn rewrite(
-  kind: Kind,
-  input: [u8],
-  chunk_size: Int = 1 << 20,
-  limits: Limits = Limits {},
-) -> Outcome {
-  (outputs, missing) = outputs_of(kind, input, chunk_size, limits)
-  Outcome { document: outputs.flat_map(output => copy output), missing }
-}
+import ./soups { css_pieces, page_pieces, soup }
 
 const sheet = `@import "saved#a"; /* url(x) */ b { c: image-set("lost" 1x, url( 'l\6f st' )) }`
 
@@ -58,8 +32,6 @@ test "a page is rewritten, whatever the size of its chunks" {
       + `<a href="HTTP://t"><img src="/w/19700101000100/http://t/a&amp;b"> <`
   expect outcome.missing == ["http://s/?a&b", "http://t/", "http://t/a&b"]
 }
-
-fn rewritten_page(source: Str) -> Text { rewrite(:page, source).document.utf8_lossy() }
 
 test "a page in srcdoc is rewritten in place, and has a base of its own" {
   expect rewritten_page(
@@ -232,47 +204,6 @@ test "a document with two faults is refused for the first, whatever the size of 
   expect reply_to(:page, source, each(1, 100, source.size), limits) == :refused(refusal)
 }
 
-const css_pieces: [Str] = [
-  "url(",
-  "url(",
-  ")",
-  "(",
-  "\"",
-  "'",
-  "/*",
-  "*/",
-  "/",
-  "\\",
-  "\\75 ",
-  "rl(",
-  "@import",
-  "@namespace",
-  "@Supports ",
-  ";@document ",
-  "image-set(",
-  "saved",
-  "lost",
-  "#",
-  " ",
-  "\r",
-  "\n",
-  ";",
-  "http://live/",
-  "\\23 ",
-  "URL(",
-  "url(//live/a#b)",
-  "'//live/c'",
-  "\{",
-  "}",
-  "[",
-  "]",
-  ":",
-]
-
-fn soup(pieces: [Str], choices: [u8]) -> List<u8> {
-  choices.flat_map(choice => copy pieces[choice % pieces.size].bytes)
-}
-
 test "chunks make no difference to any style sheet" (choices: List<u8>) {
   document = soup(css_pieces, choices)
   expect rewrite(:style, document, each(1, 3)) == rewrite(:style, document)
@@ -328,42 +259,6 @@ test "an SVG style that's only cut between its rules isn't refused" (choices: Li
   expect joined(rewrite(:page, source).document)
     == rewrite(:style, sheet.repeat(choices.size)).document
 }
-
-const page_pieces: [Str] = [
-  "<img src=http://live/a>",
-  "<img src=",
-  "<a href=",
-  "<link rel=stylesheet href=",
-  "<base href=",
-  "<p style=",
-  "url(",
-  "url(//live/b#c)",
-  ")",
-  "saved",
-  "//live/",
-  "#",
-  "&amp;",
-  "&#35;",
-  "\"",
-  "'",
-  " ",
-  ">",
-  ">",
-  "<",
-  "/",
-  "<!--",
-  "-->",
-  "<script>",
-  "</script>",
-  "<style>",
-  "</style",
-  "<title>",
-  "</title>",
-  "<svg>",
-  "</svg>",
-  "<![CDATA[",
-  "]]>",
-]
 
 test "chunks make no difference to any page" (choices: List<u8>) {
   document = soup(page_pieces, choices)
@@ -452,17 +347,6 @@ test "nothing in a fallback changes how the page after it is rewritten" (
   _ = rewrite(:page, start + end) catch :split_style { return }
   alone = rewrite(:page, rest) catch :split_style { return }
   expect rewrite(:page, start + rest, each(1, 1 << 20)).document.ends_with(alone.document)
-}
-
-type Reply = rewritten(Outcome) | refused(Refusal)
-
-fn reply_to(kind: Kind, input: [u8], chunk_size: Int, limits: Limits) -> Reply {
-  :rewritten(rewrite(kind, input, chunk_size, limits) catch refusal { return :refused(refusal) })
-}
-
-// Why a document is refused, or "" if it isn't.
-fn refusal_of(kind: Kind, input: [u8], chunk_size: Int, limits: Limits = Limits {}) -> Text {
-  if reply_to(kind, input, chunk_size, limits) is :refused(refusal) { refusal.message } else { "" }
 }
 
 // The document itself, and each way to write it inside a page so that the page is plain ASCII.
