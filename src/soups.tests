@@ -1,4 +1,4 @@
-// Makes malformed documents, by joining pieces of markup or CSS in a generated order.
+// Material for generated tests. A soup is pieces of markup or CSS, joined in any order.
 
 pub fn soup(pieces: [Str], choices: [u8]) -> List<u8> {
   choices.flat_map(choice => copy pieces[choice % pieces.size].bytes)
@@ -76,3 +76,6 @@ pub const page_pieces: [Str] = [
   "<![CDATA[",
   "]]>",
 ]
+
+// A style sheet with each way to write a reference.
+pub const sheet = `@import "saved#a"; /* url(x) */ b { c: image-set("lost" 1x, url( 'l\6f st' )) }`
