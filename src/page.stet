@@ -9,7 +9,7 @@ import ./attributes { Owner }
 import ./css
 import ./decoded { Decoded, Escape }
 import ./document { Refusal }
-import ./foreign { Nesting }
+import ./nesting { Nesting }
 import ./reference { Allowance, Reference }
 import ./svg_style { SvgStyle }
 

@@ -1,6 +1,10 @@
-// Follows where a page is SVG or MathML, which are called foreign content. There, <style> and
-// <script> hold markup, and a CDATA section is text. An HTML end tag can end it, so HTML's open
-// elements are followed too, but not those that a browser opens or closes without a tag.
+// Follows which elements are open in a page, since three things depend on what a tag is inside:
+// - In SVG or MathML, which are called foreign content, <style> and <script> hold markup, and a
+//   CDATA section is text.
+// - A <base> in a template has no effect.
+// - A picture or an object decides whether the <source> or <param> in it is an image.
+// Any element's end tag can close those, so all are followed, except the ones that a browser opens
+// or closes without a tag.
 import html
 import ./surroundings { Surroundings }
 
