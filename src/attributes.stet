@@ -1,63 +1,44 @@
-// Which of HTML's attributes hold references, and how each is written.
+// What HTML's attributes mean: which hold references, what those are for, and how each is written.
 import ./address { Address }
 import ./css
 import ./document { Refusal }
 import ./encoding
+import ./markup { StartTag }
 import ./page
 import ./reference { Allowance, Reference, Role }
-import ./surroundings { Surroundings }
-
-// An element's name, and the attributes that change what its others mean. Each is in lower case,
-// and is "" if it's absent or means nothing there. A foreign element is one of SVG or MathML.
-pub data Owner {
-  element: Text,
-  rel: Text,
-  http_equiv: Text,
-  name: Text,
-  property: Text,
-  attribute_name: Text,
-  loads: Text,  // the `as` of a <link>, or the `type` of an <object>, an <embed> or a <source>
-  is_foreign: Bool,
-  surroundings: Surroundings,
-}
 
 pub type Syntax = single(Role) | style | srcset | values | refresh | refresh_or_image | page
 
-// Returns none for an attribute that holds no reference.
-pub fn syntax_of(owner: Owner, attribute: Str) -> Syntax? {
-  match (owner.element[..], attribute) {
+// Returns none for an attribute that holds no reference. A foreign element is one of SVG or MathML.
+pub fn syntax_of(
+  tag: StartTag,
+  attribute: Str,
+  is_foreign: Bool,
+  surroundings: Surroundings,
+) -> Syntax? {
+  match (tag.name, attribute) {
     ("a" | "area", "href") | ("a", "xlink:href") => :single(:link)
-    (_, "href" | "xlink:href") if owner.is_foreign => :single(role_of_source(owner))
-    (_, name) if owner.is_foreign and svg_properties.has(name) => :style
-    ("set" | "animate", "from" | "to" | "values") => match owner.attribute_name[..] {
-      "href" | "xlink:href" => if attribute == "values" {
-        :values
-      } else {
-        :single(:image_or_style)
-      }
-      name => if svg_properties.has(name) { :style } else { none }
-    }
-    ("link", "href") => :single(role_of_link_element(owner))
+    (_, "href" | "xlink:href") if is_foreign => :single(role_of_source(tag, surroundings))
+    (_, name) if is_foreign and svg_properties.has(name) => :style
+    ("set" | "animate", "from" | "to" | "values") => syntax_of_animation(tag, attribute)
+    ("link", "href") => :single(role_of_link_element(tag))
     ("base", "href") => :single(:base)
     ("form", "action") | ("button" | "input", "formaction") => :single(:link)
     ("blockquote" | "q" | "ins" | "del", "cite") | (_, "longdesc") => :single(:link)
-    (_, "src") | ("object", "data") => :single(role_of_source(owner))
+    (_, "src") | ("object", "data") => :single(role_of_source(tag, surroundings))
     (_, "poster" | "lowsrc") => :single(:image_or_style)
     (element, "background") if elements_with_backgrounds.has(element) => :single(:image_or_style)
     (_, "dynsrc") | ("applet", "codebase") => :single(:embed)
-    ("param", "value") if owner.name is "movie" | "src" | "url" | "filename" =>
-      :single(if is_marked_as_image(owner) { :image_or_style } else { :embed })
+    ("param", "value") if tag.keyword("name") is "movie" | "src" | "url" | "filename" =>
+      :single(if surroundings.is_in_image_object { :image_or_style } else { :embed })
     ("img" | "image" | "amp-img" | "source", "srcset") | ("link", "imagesrcset") => :srcset
-    ("meta", "content") if is_preview_image(owner) => if owner.http_equiv == "refresh" {
-      :refresh_or_image
-    } else {
-      :single(:image_or_style)
-    }
-    ("meta", "content") if owner.http_equiv == "refresh" => :refresh
-    // Scripts that load things lazily copy these to `src` and `srcset`.
+    ("meta", "content") => syntax_of_meta_content(tag)
+    // Scripts that load things lazily copy these to `src` and `srcset`. An object loads from `data`
+    // and not from `src`, so what a script does with its `data-src` can't be guessed.
     ("img", "data-src" | "data-original" | "data-lazy-src") => :single(:image_or_style)
-    (element, "data-src") if element != "object" and embedding_elements.has(element) =>
-      :single(role_of_source(owner))
+    ("object", "data-src") => none
+    (element, "data-src") if embedding_elements.has(element) =>
+      :single(role_of_source(tag, surroundings))
     ("img" | "source", "data-srcset") | ("img", "data-lazy-srcset") => :srcset
     ("iframe", "srcdoc") => :page
     (_, "style") => :style
@@ -73,8 +54,15 @@ const elements_with_backgrounds: [Str] = [
 // What a <meta> calls the picture that's shown with a link to its page.
 const preview_images: [Str] = ["og:image", "og:image:url", "og:image:secure_url", "twitter:image"]
 
-fn is_preview_image(meta: Owner) -> Bool {
-  preview_images.has(meta.property) or preview_images.has(meta.name)
+fn syntax_of_meta_content(meta: StartTag) -> Syntax? {
+  is_image =
+    preview_images.has(meta.keyword("property")) or preview_images.has(meta.keyword("name"))
+  match (meta.keyword("http-equiv") == "refresh", is_image) {
+    (true, true) => :refresh_or_image
+    (true, false) => :refresh
+    (false, true) => :single(:image_or_style)
+    (false, false) => none
+  }
 }
 
 // The CSS properties that can hold a url(), and that SVG also has as attributes.
@@ -83,19 +71,32 @@ const svg_properties: [Str] = [
   "marker-end",
 ]
 
+// An SVG animation's values are read as the attribute that it gives them to.
+fn syntax_of_animation(animation: StartTag, attribute: Str) -> Syntax? {
+  animated = animation.keyword("attributename")
+  if animated is "href" | "xlink:href" {
+    return if attribute == "values" { :values } else { :single(:image_or_style) }
+  }
+
+  if svg_properties.has(animated) { :style } else { none }
+}
+
 // The relations that a browser never fetches. One that isn't known here might be fetched.
 const relations_to_follow: [Str] = [
   "alternate", "author", "bookmark", "canonical", "contents", "copyright", "first", "help", "home",
   "index", "last", "license", "made", "me", "next", "prev", "previous", "shortlink", "start", "up",
 ]
 
-fn role_of_link_element(link: Owner) -> Role {
-  if link.rel.words().all(word => relations_to_follow.has(word)) { return :link }
+fn role_of_link_element(link: StartTag) -> Role {
+  rel = link.keyword("rel")
+  if rel.words().all(word => relations_to_follow.has(word)) { return :link }
 
   // Icons have many names, such as apple-touch-icon and image_src.
-  may_be_image_or_style = ["stylesheet", "icon", "image"].any(part => link.rel.contains(part))
-    or link.loads is "image" | "style"
-    or (link.loads.is_empty() and link.rel.words().any(word => word is "preload" | "prefetch"))
+  if ["stylesheet", "icon", "image"].any(part => rel.contains(part)) { return :image_or_style }
+
+  loaded_as = link.keyword("as")
+  may_be_image_or_style = loaded_as is "image" | "style"
+    or (loaded_as.is_empty() and rel.words().any(word => word is "preload" | "prefetch"))
   if may_be_image_or_style { :image_or_style } else { :embed }
 }
 
@@ -105,13 +106,31 @@ const embedding_elements: [Str] = [
   "track", "bgsound",
 ]
 
-fn role_of_source(owner: Owner) -> Role {
-  is_embed = embedding_elements.has(owner.element) and not is_marked_as_image(owner)
-  if is_embed { :embed } else { :image_or_style }
+fn role_of_source(tag: StartTag, surroundings: Surroundings) -> Role {
+  is_image = match tag.name {
+    "object" | "embed" => has_image_type(tag)
+    "source" => surroundings.is_in_picture or has_image_type(tag)
+    element => not embedding_elements.has(element)
+  }
+
+  if is_image { :image_or_style } else { :embed }
 }
 
-fn is_marked_as_image(owner: Owner) -> Bool {
-  surroundings.is_image_type(owner.loads) or owner.surroundings.make_image_of(owner.element)
+fn has_image_type(tag: StartTag) -> Bool { tag.keyword("type").starts_with("image") }
+
+// What the elements around a tag say about it. A <source> belongs to the nearest picture or player,
+// and a <param> to the nearest object or applet. Each is an image if that is.
+pub data Surroundings { is_in_picture: Bool = false, is_in_image_object: Bool = false }
+
+// Returns the surroundings inside the element that `tag` begins.
+pub fn Surroundings.inside(self, tag: StartTag) -> Surroundings {
+  match tag.name {
+    "picture" => Surroundings { ..self, is_in_picture: true }
+    "video" | "audio" => Surroundings { ..self, is_in_picture: false }
+    "object" => Surroundings { ..self, is_in_image_object: has_image_type(tag) }
+    "applet" => Surroundings { ..self, is_in_image_object: false }
+    else => self
+  }
 }
 
 // Returns the references in an attribute's decoded value. `depth` counts the pages around the

@@ -6,7 +6,8 @@
 // Any element's end tag can close those, so all are followed, except the ones that a browser opens
 // or closes without a tag.
 import html
-import ./surroundings { Surroundings }
+import ./attributes { Surroundings }
+import ./markup { StartTag }
 
 // The open elements, outermost first.
 pub type Nesting {
@@ -57,22 +58,16 @@ pub fn Nesting.svg_style(self) -> Int? {
   if last.language is :svg and last.name == "style" { last.number } else { none }
 }
 
-// Takes a start tag, and returns whether its element is foreign. `attributes` returns their names
-// and values, in lower case.
-pub fn Nesting.open(
-  edit self,
-  name: Str,
-  is_self_closing: Bool,
-  attributes: fn() -> List<(Text, Text)>,
-) -> Bool {
-  if @is_foreign() and html.is_breakout_tag(html.Tag { name, attributes: attributes() }) {
+// Takes a start tag, and returns whether its element is foreign.
+pub fn Nesting.open(edit self, tag: StartTag) -> Bool {
+  name = tag.name
+  if @is_foreign() and html.is_breakout_tag(html.Tag { name, attributes: tag.keywords() }) {
     @return_to_html()
   }
 
   @start_tag_count += 1
   (number, language) = (@start_tag_count, @language_of(name))
-  inside = @surroundings()
-    .inside(name, () => attributes().first_where(each => each.0 == "type")?.1 else "")
+  inside = @surroundings().inside(tag)
   if language is :html {
     // The end tags of these four leave what's inside them open.
     if not html.is_void(name) and name is not "html" | "head" | "body" | "form" {
@@ -85,12 +80,12 @@ pub fn Nesting.open(
   }
 
   @has_had_foreign = true
-  if is_self_closing { return true }
+  if tag.is_self_closing { return true }
   (rank, holds_html): (Rank, Bool) = match (language, name) {
     (:svg, "foreignobject" | "desc" | "title") => (:scope, true)
     (:math, "mi" | "mo" | "mn" | "ms" | "mtext") => (:scope, true)
     (:math, "annotation-xml") =>
-      (:scope, attributes().any(each => is_html_encoding(each.0, each.1)))
+      (:scope, tag.keyword("encoding") is "text/html" | "application/xhtml+xml")
     else => (:ordinary, false)
   }
 
@@ -182,10 +177,6 @@ fn Nesting.push(edit self, take element: Element) {
   }
 
   @elements.push(element)
-}
-
-fn is_html_encoding(attribute: Str, value: Str) -> Bool {
-  attribute == "encoding" and value is "text/html" | "application/xhtml+xml"
 }
 
 fn is_heading(name: Str) -> Bool { name.bytes is ['h', '1'..='6'] }

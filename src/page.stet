@@ -1,14 +1,13 @@
 // Finds the references in HTML. It reads tags as a browser does, so it doesn't see into comments
 // or scripts. It does see into fallbacks, which only some browsers read, such as <noscript> and
 // Internet Explorer's conditional comments.
-import html
 import tasks
 import html/scan
 import ./address { Address }
-import ./attributes { Owner }
+import ./attributes
 import ./css
-import ./decoded { Decoded, Escape }
 import ./document { Refusal }
+import ./markup { StartTag, lower_name, unescape }
 import ./nesting { Nesting }
 import ./reference { Allowance, Reference }
 import ./svg_style { SvgStyle }
@@ -115,16 +114,13 @@ fn Scanner.scan_markup(
       tag.end
     }
     :start_tag => {
-      tag = try scan.tag(source, at + 1, edit spans)
-      name = lower_name(source[at + 1..tag.name_end])
-      is_foreign = @nesting.open(
-        name,
-        tag.is_self_closing,
-        () => spans.map(span => (name_of(source, span), keyword_of(source, span))),
-      )
-      @scan_attributes(source, name, is_foreign, spans, edit found, edit allowance)
+      scan.Tag { name_end, end, is_self_closing, .. } = try scan.tag(source, at + 1, edit spans)
+      name = lower_name(source[at + 1..name_end])
+      tag = StartTag { name, is_self_closing, attributes: spans, source }
+      is_foreign = @nesting.open(tag)
+      @scan_attributes(tag, is_foreign, edit found, edit allowance)
       if not is_foreign and @holds_raw_text(name) { @raw_element = name }
-      tag.end
+      end
     }
   }
 }
@@ -305,74 +301,25 @@ fn if_finished(end: Size, source: [u8], is_last: Bool) -> Size? {
 
 fn Scanner.scan_attributes(
   edit self,
-  source: [u8],
-  element: Str,
+  tag: StartTag,
   is_foreign: Bool,
-  spans: [scan.Attribute],
   edit found: List<Reference>,
   edit allowance: Allowance,
 ) {
-  claim if succeeds and reference.end_at_fragments(old found, source) {
-    reference.end_at_fragments(found, source)
+  claim if succeeds and reference.end_at_fragments(old found, tag.source) {
+    reference.end_at_fragments(found, tag.source)
   }
 
-  if spans.is_empty() { return }
-
-  owner = Owner {
-    element,
-    is_foreign,
-    surroundings: @nesting.surroundings(),
-    rel: if element == "link" { keyword_in(source, spans, "rel") } else { "" },
-    http_equiv: if element == "meta" { keyword_in(source, spans, "http-equiv") } else { "" },
-    name: if element is "meta" | "param" { keyword_in(source, spans, "name") } else { "" },
-    property: if element == "meta" { keyword_in(source, spans, "property") } else { "" },
-    attribute_name: if element is "set" | "animate" {
-      keyword_in(source, spans, "attributename")
-    } else {
-      ""
-    },
-    loads: match element {
-      "link" => keyword_in(source, spans, "as")
-      "object" | "embed" | "source" => keyword_in(source, spans, "type")
-      else => ""
-    },
-  }
-
-  for span in spans {
-    syntax = attributes.syntax_of(owner, name_of(source, span)) else continue
-    value = unescape(source, span.value_start, span.value_end)
+  surroundings = @nesting.surroundings()
+  for span in tag.attributes {
+    syntax = attributes.syntax_of(tag, tag.name_at(span), is_foreign, surroundings) else continue
+    value = unescape(tag.source, span.value_start, span.value_end)
     in_value = attributes.references(value.bytes, syntax, @base, @depth, edit allowance)
     if syntax is :single(:base) and not @has_base_element and not @nesting.is_in_template() {
       @has_base_element = true
       if in_value.first()?.subject is some(:place(:web(base, _))) { @base = base }
     }
 
-    for each in take in_value { found.push(each.in_html_source_of(value, source)) }
+    for each in take in_value { found.push(each.in_html_source_of(value, tag.source)) }
   }
-}
-
-fn lower_name(written: [u8]) -> Text { written.lower_ascii().utf8_lossy() }
-
-fn name_of(source: [u8], span: scan.Attribute) -> Text {
-  lower_name(source[span.name_start..span.name_end])
-}
-
-// Returns an attribute's value in lower case, or "" if the tag doesn't have it.
-fn keyword_in(source: [u8], spans: [scan.Attribute], name: Str) -> Text {
-  span = spans.first_where(
-    each => source[each.name_start..each.name_end].equals_no_case_ascii(name)
-  ) else return ""
-  keyword_of(source, span)
-}
-
-fn keyword_of(source: [u8], span: scan.Attribute) -> Text {
-  lower_name(unescape(source, span.value_start, span.value_end).bytes.trim())
-}
-
-// Decodes character references, such as &amp;.
-fn unescape(source: [u8], start: Size, end: Size, in_attribute: Bool = true) -> Decoded {
-  decoded.decode(source, start, end, '&', (value, at) => {
-    (text, size) = try html.parse_reference(value[at + 1..], in_attribute)
-    Escape { text, end: at + 1 + size }
-  })
 }
