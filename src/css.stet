@@ -1,17 +1,17 @@
 // Finds the references in CSS, by following where each token is in the style sheet.
 import ./address { Address }
+import ./css_token { Kind, name_of }
 import ./document { Refusal }
 import ./encoding
 import ./reference { Allowance, Reference, Role }
-import ./css_token { Kind, name_of }
 
 // What has to be remembered from one piece of a style sheet to the next.
 pub type Scanner {
   rule: Rule = :other,
+  condition: Condition = Condition {},
   font_source: FontSource = :outside,
-  parentheses: List<Bool> = [],      // for each open one, whether the strings in it are references
-  condition_closers: List<u8> = [],  // what ends each bracket that's open in a condition
-  is_in_value: Bool = false,         // A `:` has come since the last `;` or brace.
+  parentheses: List<Bool> = [],  // for each open one, whether the strings in it are references
+  is_after_colon: Bool = false,  // A `:` has come since the last `;` or brace, as in a value.
   is_excerpt: Bool = false,
 }
 
@@ -19,9 +19,12 @@ pub type Scanner {
 // conditional rule lasts for the whole of its condition, in which nothing is loaded.
 type Rule = import_rule | namespace_rule | conditional_rule | other
 
+// What ends each bracket that's open in a conditional rule's condition.
+type Condition { closers: List<u8> = [] }
+
 // How far it is into a declaration such as `src: url(a.woff), url(a.ttf)`. That names a font, where
 // any other address in CSS may be an image or a style sheet.
-type FontSource = outside | after_name | in_value
+type FontSource = outside | after_name | among_fonts
 
 const functions_of_addresses: [Str] = ["url", "src", "image", "image-set", "-webkit-image-set"]
 
@@ -76,29 +79,16 @@ pub inline fn Scanner.scan_token(
   token = css_token.token_at(css, at)
   if token.end == css.size and not is_last { return none }
 
-  is_judged = not @is_excerpt and token.kind is not :blank
-  if is_judged and encoding.has_doubtful_backslash(css[at..token.end]) {
+  if token.kind is :blank { return token.end }
+
+  if not @is_excerpt and encoding.has_doubtful_backslash(css[at..token.end]) {
     fail Refusal.doubtful_backslash
   }
 
   if @address_in(token.kind) is some((start, end)) {
-    value = css_token.unescape(css, start, end)
-    role: Role = if @font_source is :in_value { :embed } else { :image_or_style }
-    if reference.read_at(value.bytes, 0, value.bytes.size, role, base, edit allowance)
-        is some(each) {
-      var written = each.in_source_of(value)
-
-      if css[written.start - 1].to_digit(16) is not none {
-        // Padding such as \20 would take in the d of a new data: URL, so it's replaced too.
-        if written.subject is :document(_) { written.start = start }
-
-        // It would take in the f of a font that's made absolute, so that one stays in the archive.
-        if written.subject is :place(:web(font, :relative)) and font.text.starts_with("ftp:") {
-          written.role = :image_or_style
-        }
-      }
-
-      found.push(written)
+    role: Role = if @font_source is :among_fonts { :embed } else { :image_or_style }
+    if read_reference(css, start, end, role, base, edit allowance) is some(each) {
+      found.push(each)
     }
   }
 
@@ -115,61 +105,76 @@ fn Scanner.address_in(self, kind: Kind) -> (Size, Size)? {
   }
 }
 
-inline fn Scanner.pass(edit self, kind: Kind, written: [u8]) {
-  if @rule is :conditional_rule and @stays_in_condition(kind, written) { return }
+// Reads the reference in the contents of a string or a url(), which are at `start..end`.
+fn read_reference(
+  css: [u8],
+  start: Size,
+  end: Size,
+  role: Role,
+  base: Address,
+  edit allowance: Allowance,
+) -> Reference? {
+  value = css_token.unescape(css, start, end)
+  found = try reference.read_at(value.bytes, 0, value.bytes.size, role, base, edit allowance)
+  var written = found.in_source_of(value)
+  if css[written.start - 1].to_digit(16) is not none { keep_out_of_escape(edit written, start) }
+  written
+}
 
-  if @font_source is not :outside {
-    @font_source = @font_source.after(kind, written)
-  } else if kind is :word and written is ['s' | 'S', 'r' | 'R', 'c' | 'C'] {
-    @font_source = :after_name
+// Takes a reference that comes straight after an escape such as \20, which would take in a new link
+// that began with a hexadecimal digit. Only `data:` and `ftp:` do.
+fn keep_out_of_escape(edit written: Reference, padding_start: Size) {
+  match written.subject {
+    :document(_) => written.start = padding_start  // The escape is replaced too.
+    :place(:web(found, :relative)) if written.role is :embed and found.text.starts_with("ftp:") =>
+      written.role = :image_or_style
+    :place(_) => {}
   }
+}
 
+// Moves past a token that isn't blank. This and its steps run for each one, so they're inline.
+inline fn Scanner.pass(edit self, kind: Kind, written: [u8]) {
+  if @rule is :conditional_rule and @condition.continues_with(kind, written) { return }
+
+  @font_source.follow(kind, written)
+  @follow_rule(kind, written)
+  @follow_punctuation(kind, written)
+}
+
+inline fn FontSource.follow(edit self, kind: Kind, written: [u8]) {
+  match self {
+    :outside => if kind is :word and written is ['s' | 'S', 'r' | 'R', 'c' | 'C'] {
+      self = :after_name
+    }
+    :after_name => self = if written == ":" { :among_fonts } else { :outside }
+    :among_fonts => if kind is :at_keyword | :other and written != "," { self = :outside }
+  }
+}
+
+inline fn Scanner.follow_rule(edit self, kind: Kind, written: [u8]) {
   match kind {
-    :blank | :word => {}
-    :at_keyword => {
-      @rule = rule_named(name_of(written[1..]))
+    :blank | :word | :open | :close => {}
+    :at_keyword => @rule = @rule_begun_by(name_of(written[1..]))
+    :function => if @rule is not :other and function_name(written) != "url" { @rule = :other }
+    :string(_, _) | :url(_, _) | :other => @rule = :other
+  }
+}
 
-      // No rule can begin here, and what follows may still load.
-      if @rule is :conditional_rule and (@is_in_value or not @parentheses.is_empty()) {
-        @rule = :other
-      }
-    }
-    :function => {
-      name = name_of(written[..written.size - 1])
-      @parentheses.push(functions_of_addresses.has(name))
-      if name != "url" { @rule = :other }
-    }
+inline fn Scanner.follow_punctuation(edit self, kind: Kind, written: [u8]) {
+  match kind {
+    :function => @parentheses.push(functions_of_addresses.has(function_name(written)))
     :open => @parentheses.push(false)
     :close => _ = @parentheses.pop()
-    :string(_, _) | :url(_, _) => @rule = :other
-    :other => {
-      @rule = :other
-      if written[0] is ':' | ';' | '{' | '}' { @is_in_value = written[0] == ':' }
-    }
+    :other if written[0] is ':' | ';' | '{' | '}' => @is_after_colon = written[0] == ':'
+    else => {}
   }
 }
 
-// Takes a token, and returns false if it ends the condition. Inside brackets, nothing does.
-fn Scanner.stays_in_condition(edit self, kind: Kind, written: [u8]) -> Bool {
-  match if kind is :function { '(' } else { written[0] } {
-    '{' | ';' | '}' if @condition_closers.is_empty() => return false
-    '(' => @condition_closers.push(')')
-    '[' => @condition_closers.push(']')
-    '{' => @condition_closers.push('}')
-    c => if @condition_closers.last() == c { _ = @condition_closers.pop() }
-  }
-
-  true
-}
-
-fn FontSource.after(self, kind: Kind, written: [u8]) -> FontSource {
-  match (self, kind) {
-    (:outside, _) | (_, :at_keyword) => :outside
-    (:after_name, :blank) => :after_name
-    (:after_name, _) => if written == ":" { :in_value } else { :outside }
-    (:in_value, :other) if written != "," => :outside
-    (:in_value, _) => :in_value
-  }
+// No condition can begin in a value or in parentheses, and what follows there may still load.
+fn Scanner.rule_begun_by(self, name: Str) -> Rule {
+  rule = rule_named(name)
+  is_misplaced = rule is :conditional_rule and (@is_after_colon or not @parentheses.is_empty())
+  if is_misplaced { :other } else { rule }
 }
 
 table rule_named(name: Str) -> Rule {
@@ -178,3 +183,19 @@ table rule_named(name: Str) -> Rule {
   "document" or "-moz-document" or "supports" => :conditional_rule
   else                                        => :other
 }
+
+// Takes a token, and returns false if it ends the condition. Inside brackets, nothing does.
+fn Condition.continues_with(edit self, kind: Kind, written: [u8]) -> Bool {
+  match if kind is :function { '(' } else { written[0] } {
+    '{' | ';' | '}' if @closers.is_empty() => return false
+    '(' => @closers.push(')')
+    '[' => @closers.push(']')
+    '{' => @closers.push('}')
+    c => if @closers.last() == c { _ = @closers.pop() }
+  }
+
+  true
+}
+
+// A function's token ends with its `(`.
+fn function_name(written: [u8]) -> Text { name_of(written[..written.size - 1]) }
