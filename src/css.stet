@@ -125,9 +125,11 @@ fn read_reference(
 // that began with a hexadecimal digit. Only `data:` and `ftp:` do.
 fn keep_out_of_escape(edit written: Reference, padding_start: Size) {
   match written.subject {
-    :document(_) => written.start = padding_start  // The escape is replaced too.
+    // The escape is only padding, so it can be replaced too.
+    :document(_) => written.start = padding_start
+    // A font on a live host would be made absolute, so it's kept in the archive.
     :place(:web(found, :relative)) if written.role is :embed and found.text.starts_with("ftp:") =>
-      written.role = :image_or_style
+      written.role = :pinned_embed
     :place(_) => {}
   }
 }

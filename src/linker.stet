@@ -181,7 +181,7 @@ pub fn Linker.destination(edit self, edit catalog: Catalog, role: Role, target: 
   }
 
   // A stub that loads another spelling of its own address is never sent back to itself.
-  claim if role is :image_or_style | :embed
+  claim if role is :image_or_style | :embed | :pinned_embed
       and target is :web(found, _)
       and catalog.sameness.key_of(found.text) == @key {
     (result is some(link)
@@ -190,9 +190,11 @@ pub fn Linker.destination(edit self, edit catalog: Catalog, role: Role, target: 
       or (terms.is_live(role, found) and (result is none or result == found.text))
   }
 
-  // An image or a style sheet always comes from the archive, whatever was captured or is live. The
-  // base has to be there too, or a path such as /web/ would be one on the live site.
-  claim if role is :image_or_style | :base { result is some(text) and text.starts_with(@archive) }
+  // An image, a style sheet or a pinned embed always comes from the archive, whatever was captured
+  // or is live. The base has to be there too, or a path such as /web/ would be on the live site.
+  claim if role is :image_or_style | :pinned_embed | :base {
+    result is some(text) and text.starts_with(@archive)
+  }
 
   // Anything else that a browser loads by itself comes from there too, unless its host is live.
   claim if role is :embed {

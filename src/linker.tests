@@ -10,7 +10,7 @@ test "where each kind of reference goes" {
 
   expect linker.destination(edit catalog, each(Role.all), :web(saved, each(Form.all)))
     == "/web/19700101000000/http://s/saved"
-  loaded = each(Role.image_or_style, :embed)
+  loaded = each(Role.image_or_style, :embed, :pinned_embed)
   expect linker.destination(edit catalog, loaded, :invalid) == "/web/invalid"
   expect linker.destination(edit catalog, :link, :invalid) is none
   expect linker.destination(edit catalog, :base, :web(lost, :absolute))
@@ -38,7 +38,7 @@ test "only an image of the document's own address keeps to its spelling" {
     == "/web/19700101000000/http://s/"
   expect linker.missing.is_empty()
 
-  loaded = each(Role.image_or_style, :embed)
+  loaded = each(Role.image_or_style, :embed, :pinned_embed)
   expect linker.destination(edit catalog, loaded, own) == "/web/19700101000100/http://www.s/"
   expect linker.missing.keys() == ["http://www.s/"]
 
@@ -64,7 +64,8 @@ test "where each kind of reference to a live host goes" {
     == "/web/19700101000100/http://t/lost"
   expect linker.missing.is_empty() and linker.missing_size == 0
 
-  expect linker.destination(edit catalog, :image_or_style, :web(lost, :absolute))
+  archived = each(Role.image_or_style, :pinned_embed)
+  expect linker.destination(edit catalog, archived, :web(lost, :absolute))
     == "/web/19700101000100/http://t/lost"
   expect linker.destination(edit catalog, :embed, :web(address_of("http://s/lost"), :absolute))
     == "/web/19700101000100/http://s/lost"

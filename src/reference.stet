@@ -8,11 +8,12 @@ import ./encoding
 import ./lazy_bytes { LazyBytes }
 
 // A reader chooses to follow a `link`. A browser loads an `image_or_style` by itself, and so it
-// does an `embed`, which is anything else, such as a script, a frame or a video. A `base` is what
-// the other references in a page are resolved against.
-pub type Role = link | image_or_style | embed | base
+// does an `embed`, which is anything else, such as a script, a frame or a video. A `pinned_embed`
+// is one that can't safely be pointed at a live host. A `base` is what the other references in a
+// page are resolved against.
+pub type Role = link | image_or_style | embed | pinned_embed | base
 
-pub fn Role.is_loaded(self) -> Bool { self is :image_or_style | :embed }
+pub fn Role.is_loaded(self) -> Bool { self is :image_or_style | :embed | :pinned_embed }
 
 pub type Target = web(Address, Form) | invalid
 
