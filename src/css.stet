@@ -1,6 +1,6 @@
 // Finds the references in CSS, by following where each token is in the style sheet.
 import ./address { Address }
-import ./css_token { Kind, name_of }
+import ./css_token { Kind, Token, name_of }
 import ./document { Refusal }
 import ./encoding
 import ./reference { Allowance, Reference, Role }
@@ -40,24 +40,31 @@ pub fn references(
 ) -> List<Reference> {
   claim if succeeds { reference.end_at_fragments(result, css) }
 
-  var scanner = Scanner { is_excerpt }, found = List<Reference>(), at = 0
-  while scanner.scan_token(css, at, true, base, edit found, edit allowance) is some(end) {
-    at = end
-  }
-
+  var found = List<Reference>()
+  scan_whole(css, base, edit allowance, is_excerpt, each => found.push(each))
   found
 }
 
 // Returns where each reference in a whole style sheet is, without holding their addresses.
 pub fn reference_spans(css: [u8], base: Address) -> List<(Size, Size)> {
-  var scanner = Scanner {}, found = List<Reference>(), allowance = reference.unlimited
-  var spans = List<(Size, Size)>(), at = 0
-  while scanner.scan_token(css, at, true, base, edit found, edit allowance) is some(end) {
-    if found.pop() is some(each) { spans.push((each.start, each.end)) }
-    at = end
-  }
-
+  var spans = List<(Size, Size)>(), allowance = reference.unlimited
+  scan_whole(css, base, edit allowance, false, each => spans.push((each.start, each.end)))
   spans
+}
+
+fn scan_whole(
+  css: [u8],
+  base: Address,
+  edit allowance: Allowance,
+  is_excerpt: Bool,
+  add: fn(take Reference),
+) {
+  var scanner = Scanner { is_excerpt }, at = 0
+  while at < css.size {
+    token = css_token.token_at(css, at)
+    scanner.read_token(css, at, token, base, edit allowance, add)
+    at = token.end
+  }
 }
 
 // Adds any reference in the token at `at` to `found`, and returns where the token ends. Returns
@@ -78,22 +85,31 @@ pub inline fn Scanner.scan_token(
   if at == css.size { return none }
   token = css_token.token_at(css, at)
   if token.end == css.size and not is_last { return none }
+  @read_token(css, at, token, base, edit allowance, each => found.push(each))
+  token.end
+}
 
-  if token.kind is :blank { return token.end }
-
+// Takes the whole token at `at`, and gives any reference in it to `add`.
+inline fn Scanner.read_token(
+  edit self,
+  css: [u8],
+  at: Size,
+  token: Token,
+  base: Address,
+  edit allowance: Allowance,
+  add: fn(take Reference),
+) {
+  if token.kind is :blank { return }
   if not @is_excerpt and encoding.has_doubtful_backslash(css[at..token.end]) {
     fail Refusal.doubtful_backslash
   }
 
   if @address_in(token.kind) is some((start, end)) {
     role: Role = if @font_source is :among_fonts { :embed } else { :image_or_style }
-    if read_reference(css, start, end, role, base, edit allowance) is some(each) {
-      found.push(each)
-    }
+    if read_reference(css, start, end, role, base, edit allowance) is some(each) { add(each) }
   }
 
   @pass(token.kind, css[at..token.end])
-  token.end
 }
 
 fn Scanner.address_in(self, kind: Kind) -> (Size, Size)? {
