@@ -1,7 +1,6 @@
 // What HTML's attributes mean: which hold references, what those are for, and how each is written.
 import ./address { Address }
 import ./css
-import ./document { Refusal }
 import ./encoding
 import ./markup { StartTag }
 import ./page
@@ -146,9 +145,12 @@ pub fn references(
 
   (spans, role): (List<(Size, Size)>, Role) = match syntax {
     :style => return css.references(value, base, edit allowance)
-    :page if encoding.find_japanese_shift(value) is not none => fail Refusal.iso_2022_jp
-    // allow(may-not-terminate): page.references refuses a depth over document.max_nesting.
-    :page => return page.references(value, base, edit allowance, depth + 1)
+    :page => {
+      encoding.check_shifts(value)
+
+      // allow(may-not-terminate): page.references refuses a depth over document.max_nesting.
+      return page.references(value, base, edit allowance, depth + 1)
+    }
     :single(its_role) => ([(0, value.size)], its_role)
     :srcset => (srcset_addresses(value), :image_or_style)
     :values => (animation_values(value), :image_or_style)

@@ -16,4 +16,9 @@ pub table Refusal     | message: Str {
 }
 
 // How many times a document may be written inside another, in `srcdoc` or in a data: URL.
-pub const max_nesting = 8
+const max_nesting = 8
+
+// `depth` counts the srcdocs, or else the data: URLs, that a document is inside.
+pub fn check_depth(depth: Size) {
+  if depth > max_nesting { fail Refusal.nested_too_deeply }
+}

@@ -6,7 +6,7 @@ import html/scan
 import ./address { Address }
 import ./attributes
 import ./css
-import ./document { Refusal }
+import ./document
 import ./markup { StartTag, lower_name, unescape }
 import ./nesting { Nesting }
 import ./reference { Allowance, Reference }
@@ -40,7 +40,7 @@ pub fn references(
 ) -> List<Reference> {
   claim if succeeds { reference.end_at_fragments(result, source) }
 
-  if depth > document.max_nesting { fail Refusal.nested_too_deeply }
+  document.check_depth(depth)
   var scanner = Scanner { base, depth }
   scanner.scan_whole(source, edit allowance)
 }

@@ -6,7 +6,7 @@ import ./catalog { Catalog }
 import ./css
 import ./data_url { DataUrl }
 import ./document { Kind, Refusal }
-import ./encoding
+import ./encoding { Watcher }
 import ./lazy_bytes { LazyBytes }
 import ./linker { Linker, Terms }
 import ./page
@@ -39,8 +39,7 @@ pub type Rewriter {
   buffer: List<u8> = [],      // the latest input
   passed_size: Size = 0,      // how much of that has been passed on
   unfinished_size: Size = 0,  // how much of the rest is known to be one token
-  last_bytes: List<u8> = [],  // the last two of the input, which may begin a shift
-  has_begun: Bool = false,
+  encoding: Watcher = Watcher.new(),
   is_finished: Bool = false,
   unread: LazyBytes = LazyBytes.new(),              // what has been passed on, but not yet returned
   pieces: ProofOnly<List<Piece>> = proof_only([]),  // all that has been passed on
@@ -110,22 +109,15 @@ pub fn Rewriter.feed(edit self, edit catalog: Catalog, bytes: [u8]) fails Refusa
     @linker.terms(catalog).is_same_as(old @linker.terms(catalog))
   }
 
-  shift = @find_shift(bytes)
+  fault = @encoding.find_fault(bytes)
   @buffer.remove_range(0, @passed_size)
   @passed_size = 0
-  @buffer.extend(bytes[..shift else bytes.size])
-  if shift is none { return }
+  @buffer.extend(bytes[..fault?.at else bytes.size])
+  refusal = fault?.refusal else return
 
-  // What's before the shift is scanned first, since smaller chunks would reach any fault in it.
+  // What's before the fault is scanned first, since smaller chunks would reach any other in it.
   while @held().size > @unfinished_size { _ = @pass_on(edit catalog, false) }
-  fail Refusal.iso_2022_jp
-}
-
-// Returns the offset of the byte that shows the document to be in ISO-2022-JP.
-fn Rewriter.find_shift(edit self, bytes: [u8]) -> Size? {
-  recent = concat([@last_bytes, bytes])
-  @last_bytes = copy recent.last_items(2)
-  (try encoding.find_japanese_shift(recent)) - (recent.size - bytes.size)
+  fail refusal
 }
 
 // Returns the next bytes of the rewritten document, or none if there are no more yet. `is_last`
@@ -171,7 +163,7 @@ pub fn Rewriter.next_output(edit self, edit catalog: Catalog, is_last: Bool) -> 
 fn Rewriter.is_worth_scanning(self, is_last: Bool) -> Bool {
   size = @held().size
   if is_last { return size > 0 or not @is_finished }
-  if not @has_begun and size < 2 { return false }  // It takes two bytes to spot UTF-16.
+  if not @encoding.has_judged_start() { return false }
   size > @unfinished_size
     and (size > @limits.token_size or @unfinished_size <= 256 or size >= 2 * @unfinished_size)
 }
@@ -199,9 +191,6 @@ fn Rewriter.pass_on(edit self, edit catalog: Catalog, is_last: Bool) -> LazyByte
   claim if succeeds and @pieces.last() is some(added) {
     reference.end_at_fragments(added.references, old @held())
   }
-
-  if not @has_begun and is_utf_16(@held()) { fail Refusal.utf_16 }
-  @has_begun = true
 
   // A scan never sees more than one byte past the limit. Otherwise a token that's too large would
   // get through whenever a chunk happened to hold its end.
@@ -387,9 +376,8 @@ fn Rewriter.rewrite_data_url(
   claim @linker.terms(catalog).is_same_as(terms)
   claim identical(self, Rewriter { ..old self, linker: @linker, allowance: @allowance })
 
-  if depth > document.max_nesting { fail Refusal.nested_too_deeply }
-  if is_utf_16(inner.body) { fail Refusal.utf_16 }
-  if encoding.find_japanese_shift(inner.body) is not none { fail Refusal.iso_2022_jp }
+  document.check_depth(depth)
+  encoding.check_document(inner.body)
 
   references = match inner.kind {
     :page => page.references(inner.body, @address, edit @allowance)
@@ -402,9 +390,4 @@ fn Rewriter.rewrite_data_url(
   var text = lazy_bytes.base64(splice.apply(inner.body, edits))
   text.prepend(each.escape(inner.header()))
   text
-}
-
-// Looks for a byte order mark, or for a first character that's ASCII in two bytes.
-fn is_utf_16(start: [u8]) -> Bool {
-  start is [0xFF, 0xFE, ..] | [0xFE, 0xFF, ..] | [0, 1..=0x7F, ..] | [1..=0x7F, 0, ..]
 }
