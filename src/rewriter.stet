@@ -12,6 +12,7 @@ import ./linker { Linker, Terms }
 import ./page
 import ./piece { Piece }
 import ./reference { Allowance, Reference, Target }
+import ./scanner { Scanned, Scanner }
 import ./splice { Edit }
 
 type OutputSize = Size where it > 0
@@ -27,8 +28,6 @@ pub data Limits {
 fn Limits.allowance(self) -> Allowance {
   Allowance { count: @reference_count, address_size: @address_size }
 }
-
-type Scanner = page(page.Scanner) | style(css.Scanner)
 
 pub type Rewriter {
   pub readonly linker: Linker,
@@ -89,11 +88,7 @@ pub fn Rewriter.new(
     every terms: Terms { result.is_right(terms) }
   }
 
-  scanner: Scanner = match kind {
-    :page => :page(page.Scanner(address))
-    :style => :style(css.Scanner())
-  }
-
+  scanner = Scanner(kind, address)
   Rewriter { linker, address, limits, scanner, allowance: limits.allowance() }
 }
 
@@ -200,7 +195,7 @@ fn Rewriter.pass_on(edit self, edit catalog: Catalog, is_last: Bool) -> LazyByte
     @buffer[@passed_size..@passed_size + size],
     is_last,
     @address,
-    @limits,
+    @limits.allowance(),
     edit @allowance,
   )
   edits = @edits_for(edit catalog, references, 0)
@@ -230,55 +225,6 @@ fn Rewriter.pass_on(edit self, edit catalog: Catalog, is_last: Bool) -> LazyByte
   if @unfinished_size > @limits.token_size { fail Refusal.token_too_large }
   output
 }
-
-// How many bytes a scan has finished with, and the references in them. If it came to a reason to
-// refuse the document, these are the references before that.
-type Scanned { settled: Size, references: List<Reference>, refusal: Refusal? = none }
-
-// Scans as far as the first token that has references, so that only one token's are ever held.
-fn Scanner.scan(
-  edit self,
-  source: [u8],
-  is_last: Bool,
-  address: Address,
-  limits: Limits,
-  edit allowance: Allowance,
-) -> Scanned {
-  claim if result.refusal is none { reference.end_at_fragments(result.references, source) }
-  claim if is_last and result.refusal is none and result.references.is_empty() {
-    result.settled >= source.size
-  }
-
-  var references = List<Reference>(), settled = 0
-  {
-    while references.is_empty() {
-      // An SVG <style> is one token for this limit, however markup cuts it up.
-      if allowance != limits.allowance() and not @is_in_svg_style() {
-        allowance = limits.allowance()
-      }
-
-      end = match edit self {
-        :page(scanner) =>
-          scanner.scan_token(source, settled, is_last, edit references, edit allowance)
-        :style(scanner) =>
-          scanner.scan_token(source, settled, is_last, address, edit references, edit allowance)
-      }
-
-      settled = end else break
-    }
-
-    if is_last and references.is_empty() {
-      if self is :page(scanner) { scanner.finish() }
-      settled = source.size
-    }
-  } catch refusal {
-    return Scanned { settled: 0, references, refusal }
-  }
-
-  Scanned { settled, references }
-}
-
-fn Scanner.is_in_svg_style(self) -> Bool { self is :page(scanner) and scanner.is_in_svg_style() }
 
 // `depth` counts the data: URLs that the references are inside.
 fn Rewriter.edits_for(
