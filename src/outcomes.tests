@@ -21,7 +21,7 @@ pub fn outputs_of(
   catalog.add("http://s/saved", one_second)
   var rewriter = helpers.rewriter_of(kind, "http://s/here", catalog, limits)
   outputs = helpers.run(edit rewriter, edit catalog, input, chunk_size)
-  (outputs, rewriter.linker.missing.keys())
+  (outputs, rewriter.missing().keys())
 }
 
 pub fn rewrite(

@@ -67,7 +67,7 @@ fn expect_rewritten(kind: Kind, parts: [Part], live: [Text], chunk_size: Int) {
     helpers.rewriter_of(kind, "http://s/d/here", catalog, limits, live.map(host => host[..]))
   outputs = helpers.run(edit rewriter, edit catalog, source_of(parts), chunk_size)
   expect outputs.flat_map(output => copy output) == expected_of(parts)
-  expect rewriter.linker.missing.keys() == missing_of(parts)
+  expect rewriter.missing().keys() == missing_of(parts)
 }
 
 // An address and its fragment, with no escapes and no white space.

@@ -133,7 +133,7 @@ fn Session.rewrite_document(
   {
     while body.next(edit connection) is some(piece) {
       // All that's been rewritten is right, by the captures that the document began with.
-      invariant rewriter.is_right(terms) and rewriter.linker.terms(@catalog).is_same_as(terms)
+      invariant rewriter.is_right(terms) and rewriter.terms(@catalog).is_same_as(terms)
 
       rewriter.feed(edit @catalog, piece)
       while rewriter.next_output(edit @catalog, false) is some(bytes) {
@@ -142,7 +142,7 @@ fn Session.rewrite_document(
     }
 
     while rewriter.next_output(edit @catalog, true) is some(bytes) {
-      invariant rewriter.is_right(terms) and rewriter.linker.terms(@catalog).is_same_as(terms)
+      invariant rewriter.is_right(terms) and rewriter.terms(@catalog).is_same_as(terms)
 
       send_chunk(edit connection, bytes)
     }
@@ -160,7 +160,7 @@ fn ending_of(rewriter: Rewriter, terms: ProofOnly<Terms>) -> Text {
   proved require rewriter.is_right(terms) and rewriter.has_passed_everything_on()
 
   var ending = ""
-  for missing in rewriter.linker.missing { ending += "missing {missing}\n" }
+  for missing in rewriter.missing() { ending += "missing {missing}\n" }
   ending + "done\n"
 }
 
