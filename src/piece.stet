@@ -111,7 +111,28 @@ pub proof fn one_more_reference(
   }
 }
 
-pub proof fn one_more_piece(
+// The next piece was edited by `terms`, whose catalog may be sorted differently from the one that
+// the earlier pieces are known to be right by.
+pub proof fn stay_right(
+  pieces: [Piece],
+  before: Set<Text>,
+  next: Piece,
+  now: Set<Text>,
+  terms: Terms,
+) {
+  require next.is_right(terms), is_listed(now, before, next.references, terms)
+  claim every other: Terms {
+    if are_right(pieces, before, other) and terms.is_same_as(other) {
+      are_right(pieces + [next], now, other)
+    }
+  } by {
+    same_terms_agree(pieces, before, other, terms)
+    one_more_piece(pieces, before, next, now, terms)
+    same_terms_agree(pieces + [next], now, terms, other)
+  }
+}
+
+proof fn one_more_piece(
   pieces: [Piece],
   before: Set<Text>,
   next: Piece,
@@ -123,7 +144,7 @@ pub proof fn one_more_piece(
   claim are_right(pieces + [next], now, terms)
 }
 
-pub proof fn same_terms_agree(pieces: [Piece], missing: Set<Text>, a: Terms, b: Terms) {
+proof fn same_terms_agree(pieces: [Piece], missing: Set<Text>, a: Terms, b: Terms) {
   require a.is_same_as(b), are_right(pieces, missing, a)
   claim are_right(pieces, missing, b)
 

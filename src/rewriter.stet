@@ -1,6 +1,8 @@
 // Rewrites one document as it arrives. It only holds back a token that isn't finished yet, and
-// only holds the references of one token at a time.
+// only holds the references of one token at a time. Bytes wait in the backlog, the scanner finds
+// the references in them, and the editor says what those become.
 import ./address { Address }
+import ./backlog { Backlog }
 import ./catalog { Catalog }
 import ./document { Kind, Refusal }
 import ./editor { Editor }
@@ -27,30 +29,27 @@ fn Limits.allowance(self) -> Allowance {
 }
 
 pub type Rewriter {
-  editor: Editor,
   limits: Limits,
-  scanner: Scanner,
-  allowance: Allowance,       // what's left for the latest token
-  buffer: List<u8> = [],      // the latest input
-  passed_size: Size = 0,      // how much of that has been passed on
-  unfinished_size: Size = 0,  // how much of the rest is known to be one token
   encoding: Watcher = Watcher.new(),
-  is_finished: Bool = false,
+  backlog: Backlog,
+  scanner: Scanner,
+  editor: Editor,
+  allowance: Allowance,                             // what's left for the latest token
+  is_finished: Bool = false,                        // The scanner has been told of the end.
   unread: LazyBytes = LazyBytes.new(),              // what has been passed on, but not yet returned
   pieces: ProofOnly<List<Piece>> = proof_only([]),  // all that has been passed on
 }
-  claim @passed_size <= @buffer.size
 
 // The addresses that have found no capture so far, in the order that they were first seen.
 pub fn Rewriter.missing(self) -> read Set<Text> { @editor.linker.missing }
 
 pub spec fn Rewriter.terms(self, catalog: Catalog) -> Terms { @editor.linker.terms(catalog) }
 
-// The input that hasn't been passed on.
-fn Rewriter.held(self) -> [u8] { @buffer[@passed_size..] }
-
 // All the bytes that it has been given, and what those that it has passed on are rewritten to.
-pub spec fn Rewriter.input(self) -> [u8] { @pieces.flat_map(each => each.source) + @held() }
+pub spec fn Rewriter.input(self) -> [u8] {
+  @pieces.flat_map(each => each.source) + @backlog.bytes()
+}
+
 spec fn Rewriter.rewritten(self) -> [u8] { @pieces.flat_map(each => each.output()) }
 
 // Whether `output` is all that it has returned.
@@ -80,7 +79,7 @@ pub spec fn Rewriter.follows(
 }
 
 pub spec fn Rewriter.has_passed_everything_on(self) -> Bool {
-  @held().is_empty() and @unread.bytes().is_empty()
+  @backlog.bytes().is_empty() and @unread.bytes().is_empty()
 }
 
 pub fn Rewriter.new(
@@ -95,9 +94,10 @@ pub fn Rewriter.new(
     every terms: Terms { result.is_right(terms) }
   }
 
+  backlog = Backlog(limits.token_size)
   scanner = Scanner(kind, address)
   editor = Editor { linker, address, max_missing_size: limits.missing_size }
-  Rewriter { editor, limits, scanner, allowance: limits.allowance() }
+  Rewriter { limits, backlog, scanner, editor, allowance: limits.allowance() }
 }
 
 // Takes the next bytes of the document.
@@ -110,13 +110,11 @@ pub fn Rewriter.feed(edit self, edit catalog: Catalog, bytes: [u8]) fails Refusa
   claim if succeeds { @follows(catalog, old self, old catalog) }
 
   fault = @encoding.find_fault(bytes)
-  @buffer.remove_range(0, @passed_size)
-  @passed_size = 0
-  @buffer.extend(bytes[..fault?.at else bytes.size])
+  @backlog.add(bytes[..fault?.at else bytes.size])
   refusal = fault?.refusal else return
 
   // What's before the fault is scanned first, since smaller chunks would reach any other in it.
-  while @held().size > @unfinished_size { _ = @pass_on(edit catalog, false) }
+  while @backlog.has_unscanned() { _ = @pass_on(edit catalog, false) }
   fail refusal
 }
 
@@ -153,17 +151,12 @@ pub fn Rewriter.next_output(edit self, edit catalog: Catalog, is_last: Bool) -> 
   if output.is_empty() { none } else { output }
 }
 
-// A long token is only scanned again once it has doubled, or small chunks would take quadratic
-// time.
 fn Rewriter.is_worth_scanning(self, is_last: Bool) -> Bool {
-  size = @held().size
-  if is_last { return size > 0 or not @is_finished }
-  if not @encoding.has_judged_start() { return false }
-  size > @unfinished_size
-    and (size > @limits.token_size or @unfinished_size <= 256 or size >= 2 * @unfinished_size)
+  if is_last { return not @backlog.bytes().is_empty() or not @is_finished }
+  @encoding.has_judged_start() and @backlog.is_worth_scanning()
 }
 
-// Returns the next tokens that are held, rewritten. Only the last of them has references.
+// Returns the next tokens of the backlog, rewritten. Only the last of them has references.
 fn Rewriter.pass_on(edit self, edit catalog: Catalog, is_last: Bool) -> LazyBytes fails Refusal {
   claim if succeeds {
     @input() == old @input() and @rewritten() == old @rewritten() + result.bytes()
@@ -181,15 +174,11 @@ fn Rewriter.pass_on(edit self, edit catalog: Catalog, is_last: Bool) -> LazyByte
 
   // Their fragments are left where they were in the document's own bytes.
   claim if succeeds and @pieces.last() is some(added) {
-    reference.end_at_fragments(added.references, old @held())
+    reference.end_at_fragments(added.references, old @backlog.bytes())
   }
 
-  // A scan never sees more than one byte past the limit. Otherwise a token that's too large would
-  // get through whenever a chunk happened to hold its end.
-  size = min(@held().size, @limits.token_size + 1)
-  spec terms = @terms(catalog)
   Scanned { settled, references, refusal } = @scanner.scan(
-    @buffer[@passed_size..@passed_size + size],
+    @backlog.to_scan(),
     is_last,
     @editor.address,
     @limits.allowance(),
@@ -200,25 +189,15 @@ fn Rewriter.pass_on(edit self, edit catalog: Catalog, is_last: Bool) -> LazyByte
   // This comes second, since smaller chunks would reach a fault in the earlier references first.
   if refusal is some(reason) { fail reason }
 
-  source = @held()[..settled]
+  source = @backlog.bytes()[..settled]
   spec next = Piece { source, references, edits }
   output = splice.apply(source, edits)
-
-  // The edits were made by this call's catalog, which may be sorted differently from another's.
-  prove every other: Terms {
-    if (old self).is_right(other) and terms.is_same_as(other) {
-      piece.are_right(@pieces + [next], @missing(), other)
-    }
-  } by {
-    piece.same_terms_agree(@pieces, old @missing(), other, terms)
-    piece.one_more_piece(@pieces, old @missing(), next, @missing(), terms)
-    piece.same_terms_agree(@pieces + [next], @missing(), terms, other)
-  }
-
+  proof piece.stay_right(@pieces, old @missing(), next, @missing(), old @terms(catalog))
   @pieces = proof_only(@pieces + [next])
-  @passed_size += settled
-  @unfinished_size = if references.is_empty() { size - settled } else { 0 }
-  @is_finished = is_last and references.is_empty()
-  if @unfinished_size > @limits.token_size { fail Refusal.token_too_large }
+
+  // A scan stops at the first token that has references, or else when it runs out of tokens.
+  ran_out = references.is_empty()
+  @backlog.settle(settled, ran_out)
+  @is_finished = is_last and ran_out
   output
 }
