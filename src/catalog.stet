@@ -37,12 +37,13 @@ pub type Catalog {
 
 pub data Capture { address: Text, time: Timestamp }
 
-// The times of one address. They're sorted when they're first needed, since keeping them sorted
-// would take quadratic time for a list that arrives newest first. So would sorting them all for
-// each page that comes between them, so those from `recent_start` on are sorted by themselves.
-type Timeline { times: List<Timestamp> = [], recent_start: Size = 0, is_sorted: Bool = true }
+// The times of one address, in two runs that are each sorted by themselves: the older ones, and the
+// recent ones from `recent_start` on. Keeping one sorted list would take quadratic time for
+// captures that arrive newest first, and so would sorting it for each page that comes between them.
+// The recent run is only sorted when it's needed.
+type Timeline { times: List<Timestamp> = [], recent_start: Size = 0, is_recent_sorted: Bool = true }
   claim @recent_start <= @times.size and @times[..@recent_start].is_sorted()
-  claim if @is_sorted { @times[@recent_start..].is_sorted() }
+  claim if @is_recent_sorted { @times[@recent_start..].is_sorted() }
 
 pub fn Catalog.new(take sameness: Sameness = Sameness.new()) -> Catalog {
   claim every address: Text, time: Timestamp { not result.has(address, time) }
@@ -109,7 +110,7 @@ pub fn Catalog.nearest(edit self, address: Str, wanted: Timestamp) -> Timestamp?
   claim @has_same_captures(old self)
 
   edit timeline = @timelines.get(address) else return none
-  timeline.sort()
+  timeline.sort_recent()
   timeline.nearest(wanted)
 }
 
@@ -165,7 +166,7 @@ fn Catalog.nearest_instant(self, wanted: (List<u8>, Timestamp)) -> (Timestamp, S
   }
 
   if after.next() is some(later) and later.key.0 == wanted.0 {
-    if best is some((time, _)) and wanted.1 - time <= later.key.1 - wanted.1 { return best }
+    if best is some((time, _)) and nearer_of(time, later.key.1, wanted.1) == time { return best }
     best = (later.key.1, later.value)
   }
 
@@ -173,15 +174,16 @@ fn Catalog.nearest_instant(self, wanted: (List<u8>, Timestamp)) -> (Timestamp, S
 }
 
 fn Timeline.add(edit self, time: Timestamp) {
-  if @times.last() is some(last) and last > time { @is_sorted = false }
+  if @times.last() is some(last) and last > time { @is_recent_sorted = false }
   @times.push(time)
 }
 
-fn Timeline.sort(edit self) {
-  claim @is_sorted
+// Sorts the recent run, or merges it into the older one if it has grown long.
+fn Timeline.sort_recent(edit self) {
+  claim @is_recent_sorted
   claim every time: Timestamp { @times.has(time) == (old @times).has(time) }
 
-  if @is_sorted { return }
+  if @is_recent_sorted { return }
 
   // At this size, sorting the recent ones for each capture costs about as much as merging them.
   if @times.size - @recent_start > @times.size.isqrt() {
@@ -191,11 +193,11 @@ fn Timeline.sort(edit self) {
     @times[@recent_start..].sort()
   }
 
-  @is_sorted = true
+  @is_recent_sorted = true
 }
 
 fn Timeline.nearest(self, wanted: Timestamp) -> Timestamp? {
-  proved require @is_sorted
+  proved require @is_recent_sorted
   claim (result is none) == @times.is_empty()
   claim if result is some(time) {
     @times.has(time) and every other in @times { is_preferred(time, other, wanted) }
@@ -220,6 +222,7 @@ fn nearest_of(times: [Timestamp], wanted: Timestamp) -> Timestamp? {
   nearer_of(earlier, later, wanted)
 }
 
+// A tie goes to the earlier one.
 fn nearer_of(earlier: Timestamp, later: Timestamp, wanted: Timestamp) -> Timestamp {
   if wanted - earlier <= later - wanted { earlier } else { later }
 }

@@ -41,9 +41,9 @@ table Mistake       | message: Str {
   too_many_captures | "too many captures"
 }
 
-// An address, and when it was captured.
-type Capture { address: Address, time: Timestamp }
-type Command = same(Step) | live(Host) | capture(Capture) | rewrite(Kind, Capture)
+// The DATE and ADDRESS of a capture or a document.
+type DatedAddress { address: Address, time: Timestamp }
+type Command = same(Step) | live(Host) | capture(DatedAddress) | rewrite(Kind, DatedAddress)
 
 fn parse_command(line: [u8]) -> Command {
   words = line.words_n(3)
@@ -51,16 +51,16 @@ fn parse_command(line: [u8]) -> Command {
     ["same", ..] => :same(sameness.parse_step(words[1..]) else fail Mistake.bad_same)
     ["live", host] => :live(live_hosts.parse_host(host) else fail Mistake.bad_live)
     ["live", ..] => fail Mistake.bad_live
-    ["capture", date, written] => :capture(parse_capture(date, written))
-    ["page", date, written] => :rewrite(:page, parse_capture(date, written))
-    ["style", date, written] => :rewrite(:style, parse_capture(date, written))
+    ["capture", date, written] => :capture(parse_dated_address(date, written))
+    ["page", date, written] => :rewrite(:page, parse_dated_address(date, written))
+    ["style", date, written] => :rewrite(:style, parse_dated_address(date, written))
     else => fail Mistake.unknown_command
   }
 }
 
-fn parse_capture(date: [u8], written: [u8]) -> Capture {
+fn parse_dated_address(date: [u8], written: [u8]) -> DatedAddress {
   time = timestamp.parse(date) else fail Mistake.bad_date
-  Capture { address: address.parse(written) else fail Mistake.bad_address, time }
+  DatedAddress { address: address.parse(written) else fail Mistake.bad_address, time }
 }
 
 type Session {
@@ -110,7 +110,7 @@ fn Session.run_command(edit self, edit connection: listener.Connection, line: [u
 
       @catalog.add(capture.address.text, capture.time)
     }
-    :rewrite(kind, capture) => @rewrite_document(edit connection, kind, capture)
+    :rewrite(kind, origin) => @rewrite_document(edit connection, kind, origin)
   }
 }
 
@@ -118,18 +118,18 @@ fn Session.rewrite_document(
   edit self,
   edit connection: listener.Connection,
   kind: Kind,
-  capture: Capture,
+  origin: DatedAddress,
 ) {
   spec terms = Terms {
     catalog: @catalog,
     archive: @archive,
-    time: capture.time,
-    key: @catalog.sameness.key_of(capture.address.text),
+    time: origin.time,
+    key: @catalog.sameness.key_of(origin.address.text),
     live: @live.value,
   }
 
-  linker = Linker(@archive, capture.time, @catalog.sameness.key(capture.address.text), @live)
-  var rewriter = Rewriter(kind, capture.address, linker), body = Body {}
+  linker = Linker(@archive, origin.time, @catalog.sameness.key(origin.address.text), @live)
+  var rewriter = Rewriter(kind, origin.address, linker), body = Body {}
   {
     while body.next(edit connection) is some(piece) {
       // All that's been rewritten is right, by the captures that the document began with.
