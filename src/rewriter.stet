@@ -24,17 +24,14 @@ pub data Limits {
   output_size: OutputSize = 256 << 10,  // how much is gathered before it's returned
 }
 
-fn Limits.allowance(self) -> Allowance {
-  Allowance { count: @reference_count, address_size: @address_size }
-}
-
 pub type Rewriter {
-  limits: Limits,
   encoding: Watcher = Watcher.new(),
   backlog: Backlog,
   scanner: Scanner,
   editor: Editor,
-  allowance: Allowance,                             // what's left for the latest token
+  full_allowance: Allowance,  // what each token begins with
+  allowance: Allowance,       // what's left for the latest token
+  output_size: OutputSize,
   is_finished: Bool = false,                        // The scanner has been told of the end.
   unread: LazyBytes = LazyBytes.new(),              // what has been passed on, but not yet returned
   pieces: ProofOnly<List<Piece>> = proof_only([]),  // all that has been passed on
@@ -94,10 +91,15 @@ pub fn Rewriter.new(
     every terms: Terms { result.is_right(terms) }
   }
 
-  backlog = Backlog(limits.token_size)
-  scanner = Scanner(kind, address)
-  editor = Editor { linker, address, max_missing_size: limits.missing_size }
-  Rewriter { limits, backlog, scanner, editor, allowance: limits.allowance() }
+  allowance = Allowance { count: limits.reference_count, address_size: limits.address_size }
+  Rewriter {
+    backlog: Backlog(limits.token_size),
+    scanner: Scanner(kind, address),
+    editor: Editor { linker, address, max_missing_size: limits.missing_size },
+    full_allowance: allowance,
+    allowance,
+    output_size: limits.output_size,
+  }
 }
 
 // Takes the next bytes of the document.
@@ -143,8 +145,8 @@ pub fn Rewriter.next_output(edit self, edit catalog: Catalog, is_last: Bool) -> 
 
     invariant @follows(catalog, old self, old catalog)
 
-    @unread.read_into(edit output, @limits.output_size)
-    if output.size >= @limits.output_size or not @is_worth_scanning(is_last) { break }
+    @unread.read_into(edit output, @output_size)
+    if output.size >= @output_size or not @is_worth_scanning(is_last) { break }
     @unread = @pass_on(edit catalog, is_last)
   }
 
@@ -177,13 +179,8 @@ fn Rewriter.pass_on(edit self, edit catalog: Catalog, is_last: Bool) -> LazyByte
     reference.end_at_fragments(added.references, old @backlog.bytes())
   }
 
-  Scanned { settled, references, refusal } = @scanner.scan(
-    @backlog.to_scan(),
-    is_last,
-    @editor.address,
-    @limits.allowance(),
-    edit @allowance,
-  )
+  Scanned { settled, references, refusal } =
+    @scanner.scan(@backlog.to_scan(), is_last, @editor.address, @full_allowance, edit @allowance)
   edits = @editor.edits_for(edit catalog, edit @allowance, references)
 
   // This comes second, since smaller chunks would reach a fault in the earlier references first.
