@@ -16,40 +16,91 @@ pub fn with_server<E>(cases: fn(net.Port) fails E) {
   if exec.stop(server, :term, 20s) is not :exited(0) { panic("the server didn't stop cleanly") }
 }
 
-pub data Reply { document: List<u8> = [], missing_count: Int = 0, last_line: Text = "" }
-
-// Sends all of `commands` and one page before it reads anything, as a simple caller would.
-pub fn ask(port: net.Port, commands: Str, source: Str) -> Reply {
-  client = net.connect("127.0.0.1", port)
-  client.add(commands.bytes)
-  client.add("page 2001-01-01 http://s/\ndata {source.size}\n{source}\nend\ngoodbye\n".bytes)
-
-  // The unknown command at the end makes the server close the connection.
-  var received = List<u8>()
-  while client.next() is some(bytes) { received.extend(bytes) }
-  parse_reply(received)
+// `size` is that of the rewritten document, even if `document` wasn't kept.
+pub data Reply {
+  document: List<u8> = [],
+  size: Int = 0,
+  missing_count: Int = 0,
+  last_line: Text = "",
 }
 
-fn parse_reply(received: [u8]) -> Reply {
-  var reply = Reply {}, at = 0
+// One connection. What has arrived from `read_size` on hasn't been read yet.
+pub type Caller { connection: net.Conn, received: List<u8> = [], read_size: Int = 0 }
+
+pub fn Caller.new(port: net.Port) -> Caller {
+  Caller { connection: net.connect("127.0.0.1", port) }
+}
+
+pub fn Caller.send(edit self, bytes: [u8]) { @connection.add(bytes) }
+
+pub fn Caller.send_page(edit self, address: Str, source: Str, chunk_size: Int) {
+  @send("page 2001-01-01 {address}\n")
+  for chunk in source.bytes.chunks(chunk_size) {
+    @send(concat(["data {chunk.size}\n", chunk, "\n"]))
+  }
+
+  @send("end\n")
+}
+
+pub fn Caller.read_reply(edit self, keeps_document: Bool = true) -> Reply {
+  var reply = Reply {}
   loop {
-    line = received[at..].cut('\n').0
-    at += line.size + 1
+    line = @read_line()
     if line.strip_prefix("data ")?.to_int() is some(size) {
-      reply.document.extend(received[at..at + size])
-      at += size + 1
+      while @unread().size <= size { @receive() }
+      if keeps_document { reply.document.extend(@unread()[..size]) }
+      reply.size += size
+      @read_size += size + 1
     } else if line.starts_with("missing ") {
       reply.missing_count += 1
     } else {
-      return Reply { ..reply, last_line: line.utf8_lossy() }
+      return Reply { ..reply, last_line: line }
     }
   }
 }
 
+fn Caller.read_line(edit self) -> Text {
+  while not @unread().has('\n') { @receive() }
+  line = @unread().cut('\n').0
+  text = line.utf8_lossy()
+  @read_size += line.size + 1
+  text
+}
+
+fn Caller.unread(self) -> [u8] { @received[@read_size..] }
+
+fn Caller.receive(edit self) {
+  @received.remove_range(0, @read_size)
+  @read_size = 0
+  @received.append(@connection.next() else panic("the connection was closed"))
+}
+
+// Sends all of `commands` and one page in one chunk, on a new connection, before it reads anything.
+// That's what a simple caller would do.
+pub fn ask(port: net.Port, commands: Str, source: Str) -> Reply {
+  var caller = Caller(port)
+  caller.send(commands)
+  caller.send_page("http://s/", source, source.size)
+  caller.send("goodbye\n")  // An unknown command makes the server close the connection.
+
+  reply = caller.read_reply()
+  while caller.connection.next() is not none {}
+  reply
+}
+
 pub fn expect_done(reply: Reply, document: Str, missing_count: Int) {
-  if reply.last_line != "done" { panic("the document wasn't finished") }
+  expect_done_with_size(reply, document.size, missing_count)
   if reply.document != document.bytes { panic("the document is wrong") }
+}
+
+pub fn expect_done_with_size(reply: Reply, size: Int, missing_count: Int) {
+  if reply.last_line != "done" { panic("the document wasn't finished") }
+  if reply.size != size { panic("the document has the wrong size") }
   if reply.missing_count != missing_count { panic("the missing list is wrong") }
+}
+
+pub fn expect_refused(reply: Reply, reason: Str) {
+  if reply.last_line != "refused {reason}" { panic("it wasn't refused") }
 }
 
 // Short addresses take the most memory for their size, so these fill each limit with those.

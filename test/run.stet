@@ -1,7 +1,7 @@
 // Runs the built server on real sockets, with large inputs and many callers.
 import net
 import tasks
-import ./caller { ask, expect_done }
+import ./caller { ask, expect_done, expect_refused }
 
 fn many_captures_and_a_large_page(port: net.Port) {
   var captures = "", source = "", expected = ""
@@ -33,8 +33,7 @@ fn the_largest_token(port: net.Port) {
   expect_done(ask(port, "", largest), largest, 0)
 
   for size in [32 << 20, 33 << 20] {
-    too_large = ask(port, "", start + "A".repeat(size) + "'>")
-    if too_large.last_line != "refused a token is too large" { panic("it wasn't refused") }
+    expect_refused(ask(port, "", start + "A".repeat(size) + "'>"), "a token is too large")
   }
 }
 
@@ -65,8 +64,7 @@ fn the_longest_missing_list(port: net.Port) {
 
   expect_done(ask(port, "", source), source, 4096)
 
-  one_more = ask(port, "", source + "<a href=/>")
-  if one_more.last_line != "refused too many missing addresses" { panic("it wasn't refused") }
+  expect_refused(ask(port, "", source + "<a href=/>"), "too many missing addresses")
 }
 
 // Each host has 8,000 labels, and its last 253 bytes may or may not be one of 1,000 live hosts.
