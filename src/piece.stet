@@ -126,6 +126,7 @@ pub proof fn stay_right(
       are_right(pieces + [next], now, other)
     }
   } by {
+    // It goes from the other terms to these, adds the piece, and goes back.
     same_terms_agree(pieces, before, other, terms)
     one_more_piece(pieces, before, next, now, terms)
     same_terms_agree(pieces + [next], now, terms, other)
